@@ -1,0 +1,20 @@
+# Notes
+
+## Open questions about the spec
+- **Does a cap limit the loss or the payment?** The payment. The deductible comes off first, so a
+  deductible of 10 and a cap of 50 pay 50 on a loss of 60 or more. Yearly limits apply in the same
+  way, to the sum of the events' payments.
+- **Which distributions?** The spec names none. Counts are the three families that Panjer's
+  recursion covers, and sizes are the usual curves or a table of the user's own.
+- **What is "narrow enough", and what is the size limit?** The caller sets both. By default they
+  are 1% of the lower bracket, and 65,536 grid points.
+
+## Rules that must always hold
+1. The true figure lies inside the bracket that I'm given, however coarse or short the grid is.
+2. The lower bracket never exceeds the upper.
+3. A percentile is a whole multiple of the grid step.
+4. No probability goes missing. What lies beyond the grid is reported with every answer, and the
+   brackets allow for it.
+5. I'm told that a bracket is narrow enough only when it is, and the grid never outgrows my size
+   limit.
+6. Input that makes no sense is refused by name, and never turned into a number.

@@ -1,0 +1,30 @@
+// Checks on the numbers that callers pass in. Each one refuses NaN and the infinities.
+
+// Says which number was refused, and why.
+pub data BadInput { name: Text, value: F64, must_be: Text }
+
+pub BadInput is Shown {
+  fn text(self) -> Text { "{@name} must be {@must_be}, but is {@value}" }
+}
+
+internal fn check_positive(name: Str, value: F64) {
+  claim succeeds == (value.is_finite() and value > 0.0)
+
+  if not (value.is_finite() and value > 0.0) {
+    fail BadInput { name, value, must_be: "finite and above 0" }
+  }
+}
+
+internal fn check_not_negative(name: Str, value: F64) {
+  claim succeeds == (value.is_finite() and value >= 0.0)
+
+  if not (value.is_finite() and value >= 0.0) {
+    fail BadInput { name, value, must_be: "finite and at least 0" }
+  }
+}
+
+internal fn check_finite(name: Str, value: F64) {
+  claim succeeds == value.is_finite()
+
+  if not value.is_finite() { fail BadInput { name, value, must_be: "finite" } }
+}

@@ -1,0 +1,106 @@
+// Works out the distribution of a sum of events whose sizes are whole numbers of steps.
+
+import math
+import ./count { Count }
+
+// Sizes that are this rare are treated as beyond the grid, which shortens the work on a light tail.
+const negligible_size = 1e-30
+
+// Chances this far below the largest are set to 0. Products of them would be subnormal, and slow.
+const negligible_chance = 1e-100
+
+// The recursion's values are scaled back to about 1 whenever one is larger than this.
+const rescale_above = 1e30
+
+// The logarithm of a chance that's too small for an F64.
+const ln_underflow = -750.0
+
+// Returns the chance that the total is exactly k steps, for each k up to `above.size - 1`.
+// `above[k]` is the chance that one event is larger than k steps.
+internal fn chances_of_total(count: Count, above: [F64]) -> List<F64> {
+  require above.size >= 1
+
+  // Events of size 0 add nothing, so only the others are counted.
+  by_panjer(count.thinned(above[0]), positive_sizes(above), above.size)
+}
+
+// Returns the chance of each size from 0 steps up, given that the size isn't 0.
+fn positive_sizes(above: [F64]) -> List<F64> {
+  var sizes: List<F64> = [0.0]
+  for k in 1..above.size {
+    if above[k - 1] <= above[0] * negligible_size { break }
+    sizes.push((above[k - 1] - above[k]) / above[0])
+  }
+
+  sizes
+}
+
+// Panjer's recursion is usually written g(k) = Σ (a + b j / k) f(j) g(k - j). This is the same sum,
+// regrouped with c = a + b so that a negative binomial's terms never cancel:
+//
+//     k g(k) = c Σ j f(j) g(k - j) + a Σ f(j) (k - j) g(k - j)
+fn by_panjer(count: Count, sizes: [F64], points: Size) -> List<F64> {
+  (a, c) = coefficients(count)
+  ln_start = count.ln_chance_of_none()
+  var chances = List.filled(points, 0.0)
+
+  // No value is more than c times an earlier one, so this is when all of them underflow. It also
+  // rules out a c so large that one step could overflow.
+  if ln_start == -F64.infinity() or ln_start + F64(points) * max(c, 1.0).ln() < ln_underflow {
+    return chances
+  }
+
+  weights = sizes.reversed()
+  size_moments = List.filled_by(sizes.size, j => F64(j) * sizes[j]).reversed()
+  var moments = List.filled(points, 0.0)
+
+  // g(0) may underflow, so the recursion starts from 1, and is scaled to g(0) at the end.
+  var halvings = 0, first_kept = 0
+  chances[0] = 1.0
+  for k in 1..points {
+    from = max(first_kept, k - (sizes.size - 1))
+    window = sizes.size - 1 - (k - from)
+    var sum = c * math.dot(chances[from..k], size_moments[window..sizes.size - 1])
+    if a != 0.0 {
+      sum += a * math.dot(moments[from..k], weights[window..sizes.size - 1])
+    }
+
+    chances[k] = flushed(sum / F64(k))
+    moments[k] = F64(k) * chances[k]
+    if chances[k] > rescale_above {
+      (_, exponent) = chances[k].frexp()
+      halve(edit chances[first_kept..=k], exponent)
+      halve(edit moments[first_kept..=k], exponent)
+      halvings += exponent
+      while chances[first_kept] == 0.0 { first_kept += 1 }
+    }
+  }
+
+  scale = (ln_start + F64(halvings) * 2.0.ln()).exp()
+  for edit chance in chances { chance *= scale }
+  chances
+}
+
+// Returns a and c, where the chance of n events is (a + (c - a) / n) times that of n - 1.
+fn coefficients(count: Count) -> (F64, F64) {
+  match count.family {
+    :poisson(mean) => (0.0, mean)
+    :negative_binomial(mean, shape) => {
+      spread = mean / shape
+      (spread / (1.0 + spread), mean / (1.0 + spread))
+    }
+    :binomial(trials, chance) => {
+      odds = chance / (1.0 - chance)
+      (-odds, F64(trials) * odds)
+    }
+  }
+}
+
+fn halve(edit values: [F64], times: Int) {
+  factor = 1.0.ldexp(-times)
+  for edit value in values { value = flushed(value * factor) }
+}
+
+fn flushed(chance: F64) -> F64 {
+  if chance < negligible_chance { 0.0 } else { chance }
+}

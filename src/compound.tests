@@ -1,0 +1,93 @@
+type Weights = List<u8> where 1 <= it.size <= 6
+type Mean = Int where 0 <= it <= 12
+
+// Turns weights for the sizes 0, 1, 2, … into chances. One more unit of weight is beyond the grid.
+fn size_chances(weights: [u8]) -> List<F64> {
+  whole = F64(weights.sum(weight => Int(weight)) + 1)
+  weights.map(weight => F64(weight) / whole)
+}
+
+fn chances_above(sizes: [F64], points: Size) -> List<F64> {
+  List.filled_by(points, k => 1.0 - sizes.first_items(k + 1).sum())
+}
+
+// The definition: add up the total of n events for each n, weighted by the chance of n.
+fn by_definition(counts: [F64], sizes: [F64], points: Size) -> List<F64> {
+  var total = List.filled(points, 0.0)
+  var of_n = List.filled_by(points, k => if k == 0 { 1.0 } else { 0.0 })
+  for chance in counts {
+    var next = List.filled(points, 0.0)
+    for k in 0..points {
+      total[k] += chance * of_n[k]
+      for j, size in sizes {
+        if k + j < points { next[k + j] += of_n[k] * size }
+      }
+    }
+
+    of_n = next
+  }
+
+  total
+}
+
+fn ln_factorial(n: Int) -> F64 { F64(n + 1).ln_gamma() }
+
+fn poisson_chance(mean: F64, n: Int) -> F64 {
+  if n == 0 { (-mean).exp() } else { (F64(n) * mean.ln() - mean - ln_factorial(n)).exp() }
+}
+
+fn negative_binomial_chance(mean: F64, shape: F64, n: Int) -> F64 {
+  ways = ((shape + F64(n)).ln_gamma() - shape.ln_gamma() - ln_factorial(n)).exp()
+  ways * (shape / (mean + shape)).pow(shape) * (mean / (mean + shape)).powi(n)
+}
+
+fn expect_as_defined(count: Count, counts: [F64], weights: [u8], points: Size) {
+  sizes = size_chances(weights)
+  found = chances_of_total(count, chances_above(sizes, points))
+  expect found.size == points
+  for k, chance in by_definition(counts, sizes, points) { expect found[k].is_near(chance, 1e-12) }
+}
+
+test "a Poisson total is as defined" (mean: Mean, weights: Weights) {
+  counts = List.filled_by(70, n => poisson_chance(F64(mean), n))
+  expect_as_defined(Count.poisson(F64(mean)), counts, weights, 70)
+}
+
+test "a negative binomial total is as defined" (mean: Mean, weights: Weights) {
+  shape = each(0.5, 7.5)
+  counts = List.filled_by(200, n => negative_binomial_chance(F64(mean) / 6.0, shape, n))
+  expect_as_defined(Count.negative_binomial(F64(mean) / 6.0, shape), counts, weights, 40)
+}
+
+// Every event is one step, so the total is the count itself.
+fn unit_sizes(points: Size) -> List<F64> { chances_above([0.0, 1.0], points) }
+
+test "a mean whose chance of no events underflows still gives the right chances" {
+  found = chances_of_total(Count.poisson(5000.0), unit_sizes(6000))
+  for k in 4500..5500 {
+    expect (found[k] / poisson_chance(5000.0, k)).is_near(1.0, 1e-9)
+  }
+
+  expect found.sum().is_near(1.0, 1e-11)
+}
+
+test "scaling keeps a negative binomial's mean and variance" {
+  found = chances_of_total(Count.negative_binomial(3000.0, 1500.0), unit_sizes(4500))
+  var mean = 0.0, variance = 0.0
+  for k, chance in found {
+    mean += F64(k) * chance
+    variance += F64(k - 3000).powi(2) * chance
+  }
+
+  expect mean.is_near(3000.0, 1e-7)
+  expect variance.is_near(9000.0, 1e-6)
+}
+
+test "a count far larger than the grid leaves nothing on it" {
+  count = each(Count.poisson(1e300), Count.poisson(2000.0), Count.negative_binomial(1e300, 1e200))
+  expect chances_of_total(count, unit_sizes(50)).all(chance => chance == 0.0)
+}
+
+test "events that are all of size 0 add up to 0" {
+  expect chances_of_total(Count.poisson(1e300), [0.0, 0.0, 0.0]) == [1.0, 0.0, 0.0]
+}

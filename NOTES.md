@@ -18,3 +18,7 @@
 5. I'm told that a bracket is narrow enough only when it is, and the grid never outgrows my size
    limit.
 6. Input that makes no sense is refused by name, and never turned into a number.
+
+## Other rules
+- A binomial count with fewer trials than twice the grid's points is added up by repeated squaring.
+  Panjer's recursion can be numerically unstable there, and the answer is the same in exact terms.

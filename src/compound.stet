@@ -21,7 +21,16 @@ internal fn chances_of_total(count: Count, above: [F64]) -> List<F64> {
   require above.size >= 1
 
   // Events of size 0 add nothing, so only the others are counted.
-  by_panjer(count.thinned(above[0]), positive_sizes(above), above.size)
+  positive = count.thinned(above[0])
+  sizes = positive_sizes(above)
+
+  // A binomial's recursion subtracts, and its rounding errors can then grow without limit. With
+  // this many trials it never takes away more than half of a term, so it's safe.
+  if positive.family is :binomial(trials, chance) and trials < 2 * above.size {
+    return by_squaring(trials, chance, sizes, above.size)
+  }
+
+  by_panjer(positive, sizes, above.size)
 }
 
 // Returns the chance of each size from 0 steps up, given that the size isn't 0.
@@ -94,6 +103,49 @@ fn coefficients(count: Count) -> (F64, F64) {
       (-odds, F64(trials) * odds)
     }
   }
+}
+
+// Adds up the trials by doubling their number, which only ever adds chances.
+fn by_squaring(trials: Int, chance: F64, sizes: [F64], points: Size) -> List<F64> {
+  var one_trial = sizes.map(size => chance * size)
+  one_trial[0] = 1.0 - chance
+
+  var total = Stretch { first: 0, chances: [1.0] }
+  var power = Stretch.trimmed(0, one_trial), left = trials
+  while left > 0 {
+    decreases left
+
+    if left % 2 == 1 { total = total.plus(power, points) }
+    left /= 2
+    if left > 0 { power = power.plus(power, points) }
+  }
+
+  var chances = List.filled(points, 0.0)
+  for k, value in total.chances { chances[total.first + k] = value }
+  chances
+}
+
+// The part of a distribution that isn't negligible: the chances of `first` steps and up.
+type Stretch { first: Int, chances: List<F64> }
+
+fn Stretch.trimmed(first: Int, chances: [F64]) -> Stretch {
+  start = chances.find_where(chance => chance >= negligible_chance) else chances.size
+  end = (chances.find_last_where(chance => chance >= negligible_chance) else (start - 1)) + 1
+  Stretch { first: first + start, chances: chances[start..end].map(flushed) }
+}
+
+// Returns the distribution of the sum of two independent amounts, as far as the grid goes.
+fn Stretch.plus(self, other: Stretch, points: Size) -> Stretch {
+  first = @first + other.first
+  size = min(@chances.size + other.chances.size - 1, points - first)
+  if size <= 0 { return Stretch { first: points, chances: [] } }
+
+  backward = other.chances.reversed()
+  Stretch.trimmed(first, List.filled_by(size, k => {
+    from = max(0, k + 1 - backward.size)
+    to = min(k + 1, @chances.size)
+    math.dot(@chances[from..to], backward[backward.size - 1 - k + from..][..to - from])
+  }))
 }
 
 fn halve(edit values: [F64], times: Int) {

@@ -1,4 +1,5 @@
 type Weights = List<u8> where 1 <= it.size <= 6
+type Trials = Int where 0 <= it <= 100
 type Mean = Int where 0 <= it <= 12
 
 // Turns weights for the sizes 0, 1, 2, … into chances. One more unit of weight is beyond the grid.
@@ -41,6 +42,11 @@ fn negative_binomial_chance(mean: F64, shape: F64, n: Int) -> F64 {
   ways * (shape / (mean + shape)).pow(shape) * (mean / (mean + shape)).powi(n)
 }
 
+fn binomial_chance(trials: Int, chance: F64, n: Int) -> F64 {
+  ways = (ln_factorial(trials) - ln_factorial(n) - ln_factorial(trials - n)).exp()
+  ways * chance.powi(n) * (1.0 - chance).powi(trials - n)
+}
+
 fn expect_as_defined(count: Count, counts: [F64], weights: [u8], points: Size) {
   sizes = size_chances(weights)
   found = chances_of_total(count, chances_above(sizes, points))
@@ -57,6 +63,30 @@ test "a negative binomial total is as defined" (mean: Mean, weights: Weights) {
   shape = each(0.5, 7.5)
   counts = List.filled_by(200, n => negative_binomial_chance(F64(mean) / 6.0, shape, n))
   expect_as_defined(Count.negative_binomial(F64(mean) / 6.0, shape), counts, weights, 40)
+}
+
+// On 40 points, 80 trials or more use the recursion, and fewer use squaring.
+test "a binomial total is as defined" (trials: Trials, weights: Weights) {
+  chance = each(0.0, 0.1, 0.9, 1.0)
+  counts = List.filled_by(trials + 1, n => binomial_chance(trials, chance, n))
+  expect_as_defined(Count.binomial(trials, chance), counts, weights, 40)
+}
+
+test "a binomial whose recursion would blow up is as defined" {
+  sizes: List<F64> = [0.0, 0.15, 0.2, 0.25, 0.125, 0.075, 0.05, 0.05, 0.05, 0.025, 0.025]
+  above = chances_above(sizes, 301)
+  count = Count.binomial(30, 0.99)
+  found = chances_of_total(count, above)
+  counts = List.filled_by(31, n => binomial_chance(30, 0.99, n))
+  for k, chance in by_definition(counts, sizes, 301) { expect found[k].is_near(chance, 1e-13) }
+
+  // This shows that the case is one that needs squaring.
+  expect by_panjer(count, sizes, 301).sum() > 1.001
+}
+
+test "a vast number of unlikely trials is a Poisson count" {
+  found = chances_of_total(Count.binomial(1 << 60, 3.0.ldexp(-60)), unit_sizes(30))
+  for k, chance in found { expect chance.is_near(poisson_chance(3.0, k), 1e-14) }
 }
 
 // Every event is one step, so the total is the count itself.
@@ -84,7 +114,14 @@ test "scaling keeps a negative binomial's mean and variance" {
 }
 
 test "a count far larger than the grid leaves nothing on it" {
-  count = each(Count.poisson(1e300), Count.poisson(2000.0), Count.negative_binomial(1e300, 1e200))
+  count = each(
+    Count.poisson(1e300),
+    Count.poisson(2000.0),
+    Count.negative_binomial(1e300, 1e200),
+    Count.exactly(50),
+    Count.exactly(Int.max_value()),
+  )
+
   expect chances_of_total(count, unit_sizes(50)).all(chance => chance == 0.0)
 }
 

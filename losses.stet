@@ -3,7 +3,9 @@
 pub module
 
 import ./src/count
+import ./src/event_size
 import ./src/input
 
 pub type BadInput = input.BadInput
 pub type Count = count.Count
+pub type EventSize = event_size.EventSize

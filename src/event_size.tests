@@ -1,0 +1,75 @@
+fn curves() -> List<EventSize> {
+  [
+    EventSize.weighted([(30.0, 1.0), (0.0, 2.0), (4.5, 5.0)]),
+    EventSize.uniform(2.0, 12.0),
+    EventSize.exponential(4.0),
+    EventSize.lognormal(1.0, 0.75),
+    EventSize.weibull(0.7, 3.0),
+    EventSize.pareto(2.5, 3.0),
+    EventSize.pareto(1.0, 3.0),
+    EventSize.lomax(0.5, 3.0),
+  ]
+}
+
+test "each curve has its textbook tail" {
+  expect EventSize.uniform(2.0, 12.0).chance_above(4.5) == 0.75
+  expect EventSize.exponential(4.0).chance_above(8.0).is_near(0.1353352832366127, 1e-15)
+  expect EventSize.lognormal(1.0, 0.5).chance_above(2.0.exp()).is_near(0.022750131948179, 1e-14)
+  expect EventSize.weibull(2.0, 3.0).chance_above(6.0).is_near(0.01831563888873418, 1e-15)
+  expect EventSize.pareto(2.0, 5.0).chance_above(4.0) == 1.0
+  expect EventSize.pareto(2.0, 5.0).chance_above(10.0).is_near(0.25, 1e-15)
+  expect EventSize.lomax(2.0, 5.0).chance_above(15.0).is_near(0.0625, 1e-15)
+  expect EventSize.lomax(0.0025, 1e-200).chance_above(1e200).is_near(0.1, 1e-14)
+}
+
+test "every tail falls from at most 1 to 0" {
+  for size in curves() {
+    var before = 1.0
+    for k in 0..200 {
+      chance = size.chance_above(F64(k) / 4.0)
+      expect 0.0 <= chance <= before
+      before = chance
+    }
+
+    expect size.chance_above(F64.infinity()) == 0.0
+  }
+}
+
+test "a table may be unsorted, and repeat an amount" (rows: List<(u8, u8)>, amount: u8) {
+  whole = rows.sum(row => Int(row.1))
+  floats = rows.map(row => (F64(row.0), F64(row.1)))
+  if whole == 0 {
+    expect EventSize.weighted(floats) fails BadInput { name: "the sum of the weights", .. }
+    return
+  }
+
+  above = rows.sum(row => if row.0 > amount { Int(row.1) } else { 0 })
+  expect EventSize.weighted(floats).chance_above(F64(amount)) == F64(above) / F64(whole)
+}
+
+test "observed amounts are equally likely" {
+  expect EventSize.observed([7.0, 1.0, 7.0, 3.0]).chance_above(3.0) == 0.5
+  expect EventSize.fixed(7.0).chance_above(6.9) == 1.0
+  expect EventSize.fixed(7.0).chance_above(7.0) == 0.0
+}
+
+test "a size that makes no sense is refused by name" {
+  bad = each(-1.0, F64.nan(), F64.infinity())
+  expect EventSize.fixed(bad) fails BadInput { name: "amount", .. }
+  expect EventSize.weighted([(1.0, 5.0), (2.0, bad)]) fails BadInput { name: "weight", .. }
+  expect EventSize.uniform(bad, 5.0) fails BadInput { name: "low", .. }
+  expect EventSize.uniform(0.0, bad) fails BadInput { name: "high - low", .. }
+  expect EventSize.exponential(bad) fails BadInput { name: "mean", .. }
+  expect EventSize.lognormal(F64.nan(), 1.0) fails BadInput { name: "mu", .. }
+  expect EventSize.lognormal(0.0, bad) fails BadInput { name: "sigma", .. }
+  expect EventSize.weibull(bad, 1.0) fails BadInput { name: "shape", .. }
+  expect EventSize.weibull(1.0, bad) fails BadInput { name: "scale", .. }
+  expect EventSize.pareto(bad, 1.0) fails BadInput { name: "shape", .. }
+  expect EventSize.pareto(1.0, bad) fails BadInput { name: "minimum", .. }
+  expect EventSize.lomax(bad, 1.0) fails BadInput { name: "shape", .. }
+  expect EventSize.lomax(1.0, bad) fails BadInput { name: "scale", .. }
+}
+
+test "a mean given in place of its logarithm is refused" {
+  expect EventSize.lognormal(5000.0, 1.0) fails BadInput { name: "the mean size", .. }
+}

@@ -1,6 +1,7 @@
 // The distribution of the size of one event. No size is negative.
 
 import math
+import ./gamma { gamma_split }
 import ./input { BadInput, check_finite, check_not_negative, check_positive }
 
 pub type EventSize { curve: Curve }
@@ -8,6 +9,7 @@ pub type EventSize { curve: Curve }
 type Curve =
   | listed(List<Entry>)
   | uniform(low: F64, high: F64)
+  | gamma(shape: F64, scale: F64)
   | lognormal(mu: F64, sigma: F64)
   | weibull(shape: F64, scale: F64)
   | pareto(shape: F64, scale: F64, start: F64)
@@ -54,6 +56,14 @@ pub fn EventSize.exponential(mean: F64) -> EventSize fails BadInput {
   EventSize { curve: :weibull(1.0, mean) }
 }
 
+// The mean is shape × scale. A larger shape gathers the sizes more closely around it.
+pub fn EventSize.gamma(shape: F64, scale: F64) -> EventSize fails BadInput {
+  check_positive("shape", shape)
+  check_positive("scale", scale)
+  check_positive("the mean size", shape * scale)
+  EventSize { curve: :gamma(shape, scale) }
+}
+
 // The size's natural logarithm is normal, with mean `mu` and standard deviation `sigma`.
 pub fn EventSize.lognormal(mu: F64, sigma: F64) -> EventSize fails BadInput {
   check_finite("mu", mu)
@@ -92,6 +102,7 @@ internal fn EventSize.chance_above(self, amount: F64) -> F64 {
       if next < entries.size { entries[next].chance_from } else { 0.0 }
     }
     :uniform(low, high) => ((high - amount) / (high - low)).clamp(0.0, 1.0)
+    :gamma(shape, scale) => gamma_split(shape, amount / scale).above
     :lognormal(mu, sigma) => normal_above((amount.ln() - mu) / sigma)
     :weibull(shape, scale) => (-(amount / scale).pow(shape)).exp()
     :pareto(shape, scale, start) => (-shape * ln_growth(max(amount - start, 0.0), scale)).exp()

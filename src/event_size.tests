@@ -3,6 +3,8 @@ fn curves() -> List<EventSize> {
     EventSize.weighted([(30.0, 1.0), (0.0, 2.0), (4.5, 5.0)]),
     EventSize.uniform(2.0, 12.0),
     EventSize.exponential(4.0),
+    EventSize.gamma(0.4, 9.0),
+    EventSize.gamma(30.0, 0.25),
     EventSize.lognormal(1.0, 0.75),
     EventSize.weibull(0.7, 3.0),
     EventSize.pareto(2.5, 3.0),
@@ -14,6 +16,7 @@ fn curves() -> List<EventSize> {
 test "each curve has its textbook tail" {
   expect EventSize.uniform(2.0, 12.0).chance_above(4.5) == 0.75
   expect EventSize.exponential(4.0).chance_above(8.0).is_near(0.1353352832366127, 1e-15)
+  expect EventSize.gamma(2.0, 4.0).chance_above(8.0).is_near(3.0 * 0.1353352832366127, 1e-15)
   expect EventSize.lognormal(1.0, 0.5).chance_above(2.0.exp()).is_near(0.022750131948179, 1e-14)
   expect EventSize.weibull(2.0, 3.0).chance_above(6.0).is_near(0.01831563888873418, 1e-15)
   expect EventSize.pareto(2.0, 5.0).chance_above(4.0) == 1.0
@@ -60,6 +63,8 @@ test "a size that makes no sense is refused by name" {
   expect EventSize.uniform(bad, 5.0) fails BadInput { name: "low", .. }
   expect EventSize.uniform(0.0, bad) fails BadInput { name: "high - low", .. }
   expect EventSize.exponential(bad) fails BadInput { name: "mean", .. }
+  expect EventSize.gamma(bad, 1.0) fails BadInput { name: "shape", .. }
+  expect EventSize.gamma(1.0, bad) fails BadInput { name: "scale", .. }
   expect EventSize.lognormal(F64.nan(), 1.0) fails BadInput { name: "mu", .. }
   expect EventSize.lognormal(0.0, bad) fails BadInput { name: "sigma", .. }
   expect EventSize.weibull(bad, 1.0) fails BadInput { name: "shape", .. }

@@ -1,0 +1,33 @@
+// The evenly spaced amounts that sizes are rounded to.
+
+import ./input { BadInput, check_finite }
+
+// Amounts that differ by no more than this share count as equal. Otherwise 0.3 would miss a grid
+// whose step is 0.1, since 3.0 * 0.1 is a little over 0.3.
+internal const blur = 4.0 * F64.epsilon()
+
+// Below this, an amount times a small chance is subnormal, and has too few digits to be bracketed.
+internal const smallest_step = 1e-250
+
+// The amounts 0, step, 2 × step and so on. There are `points` of them.
+pub data Grid { step: F64, points: Int }
+
+// The largest amount on the grid.
+pub fn Grid.end(self) -> F64 { @amount(@points - 1) }
+
+internal fn Grid.amount(self, steps: Int) -> F64 { F64(steps) * @step }
+
+internal fn Grid.check(self) {
+  claim if succeeds { @step > 0.0 and @step.is_finite() and @points >= 1 }
+
+  check_finite("step", @step)
+  if @step < smallest_step {
+    fail BadInput { name: "step", value: @step, must_be: "at least {smallest_step}" }
+  }
+
+  if @points < 1 {
+    fail BadInput { name: "points", value: F64(@points), must_be: "at least 1" }
+  }
+
+  check_finite("step * points", @amount(@points))
+}

@@ -1,0 +1,8 @@
+expect Grid { step: 2.5, points: 5 }.end() == 10.0
+
+test "a grid that makes no sense is refused by name" {
+  step = each(0.0, -1.0, 1e-300, F64.nan(), F64.infinity())
+  expect Grid { step, points: 5 }.check() fails BadInput { name: "step", .. }
+  expect Grid { step: 1.0, points: 0 }.check() fails BadInput { name: "points", .. }
+  expect Grid { step: 1e308, points: 5 }.check() fails BadInput { name: "step * points", .. }
+}

@@ -1,0 +1,36 @@
+// What one event costs after its own deductible and cap, and that cost laid on a grid.
+
+import ./event_size { EventSize }
+import ./grid { Grid, blur }
+import ./layer { Layer }
+
+internal data Payment { size: EventSize, limits: Layer }
+
+// For each grid point, the chance that a payment is above it once it's rounded down, or up.
+internal data RoundedTails { down: List<F64>, up: List<F64> }
+
+// A payment that's exactly on a grid point stays there, whichever way the others are rounded.
+internal fn Payment.on_grid(self, grid: Grid) -> RoundedTails {
+  var down = List<F64>(), up = List<F64>()
+
+  // A curve's own rounding may make it rise a little, which would give a size a negative chance.
+  var lowest = 1.0
+  for k in 0..grid.points {
+    lowest = min(lowest, @chance_above(grid.amount(k)))
+    up.push(lowest)
+    lowest = min(lowest, @chance_at_least(grid.amount(k + 1)))
+    down.push(lowest)
+  }
+
+  RoundedTails { down, up }
+}
+
+internal fn Payment.chance_above(self, amount: F64) -> F64 { @chance_past(amount, 1.0 + blur) }
+
+// The amount has to be above 0.
+internal fn Payment.chance_at_least(self, amount: F64) -> F64 { @chance_past(amount, 1.0 - blur) }
+
+fn Payment.chance_past(self, amount: F64, nudge: F64) -> F64 {
+  if amount * nudge >= @limits.cap { return 0.0 }
+  @size.chance_above((@limits.deductible + amount) * nudge)
+}

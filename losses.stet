@@ -5,11 +5,21 @@ pub module
 import ./src/count
 import ./src/event_size
 import ./src/grid
+import ./src/grid_sum
 import ./src/input
 import ./src/layer
+import ./src/total
 
-pub type BadInput = input.BadInput
+// What you give.
+pub type Model = total.Model
 pub type Count = count.Count
 pub type EventSize = event_size.EventSize
-pub type Grid = grid.Grid
 pub type Layer = layer.Layer
+pub type Grid = grid.Grid
+
+// What you get.
+pub type Total = total.Total
+pub type Figure = total.Figure
+pub type GridSum = grid_sum.GridSum
+pub type Rounded = grid_sum.Rounded
+pub type BadInput = input.BadInput

@@ -31,3 +31,9 @@ internal fn Grid.check(self) {
 
   check_finite("step * points", @amount(@points))
 }
+
+// Returns an amount in steps. It's a whole number if the amount is on a grid point.
+internal fn Grid.position(self, amount: F64) -> F64 {
+  position = amount / @step
+  if position.is_near(position.round(), position * blur) { position.round() } else { position }
+}

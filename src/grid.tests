@@ -6,3 +6,6 @@ test "a grid that makes no sense is refused by name" {
   expect Grid { step: 1.0, points: 0 }.check() fails BadInput { name: "points", .. }
   expect Grid { step: 1e308, points: 5 }.check() fails BadInput { name: "step * points", .. }
 }
+
+expect Grid { step: 0.1, points: 5 }.position(0.3) == 3.0
+expect Grid { step: 2.0, points: 5 }.position(15.0) == 7.5

@@ -1,0 +1,59 @@
+// The year's total after every limit, and the figures that can be read from it.
+
+import ./count { Count }
+import ./event_size { EventSize }
+import ./grid { Grid, blur }
+import ./grid_sum { Bracket, GridSum }
+import ./input { BadInput, check_finite }
+import ./layer { Layer }
+import ./payment { Payment }
+
+// Sizes are independent of each other and of the count. Each event is paid under `per_event`, and
+// the sum of those payments is then paid under `yearly`.
+pub data Model {
+  count: Count,
+  size: EventSize,
+  per_event: Layer = Layer {},
+  yearly: Layer = Layer {},
+}
+
+// The distribution of a model's yearly total, worked out on one grid.
+pub type Total { pub readonly before_yearly_limits: GridSum, yearly: Layer }
+
+// The true figure is from `lower` to `upper`. They allow for what's past the end of the grid, and
+// `beyond_grid` is the most that the chance of that can be.
+pub data Figure { lower: F64, upper: F64, beyond_grid: F64 } where lower <= upper
+
+// Works out the total on a grid of your own. The grid carries the sum before the yearly limits, so
+// it should reach past the yearly deductible.
+pub fn Model.total(self, grid: Grid) -> Total fails BadInput {
+  claim if succeeds { identical(result.grid(), grid) }
+
+  @check()
+  grid.check()
+  Total { before_yearly_limits: GridSum.new(@count, @payment(), grid), yearly: @yearly }
+}
+
+internal fn Model.check(self) {
+  @per_event.check("per_event")
+  @yearly.check("yearly")
+}
+
+internal fn Model.payment(self) -> Payment { Payment { size: @size, limits: @per_event } }
+
+pub fn Total.grid(self) -> Grid { @before_yearly_limits.grid }
+
+// The most that the chance can be that the sum, before yearly limits, is past the grid's end.
+pub fn Total.beyond_grid(self) -> F64 { @before_yearly_limits.beyond_grid() }
+
+// The chance that the total is more than `amount`.
+pub fn Total.chance_above(self, amount: F64) -> Figure fails BadInput {
+  check_finite("amount", amount)
+  if amount < 0.0 { return @figure(Bracket { lower: 1.0, upper: 1.0 }) }
+  if amount * (1.0 + blur) >= @yearly.cap { return @figure(Bracket { lower: 0.0, upper: 0.0 }) }
+  @figure(@before_yearly_limits.chance_above(@yearly.deductible + amount))
+}
+
+fn Total.figure(self, bracket: Bracket) -> Figure {
+  Figure { lower: bracket.lower, upper: bracket.upper, beyond_grid: @beyond_grid() }
+}

@@ -26,3 +26,5 @@
   payment, those are digits of the loss before the deductible comes off.
 - Numbers that an F64 can't carry through the work are refused: a step under 1e-250, a grid whose
   end overflows, and a gamma, lognormal or Weibull size whose mean overflows or underflows.
+- A level that ties with one of the total's jumps can't be settled in floating point, so its
+  percentile's bracket spans the jump.

@@ -8,6 +8,7 @@ import ./src/grid
 import ./src/grid_sum
 import ./src/input
 import ./src/layer
+import ./src/percentile
 import ./src/total
 
 // What you give.
@@ -19,6 +20,7 @@ pub type Grid = grid.Grid
 
 // What you get.
 pub type Total = total.Total
+pub type Percentile = percentile.Percentile
 pub type Figure = total.Figure
 pub type GridSum = grid_sum.GridSum
 pub type Rounded = grid_sum.Rounded

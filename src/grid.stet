@@ -37,3 +37,13 @@ internal fn Grid.position(self, amount: F64) -> F64 {
   position = amount / @step
   if position.is_near(position.round(), position * blur) { position.round() } else { position }
 }
+
+// The whole numbers of steps on either side of an amount.
+internal data Neighbors { down: Size, up: Size } where down <= up
+
+// Returns none if the amount is infinite, or too many steps away to count.
+internal fn Grid.neighbors(self, amount: F64) -> Neighbors? {
+  position = @position(amount)
+  down = try position.to_int(0, 1 << 53)
+  Neighbors { down, up: if F64(down) < position { down + 1 } else { down } }
+}

@@ -9,3 +9,7 @@ test "a grid that makes no sense is refused by name" {
 
 expect Grid { step: 0.1, points: 5 }.position(0.3) == 3.0
 expect Grid { step: 2.0, points: 5 }.position(15.0) == 7.5
+
+expect Grid { step: 2.0, points: 5 }.neighbors(15.0) == Neighbors { down: 7, up: 8 }
+expect Grid { step: 0.1, points: 5 }.neighbors(0.3) == Neighbors { down: 3, up: 3 }
+expect Grid { step: 1.0, points: 5 }.neighbors(1e30) is none

@@ -7,6 +7,7 @@ import ./compound { chances_of_total }
 import ./count { Count }
 import ./grid { Grid }
 import ./payment { Payment }
+import ./percentile { Steps }
 
 // Bounds on a number that isn't known exactly.
 internal data Bracket { lower: F64, upper: F64 } where lower <= upper
@@ -82,4 +83,20 @@ internal fn GridSum.chance_above(self, amount: F64) -> Bracket {
 // Past the grid, what's still known is that the sum is at least as large as its largest event.
 fn GridSum.chance_of_event_above(self, amount: F64) -> F64 {
   -@count.thinned(@payment.chance_above(amount)).ln_chance_of_none().expm1()
+}
+
+// Brackets the smallest amount that the sum is above with a chance of at most `share`.
+internal fn GridSum.steps_leaving(self, share: F64) -> Steps {
+  require 0.0 < share <= 1.0
+
+  claim result.lower <= @cells.size
+  claim every k in 0..result.lower { @cells[k].lower > share }
+  claim if result.upper is some(k) { k < @cells.size and @cells[k].upper < share }
+
+  // The upper bound is only missing when enough chance may be beyond the grid to hide it.
+  claim if result.upper is none { @beyond_grid() >= share }
+
+  // The second test is strict, because a tiny level rounds `share` to 1, which every cell meets.
+  lower = @cells.find_where(cell => cell.lower <= share) else @cells.size
+  Steps.new(lower, @cells.find_where(cell => cell.upper < share))
 }

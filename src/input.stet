@@ -28,3 +28,12 @@ internal fn check_finite(name: Str, value: F64) {
 
   if not value.is_finite() { fail BadInput { name, value, must_be: "finite" } }
 }
+
+// A level of 1 is refused because most totals have no largest value.
+internal fn check_level(level: F64) {
+  claim succeeds == (0.0 < level < 1.0)
+
+  if not (0.0 < level < 1.0) {
+    fail BadInput { name: "level", value: level, must_be: "above 0 and below 1" }
+  }
+}

@@ -4,9 +4,10 @@ import ./count { Count }
 import ./event_size { EventSize }
 import ./grid { Grid, blur }
 import ./grid_sum { Bracket, GridSum }
-import ./input { BadInput, check_finite }
+import ./input { BadInput, check_finite, check_level }
 import ./layer { Layer }
 import ./payment { Payment }
+import ./percentile { Percentile }
 
 // Sizes are independent of each other and of the count. Each event is paid under `per_event`, and
 // the sum of those payments is then paid under `yearly`.
@@ -52,6 +53,21 @@ pub fn Total.chance_above(self, amount: F64) -> Figure fails BadInput {
   if amount < 0.0 { return @figure(Bracket { lower: 1.0, upper: 1.0 }) }
   if amount * (1.0 + blur) >= @yearly.cap { return @figure(Bracket { lower: 0.0, upper: 0.0 }) }
   @figure(@before_yearly_limits.chance_above(@yearly.deductible + amount))
+}
+
+// The smallest amount that the total stays within with a chance of at least `level`, which is also
+// called the value at risk. For the 99.5th percentile, the level is 0.995.
+pub fn Total.percentile(self, level: F64) -> Percentile fails BadInput {
+  claim succeeds == (0.0 < level < 1.0)
+  claim if succeeds {
+    result.step == @grid().step and result.beyond_grid == @beyond_grid()
+  }
+
+  claim if succeeds and @beyond_grid() < 1.0 - level { result.upper is not none }
+
+  check_level(level)
+  steps = @before_yearly_limits.steps_leaving(1.0 - level).paid_under(@yearly, @grid())
+  Percentile.new(steps, @grid().step, @beyond_grid())
 }
 
 fn Total.figure(self, bracket: Bracket) -> Figure {

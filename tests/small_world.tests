@@ -73,3 +73,13 @@ pub fn World.totals(self) -> List<F64> {
 }
 
 pub fn chance_above(chances: [F64], amount: Int) -> F64 { chances[min(amount + 1, 121)..].sum() }
+
+pub fn percentile(chances: [F64], level: F64) -> Int {
+  var reached = 0.0
+  for amount, chance in chances {
+    reached += chance
+    if reached >= level { return amount }
+  }
+
+  panic("the chances add up to 1")
+}

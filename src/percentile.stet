@@ -1,0 +1,70 @@
+// Percentiles, which are kept as whole numbers of steps so that they can't drift off the grid.
+
+import ./grid { Grid }
+import ./layer { Layer }
+
+// The true percentile is from `lower` to `upper`. If the grid is too short to show an upper bound,
+// that's none. `beyond_grid` is the most that the chance of a sum past the grid's end can be.
+pub type Percentile {
+  pub readonly lower: F64,
+  pub readonly upper: F64?,
+  pub readonly step: F64,
+  pub readonly lower_steps: Size,
+  pub readonly upper_steps: Size?,
+  pub readonly beyond_grid: F64,
+}
+  // Both ends are whole multiples of the step.
+  claim @lower == F64(@lower_steps) * @step
+  claim if @upper_steps is some(steps) { @upper == F64(steps) * @step } else { @upper is none }
+
+  // The lower end never exceeds the upper.
+  claim if @upper_steps is some(steps) { @lower_steps <= steps }
+  claim if @upper is some(upper) { @lower <= upper }
+
+internal fn Percentile.new(steps: Steps, step: F64, beyond_grid: F64) -> Percentile {
+  require step > 0.0 and step.is_finite()
+
+  claim result.step == step and identical(result.beyond_grid, beyond_grid)
+  claim result.lower_steps == steps.lower and result.upper_steps == steps.upper
+
+  Percentile {
+    lower: F64(steps.lower) * step,
+    upper: steps.upper.map(upper => F64(upper) * step),
+    step,
+    lower_steps: steps.lower,
+    upper_steps: steps.upper,
+    beyond_grid,
+  }
+}
+
+// Bounds on an amount, in steps.
+internal type Steps { internal readonly lower: Size, internal readonly upper: Size? }
+  claim if @upper is some(upper) { @lower <= upper }
+
+internal fn Steps.new(lower: Size, upper: Size?) -> Steps {
+  proved require if upper is some(steps) { lower <= steps }
+
+  claim result.lower == lower and result.upper == upper
+
+  Steps { lower, upper }
+}
+
+// Bounds what a layer pays on the amount. Limits that are between grid points round outward.
+internal fn Steps.paid_under(self, layer: Layer, grid: Grid) -> Steps {
+  // Limits never raise a percentile, or lose its upper bound.
+  claim result.lower <= @lower
+  claim if @upper is some(before) { result.upper is some(after) and after <= before }
+
+  @less(layer.deductible, grid).capped(layer.cap, grid)
+}
+
+fn Steps.less(self, amount: F64, grid: Grid) -> Steps {
+  // An amount that's too far to count is more than anything on the grid.
+  off = grid.neighbors(amount) else return Steps { lower: 0, upper: @upper.map(_ => 0) }
+  Steps { lower: max(@lower - off.up, 0), upper: @upper.map(upper => max(upper - off.down, 0)) }
+}
+
+fn Steps.capped(self, amount: F64, grid: Grid) -> Steps {
+  cap = grid.neighbors(amount) else return self
+  Steps { lower: min(@lower, cap.down), upper: min(@upper else cap.up, cap.up) }
+}

@@ -1,8 +1,13 @@
 // The distribution of the size of one event. No size is negative.
 
 import math
-import ./gamma { gamma_split }
+import ./bracket { Bracket }
+import ./gamma { Split, gamma_split }
+import ./grid { blur }
 import ./input { BadInput, check_finite, check_not_negative, check_positive }
+
+// The share of its terms by which an area may be off. The functions behind it are far better.
+const area_error = 1e-9
 
 pub type EventSize { curve: Curve }
 
@@ -107,6 +112,91 @@ internal fn EventSize.chance_above(self, amount: F64) -> F64 {
     :weibull(shape, scale) => (-(amount / scale).pow(shape)).exp()
     :pareto(shape, scale, start) => (-shape * ln_growth(max(amount - start, 0.0), scale)).exp()
   }
+}
+
+// Brackets the area under `chance_above` between two amounts, of which `to` may be infinite. That
+// is the average part of an event that lies between them.
+internal fn EventSize.area(self, from: F64, to: F64) -> Bracket {
+  require 0.0 <= from <= to and from.is_finite()
+
+  area = match @curve {
+    :listed(entries) => listed_area(entries, from, to)
+    :uniform(low, high) => {
+      (left, right) = (from.clamp(low, high), to.clamp(low, high))
+      height = (@chance_above(left) + @chance_above(right)) / 2.0
+      (min(to, low) - min(from, low)) + (right - left) * height
+    }
+    :pareto(shape, scale, start) => {
+      curved = lomax_area(shape, scale, max(from - start, 0.0), max(to - start, 0.0))
+      (min(to, start) - min(from, start)) + curved
+    }
+    :gamma(shape, scale) => {
+      return @area_by_parts(from, to, shape * scale, x => gamma_split(shape + 1.0, x / scale))
+    }
+    :lognormal(mu, sigma) => {
+      return @area_by_parts(from, to, lognormal_mean(mu, sigma), x => {
+        z = (x.ln() - mu) / sigma - sigma
+        Split { below: normal_above(-z), above: normal_above(z) }
+      })
+    }
+    :weibull(shape, scale) => {
+      return @area_by_parts(from, to, weibull_mean(shape, scale), x => {
+        gamma_split(1.0 + 1.0 / shape, (x / scale).pow(shape))
+      })
+    }
+  }
+
+  // The caller's own rounding may have moved the ends a little.
+  Bracket.exactly(area).widened(area * area_error + 4.0 * blur * @rectangle(from))
+}
+
+// Integrates by parts. `split` divides the mean between the events below an amount and above it.
+fn EventSize.area_by_parts(
+  self,
+  from: F64,
+  to: F64,
+  mean: F64,
+  split: fn(F64) -> Split,
+) -> Bracket {
+  (left, right) = (split(from), split(to))
+
+  // Both pairs have the same difference, and the smaller pair loses fewer digits to it.
+  (more, less) = if right.below < left.above {
+    (right.below, left.below)
+  } else {
+    (left.above, right.above)
+  }
+
+  area = mean * (more - less) + (@rectangle(to) - @rectangle(from))
+  error = area_error * mean * more + area_error * max(@rectangle(from), @rectangle(to))
+  Bracket.exactly(max(area, 0.0)).widened(error)
+}
+
+// Returns an amount times the chance of a larger event. With a finite mean, that tends to 0.
+fn EventSize.rectangle(self, amount: F64) -> F64 {
+  if amount.is_finite() { amount * @chance_above(amount) } else { 0.0 }
+}
+
+fn listed_area(entries: [Entry], from: F64, to: F64) -> F64 {
+  var area = math.ExactSum.new(), left = from
+  for entry in entries {
+    right = entry.amount.clamp(from, to)
+    area.add((right - left) * entry.chance_from)
+    left = right
+  }
+
+  area.value()
+}
+
+// Against ln(1 + x / scale) the area grows or decays exponentially, so it's measured from its
+// higher end, where nothing overflows early.
+fn lomax_area(shape: F64, scale: F64, from: F64, to: F64) -> F64 {
+  length = ln_growth(to - from, scale + from)
+  if shape == 1.0 { return scale * length }
+
+  rate = 1.0 - shape
+  height = (scale.ln() + rate * ln_growth(if rate > 0.0 { to } else { from }, scale)).exp()
+  height * (-(-rate.abs() * length).expm1() / rate.abs())
 }
 
 fn lognormal_mean(mu: F64, sigma: F64) -> F64 { (mu + sigma * sigma / 2.0).exp() }

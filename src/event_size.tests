@@ -78,3 +78,36 @@ test "a size that makes no sense is refused by name" {
 test "a mean given in place of its logarithm is refused" {
   expect EventSize.lognormal(5000.0, 1.0) fails BadInput { name: "the mean size", .. }
 }
+
+test "an area lies between the sums of thin strips that are too low and too high" {
+  (from, to) = each((0.0, 1.0), (0.0, 40.0), (2.5, 7.0), (11.0, 35.0), (6.0, 6.0))
+  for size in curves() {
+    strip = (to - from) / 4000.0
+    heights = List.filled_by(4001, k => size.chance_above(from + F64(k) * strip))
+    area = size.area(from, to)
+    expect area.upper >= heights[1..].sum() * strip and area.lower <= heights[..4000].sum() * strip
+    expect area.upper - area.lower < 1e-7
+  }
+}
+
+test "the whole area is the mean" {
+  lognormal = (1.0 + 0.75 * 0.75 / 2.0).exp()
+  means = [6.5625, 7.0, 4.0, 3.6, 7.5, lognormal, 3.797470518171849, 5.0]
+  for i, size in curves() {
+    area = size.area(0.0, F64.infinity())
+    if i < means.size {
+      expect area.lower <= means[i] <= area.upper and area.upper - area.lower < 1e-7
+    } else {
+      expect area.lower == F64.infinity()
+    }
+  }
+}
+
+test "an area keeps its digits far out in a tail, and far below the mean" {
+  far = EventSize.exponential(1.0).area(100.0, F64.infinity())
+  expect far.lower <= (-100.0).exp() <= far.upper < far.lower * 1.000001
+
+  // The mean is e^200, and half of the events are below 1.
+  near = EventSize.lognormal(0.0, 20.0).area(0.0, 1.0)
+  expect 0.5 < near.lower and near.upper < min(near.lower * 1.000001, 0.53)
+}

@@ -3,14 +3,12 @@
 // Rounding every payment down gives a sum that's never above the true one, and rounding up gives
 // one that's never below it. Every bracket in the package comes from that pair.
 
+import ./bracket { Bracket }
 import ./compound { chances_of_total }
 import ./count { Count }
 import ./grid { Grid }
 import ./payment { Payment }
 import ./percentile { Steps }
-
-// Bounds on a number that isn't known exactly.
-internal data Bracket { lower: F64, upper: F64 } where lower <= upper
 
 // The distribution of the sum when every payment is rounded the same way.
 pub data Rounded {

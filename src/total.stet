@@ -1,9 +1,10 @@
 // The year's total after every limit, and the figures that can be read from it.
 
+import ./bracket { Bracket }
 import ./count { Count }
 import ./event_size { EventSize }
 import ./grid { Grid, blur }
-import ./grid_sum { Bracket, GridSum }
+import ./grid_sum { GridSum }
 import ./input { BadInput, check_finite, check_level }
 import ./layer { Layer }
 import ./payment { Payment }
@@ -50,8 +51,8 @@ pub fn Total.beyond_grid(self) -> F64 { @before_yearly_limits.beyond_grid() }
 // The chance that the total is more than `amount`.
 pub fn Total.chance_above(self, amount: F64) -> Figure fails BadInput {
   check_finite("amount", amount)
-  if amount < 0.0 { return @figure(Bracket { lower: 1.0, upper: 1.0 }) }
-  if amount * (1.0 + blur) >= @yearly.cap { return @figure(Bracket { lower: 0.0, upper: 0.0 }) }
+  if amount < 0.0 { return @figure(Bracket.exactly(1.0)) }
+  if amount * (1.0 + blur) >= @yearly.cap { return @figure(Bracket.exactly(0.0)) }
   @figure(@before_yearly_limits.chance_above(@yearly.deductible + amount))
 }
 

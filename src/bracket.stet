@@ -1,0 +1,10 @@
+// Bounds on a number that isn't known exactly.
+internal data Bracket { lower: F64, upper: F64 } where lower <= upper
+
+internal fn Bracket.exactly(value: F64) -> Bracket { Bracket { lower: value, upper: value } }
+
+// Allows for an error either way in a number that can't be negative.
+internal fn Bracket.widened(self, error: F64) -> Bracket {
+  if @lower == F64.infinity() { return self }
+  Bracket { lower: max(@lower - error, 0.0), upper: @upper + error }
+}

@@ -24,7 +24,7 @@
   Panjer's recursion can be numerically unstable there, and the answer is the same in exact terms.
 - Amounts that agree to about 15 digits count as equal, so 0.3 is on a grid whose step is 0.1. For a
   payment, those are digits of the loss before the deductible comes off.
-- Numbers that an F64 can't carry through the work are refused: a step under 1e-250, a grid whose
-  end overflows, and a gamma, lognormal or Weibull size whose mean overflows or underflows.
+- Numbers that an F64 can't carry through the work are refused: a step under 1e-250, a deductible or
+  a grid's length over 1e250, and a gamma, lognormal or Weibull size whose mean is out of range.
 - A level that ties with one of the total's jumps can't be settled in floating point, so its
   percentile's bracket spans the jump.

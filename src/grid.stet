@@ -1,6 +1,6 @@
 // The evenly spaced amounts that sizes are rounded to.
 
-import ./input { BadInput, check_finite }
+import ./input { BadInput, check_amount, check_finite }
 
 // Amounts that differ by no more than this share count as equal. Otherwise 0.3 would miss a grid
 // whose step is 0.1, since 3.0 * 0.1 is a little over 0.3.
@@ -29,7 +29,7 @@ internal fn Grid.check(self) {
     fail BadInput { name: "points", value: F64(@points), must_be: "at least 1" }
   }
 
-  check_finite("step * points", @amount(@points))
+  check_amount("step * points", @amount(@points))
 }
 
 // Returns an amount in steps. It's a whole number if the amount is on a grid point.

@@ -6,7 +6,8 @@
 import ./bracket { Bracket }
 import ./compound { chances_of_total }
 import ./count { Count }
-import ./grid { Grid }
+import ./grid { Grid, blur }
+import ./layer { Layer }
 import ./payment { Payment }
 import ./percentile { Steps }
 
@@ -32,6 +33,10 @@ pub type GridSum {
   // `cells[k]` brackets the chance that the true sum is above x, for any x from k up to k + 1
   // steps.
   cells: List<Bracket>,
+
+  // The cells stop at an edge, one step past the last point. This is the average amount by which
+  // the sum would pass that edge if no single payment could.
+  spill: Bracket,
 } where cells.size == grid.points and cells.size >= 1
 
 internal fn GridSum.new(count: Count, take payment: Payment, grid: Grid) -> GridSum {
@@ -51,6 +56,15 @@ internal fn GridSum.new(count: Count, take payment: Payment, grid: Grid) -> Grid
     cells.push(Bracket { lower: max(left_down - slack, 0.0), upper: min(left_up + slack, 1.0) })
   }
 
+  // The spill is what the cells leave unexplained of the mean. Their slack is taken back out.
+  mean_down = count.mean() * (grid.step * tails.down.sum())
+  mean_up = count.mean() * (grid.step * tails.up.sum())
+  margin = 2.0 * slack * grid.amount(grid.points)
+  spill = Bracket {
+    lower: max(mean_down * (1.0 - slack) - grid.step * cells.sum(cell => cell.lower) - margin, 0.0),
+    upper: mean_up * (1.0 + slack) - grid.step * cells.sum(cell => cell.upper) + margin,
+  }
+
   GridSum {
     rounded_down: Rounded { chances: down, beyond_grid: max(left_down, 0.0) },
     rounded_up: Rounded { chances: up, beyond_grid: max(left_up, 0.0) },
@@ -59,6 +73,7 @@ internal fn GridSum.new(count: Count, take payment: Payment, grid: Grid) -> Grid
     payment,
     slack,
     cells,
+    spill,
   }
 }
 
@@ -97,4 +112,82 @@ internal fn GridSum.steps_leaving(self, share: F64) -> Steps {
   // The second test is strict, because a tiny level rounds `share` to 1, which every cell meets.
   lower = @cells.find_where(cell => cell.lower <= share) else @cells.size
   Steps.new(lower, @cells.find_where(cell => cell.upper < share))
+}
+
+// Brackets a layer's average payment over the worst `share` of years, so a share of 1 gives its
+// expected cost. That's the area under min(chance above x / share, 1) across the layer, which
+// counts just the right part of an outcome that straddles the cut.
+internal fn GridSum.average_paid(self, layer: Layer, share: F64) -> Bracket {
+  require 0.0 < share <= 1.0, layer.deductible >= 0.0, layer.cap >= 0.0
+
+  claim result.upper <= layer.cap
+
+  edge = @grid.amount(@cells.size)
+  near = @average_on_grid(layer.deductible, min(layer.deductible + layer.cap, edge), share)
+  far_part = Layer { deductible: max(edge - layer.deductible, 0.0) }
+  far = @average_past_edge(max(layer.deductible, edge), far_part.pays(layer.cap), share)
+  Bracket {
+    lower: min(near.lower + far.lower, layer.cap),
+    upper: min(near.upper + far.upper, layer.cap),
+  }
+}
+
+fn GridSum.average_on_grid(self, from: F64, to: F64, share: F64) -> Bracket {
+  (start, end) = (from / @grid.step, to / @grid.step)
+  first = start.to_int(0, @cells.size - 1) else return Bracket.exactly(0.0)
+
+  var lower = 0.0, upper = 0.0
+  for k in first..@cells.size {
+    if F64(k) >= end { break }
+    width = max(min(end, F64(k + 1)) - max(start, F64(k)), 0.0)
+    lower += width * min(@cells[k].lower / share, 1.0)
+    upper += width * min(@cells[k].upper / share, 1.0)
+  }
+
+  // Rounding may have moved the layer's ends a little.
+  error = blur * to * min(@cells[first].upper / share, 1.0)
+  Bracket { lower: lower * @grid.step, upper: upper * @grid.step }.widened(error)
+}
+
+fn GridSum.average_past_edge(self, from: F64, width: F64, share: F64) -> Bracket {
+  if width == 0.0 { return Bracket.exactly(0.0) }
+
+  cost = @cost_past_edge(from, width)
+  Bracket { lower: cost.lower / max(share, @beyond_grid()), upper: min(cost.upper / share, width) }
+}
+
+// Brackets the expected cost of a layer that starts at the edge or past it.
+fn GridSum.cost_past_edge(self, from: F64, width: F64) -> Bracket {
+  edge = @grid.amount(@cells.size)
+
+  // What passes the edge is the spill, plus each payment's own excess over the edge.
+  excess = @excess_of_payments(edge, from + width)
+  most = @spill.upper + excess.upper - @least_cost(edge, from)
+  var least = @least_cost(from, from + width)
+  if width == F64.infinity() {
+    least = max(least, @spill.lower + excess.lower - (from - edge) * @beyond_grid())
+  }
+
+  Bracket { lower: least, upper: min(most, width * @beyond_grid()) }
+}
+
+// Brackets the yearly average of the payments' parts that lie between two amounts.
+fn GridSum.excess_of_payments(self, from: F64, to: F64) -> Bracket {
+  // With no events, even sizes whose mean is infinite cost nothing.
+  if @count.mean() == 0.0 { return Bracket.exactly(0.0) }
+
+  area = @payment.area(from, to)
+  Bracket { lower: @count.mean() * area.lower, upper: @count.mean() * area.upper }
+}
+
+// The least that the stretch between two amounts can cost, going by the year's largest event. The
+// chance that some event is above x falls no faster than the chance that a given one is. On a heavy
+// tail this is close to the truth, since there a bad year is nearly always one bad event.
+fn GridSum.least_cost(self, from: F64, to: F64) -> F64 {
+  one = @payment.chance_above(from)
+  any_one = @chance_of_event_above(from)
+
+  // A subnormal chance has too few digits to divide.
+  if min(one, any_one) < F64.smallest_normal() { return 0.0 }
+  any_one / one * @payment.area(from, to).lower
 }

@@ -1,5 +1,8 @@
 // Checks on the numbers that callers pass in. Each one refuses NaN and the infinities.
 
+// Deductibles and the grid's end get added together, and this leaves them room not to overflow.
+internal const largest_amount = 1e250
+
 // Says which number was refused, and why.
 pub data BadInput { name: Text, value: F64, must_be: Text }
 
@@ -20,6 +23,14 @@ internal fn check_not_negative(name: Str, value: F64) {
 
   if not (value.is_finite() and value >= 0.0) {
     fail BadInput { name, value, must_be: "finite and at least 0" }
+  }
+}
+
+internal fn check_amount(name: Str, value: F64) {
+  claim succeeds == (0.0 <= value <= largest_amount)
+
+  if not (0.0 <= value <= largest_amount) {
+    fail BadInput { name, value, must_be: "from 0 to {largest_amount}" }
   }
 }
 

@@ -4,6 +4,12 @@ test "the deductible comes off before the cap applies" {
   expect Layer {}.pays(1e300) == 1e300
 }
 
+test "two layers in a row are one layer" (first: (u8, u8), second: (u8, u8), loss: u8) {
+  inner = Layer { deductible: F64(first.0), cap: each(F64(first.1), F64.infinity()) }
+  outer = Layer { deductible: F64(second.0), cap: each(F64(second.1), F64.infinity()) }
+  expect inner.then(outer).pays(F64(loss) * 3.0) == outer.pays(inner.pays(F64(loss) * 3.0))
+}
+
 test "a layer that makes no sense is refused by name" {
   deductible = each(-1.0, F64.nan(), F64.infinity())
   expect Layer { deductible }.check("yearly") fails BadInput { name: "yearly.deductible", .. }

@@ -1,5 +1,6 @@
 // What one event costs after its own deductible and cap, and that cost laid on a grid.
 
+import ./bracket { Bracket }
 import ./event_size { EventSize }
 import ./grid { Grid, blur }
 import ./layer { Layer }
@@ -29,6 +30,12 @@ internal fn Payment.chance_above(self, amount: F64) -> F64 { @chance_past(amount
 
 // The amount has to be above 0.
 internal fn Payment.chance_at_least(self, amount: F64) -> F64 { @chance_past(amount, 1.0 - blur) }
+
+// Brackets the average part of a payment that lies between two amounts.
+internal fn Payment.area(self, from: F64, to: F64) -> Bracket {
+  if from >= @limits.cap { return Bracket.exactly(0.0) }
+  @size.area(@limits.deductible + from, @limits.deductible + min(to, @limits.cap))
+}
 
 fn Payment.chance_past(self, amount: F64, nudge: F64) -> F64 {
   if amount * nudge >= @limits.cap { return 0.0 }

@@ -5,7 +5,7 @@ import ./count { Count }
 import ./event_size { EventSize }
 import ./grid { Grid, blur }
 import ./grid_sum { GridSum }
-import ./input { BadInput, check_finite, check_level }
+import ./input { BadInput, check_finite, check_level, largest_amount }
 import ./layer { Layer }
 import ./payment { Payment }
 import ./percentile { Percentile }
@@ -69,6 +69,29 @@ pub fn Total.percentile(self, level: F64) -> Percentile fails BadInput {
   check_level(level)
   steps = @before_yearly_limits.steps_leaving(1.0 - level).paid_under(@yearly, @grid())
   Percentile.new(steps, @grid().step, @beyond_grid())
+}
+
+// The average total over the worst outcomes, which are the last `1 - level` of them. It's also
+// called the tail value at risk, or expected shortfall.
+pub fn Total.average_of_worst(self, level: F64) -> Figure fails BadInput {
+  claim succeeds == (0.0 < level < 1.0)
+  claim if succeeds {
+    result.upper <= @yearly.cap and result.beyond_grid == @beyond_grid()
+  }
+
+  check_level(level)
+  @figure(@before_yearly_limits.average_paid(@yearly, 1.0 - level))
+}
+
+// What a layer of cover on the total pays in an average year. `Layer {}` gives the total's mean.
+pub fn Total.expected_cost(self, layer: Layer) -> Figure fails BadInput {
+  claim succeeds == (0.0 <= layer.deductible <= largest_amount and layer.cap >= 0.0)
+  claim if succeeds {
+    result.upper <= layer.cap and result.beyond_grid == @beyond_grid()
+  }
+
+  layer.check("layer")
+  @figure(@before_yearly_limits.average_paid(@yearly.then(layer), 1.0))
 }
 
 fn Total.figure(self, bracket: Bracket) -> Figure {

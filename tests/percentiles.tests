@@ -57,7 +57,7 @@ test "a yearly cap bounds a percentile that's past the end of the grid" {
 
 test "yearly limits that are vastly larger than the grid" {
   grid = Grid { step: 1.0, points: 300 }
-  never_paid = Model { ..geometric(), yearly: Layer { deductible: 1e300 } }.total(grid)
+  never_paid = Model { ..geometric(), yearly: Layer { deductible: 1e250 } }.total(grid)
   expect never_paid.percentile(0.99).upper == 0.0
   never_capped = Model { ..geometric(), yearly: Layer { cap: 1e300 } }.total(grid)
   expect never_capped.percentile(0.99).upper == geometric().total(grid).percentile(0.99).upper

@@ -83,3 +83,20 @@ pub fn percentile(chances: [F64], level: F64) -> Int {
 
   panic("the chances add up to 1")
 }
+
+// Takes outcomes from the worst down, until they make up this share of all years.
+pub fn average_of_worst(chances: [F64], share: F64) -> F64 {
+  var left = share, sum = 0.0
+  for amount, chance in reverse chances {
+    sum += F64(amount) * min(chance, left)
+    left -= min(chance, left)
+  }
+
+  sum / share
+}
+
+pub fn expected_cost(chances: [F64], cover: Limits?) -> F64 {
+  var cost = 0.0
+  for amount, chance in chances { cost += chance * F64(paid(cover, amount)) }
+  cost
+}

@@ -28,3 +28,4 @@
   a grid's length over 1e250, and a gamma, lognormal or Weibull size whose mean is out of range.
 - A level that ties with one of the total's jumps can't be settled in floating point, so its
   percentile's bracket spans the jump.
+- When a halved grid no longer holds the percentile, `refine` returns the last grid that did.

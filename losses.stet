@@ -4,11 +4,13 @@ pub module
 
 import ./src/count
 import ./src/event_size
+import ./src/goal as goals
 import ./src/grid
 import ./src/grid_sum
 import ./src/input
 import ./src/layer
 import ./src/percentile
+import ./src/refining
 import ./src/total
 
 // What you give.
@@ -17,11 +19,18 @@ pub type Count = count.Count
 pub type EventSize = event_size.EventSize
 pub type Layer = layer.Layer
 pub type Grid = grid.Grid
+pub type Goal = goals.Goal
 
 // What you get.
+pub type Refined = refining.Refined
+pub type Outcome = refining.Outcome
 pub type Total = total.Total
 pub type Percentile = percentile.Percentile
 pub type Figure = total.Figure
 pub type GridSum = grid_sum.GridSum
 pub type Rounded = grid_sum.Rounded
 pub type BadInput = input.BadInput
+
+// Works out a model's total, halving the grid's step until the goal's percentile is bracketed
+// narrowly enough or the size limit is reached. To choose the grid yourself, call `Model.total`.
+pub fn refine(model: Model, goal: Goal) -> Refined fails BadInput { refining.refine(model, goal) }

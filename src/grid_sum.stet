@@ -191,3 +191,6 @@ fn GridSum.least_cost(self, from: F64, to: F64) -> F64 {
   if min(one, any_one) < F64.smallest_normal() { return 0.0 }
   any_one / one * @payment.area(from, to).lower
 }
+
+// Whether floating-point error alone is enough to hide where this share of the outcomes begins.
+internal fn GridSum.is_lost_in_rounding(self, share: F64) -> Bool { share <= 2.0 * @slack }

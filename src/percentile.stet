@@ -64,7 +64,7 @@ fn Steps.less(self, amount: F64, grid: Grid) -> Steps {
   Steps { lower: max(@lower - off.up, 0), upper: @upper.map(upper => max(upper - off.down, 0)) }
 }
 
-fn Steps.capped(self, amount: F64, grid: Grid) -> Steps {
+internal fn Steps.capped(self, amount: F64, grid: Grid) -> Steps {
   cap = grid.neighbors(amount) else return self
   Steps { lower: min(@lower, cap.down), upper: min(@upper else cap.up, cap.up) }
 }

@@ -8,7 +8,7 @@ import ./grid_sum { GridSum }
 import ./input { BadInput, check_finite, check_level, largest_amount }
 import ./layer { Layer }
 import ./payment { Payment }
-import ./percentile { Percentile }
+import ./percentile { Percentile, Steps }
 
 // Sizes are independent of each other and of the count. Each event is paid under `per_event`, and
 // the sum of those payments is then paid under `yearly`.
@@ -92,6 +92,18 @@ pub fn Total.expected_cost(self, layer: Layer) -> Figure fails BadInput {
 
   layer.check("layer")
   @figure(@before_yearly_limits.average_paid(@yearly.then(layer), 1.0))
+}
+
+// Bounds how many steps a grid needs to settle this percentile: as far as the sum's own percentile,
+// or to where the yearly cap is used up. There's no upper bound unless this grid goes that far.
+internal fn Total.steps_needed(self, level: F64) -> Steps {
+  steps = @before_yearly_limits.steps_leaving(1.0 - level)
+  used_up = @yearly.deductible + @yearly.cap
+  if used_up <= @grid().end() { steps.capped(used_up, @grid()) } else { steps }
+}
+
+internal fn Total.is_too_close_to_one(self, level: F64) -> Bool {
+  @before_yearly_limits.is_lost_in_rounding(1.0 - level)
 }
 
 fn Total.figure(self, bracket: Bracket) -> Figure {

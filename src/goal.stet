@@ -1,0 +1,42 @@
+// What a caller asks of a percentile's bracket.
+
+import ./input { BadInput, check_amount, check_level, check_not_negative }
+import ./percentile { Percentile }
+
+pub data Goal {
+  // The percentile to narrow, as in 0.995.
+  level: F64,
+
+  // The bracket is narrow enough when its width is within this share of its lower end, or within
+  // this amount.
+  relative_width: F64 = 0.01,
+  absolute_width: F64 = 0.0,
+
+  // The size limit. On a heavy tail, the time grows with the square of the points.
+  max_points: Int = 65_536,
+
+  // An amount that the grid has to reach, before yearly limits. Give the top of the highest layer
+  // that you'll price, since brackets are wider past the grid's end.
+  reach: F64 = 0.0,
+
+  // The step to start halving from. By default it's a power of ten that suits the model.
+  first_step: F64? = none,
+}
+
+internal fn Goal.check(self) {
+  claim if succeeds { 0.0 < @level < 1.0 and @max_points >= 2 }
+
+  check_level(@level)
+  check_not_negative("relative_width", @relative_width)
+  check_not_negative("absolute_width", @absolute_width)
+  check_amount("reach", @reach)
+  if @max_points < 2 {
+    fail BadInput { name: "max_points", value: F64(@max_points), must_be: "at least 2" }
+  }
+}
+
+internal fn Goal.is_met_by(self, percentile: Percentile) -> Bool {
+  upper = percentile.upper else return false
+  width = upper - percentile.lower
+  width <= @absolute_width or width <= @relative_width * percentile.lower
+}

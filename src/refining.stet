@@ -1,0 +1,157 @@
+// Chooses a grid, and halves its step until a percentile's bracket is narrow enough.
+
+import ./goal { Goal }
+import ./grid { Grid, smallest_step }
+import ./input { BadInput, largest_amount }
+import ./payment { Payment }
+import ./percentile { Percentile }
+import ./total { Model, Total }
+
+// A grid this short takes well under a millisecond, so there's no gain in a shorter one.
+const fewest_points = 1024
+
+// Why the halving stopped. The brackets hold in every case.
+pub type Outcome =
+  | narrow_enough
+
+  // A finer grid would need more than `max_points`.
+  | size_limit
+
+  // An F64 can't go further: the level is too close to 1, or the step too close to 0.
+  | precision_limit
+
+// The total on the finest grid that was of use, and the goal's percentile on that grid.
+pub data Refined { total: Total, percentile: Percentile, outcome: Outcome }
+
+pub fn refine(model: Model, goal: Goal) -> Refined fails BadInput {
+  claim if succeeds { result.total.grid().points <= goal.max_points }
+  claim if succeeds { result.percentile.step == result.total.grid().step }
+  claim if succeeds {
+    (result.outcome is :narrow_enough)
+      == (result.percentile.upper is some(upper)
+        and (upper - result.percentile.lower <= goal.absolute_width
+          or upper - result.percentile.lower <= goal.relative_width * result.percentile.lower))
+  }
+
+  model.check()
+  goal.check()
+  var total = first_total(model, goal)
+  loop {
+    invariant total.grid().points <= goal.max_points
+
+    percentile = total.percentile(goal.level)
+    if goal.is_met_by(percentile) {
+      return Refined { total, percentile, outcome: :narrow_enough }
+    }
+
+    match halve(model, goal, total) {
+      :finer(finer) => total = finer
+      :stopped(outcome) => return Refined { total, percentile, outcome }
+    }
+  }
+}
+
+type Halving = finer(Total) | stopped(Outcome)
+
+fn halve(model: Model, goal: Goal, total: Total) -> Halving {
+  claim if succeeds and result is :finer(finer) {
+    finer.grid().step == total.grid().step / 2.0 and finer.grid().points <= goal.max_points
+  }
+
+  claim if succeeds { result is not :stopped(:narrow_enough) }
+
+  needed = total.steps_needed(goal.level)
+  most_needed = needed.upper else return :stopped(limit_met(total, goal))
+  step = total.grid().step / 2.0
+  if step < smallest_step { return :stopped(:precision_limit) }
+  to_reach = points_to_reach(goal, step) else return :stopped(:size_limit)
+  if 2 * needed.lower > goal.max_points { return :stopped(:size_limit) }
+
+  // The grid goes twice as far as the percentile if it can, for the figures that are further out.
+  finer = lengthened(model, goal, step, max(4 * most_needed + 1, to_reach))
+  if holds_percentile(finer, goal) { :finer(finer) } else { :stopped(limit_met(finer, goal)) }
+}
+
+fn first_total(model: Model, goal: Goal) -> Total {
+  claim if succeeds { result.grid().points <= goal.max_points }
+
+  // Every payment rounds up to at least one step, so there have to be more points than payments.
+  payment = model.payment()
+  payments = model.count.mean() * payment.chance_above(0.0)
+  points = (F64(fewest_points) + 4.0 * payments).to_int_clamped(2, goal.max_points)
+
+  if goal.first_step is some(step) {
+    Grid { step, points: 1 }.check()
+    to_reach = points_to_reach(goal, step) else fail BadInput {
+      name: "reach",
+      value: goal.reach,
+      must_be: "within max_points of first_step",
+    }
+
+    return lengthened(model, goal, step, max(points, to_reach))
+  }
+
+  // This guess at a bad year only affects how soon the search ends.
+  large = large_payment(payment, (1.0 - goal.level) / 4.0 / max(payments, 1.0))
+  bad_year = large + model.count.mean() * payment.area(0.0, large).upper
+  length = max(2.0 * min(bad_year, model.yearly.deductible + model.yearly.cap), goal.reach)
+  var step = if length == 0.0 { 1.0 } else { power_of_ten_from(length / F64(points - 1)) }
+  loop {
+    total = lengthened(model, goal, step, points)
+
+    // Once nearly every payment rounds up to a single step, a larger step saves no points.
+    if holds_percentile(total, goal) or total.is_too_close_to_one(goal.level) or step >= large {
+      return total
+    }
+
+    step *= 10.0
+  }
+}
+
+// Works out the total, doubling the points until it holds the percentile or meets a limit.
+fn lengthened(model: Model, goal: Goal, step: F64, least_points: Int) -> Total {
+  claim if succeeds {
+    result.grid().step == step and result.grid().points <= goal.max_points
+  }
+
+  var points = min(max(least_points, fewest_points), goal.max_points)
+  loop {
+    invariant points <= goal.max_points
+
+    total = model.total(Grid { step, points })
+    if holds_percentile(total, goal) or total.is_too_close_to_one(goal.level) { return total }
+    if points == goal.max_points { return total }
+    points = min(2 * points, goal.max_points)
+  }
+}
+
+fn holds_percentile(total: Total, goal: Goal) -> Bool {
+  total.steps_needed(goal.level).upper is not none
+}
+
+// Says why a total that has been lengthened still doesn't hold the percentile.
+fn limit_met(total: Total, goal: Goal) -> Outcome {
+  if total.is_too_close_to_one(goal.level) { :precision_limit } else { :size_limit }
+}
+
+// Returns none if that would be more than the size limit.
+fn points_to_reach(goal: Goal, step: F64) -> Int? {
+  steps = (try Grid { step, points: goal.max_points }.neighbors(goal.reach)).up
+  if steps < goal.max_points { steps + 1 } else { none }
+}
+
+// Returns about the smallest amount that only this share of the payments above 0 exceed.
+fn large_payment(payment: Payment, share: F64) -> F64 {
+  if payment.chance_above(0.0) == 0.0 { return 0.0 }
+
+  rare = share * payment.chance_above(0.0)
+  var amount = 1.0
+  while amount < largest_amount and payment.chance_above(amount) > rare { amount *= 2.0 }
+  while amount > smallest_step and payment.chance_above(amount / 2.0) <= rare { amount /= 2.0 }
+  amount
+}
+
+// Returns the first power of ten that's at least this, among those that a step can be.
+fn power_of_ten_from(amount: F64) -> F64 {
+  F64.from_decimal(1, amount.log10().ceil().to_int_clamped(-250, 250))
+}

@@ -1,0 +1,107 @@
+import losses { BadInput, Count, EventSize, Goal, Grid, Layer, Model, refine }
+import ./small_world { World, percentile }
+
+// The tail is 0.8 exp(-x / 50), so the 99th percentile is 50 ln 80.
+fn geometric() -> Model {
+  Model { count: Count.negative_binomial(4.0, 1.0), size: EventSize.exponential(10.0) }
+}
+
+// On this model the bracket is about 19 steps wide.
+test "halving stops at the first step that's narrow enough" {
+  (goal, step) = each(
+    (Goal { level: 0.99, first_step: 64.0, relative_width: 0.05 }, 0.5),
+    (Goal { level: 0.99, first_step: 64.0, relative_width: 0.0, absolute_width: 19.0 }, 1.0),
+    (Goal { level: 0.99, first_step: 64.0, relative_width: 0.0, absolute_width: 18.9 }, 0.5),
+    (Goal { level: 0.99, relative_width: 0.03 }, 0.25),
+  )
+
+  refined = refine(geometric(), goal)
+  expect refined.outcome == :narrow_enough and refined.percentile.step == step
+  expect refined.percentile.lower <= 50.0 * 80.0.ln() <= (refined.percentile.upper else 0.0)
+}
+
+// At a step of 0.5 the upper end is 448 steps, which takes 449 points.
+test "halving stops at the finest step that fits the size limit" {
+  (max_points, step) = each((448, 1.0), (449, 0.5), (800, 0.5))
+  refined = refine(geometric(), Goal { level: 0.99, max_points, first_step: 64.0 })
+  expect refined.outcome == :size_limit and refined.percentile.step == step
+  expect refined.percentile.upper is not none
+}
+
+test "a refined percentile is right, and as narrow as it's said to be" (world: World) {
+  level = each(0.3, 0.5, 0.999)
+  max_points = world.points + 1
+  refined = refine(world.model(), Goal { level, relative_width: 0.1, max_points })
+  (lower, upper) = (refined.percentile.lower, refined.percentile.upper else F64.infinity())
+  expect lower <= F64(percentile(world.totals(), level)) <= upper
+  expect refined.outcome == if upper - lower <= 0.1 * lower { :narrow_enough } else { :size_limit }
+  expect refined.total.grid().points <= max_points
+  expect refined.percentile == refined.total.percentile(level)
+  if max_points > 5 { expect upper.is_finite() }
+}
+
+test "the first step suits sizes of any scale" {
+  scale = each(1e-200, 1e-3, 7e8, 1e200)
+  model = Model { ..geometric(), size: EventSize.exponential(10.0 * scale) }
+  refined = refine(model, Goal { level: 0.99, relative_width: 0.1 })
+  expect refined.outcome == :narrow_enough and refined.total.grid().points < 2000
+  expect refined.percentile.lower <= 50.0 * 80.0.ln() * scale <= (refined.percentile.upper else 0.0)
+}
+
+test "a count that's far more spread out than its mean suggests is still found" {
+  model = Model { count: Count.negative_binomial(1.0, 0.01), size: EventSize.fixed(250.0) }
+  refined = refine(model, Goal { level: 0.999, max_points: 300 })
+  expect refined.percentile.upper is not none
+}
+
+test "the grid reaches as far as it's asked to" {
+  goal = Goal { level: 0.99, reach: 1500.0, max_points: 2000, first_step: each(none, some(8.0)) }
+  refined = refine(geometric(), goal)
+  expect refined.total.grid().end() >= 1500.0 and refined.total.grid().step < 1.5
+  expect refined.outcome == :size_limit
+}
+
+test "more events than points is the size limit, with no upper bound" {
+  model = Model { count: Count.poisson(1e6), size: EventSize.exponential(1.0) }
+  refined = refine(model, Goal { level: 0.99, max_points: 500 })
+  expect refined.outcome == :size_limit and refined.percentile.upper is none
+  expect refined.percentile.beyond_grid == 1.0
+
+  // A yearly cap that's sure to be used up settles it anyway.
+  capped = Model { ..model, yearly: Layer { deductible: 5.0, cap: 100.0 } }
+  expect refine(capped, Goal { level: 0.99, max_points: 500 }).percentile.lower == 100.0
+}
+
+test "a level too close to 1 is the precision limit" {
+  refined = refine(geometric(), Goal { level: 1.0 - 1e-15 })
+  expect refined.outcome == :precision_limit and refined.percentile.upper is none
+}
+
+test "a total that's nearly always 0 has a percentile of 0" {
+  model = each(
+    Model { ..geometric(), count: Count.poisson(0.0) },
+    Model { ..geometric(), count: Count.poisson(0.001) },
+    Model { ..geometric(), size: EventSize.fixed(0.0) },
+    Model { ..geometric(), per_event: Layer { cap: 0.0 } },
+    Model { ..geometric(), yearly: Layer { cap: 0.0 } },
+    Model { ..geometric(), yearly: Layer { deductible: 1e9 } },
+  )
+
+  refined = refine(model, Goal { level: 0.99 })
+  expect refined.outcome == :narrow_enough and refined.percentile.upper == 0.0
+}
+
+test "a goal that makes no sense is refused by name" {
+  fine = Goal { level: 0.99 }
+  for (goal, name) in [
+    (Goal { level: 99.0 }, "level"),
+    (Goal { ..fine, relative_width: -0.1 }, "relative_width"),
+    (Goal { ..fine, absolute_width: F64.nan() }, "absolute_width"),
+    (Goal { ..fine, max_points: 1 }, "max_points"),
+    (Goal { ..fine, reach: F64.infinity() }, "reach"),
+    (Goal { ..fine, reach: 1e9, first_step: 1.0 }, "reach"),
+    (Goal { ..fine, first_step: 0.0 }, "step"),
+  ] {
+    expect refine(geometric(), goal) fails BadInput(problem) and problem.name == name
+  }
+}

@@ -25,7 +25,8 @@
 - Amounts that agree to about 15 digits count as equal, so 0.3 is on a grid whose step is 0.1. For a
   payment, those are digits of the loss before the deductible comes off.
 - Numbers that an F64 can't carry through the work are refused: a step under 1e-250, a deductible or
-  a grid's length over 1e250, and a gamma, lognormal or Weibull size whose mean is out of range.
+  a grid's length over 1e250, a size's shape outside that range, and a gamma, lognormal or Weibull
+  size whose mean overflows or underflows.
 - A level that ties with one of the total's jumps can't be settled in floating point, so its
   percentile's bracket spans the jump.
 - When a halved grid no longer holds the percentile, `refine` returns the last grid that did.

@@ -71,7 +71,10 @@ internal fn Count.thinned(self, kept: F64) -> Count {
 internal fn Count.ln_chance_of_none(self) -> F64 {
   match @family {
     :poisson(mean) => -mean
-    :negative_binomial(mean, shape) => -shape * (mean / shape).log1p()
+    :negative_binomial(mean, shape) => {
+      // A vast shape is a Poisson count, and the ratio may have underflowed.
+      if mean / shape < F64.epsilon() { -mean } else { -shape * (mean / shape).log1p() }
+    }
     :binomial(0, _) => 0.0
     :binomial(trials, chance) => F64(trials) * (-chance).log1p()
   }

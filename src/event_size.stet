@@ -63,7 +63,7 @@ pub fn EventSize.exponential(mean: F64) -> EventSize fails BadInput {
 
 // The mean is shape × scale. A larger shape gathers the sizes more closely around it.
 pub fn EventSize.gamma(shape: F64, scale: F64) -> EventSize fails BadInput {
-  check_positive("shape", shape)
+  check_shape(shape)
   check_positive("scale", scale)
   check_positive("the mean size", shape * scale)
   EventSize { curve: :gamma(shape, scale) }
@@ -79,7 +79,7 @@ pub fn EventSize.lognormal(mu: F64, sigma: F64) -> EventSize fails BadInput {
 
 // The chance of a size above x is exp(-(x / scale)^shape).
 pub fn EventSize.weibull(shape: F64, scale: F64) -> EventSize fails BadInput {
-  check_positive("shape", shape)
+  check_shape(shape)
   check_positive("scale", scale)
   check_positive("the mean size", weibull_mean(shape, scale))
   EventSize { curve: :weibull(shape, scale) }
@@ -87,16 +87,23 @@ pub fn EventSize.weibull(shape: F64, scale: F64) -> EventSize fails BadInput {
 
 // The chance of a size above x is (minimum / x)^shape. A shape of 1 or less has an infinite mean.
 pub fn EventSize.pareto(shape: F64, minimum: F64) -> EventSize fails BadInput {
-  check_positive("shape", shape)
+  check_shape(shape)
   check_positive("minimum", minimum)
   EventSize { curve: :pareto(shape, minimum, minimum) }
 }
 
 // The Pareto curve that starts at 0. The chance of a size above x is (scale / (scale + x))^shape.
 pub fn EventSize.lomax(shape: F64, scale: F64) -> EventSize fails BadInput {
-  check_positive("shape", shape)
+  check_shape(shape)
   check_positive("scale", scale)
   EventSize { curve: :pareto(shape, scale, 0.0) }
+}
+
+// A shape multiplies and divides numbers of any size, which needs room at both ends of an F64.
+fn check_shape(shape: F64) {
+  if not (1e-250 <= shape <= 1e250) {
+    fail BadInput { name: "shape", value: shape, must_be: "from 1e-250 to 1e+250" }
+  }
 }
 
 // Returns the chance that an event is larger than `amount`, which isn't negative.
@@ -107,9 +114,9 @@ internal fn EventSize.chance_above(self, amount: F64) -> F64 {
       if next < entries.size { entries[next].chance_from } else { 0.0 }
     }
     :uniform(low, high) => ((high - amount) / (high - low)).clamp(0.0, 1.0)
-    :gamma(shape, scale) => gamma_split(shape, amount / scale).above
+    :gamma(shape, scale) => gamma_above(shape, scale, amount)
     :lognormal(mu, sigma) => normal_above((amount.ln() - mu) / sigma)
-    :weibull(shape, scale) => (-(amount / scale).pow(shape)).exp()
+    :weibull(shape, scale) => (-ratio_to_power(amount, scale, shape)).exp()
     :pareto(shape, scale, start) => (-shape * ln_growth(max(amount - start, 0.0), scale)).exp()
   }
 }
@@ -141,7 +148,7 @@ internal fn EventSize.area(self, from: F64, to: F64) -> Bracket {
     }
     :weibull(shape, scale) => {
       return @area_by_parts(from, to, weibull_mean(shape, scale), x => {
-        gamma_split(1.0 + 1.0 / shape, (x / scale).pow(shape))
+        gamma_split(1.0 + 1.0 / shape, ratio_to_power(x, scale, shape))
       })
     }
   }
@@ -189,14 +196,37 @@ fn listed_area(entries: [Entry], from: F64, to: F64) -> F64 {
 }
 
 // Against ln(1 + x / scale) the area grows or decays exponentially, so it's measured from its
-// higher end, where nothing overflows early.
+// higher end, and in logarithms, where nothing overflows early.
 fn lomax_area(shape: F64, scale: F64, from: F64, to: F64) -> F64 {
   length = ln_growth(to - from, scale + from)
+
+  // Over a stretch this short the tail is level, and `length` may have underflowed.
+  if length * max(shape, 1.0) < F64.epsilon() {
+    return (to - from) * (-shape * ln_growth(from, scale)).exp()
+  }
+
   if shape == 1.0 { return scale * length }
 
   rate = 1.0 - shape
-  height = (scale.ln() + rate * ln_growth(if rate > 0.0 { to } else { from }, scale)).exp()
-  height * (-(-rate.abs() * length).expm1() / rate.abs())
+  ln_height = scale.ln() + rate * ln_growth(if rate > 0.0 { to } else { from }, scale)
+  (ln_height + (-(-rate.abs() * length).expm1()).ln() - rate.abs().ln()).exp()
+}
+
+// A small shape has much of its chance at amounts so low that `amount / scale` underflows. The
+// chance below them is proportional to amount^shape.
+fn gamma_above(shape: F64, scale: F64, amount: F64) -> F64 {
+  least = F64.smallest_normal()
+  if amount == 0.0 or amount / scale >= least { return gamma_split(shape, amount / scale).above }
+
+  split = gamma_split(shape, least)
+  split.above - split.below * (shape * (amount.ln() - scale.ln() - least.ln())).expm1()
+}
+
+// Returns (amount / scale)^power, even if the ratio is out of range.
+fn ratio_to_power(amount: F64, scale: F64, power: F64) -> F64 {
+  ratio = amount / scale
+  if F64.smallest_normal() <= ratio <= F64.max_value() { return ratio.pow(power) }
+  (power * (amount.ln() - scale.ln())).exp()
 }
 
 fn lognormal_mean(mu: F64, sigma: F64) -> F64 { (mu + sigma * sigma / 2.0).exp() }

@@ -75,6 +75,11 @@ test "a size that makes no sense is refused by name" {
   expect EventSize.lomax(1.0, bad) fails BadInput { name: "scale", .. }
 }
 
+test "a shape at either end of an F64 is refused" {
+  expect EventSize.gamma(5e-324, 1.7e308) fails BadInput { name: "shape", .. }
+  expect EventSize.lomax(1.7e308, 1.7e308) fails BadInput { name: "shape", .. }
+}
+
 test "a mean given in place of its logarithm is refused" {
   expect EventSize.lognormal(5000.0, 1.0) fails BadInput { name: "the mean size", .. }
 }

@@ -23,7 +23,7 @@ internal fn gamma_split(shape: F64, x: F64) -> Split {
   }
 
   below = below_by_series(shape, x)
-  if shape >= 1.0 { return Split.of_below(below) }
+  if shape >= 1.0 or below < 0.5 { return Split.of_below(below) }
 
   // Nearly all of a small shape's chance is next to 0, so even here the upper side may be tiny.
   Split { below, above: above_by_fraction(shape, 1.0) + chance_up_to_one(shape, x) }

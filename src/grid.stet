@@ -45,5 +45,8 @@ internal data Neighbors { down: Size, up: Size } where down <= up
 internal fn Grid.neighbors(self, amount: F64) -> Neighbors? {
   position = @position(amount)
   down = try position.to_int(0, 1 << 53)
-  Neighbors { down, up: if F64(down) < position { down + 1 } else { down } }
+
+  // A tiny amount's position may have underflowed to 0.
+  is_on_point = if down == 0 { amount == 0.0 } else { F64(down) == position }
+  Neighbors { down, up: if is_on_point { down } else { down + 1 } }
 }

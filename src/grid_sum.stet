@@ -57,8 +57,8 @@ internal fn GridSum.new(count: Count, take payment: Payment, grid: Grid) -> Grid
   }
 
   // The spill is what the cells leave unexplained of the mean. Their slack is taken back out.
-  mean_down = count.mean() * (grid.step * tails.down.sum())
-  mean_up = count.mean() * (grid.step * tails.up.sum())
+  mean_down = mean_on_grid(count, tails.down, grid)
+  mean_up = mean_on_grid(count, tails.up, grid)
   margin = 2.0 * slack * grid.amount(grid.points)
   spill = Bracket {
     lower: max(mean_down * (1.0 - slack) - grid.step * cells.sum(cell => cell.lower) - margin, 0.0),
@@ -75,6 +75,12 @@ internal fn GridSum.new(count: Count, take payment: Payment, grid: Grid) -> Grid
     cells,
     spill,
   }
+}
+
+// The sum's mean if no payment could pass the edge. The order of the products avoids underflow.
+fn mean_on_grid(count: Count, above: [F64], grid: Grid) -> F64 {
+  if above[0] == 0.0 { return 0.0 }
+  (count.mean() * above[0]) * (grid.step * (above.sum() / above[0]))
 }
 
 // Each event in a total costs one sum of up to `points` positive terms, and one value of the size's
@@ -133,20 +139,19 @@ internal fn GridSum.average_paid(self, layer: Layer, share: F64) -> Bracket {
 }
 
 fn GridSum.average_on_grid(self, from: F64, to: F64, share: F64) -> Bracket {
-  (start, end) = (from / @grid.step, to / @grid.step)
-  first = start.to_int(0, @cells.size - 1) else return Bracket.exactly(0.0)
+  first = (from / @grid.step).to_int(0, @cells.size - 1) else return Bracket.exactly(0.0)
 
   var lower = 0.0, upper = 0.0
   for k in first..@cells.size {
-    if F64(k) >= end { break }
-    width = max(min(end, F64(k + 1)) - max(start, F64(k)), 0.0)
+    if @grid.amount(k) >= to { break }
+    width = max(min(to, @grid.amount(k + 1)) - max(from, @grid.amount(k)), 0.0)
     lower += width * min(@cells[k].lower / share, 1.0)
     upper += width * min(@cells[k].upper / share, 1.0)
   }
 
   // Rounding may have moved the layer's ends a little.
   error = blur * to * min(@cells[first].upper / share, 1.0)
-  Bracket { lower: lower * @grid.step, upper: upper * @grid.step }.widened(error)
+  Bracket { lower, upper }.widened(error)
 }
 
 fn GridSum.average_past_edge(self, from: F64, width: F64, share: F64) -> Bracket {
@@ -187,8 +192,8 @@ fn GridSum.least_cost(self, from: F64, to: F64) -> F64 {
   one = @payment.chance_above(from)
   any_one = @chance_of_event_above(from)
 
-  // A subnormal chance has too few digits to divide.
-  if min(one, any_one) < F64.smallest_normal() { return 0.0 }
+  // A chance this small may have lost its digits to underflow, and 0 is always a lower bound.
+  if min(one, any_one) < 1e-280 { return 0.0 }
   any_one / one * @payment.area(from, to).lower
 }
 

@@ -1,0 +1,123 @@
+// Any model that's accepted has to give sound answers, however absurd its numbers are. The truth
+// isn't known here, but brackets from two grids both hold it, so they have to overlap.
+
+import losses { Count, EventSize, Figure, Goal, Grid, Layer, Model, refine }
+import random { Rng }
+
+const extremes: List<F64> = [5e-324, 1e-300, 1e-240, 1e-17, 1e-9, 1e9, 1e17, 1e240, 1e300, 1.7e308]
+const levels: List<F64> = [1e-300, 0.1, 0.5, 0.99, 1.0 - 1e-9, 1.0 - 1e-16]
+
+fn number(edit rng: Rng) -> F64 {
+  match rng.below(8) {
+    0 | 1 => extremes[rng.below(extremes.size)]
+    2 | 3 => F64(rng.below(4))
+    4 => F64(rng.below(30)) / 10.0
+    else => (2.0 * rng.normal()).exp()
+  }
+}
+
+fn any_count(edit rng: Rng) -> Count {
+  (first, second) = (number(edit rng), number(edit rng))
+  match rng.below(4) {
+    0 => Count.poisson(first)
+    1 => Count.negative_binomial(first, second)
+    2 => Count.binomial(first.to_int_clamped(), 1.0 / (1.0 + second))
+    else => Count.binomial(first.to_int_clamped(), second)
+  }
+}
+
+fn any_size(edit rng: Rng) -> EventSize {
+  (first, second) = (number(edit rng), number(edit rng))
+  match rng.below(8) {
+    0 => EventSize.weighted([(first, number(edit rng)), (second, number(edit rng))])
+    1 => EventSize.uniform(first, first + second)
+    2 => EventSize.exponential(first)
+    3 => EventSize.gamma(first, second)
+    4 => EventSize.lognormal(first.ln(), second)
+    5 => EventSize.weibull(first, second)
+    6 => EventSize.pareto(first, second)
+    else => EventSize.lomax(first, second)
+  }
+}
+
+fn any_layer(edit rng: Rng) -> Layer {
+  Layer {
+    deductible: if rng.chance(0.5) { 0.0 } else { min(number(edit rng), 1e250) },
+    cap: if rng.chance(0.5) { F64.infinity() } else { number(edit rng) },
+  }
+}
+
+fn any_grid(edit rng: Rng) -> Grid {
+  Grid { step: number(edit rng).clamp(1e-250, 1e248), points: rng.between(1, 80) }
+}
+
+// Draws again whenever a distribution is refused.
+fn any_model(edit rng: Rng) -> Model {
+  loop {
+    count = any_count(edit rng) catch _ { continue }
+    size = any_size(edit rng) catch _ { continue }
+    return Model { count, size, per_event: any_layer(edit rng), yearly: any_layer(edit rng) }
+  }
+}
+
+// Amounts that agree to 15 digits count as equal, as 3 steps of 0.1 and one of 0.3 do.
+fn expect_overlap(one: Figure, other: Figure) {
+  expect one.lower >= 0.0 and other.lower >= 0.0
+  expect max(one.lower, other.lower) <= min(one.upper, other.upper) * (1.0 + 1e-15)
+}
+
+fn figures(model: Model, grid: Grid, layer: Layer) -> List<Figure> {
+  total = model.total(grid)
+  var found: List<Figure> = [total.expected_cost(layer), total.chance_above(layer.deductible)]
+  for level in levels {
+    percentile = total.percentile(level)
+    upper = percentile.upper else F64.infinity()
+    found.push(Figure { lower: percentile.lower, upper, beyond_grid: percentile.beyond_grid })
+    found.push(total.average_of_worst(level))
+  }
+
+  found
+}
+
+fn expect_agreement(model: Model, one: Grid, other: Grid, layer: Layer) {
+  others = figures(model, other, layer)
+  for i, figure in figures(model, one, layer) { expect_overlap(figure, others[i]) }
+}
+
+test "two grids agree on any model" (seed: u64) {
+  var rng = random.new(seed)
+  for _ in 0..10 {
+    model = any_model(edit rng)
+    (one, other) = (any_grid(edit rng), any_grid(edit rng))
+    expect_agreement(model, one, other, any_layer(edit rng))
+  }
+}
+
+test "refining any model ends, unless its amounts are too large for a grid" (seed: u64) {
+  var rng = random.new(seed)
+  model = any_model(edit rng)
+  refined = refine(model, Goal { level: levels[rng.below(levels.size)], max_points: 40 }) catch e {
+    expect e.name == "step * points"
+    return
+  }
+
+  expect_agreement(model, refined.total.grid(), any_grid(edit rng), any_layer(edit rng))
+}
+
+// Each of these once panicked or gave a wrong bracket, mostly because a ratio underflowed.
+test "grids agree on the models that a long search turned up" {
+  (count, size) = each(
+    (Count.poisson(0.04), EventSize.gamma(0.3087052684092107, 0.2)),
+    (Count.poisson(0.8), EventSize.gamma(1e-9, 1e300)),
+    (Count.poisson(1e300), EventSize.weighted([(0.0, 1.0), (2.0, 1e-239)])),
+    (Count.negative_binomial(1e-17, 1.7e308), EventSize.uniform(0.9, 3.7)),
+    (Count.binomial(2, 0.3125), EventSize.lomax(2.0, 1e240)),
+    (Count.binomial(2, 0.92), EventSize.lomax(0.012, 1.7e308)),
+    (Count.binomial(Int.max_value(), 5e-324), EventSize.weighted([(3.0, 0.03), (1e300, 0.97)])),
+  )
+
+  model = Model { count, size, yearly: Layer { cap: each(1e-240, 2.0, F64.infinity()) } }
+  for step in [1e-240, 3.0, 1e248] {
+    expect_agreement(model, Grid { step: 1e-250, points: 50 }, Grid { step, points: 30 }, Layer {})
+  }
+}

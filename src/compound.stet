@@ -1,6 +1,6 @@
 // Works out the distribution of a sum of events whose sizes are whole numbers of steps.
 
-import math
+import ./convolution { Weights, block, convolve }
 import ./count { Count }
 
 // Sizes that are this rare are treated as beyond the grid, which shortens the work on a light tail.
@@ -59,29 +59,37 @@ fn by_panjer(count: Count, sizes: [F64], points: Size) -> List<F64> {
     return chances
   }
 
-  weights = sizes.reversed()
-  size_moments = List.filled_by(sizes.size, j => F64(j) * sizes[j]).reversed()
+  size_moments = List.filled_by(sizes.size, j => F64(j) * sizes[j])
+  (weights, moment_weights) = (Weights.new(sizes), Weights.new(size_moments))
   var moments = List.filled(points, 0.0)
 
   // g(0) may underflow, so the recursion starts from 1, and is scaled to g(0) at the end.
   var halvings = 0, first_kept = 0
   chances[0] = 1.0
-  for k in 1..points {
-    from = max(first_kept, k - (sizes.size - 1))
-    window = sizes.size - 1 - (k - from)
-    var sum = c * math.dot(chances[from..k], size_moments[window..sizes.size - 1])
+  for start in 1..points by block {
+    // All that came before a block is applied to the whole block at once.
+    var sums = moment_weights.convolve_block(chances[first_kept..start], start - first_kept)
+    for edit sum in sums { sum *= c }
     if a != 0.0 {
-      sum += a * math.dot(moments[from..k], weights[window..sizes.size - 1])
+      others = weights.convolve_block(moments[first_kept..start], start - first_kept)
+      for i in 0..block { sums[i] += a * others[i] }
     }
 
-    chances[k] = flushed(sum / F64(k))
-    moments[k] = F64(k) * chances[k]
-    if chances[k] > rescale_above {
-      (_, exponent) = chances[k].frexp()
-      halve(edit chances[first_kept..=k], exponent)
-      halve(edit moments[first_kept..=k], exponent)
-      halvings += exponent
-      while chances[first_kept] == 0.0 { first_kept += 1 }
+    for k in start..min(start + block, points) {
+      chances[k] = flushed(sums[k - start] / F64(k))
+      moments[k] = F64(k) * chances[k]
+      for j in 1..min(start + block - k, sizes.size) {
+        sums[k - start + j] += c * size_moments[j] * chances[k] + a * sizes[j] * moments[k]
+      }
+
+      if chances[k] > rescale_above {
+        (_, exponent) = chances[k].frexp()
+        halve(edit chances[first_kept..=k], exponent)
+        halve(edit moments[first_kept..=k], exponent)
+        halve(edit sums, exponent)
+        halvings += exponent
+        while chances[first_kept] == 0.0 { first_kept += 1 }
+      }
     }
   }
 
@@ -139,13 +147,7 @@ fn Stretch.plus(self, other: Stretch, points: Size) -> Stretch {
   first = @first + other.first
   size = min(@chances.size + other.chances.size - 1, points - first)
   if size <= 0 { return Stretch { first: points, chances: [] } }
-
-  backward = other.chances.reversed()
-  Stretch.trimmed(first, List.filled_by(size, k => {
-    from = max(0, k + 1 - backward.size)
-    to = min(k + 1, @chances.size)
-    math.dot(@chances[from..to], backward[backward.size - 1 - k + from..][..to - from])
-  }))
+  Stretch.trimmed(first, convolve(@chances, other.chances, size))
 }
 
 fn halve(edit values: [F64], times: Int) {

@@ -1,4 +1,4 @@
-type Weights = List<u8> where 1 <= it.size <= 6
+type SizeWeights = List<u8> where 1 <= it.size <= 6
 type Trials = Int where 0 <= it <= 100
 type Mean = Int where 0 <= it <= 12
 
@@ -54,19 +54,19 @@ fn expect_as_defined(count: Count, counts: [F64], weights: [u8], points: Size) {
   for k, chance in by_definition(counts, sizes, points) { expect found[k].is_near(chance, 1e-12) }
 }
 
-test "a Poisson total is as defined" (mean: Mean, weights: Weights) {
+test "a Poisson total is as defined" (mean: Mean, weights: SizeWeights) {
   counts = List.filled_by(70, n => poisson_chance(F64(mean), n))
   expect_as_defined(Count.poisson(F64(mean)), counts, weights, 70)
 }
 
-test "a negative binomial total is as defined" (mean: Mean, weights: Weights) {
+test "a negative binomial total is as defined" (mean: Mean, weights: SizeWeights) {
   shape = each(0.5, 7.5)
   counts = List.filled_by(200, n => negative_binomial_chance(F64(mean) / 6.0, shape, n))
   expect_as_defined(Count.negative_binomial(F64(mean) / 6.0, shape), counts, weights, 40)
 }
 
 // On 40 points, 80 trials or more use the recursion, and fewer use squaring.
-test "a binomial total is as defined" (trials: Trials, weights: Weights) {
+test "a binomial total is as defined" (trials: Trials, weights: SizeWeights) {
   chance = each(0.0, 0.1, 0.9, 1.0)
   counts = List.filled_by(trials + 1, n => binomial_chance(trials, chance, n))
   expect_as_defined(Count.binomial(trials, chance), counts, weights, 40)

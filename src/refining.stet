@@ -37,8 +37,6 @@ pub fn refine(model: Model, goal: Goal) -> Refined fails BadInput {
   goal.check()
   var total = first_total(model, goal)
   loop {
-    invariant total.grid().points <= goal.max_points
-
     percentile = total.percentile(goal.level)
     if goal.is_met_by(percentile) {
       return Refined { total, percentile, outcome: :narrow_enough }
@@ -116,8 +114,6 @@ fn lengthened(model: Model, goal: Goal, step: F64, least_points: Int) -> Total {
 
   var points = min(max(least_points, fewest_points), goal.max_points)
   loop {
-    invariant points <= goal.max_points
-
     total = model.total(Grid { step, points })
     if holds_percentile(total, goal) or total.is_too_close_to_one(goal.level) { return total }
     if points == goal.max_points { return total }

@@ -27,6 +27,8 @@
 - Numbers that an F64 can't carry through the work are refused: a step under 1e-250, a deductible or
   a grid's length over 1e250, a size's shape outside that range, and a gamma, lognormal or Weibull
   size whose mean overflows or underflows.
+- `Layer.pays` and `Grid.end` refuse the same layers and grids that a model does. A loss that's
+  negative or NaN is refused too, but an infinite one is paid, since a bracket's end can be infinite.
 - A level that ties with one of the total's jumps can't be settled in floating point, so its
   percentile's bracket spans the jump.
 - When a halved grid no longer holds the percentile, `refine` returns the last grid that did.

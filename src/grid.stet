@@ -13,11 +13,25 @@ internal const smallest_step = 1e-250
 pub data Grid { step: F64, points: Int }
 
 // The largest amount on the grid.
-pub fn Grid.end(self) -> F64 { @amount(@points - 1) }
+pub fn Grid.end(self) -> F64 fails BadInput {
+  claim succeeds == @makes_sense()
+  claim if succeeds { result == F64(@points - 1) * @step }
+
+  @check()
+  @last_amount()
+}
+
+// What `end` returns, for a grid that has been checked.
+internal fn Grid.last_amount(self) -> F64 { @amount(@points - 1) }
 
 internal fn Grid.amount(self, steps: Int) -> F64 { F64(steps) * @step }
 
+internal spec fn Grid.makes_sense(self) -> Bool {
+  @step.is_finite() and @step >= 1e-250 and @points >= 1 and F64(@points) * @step <= 1e250
+}
+
 internal fn Grid.check(self) {
+  claim succeeds == @makes_sense()
   claim if succeeds { @step > 0.0 and @step.is_finite() and @points >= 1 }
 
   check_finite("step", @step)

@@ -7,6 +7,12 @@ test "a grid that makes no sense is refused by name" {
   expect Grid { step: 1e308, points: 5 }.check() fails BadInput { name: "step * points", .. }
 }
 
+test "a grid that makes no sense has no end" {
+  expect Grid { step: -1.0, points: 5 }.end() fails BadInput { name: "step", .. }
+  points = each(0, Int.min_value())
+  expect Grid { step: 1.0, points }.end() fails BadInput { name: "points", .. }
+}
+
 expect Grid { step: 0.1, points: 5 }.position(0.3) == 3.0
 expect Grid { step: 2.0, points: 5 }.position(15.0) == 7.5
 

@@ -131,7 +131,7 @@ internal fn GridSum.average_paid(self, layer: Layer, share: F64) -> Bracket {
   edge = @grid.amount(@cells.size)
   near = @average_on_grid(layer.deductible, min(layer.deductible + layer.cap, edge), share)
   far_part = Layer { deductible: max(edge - layer.deductible, 0.0) }
-  far = @average_past_edge(max(layer.deductible, edge), far_part.pays(layer.cap), share)
+  far = @average_past_edge(max(layer.deductible, edge), far_part.part_of(layer.cap), share)
   Bracket {
     lower: min(near.lower + far.lower, layer.cap),
     upper: min(near.upper + far.upper, layer.cap),

@@ -1,20 +1,40 @@
 // Deductibles and caps.
 
-import ./input { BadInput, check_amount, largest_amount }
+import ./input { BadInput, check_amount }
 
 // A slice of a loss. It pays what's above the deductible, up to the cap, so "50 in excess of 10" is
 // `Layer { deductible: 10.0, cap: 50.0 }`. `Layer {}` pays the whole loss.
 pub data Layer { deductible: F64 = 0.0, cap: F64 = F64.infinity() }
 
-pub fn Layer.pays(self, loss: F64) -> F64 { min(max(loss - @deductible, 0.0), @cap) }
+// The loss may be infinite, as the end of a bracket can be.
+pub fn Layer.pays(self, loss: F64) -> F64 fails BadInput {
+  claim succeeds == (@makes_sense() and loss >= 0.0)
+  claim if succeeds { result == min(max(loss - @deductible, 0.0), @cap) }
+
+  // Nobody is charged for a loss, or paid more than they lost or than the cap.
+  claim if succeeds { 0.0 <= result <= loss and result <= @cap }
+
+  @check("layer")
+  if not (loss >= 0.0) {
+    fail BadInput { name: "loss", value: loss, must_be: "at least 0" }
+  }
+
+  @part_of(loss)
+}
+
+// What `pays` returns, for the package's own layers. Their deductibles may be a sum of two, and so
+// larger than a caller's can be.
+internal fn Layer.part_of(self, loss: F64) -> F64 { min(max(loss - @deductible, 0.0), @cap) }
 
 // Returns the one layer that pays what `next` would pay on this layer's payment.
 internal fn Layer.then(self, next: Layer) -> Layer {
-  Layer { deductible: @deductible + next.deductible, cap: next.pays(@cap) }
+  Layer { deductible: @deductible + next.deductible, cap: next.part_of(@cap) }
 }
 
+internal spec fn Layer.makes_sense(self) -> Bool { 0.0 <= @deductible <= 1e250 and @cap >= 0.0 }
+
 internal fn Layer.check(self, name: Str) {
-  claim succeeds == (0.0 <= @deductible <= largest_amount and @cap >= 0.0)
+  claim succeeds == @makes_sense()
 
   check_amount("{name}.deductible", @deductible)
   if not (@cap >= 0.0) {

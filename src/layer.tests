@@ -16,3 +16,13 @@ test "a layer that makes no sense is refused by name" {
   cap = each(-1.0, F64.nan())
   expect Layer { cap }.check("yearly") fails BadInput { name: "yearly.cap", .. }
 }
+
+test "a layer that makes no sense pays nothing, and says why" {
+  expect Layer { deductible: 5.0, cap: -10.0 }.pays(30.0) fails BadInput { name: "layer.cap", .. }
+  expect Layer { deductible: -5.0 }.pays(3.0) fails BadInput { name: "layer.deductible", .. }
+}
+
+test "a loss may be infinite, but not negative or NaN" {
+  expect Layer { cap: 50.0 }.pays(F64.infinity()) == 50.0
+  expect Layer {}.pays(each(-1.0, -F64.infinity(), F64.nan())) fails BadInput { name: "loss", .. }
+}

@@ -99,7 +99,7 @@ pub fn Total.expected_cost(self, layer: Layer) -> Figure fails BadInput {
 internal fn Total.steps_needed(self, level: F64) -> Steps {
   steps = @before_yearly_limits.steps_leaving(1.0 - level)
   used_up = @yearly.deductible + @yearly.cap
-  if used_up <= @grid().end() { steps.capped(used_up, @grid()) } else { steps }
+  if used_up <= @grid().last_amount() { steps.capped(used_up, @grid()) } else { steps }
 }
 
 internal fn Total.is_too_close_to_one(self, level: F64) -> Bool {

@@ -15,10 +15,20 @@ const rescale_above = 1e30
 // The logarithm of a chance that's too small for an F64.
 const ln_underflow = -750.0
 
+// The prover can't see that an exponential is one of these, so that's checked as it runs.
+type NotNegative = F64 where it >= 0.0
+
+// This allows NaN, which no bracket accepts.
+internal spec fn none_negative(chances: [F64]) -> Bool {
+  every chance in chances { not (chance < 0.0) }
+}
+
 // Returns the chance that the total is exactly k steps, for each k up to `above.size - 1`.
 // `above[k]` is the chance that one event is larger than k steps.
 internal fn chances_of_total(count: Count, above: [F64]) -> List<F64> {
   require above.size >= 1
+
+  claim result.size == above.size and none_negative(result)
 
   // Events of size 0 add nothing, so only the others are counted.
   positive = count.thinned(above[0])
@@ -49,6 +59,8 @@ fn positive_sizes(above: [F64]) -> List<F64> {
 //
 //     k g(k) = c Σ j f(j) g(k - j) + a Σ f(j) (k - j) g(k - j)
 fn by_panjer(count: Count, sizes: [F64], points: Size) -> List<F64> {
+  claim result.size == points and none_negative(result)
+
   (a, c) = coefficients(count)
   ln_start = count.ln_chance_of_none()
   var chances = List.filled(points, 0.0)
@@ -93,7 +105,7 @@ fn by_panjer(count: Count, sizes: [F64], points: Size) -> List<F64> {
     }
   }
 
-  scale = (ln_start + F64(halvings) * 2.0.ln()).exp()
+  scale: NotNegative = (ln_start + F64(halvings) * 2.0.ln()).exp()
   for edit chance in chances { chance *= scale }
   chances
 }
@@ -115,6 +127,8 @@ fn coefficients(count: Count) -> (F64, F64) {
 
 // Adds up the trials by doubling their number, which only ever adds chances.
 fn by_squaring(trials: Int, chance: F64, sizes: [F64], points: Size) -> List<F64> {
+  claim result.size == points and none_negative(result)
+
   var one_trial = sizes.map(size => chance * size)
   one_trial[0] = 1.0 - chance
 
@@ -135,6 +149,7 @@ fn by_squaring(trials: Int, chance: F64, sizes: [F64], points: Size) -> List<F64
 
 // The part of a distribution that isn't negligible: the chances of `first` steps and up.
 type Stretch { first: Int, chances: List<F64> }
+  claim none_negative(@chances)
 
 fn Stretch.trimmed(first: Int, chances: [F64]) -> Stretch {
   start = chances.find_where(chance => chance >= negligible_chance) else chances.size
@@ -151,6 +166,8 @@ fn Stretch.plus(self, other: Stretch, points: Size) -> Stretch {
 }
 
 fn halve(edit values: [F64], times: Int) {
+  claim none_negative(values)
+
   factor = 1.0.ldexp(-times)
   for edit value in values { value = flushed(value * factor) }
 }

@@ -38,6 +38,9 @@ pub type GridSum {
   // the sum would pass that edge if no single payment could.
   spill: Bracket,
 } where cells.size == grid.points and cells.size >= 1
+  claim @slack > 0.0
+  claim every cell in @cells { 0.0 <= cell.lower and cell.upper <= 1.0 }
+  claim every cell in @cells { cell.upper >= @cells[@cells.size - 1].upper }
 
 internal fn GridSum.new(count: Count, take payment: Payment, grid: Grid) -> GridSum {
   require grid.points >= 1
@@ -51,9 +54,17 @@ internal fn GridSum.new(count: Count, take payment: Payment, grid: Grid) -> Grid
 
   var cells = List<Bracket>(), left_down = 1.0, left_up = 1.0
   for k in 0..grid.points {
+    invariant cells.size == k
+    invariant every cell in cells { cell.upper >= min(left_up + slack, 1.0) }
+    invariant k == 0 or cells[k - 1].upper == min(left_up + slack, 1.0)
+
+    spec left_before = left_up
     left_down -= down[k]
     left_up -= up[k]
     cells.push(Bracket { lower: max(left_down - slack, 0.0), upper: min(left_up + slack, 1.0) })
+    prove up[k] >= 0.0
+    prove left_up <= left_before
+    prove left_up + slack <= left_before + slack
   }
 
   // The spill is what the cells leave unexplained of the mean. Their slack is taken back out.
@@ -86,6 +97,10 @@ fn mean_on_grid(count: Count, above: [F64], grid: Grid) -> F64 {
 // Each event in a total costs one sum of up to `points` positive terms, and one value of the size's
 // curve, which is good to a thousand roundings. No total on the grid has more events than points.
 fn slack_for(events: F64, points: Int) -> F64 {
+  require events >= 0.0, points >= 1
+
+  claim result > 0.0 and result.is_finite()
+
   4.0 * F64.epsilon() * (min(events, F64(points)) + 1.0) * (F64(points) + 1024.0)
 }
 
@@ -94,6 +109,8 @@ internal fn GridSum.beyond_grid(self) -> F64 { @cells[@cells.size - 1].upper }
 
 internal fn GridSum.chance_above(self, amount: F64) -> Bracket {
   require amount >= 0.0
+
+  claim 0.0 <= result.lower and @beyond_grid() <= result.upper <= 1.0
 
   if @grid.position(amount).to_int(0, @cells.size - 1) is some(k) { return @cells[k] }
   Bracket { lower: max(@chance_of_event_above(amount) - @slack, 0.0), upper: @beyond_grid() }

@@ -21,6 +21,7 @@ pub data Model {
 
 // The distribution of a model's yearly total, worked out on one grid.
 pub type Total { pub readonly before_yearly_limits: GridSum, yearly: Layer }
+  claim @yearly.makes_sense()
 
 // The true figure is from `lower` to `upper`. They allow for what's past the end of the grid, and
 // `beyond_grid` is the most that the chance of that can be.
@@ -50,9 +51,23 @@ pub fn Total.beyond_grid(self) -> F64 { @before_yearly_limits.beyond_grid() }
 
 // The chance that the total is more than `amount`.
 pub fn Total.chance_above(self, amount: F64) -> Figure fails BadInput {
+  claim succeeds == amount.is_finite()
+  claim if succeeds { 0.0 <= result.lower <= result.upper <= 1.0 }
+  claim if succeeds { result.beyond_grid == @beyond_grid() }
+
+  // No total is negative, or above the yearly cap.
+  claim if succeeds and amount < 0.0 { result.lower == 1.0 }
+  claim if succeeds and amount >= 0.0 and amount >= @yearly.cap { result.upper == 0.0 }
+
+  // Only a cap lets an answer ignore the chance beyond the grid.
+  claim if succeeds and @yearly.cap == F64.infinity() { result.upper >= @beyond_grid() }
+
   check_finite("amount", amount)
+  prove if @yearly.cap >= 0.0 { @yearly.cap * (1.0 - blur) <= @yearly.cap }
   if amount < 0.0 { return @figure(Bracket.exactly(1.0)) }
-  if amount * (1.0 + blur) >= @yearly.cap { return @figure(Bracket.exactly(0.0)) }
+
+  // The blur is on the cap, since a huge amount would overflow, and so reach an infinite cap.
+  if amount >= @yearly.cap * (1.0 - blur) { return @figure(Bracket.exactly(0.0)) }
   @figure(@before_yearly_limits.chance_above(@yearly.deductible + amount))
 }
 

@@ -47,6 +47,26 @@ test "a geometric count of exponential sizes has its known tail" {
   expect total.chance_above(-1.0).lower == 1.0
 }
 
+// 0.1 + 0.2 is a little over 0.3, and every year uses the cap up.
+test "an amount that agrees with the yearly cap to 15 digits is never passed, but a lower one is" {
+  model = Model {
+    count: Count.exactly(1),
+    size: EventSize.fixed(1.0),
+    yearly: Layer { cap: 0.1 + 0.2 },
+  }
+
+  total = model.total(Grid { step: 0.1, points: 20 })
+  expect total.chance_above(0.3).upper == 0.0
+  expect total.chance_above(0.3 - 1e-14).lower > 0.999
+}
+
+// The true chance is about 0.49.
+test "the largest F64 isn't taken for a yearly cap" {
+  model = Model { count: Count.exactly(1), size: EventSize.pareto(0.001, 1.0) }
+  found = model.total(Grid { step: 1.0, points: 5 }).chance_above(F64.max_value())
+  expect found.lower <= F64.max_value().pow(-0.001) <= found.upper
+}
+
 test "bad limits, grids and amounts are refused" {
   model = Model { count: Count.poisson(1.0), size: EventSize.fixed(1.0) }
   grid = Grid { step: 1.0, points: 5 }

@@ -1,6 +1,8 @@
 // The distribution of the number of events in a year.
 
-import ./input { BadInput, check_finite, check_not_negative, check_positive }
+import ./input {
+  BadInput, check_finite, check_not_negative, check_positive, is_not_negative, is_positive,
+}
 
 pub type Count { internal readonly family: Family }
 
@@ -12,6 +14,8 @@ internal type Family =
 
 // Events that happen independently, `mean` times a year on average.
 pub fn Count.poisson(mean: F64) -> Count fails BadInput {
+  claim succeeds == is_not_negative(mean)
+
   check_not_negative("mean", mean)
   Count { family: :poisson(mean) }
 }
@@ -19,6 +23,8 @@ pub fn Count.poisson(mean: F64) -> Count fails BadInput {
 // Events that cluster in bad years. The variance is mean + mean² / shape, so a smaller shape means
 // more clustering. A shape of 1 gives the geometric distribution.
 pub fn Count.negative_binomial(mean: F64, shape: F64) -> Count fails BadInput {
+  claim succeeds == (is_not_negative(mean) and is_positive(shape) and (mean / shape).is_finite())
+
   check_not_negative("mean", mean)
   check_positive("shape", shape)
   check_finite("mean / shape", mean / shape)
@@ -27,6 +33,8 @@ pub fn Count.negative_binomial(mean: F64, shape: F64) -> Count fails BadInput {
 
 // A number of independent trials, each of which has the same chance of causing one event.
 pub fn Count.binomial(trials: Int, chance: F64) -> Count fails BadInput {
+  claim succeeds == (trials >= 0 and 0.0 <= chance <= 1.0)
+
   if trials < 0 {
     fail BadInput { name: "trials", value: F64(trials), must_be: "at least 0" }
   }
@@ -40,6 +48,8 @@ pub fn Count.binomial(trials: Int, chance: F64) -> Count fails BadInput {
 
 // A number of events that's known in advance.
 pub fn Count.exactly(events: Int) -> Count fails BadInput {
+  claim succeeds == (events >= 0)
+
   if events < 0 {
     fail BadInput { name: "events", value: F64(events), must_be: "at least 0" }
   }

@@ -4,7 +4,9 @@ import math
 import ./bracket { Bracket }
 import ./gamma { Split, gamma_split }
 import ./grid { blur }
-import ./input { BadInput, check_finite, check_not_negative, check_positive }
+import ./input {
+  BadInput, check_finite, check_not_negative, check_positive, is_not_negative, is_positive,
+}
 
 // The share of its terms by which an area may be off. The functions behind it are far better.
 const area_error = 1e-9
@@ -23,15 +25,27 @@ type Curve =
 data Entry { amount: F64, chance_from: F64 }
 
 // Every event has the same size.
-pub fn EventSize.fixed(amount: F64) -> EventSize fails BadInput { EventSize.observed([amount]) }
+pub fn EventSize.fixed(amount: F64) -> EventSize fails BadInput {
+  claim if succeeds { is_not_negative(amount) }
+
+  EventSize.observed([amount])
+}
 
 // Each of these amounts is equally likely, as in a record of past losses.
 pub fn EventSize.observed(amounts: [F64]) -> EventSize fails BadInput {
+  claim if succeeds {
+    every amount in amounts { is_not_negative(amount) }
+  }
+
   EventSize.weighted(amounts.map(amount => (amount, 1.0)))
 }
 
 // A table of `(amount, weight)` rows in any order. A row's chance is its share of all the weights.
 pub fn EventSize.weighted(rows: [(F64, F64)]) -> EventSize fails BadInput {
+  claim if succeeds {
+    every row in rows { is_not_negative(row.0) and is_not_negative(row.1) }
+  }
+
   for (amount, weight) in rows {
     check_not_negative("amount", amount)
     check_not_negative("weight", weight)
@@ -51,18 +65,24 @@ pub fn EventSize.weighted(rows: [(F64, F64)]) -> EventSize fails BadInput {
 }
 
 pub fn EventSize.uniform(low: F64, high: F64) -> EventSize fails BadInput {
+  claim succeeds == (0.0 <= low < high and high.is_finite())
+
   check_not_negative("low", low)
   check_positive("high - low", high - low)
   EventSize { curve: :uniform(low, high) }
 }
 
 pub fn EventSize.exponential(mean: F64) -> EventSize fails BadInput {
+  claim succeeds == is_positive(mean)
+
   check_positive("mean", mean)
   EventSize { curve: :weibull(1.0, mean) }
 }
 
 // The mean is shape × scale. A larger shape gathers the sizes more closely around it.
 pub fn EventSize.gamma(shape: F64, scale: F64) -> EventSize fails BadInput {
+  claim succeeds == (is_shape(shape) and is_positive(scale) and is_positive(shape * scale))
+
   check_shape(shape)
   check_positive("scale", scale)
   check_positive("the mean size", shape * scale)
@@ -71,6 +91,9 @@ pub fn EventSize.gamma(shape: F64, scale: F64) -> EventSize fails BadInput {
 
 // The size's natural logarithm is normal, with mean `mu` and standard deviation `sigma`.
 pub fn EventSize.lognormal(mu: F64, sigma: F64) -> EventSize fails BadInput {
+  claim succeeds
+    == (mu.is_finite() and is_positive(sigma) and is_positive(lognormal_mean(mu, sigma)))
+
   check_finite("mu", mu)
   check_positive("sigma", sigma)
   check_positive("the mean size", lognormal_mean(mu, sigma))
@@ -79,6 +102,9 @@ pub fn EventSize.lognormal(mu: F64, sigma: F64) -> EventSize fails BadInput {
 
 // The chance of a size above x is exp(-(x / scale)^shape).
 pub fn EventSize.weibull(shape: F64, scale: F64) -> EventSize fails BadInput {
+  claim succeeds
+    == (is_shape(shape) and is_positive(scale) and is_positive(weibull_mean(shape, scale)))
+
   check_shape(shape)
   check_positive("scale", scale)
   check_positive("the mean size", weibull_mean(shape, scale))
@@ -87,6 +113,8 @@ pub fn EventSize.weibull(shape: F64, scale: F64) -> EventSize fails BadInput {
 
 // The chance of a size above x is (minimum / x)^shape. A shape of 1 or less has an infinite mean.
 pub fn EventSize.pareto(shape: F64, minimum: F64) -> EventSize fails BadInput {
+  claim succeeds == (is_shape(shape) and is_positive(minimum))
+
   check_shape(shape)
   check_positive("minimum", minimum)
   EventSize { curve: :pareto(shape, minimum, minimum) }
@@ -94,10 +122,14 @@ pub fn EventSize.pareto(shape: F64, minimum: F64) -> EventSize fails BadInput {
 
 // The Pareto curve that starts at 0. The chance of a size above x is (scale / (scale + x))^shape.
 pub fn EventSize.lomax(shape: F64, scale: F64) -> EventSize fails BadInput {
+  claim succeeds == (is_shape(shape) and is_positive(scale))
+
   check_shape(shape)
   check_positive("scale", scale)
   EventSize { curve: :pareto(shape, scale, 0.0) }
 }
+
+spec fn is_shape(shape: F64) -> Bool { 1e-250 <= shape <= 1e250 }
 
 // A shape multiplies and divides numbers of any size, which needs room at both ends of an F64.
 fn check_shape(shape: F64) {

@@ -1,6 +1,6 @@
 // What a caller asks of a percentile's bracket.
 
-import ./input { BadInput, check_amount, check_level, check_not_negative }
+import ./input { BadInput, check_amount, check_level, check_not_negative, is_not_negative }
 import ./percentile { Percentile }
 
 pub data Goal {
@@ -23,8 +23,17 @@ pub data Goal {
   first_step: F64? = none,
 }
 
+// This leaves out `first_step`, which is checked as a grid's step is.
+internal spec fn Goal.makes_sense(self) -> Bool {
+  0.0 < @level < 1.0
+    and is_not_negative(@relative_width)
+    and is_not_negative(@absolute_width)
+    and 0.0 <= @reach <= 1e250
+    and @max_points >= 2
+}
+
 internal fn Goal.check(self) {
-  claim if succeeds { 0.0 < @level < 1.0 and @max_points >= 2 }
+  claim succeeds == @makes_sense()
 
   check_level(@level)
   check_not_negative("relative_width", @relative_width)

@@ -10,8 +10,12 @@ pub BadInput is Shown {
   fn text(self) -> Text { "{@name} must be {@must_be}, but is {@value}" }
 }
 
+internal spec fn is_positive(value: F64) -> Bool { value.is_finite() and value > 0.0 }
+
+internal spec fn is_not_negative(value: F64) -> Bool { value.is_finite() and value >= 0.0 }
+
 internal fn check_positive(name: Str, value: F64) {
-  claim succeeds == (value.is_finite() and value > 0.0)
+  claim succeeds == is_positive(value)
 
   if not (value.is_finite() and value > 0.0) {
     fail BadInput { name, value, must_be: "finite and above 0" }
@@ -19,7 +23,7 @@ internal fn check_positive(name: Str, value: F64) {
 }
 
 internal fn check_not_negative(name: Str, value: F64) {
-  claim succeeds == (value.is_finite() and value >= 0.0)
+  claim succeeds == is_not_negative(value)
 
   if not (value.is_finite() and value >= 0.0) {
     fail BadInput { name, value, must_be: "finite and at least 0" }

@@ -24,6 +24,11 @@ pub type Outcome =
 pub data Refined { total: Total, percentile: Percentile, outcome: Outcome }
 
 pub fn refine(model: Model, goal: Goal) -> Refined fails BadInput {
+  claim if succeeds {
+    model.per_event.makes_sense() and model.yearly.makes_sense() and goal.makes_sense()
+  }
+
+  claim if succeeds and goal.first_step is some(step) { Grid { step, points: 1 }.makes_sense() }
   claim if succeeds { result.total.grid().points <= goal.max_points }
   claim if succeeds { result.percentile.step == result.total.grid().step }
   claim if succeeds {
@@ -71,6 +76,7 @@ fn halve(model: Model, goal: Goal, total: Total) -> Halving {
 }
 
 fn first_total(model: Model, goal: Goal) -> Total {
+  claim if succeeds and goal.first_step is some(step) { Grid { step, points: 1 }.makes_sense() }
   claim if succeeds { result.grid().points <= goal.max_points }
 
   // Every payment rounds up to at least one step, so there have to be more points than payments.

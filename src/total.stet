@@ -30,6 +30,7 @@ pub data Figure { lower: F64, upper: F64, beyond_grid: F64 } where lower <= uppe
 // Works out the total on a grid of your own. The grid carries the sum before the yearly limits, so
 // it should reach past the yearly deductible.
 pub fn Model.total(self, grid: Grid) -> Total fails BadInput {
+  claim succeeds == (@per_event.makes_sense() and @yearly.makes_sense() and grid.makes_sense())
   claim if succeeds { identical(result.grid(), grid) }
 
   @check()

@@ -48,7 +48,13 @@ internal fn Grid.check(self) {
 
 // Returns an amount in steps. It's a whole number if the amount is on a grid point.
 internal fn Grid.position(self, amount: F64) -> F64 {
+  spec exact = amount / @step
+
+  claim if @makes_sense() and amount >= 0.0 { result >= 0.0 }
+  claim if exact >= 0.0 { result == exact or exact.is_near(result, exact * 1e-15) }
+
   position = amount / @step
+  prove if position >= 0.0 { position * blur <= position * 1e-15 }
   if position.is_near(position.round(), position * blur) { position.round() } else { position }
 }
 
@@ -57,6 +63,12 @@ internal data Neighbors { down: Size, up: Size } where down <= up
 
 // Returns none if the amount is infinite, or too many steps away to count.
 internal fn Grid.neighbors(self, amount: F64) -> Neighbors? {
+  spec exact = @position(amount)
+
+  claim if exact >= 0.0 and result is some(around) { F64(around.down) <= exact <= F64(around.up) }
+  claim if result is some(around) { around.down <= 1 << 53 and around.up <= around.down + 1 }
+  claim if exact >= 0.0 and result is none { exact >= F64(1 << 53) }
+
   position = @position(amount)
   down = try position.to_int(0, 1 << 53)
 

@@ -32,18 +32,19 @@ pub type GridSum {
 
   // `cells[k]` brackets the chance that the true sum is above x, for any x from k up to k + 1
   // steps.
-  cells: List<Bracket>,
+  internal readonly cells: List<Bracket>,
 
   // The cells stop at an edge, one step past the last point. This is the average amount by which
   // the sum would pass that edge if no single payment could.
   spill: Bracket,
 } where cells.size == grid.points and cells.size >= 1
   claim @slack > 0.0
+  claim @grid.makes_sense()
   claim every cell in @cells { 0.0 <= cell.lower and cell.upper <= 1.0 }
   claim every cell in @cells { cell.upper >= @cells[@cells.size - 1].upper }
 
 internal fn GridSum.new(count: Count, take payment: Payment, grid: Grid) -> GridSum {
-  require grid.points >= 1
+  proved require grid.makes_sense()
 
   claim identical(result.grid, grid)
 
@@ -111,6 +112,10 @@ internal fn GridSum.chance_above(self, amount: F64) -> Bracket {
   require amount >= 0.0
 
   claim 0.0 <= result.lower and @beyond_grid() <= result.upper <= 1.0
+  claim match @grid.position(amount).to_int(0, @cells.size - 1) {
+    some(k) => result == @cells[k]
+    none => result.upper == @beyond_grid()
+  }
 
   if @grid.position(amount).to_int(0, @cells.size - 1) is some(k) { return @cells[k] }
   Bracket { lower: max(@chance_of_event_above(amount) - @slack, 0.0), upper: @beyond_grid() }

@@ -58,7 +58,7 @@ internal fn Steps.paid_under(self, layer: Layer, grid: Grid) -> Steps {
   @less(layer.deductible, grid).capped(layer.cap, grid)
 }
 
-fn Steps.less(self, amount: F64, grid: Grid) -> Steps {
+internal fn Steps.less(self, amount: F64, grid: Grid) -> Steps {
   // An amount that's too far to count is more than anything on the grid.
   off = grid.neighbors(amount) else return Steps { lower: 0, upper: @upper.map(_ => 0) }
   Steps { lower: max(@lower - off.up, 0), upper: @upper.map(upper => max(upper - off.down, 0)) }

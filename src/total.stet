@@ -20,7 +20,7 @@ pub data Model {
 }
 
 // The distribution of a model's yearly total, worked out on one grid.
-pub type Total { pub readonly before_yearly_limits: GridSum, yearly: Layer }
+pub type Total { pub readonly before_yearly_limits: GridSum, internal readonly yearly: Layer }
   claim @yearly.makes_sense()
 
 // The true figure is from `lower` to `upper`. They allow for what's past the end of the grid, and

@@ -4,7 +4,7 @@
 // one that's never below it. Every bracket in the package comes from that pair.
 
 import ./bracket { Bracket }
-import ./compound { chances_of_total }
+import ./compound { chances_of_total, none_negative }
 import ./count { Count }
 import ./grid { Grid, blur }
 import ./layer { Layer }
@@ -18,6 +18,20 @@ pub data Rounded {
 
   // The chance that it's past the grid's last point. With `chances`, this adds up to 1.
   beyond_grid: F64,
+}
+
+// What's left of a chance of 1 once the first `count` of these have been taken from it.
+spec fn left_after(chances: [F64], count: Int) -> F64 {
+  claim if none_negative(chances) { not (result > 1.0) }
+
+  if 1 <= count <= chances.size { left_after(chances, count - 1) - chances[count - 1] } else { 1.0 }
+}
+
+// No chance is negative, and all that the grid doesn't list is reported as beyond it.
+spec fn Rounded.is_complete(self, points: Int) -> Bool {
+  @chances.size == points
+    and none_negative(@chances)
+    and @beyond_grid == max(left_after(@chances, points), 0.0)
 }
 
 pub type GridSum {
@@ -42,31 +56,40 @@ pub type GridSum {
   claim @grid.makes_sense()
   claim every cell in @cells { 0.0 <= cell.lower and cell.upper <= 1.0 }
   claim every cell in @cells { cell.upper >= @cells[@cells.size - 1].upper }
+  claim @rounded_down.is_complete(@cells.size) and @rounded_up.is_complete(@cells.size)
+
+  // Each cell spans the tails of both rounded sums, with the slack on either side.
+  claim every k, cell in @cells {
+    cell.lower == max(left_after(@rounded_down.chances, k + 1) - @slack, 0.0)
+      and cell.upper == min(left_after(@rounded_up.chances, k + 1) + @slack, 1.0)
+  }
 
 internal fn GridSum.new(count: Count, take payment: Payment, grid: Grid) -> GridSum {
   proved require grid.makes_sense()
 
+  spec rounded = (old payment).on_grid(grid)
+
   claim identical(result.grid, grid)
+  claim identical(result.rounded_down.chances, chances_of_total(count, rounded.down))
+  claim identical(result.rounded_up.chances, chances_of_total(count, rounded.up))
 
   tails = payment.on_grid(grid)
   down = chances_of_total(count, tails.down)
   up = chances_of_total(count, tails.up)
   slack = slack_for(count.mean() * tails.up[0], grid.points)
 
-  var cells = List<Bracket>(), left_down = 1.0, left_up = 1.0
-  for k in 0..grid.points {
-    invariant cells.size == k
-    invariant every cell in cells { cell.upper >= min(left_up + slack, 1.0) }
-    invariant k == 0 or cells[k - 1].upper == min(left_up + slack, 1.0)
-
-    spec left_before = left_up
-    left_down -= down[k]
-    left_up -= up[k]
-    cells.push(Bracket { lower: max(left_down - slack, 0.0), upper: min(left_up + slack, 1.0) })
-    prove up[k] >= 0.0
-    prove left_up <= left_before
-    prove left_up + slack <= left_before + slack
-  }
+  (left_down, left_up) = (left_after_each(down), left_after_each(up))
+  cells = cells_between(left_down, left_up, slack)
+  spec last = grid.points - 1
+  prove cells[last].lower == max(left_down[last] - slack, 0.0)
+  prove cells[last].upper == min(left_up[last] + slack, 1.0)
+  prove down.size == grid.points and up.size == grid.points
+  prove identical(left_down[last], left_after(down, last + 1))
+  prove identical(left_up[last], left_after(up, last + 1))
+  prove not left_down[last].is_nan()
+  prove not left_up[last].is_nan()
+  prove left_down[last] == left_after(down, last + 1)
+  prove left_up[last] == left_after(up, last + 1)
 
   // The spill is what the cells leave unexplained of the mean. Their slack is taken back out.
   mean_down = mean_on_grid(count, tails.down, grid)
@@ -78,8 +101,8 @@ internal fn GridSum.new(count: Count, take payment: Payment, grid: Grid) -> Grid
   }
 
   GridSum {
-    rounded_down: Rounded { chances: down, beyond_grid: max(left_down, 0.0) },
-    rounded_up: Rounded { chances: up, beyond_grid: max(left_up, 0.0) },
+    rounded_down: Rounded { chances: down, beyond_grid: max(left_down[grid.points - 1], 0.0) },
+    rounded_up: Rounded { chances: up, beyond_grid: max(left_up[grid.points - 1], 0.0) },
     grid,
     count,
     payment,
@@ -87,6 +110,60 @@ internal fn GridSum.new(count: Count, take payment: Payment, grid: Grid) -> Grid
     cells,
     spill,
   }
+}
+
+// Returns the chance of a sum above each grid point.
+fn left_after_each(chances: [F64]) -> List<F64> {
+  proved require none_negative(chances)
+
+  claim result.size == chances.size
+  claim every k, each in result { identical(each, left_after(chances, k + 1)) }
+  claim every each in result { not (each < result[result.size - 1]) }
+
+  var all = List<F64>(), left = 1.0
+  for k, chance in chances {
+    invariant all.size == k and identical(left, left_after(chances, k))
+    invariant every j, each in all { identical(each, left_after(chances, j + 1)) }
+    invariant every each in all { not (each < left) }
+
+    left -= chance
+    all.push(left)
+  }
+
+  all
+}
+
+fn cells_between(left_down: [F64], left_up: [F64], slack: F64) -> List<Bracket> {
+  proved require left_down.size == left_up.size, slack > 0.0, slack.is_finite()
+  proved require every each in left_up { not (each < left_up[left_up.size - 1]) }
+
+  claim result.size == left_up.size
+  claim every k, cell in result {
+    cell.lower == max(left_down[k] - slack, 0.0) and cell.upper == min(left_up[k] + slack, 1.0)
+  }
+
+  claim every cell in result { cell.upper >= result[result.size - 1].upper }
+
+  var cells = List<Bracket>()
+  for k in 0..left_up.size {
+    invariant cells.size == k
+    invariant every j, cell in cells {
+      cell.lower == max(left_down[j] - slack, 0.0) and cell.upper == min(left_up[j] + slack, 1.0)
+    }
+
+    cells.push(Bracket {
+      lower: max(left_down[k] - slack, 0.0),
+      upper: min(left_up[k] + slack, 1.0),
+    })
+  }
+
+  spec last = cells.size - 1
+  prove every k, cell in cells { cell.upper >= cells[last].upper } by {
+    prove left_up[k] >= left_up[last]
+    prove left_up[k] + slack >= left_up[last] + slack
+  }
+
+  cells
 }
 
 // The sum's mean if no payment could pass the edge. The order of the products avoids underflow.
@@ -106,7 +183,11 @@ fn slack_for(events: F64, points: Int) -> F64 {
 }
 
 // The most that the chance of a sum past the grid's last point can be.
-internal fn GridSum.beyond_grid(self) -> F64 { @cells[@cells.size - 1].upper }
+internal fn GridSum.beyond_grid(self) -> F64 {
+  claim @rounded_up.beyond_grid <= result <= 1.0
+
+  @cells[@cells.size - 1].upper
+}
 
 internal fn GridSum.chance_above(self, amount: F64) -> Bracket {
   require amount >= 0.0

@@ -38,10 +38,18 @@ pub fn refine(model: Model, goal: Goal) -> Refined fails BadInput {
           or upper - result.percentile.lower <= goal.relative_width * result.percentile.lower))
   }
 
+  // The total is this model's, and the percentile is that total's at the goal's level.
+  claim if succeeds { is_total_of(model, result.total) }
+  claim if succeeds {
+    identical(result.percentile, result.total.percentile(goal.level))
+  }
+
   model.check()
   goal.check()
   var total = first_total(model, goal)
   loop {
+    invariant is_total_of(model, total)
+
     percentile = total.percentile(goal.level)
     if goal.is_met_by(percentile) {
       return Refined { total, percentile, outcome: :narrow_enough }
@@ -54,6 +62,10 @@ pub fn refine(model: Model, goal: Goal) -> Refined fails BadInput {
   }
 }
 
+spec fn is_total_of(model: Model, total: Total) -> Bool {
+  model.total(total.grid()) returns same and identical(total, same)
+}
+
 type Halving = finer(Total) | stopped(Outcome)
 
 fn halve(model: Model, goal: Goal, total: Total) -> Halving {
@@ -61,6 +73,7 @@ fn halve(model: Model, goal: Goal, total: Total) -> Halving {
     finer.grid().step == total.grid().step / 2.0 and finer.grid().points <= goal.max_points
   }
 
+  claim if succeeds and result is :finer(finer) { is_total_of(model, finer) }
   claim if succeeds { result is not :stopped(:narrow_enough) }
 
   needed = total.steps_needed(goal.level)
@@ -77,7 +90,9 @@ fn halve(model: Model, goal: Goal, total: Total) -> Halving {
 
 fn first_total(model: Model, goal: Goal) -> Total {
   claim if succeeds and goal.first_step is some(step) { Grid { step, points: 1 }.makes_sense() }
-  claim if succeeds { result.grid().points <= goal.max_points }
+  claim if succeeds {
+    result.grid().points <= goal.max_points and is_total_of(model, result)
+  }
 
   // Every payment rounds up to at least one step, so there have to be more points than payments.
   payment = model.payment()
@@ -117,6 +132,8 @@ fn lengthened(model: Model, goal: Goal, step: F64, least_points: Int) -> Total {
   claim if succeeds {
     result.grid().step == step and result.grid().points <= goal.max_points
   }
+
+  claim if succeeds { is_total_of(model, result) }
 
   var points = min(max(least_points, fewest_points), goal.max_points)
   loop {

@@ -42,7 +42,7 @@ pub type GridSum {
   payment: Payment,
 
   // How far floating-point error may have moved a chance.
-  slack: F64,
+  internal readonly slack: F64,
 
   // `cells[k]` brackets the chance that the true sum is above x, for any x from k up to k + 1
   // steps.

@@ -5,6 +5,9 @@ import ./grid { Grid, smallest_step }
 import ./input { BadInput, largest_amount }
 import ./payment { Payment }
 import ./percentile { Percentile }
+import ./stopping {
+  halved, is_at_precision_limit, is_at_size_limit, is_hidden, is_narrow_enough, is_too_short,
+}
 import ./total { Model, Total }
 
 // A grid this short takes well under a millisecond, so there's no gain in a shorter one.
@@ -32,11 +35,26 @@ pub fn refine(model: Model, goal: Goal) -> Refined fails BadInput {
   claim if succeeds { result.total.grid().points <= goal.max_points }
   claim if succeeds { result.percentile.step == result.total.grid().step }
   claim if succeeds {
-    (result.outcome is :narrow_enough)
-      == (result.percentile.upper is some(upper)
-        and (upper - result.percentile.lower <= goal.absolute_width
-          or upper - result.percentile.lower <= goal.relative_width * result.percentile.lower))
+    (result.outcome is :narrow_enough) == is_narrow_enough(result.percentile, goal)
   }
+
+  // It only gives up at the limit that it names.
+  claim if succeeds and result.outcome is :size_limit {
+    is_at_size_limit(model, goal, result.total)
+  }
+
+  claim if succeeds and result.outcome is :precision_limit {
+    is_at_precision_limit(model, goal, result.total)
+  }
+
+  // The step only changes by halving, and never once the bracket is narrow enough.
+  claim if succeeds {
+    first = goal.first_step else first_total(model, goal).grid().step
+    failed_tries = Int(result.outcome is not :narrow_enough)
+    result.total.grid().step == halved(first, halve.calls.size - failed_tries)
+  }
+
+  claim before halve(_, _, coarser) { not is_narrow_enough(coarser.percentile(goal.level), goal) }
 
   // The total is this model's, and the percentile is that total's at the goal's level.
   claim if succeeds { is_total_of(model, result.total) }
@@ -47,8 +65,10 @@ pub fn refine(model: Model, goal: Goal) -> Refined fails BadInput {
   model.check()
   goal.check()
   var total = first_total(model, goal)
+  spec first_step = total.grid().step
   loop {
-    invariant is_total_of(model, total)
+    invariant is_total_of(model, total) and is_lengthened(total, goal)
+    invariant total.grid().step == halved(first_step, halve.calls.size)
 
     percentile = total.percentile(goal.level)
     if goal.is_met_by(percentile) {
@@ -66,14 +86,29 @@ spec fn is_total_of(model: Model, total: Total) -> Bool {
   model.total(total.grid()) returns same and identical(total, same)
 }
 
+// There's no use in more points, or no room for them.
+spec fn is_lengthened(total: Total, goal: Goal) -> Bool {
+  not is_too_short(total, goal) or is_hidden(total, goal) or total.grid().points == goal.max_points
+}
+
 type Halving = finer(Total) | stopped(Outcome)
 
 fn halve(model: Model, goal: Goal, total: Total) -> Halving {
+  proved require goal.makes_sense(), is_lengthened(total, goal)
+
   claim if succeeds and result is :finer(finer) {
     finer.grid().step == total.grid().step / 2.0 and finer.grid().points <= goal.max_points
   }
 
-  claim if succeeds and result is :finer(finer) { is_total_of(model, finer) }
+  claim if succeeds and result is :finer(finer) {
+    is_total_of(model, finer) and not is_too_short(finer, goal)
+  }
+
+  claim if succeeds and result is :stopped(:size_limit) { is_at_size_limit(model, goal, total) }
+  claim if succeeds and result is :stopped(:precision_limit) {
+    is_at_precision_limit(model, goal, total)
+  }
+
   claim if succeeds { result is not :stopped(:narrow_enough) }
 
   needed = total.steps_needed(goal.level)
@@ -89,6 +124,8 @@ fn halve(model: Model, goal: Goal, total: Total) -> Halving {
 }
 
 fn first_total(model: Model, goal: Goal) -> Total {
+  claim if succeeds and goal.first_step is some(step) { result.grid().step == step }
+  claim if succeeds { is_lengthened(result, goal) }
   claim if succeeds and goal.first_step is some(step) { Grid { step, points: 1 }.makes_sense() }
   claim if succeeds {
     result.grid().points <= goal.max_points and is_total_of(model, result)
@@ -133,7 +170,7 @@ fn lengthened(model: Model, goal: Goal, step: F64, least_points: Int) -> Total {
     result.grid().step == step and result.grid().points <= goal.max_points
   }
 
-  claim if succeeds { is_total_of(model, result) }
+  claim if succeeds { is_total_of(model, result) and is_lengthened(result, goal) }
 
   var points = min(max(least_points, fewest_points), goal.max_points)
   loop {
@@ -145,6 +182,8 @@ fn lengthened(model: Model, goal: Goal, step: F64, least_points: Int) -> Total {
 }
 
 fn holds_percentile(total: Total, goal: Goal) -> Bool {
+  claim result == not is_too_short(total, goal)
+
   total.steps_needed(goal.level).upper is not none
 }
 

@@ -113,6 +113,9 @@ pub fn Total.expected_cost(self, layer: Layer) -> Figure fails BadInput {
 // Bounds how many steps a grid needs to settle this percentile: as far as the sum's own percentile,
 // or to where the yearly cap is used up. There's no upper bound unless this grid goes that far.
 internal fn Total.steps_needed(self, level: F64) -> Steps {
+  claim result.lower <= @before_yearly_limits.cells.size
+  claim every k in 0..result.lower { @before_yearly_limits.cells[k].lower > 1.0 - level }
+
   steps = @before_yearly_limits.steps_leaving(1.0 - level)
   used_up = @yearly.deductible + @yearly.cap
   if used_up <= @grid().last_amount() { steps.capped(used_up, @grid()) } else { steps }

@@ -77,6 +77,38 @@ test "a level too close to 1 is the precision limit" {
   expect refined.outcome == :precision_limit and refined.percentile.upper is none
 }
 
+// The size is under any step, so the bracket is always from 0 to one step.
+test "a step that can't be halved again is the precision limit" {
+  model = Model { count: Count.exactly(1), size: EventSize.fixed(1e-300) }
+  refined = refine(model, Goal { level: 0.5, first_step: each(none, some(8e-250)) })
+  expect refined.outcome == :precision_limit
+  expect refined.percentile.lower == 0.0 and refined.percentile.upper == 1e-250
+}
+
+test "at the size limit, the longest grid on half the step has no upper end" (world: World) {
+  model = Model { ..world.model(), yearly: Layer {} }
+  (level, points) = (each(0.3, 0.999), world.points + 1)
+  refined = refine(model, Goal { level, relative_width: 0.0, max_points: points, first_step: 7.0 })
+  if refined.outcome == :narrow_enough { return }
+
+  expect refined.outcome == :size_limit
+  finer = model.total(Grid { step: refined.percentile.step / 2.0, points })
+  expect finer.percentile(level).upper is none
+}
+
+// The percentile is about 3,500 steps, and a first grid has about 1,000 points.
+test "a first step that's too fine for the first grid gets more points" {
+  (max_points, is_held) = each((65_536, true), (3000, false))
+  refined = refine(geometric(), Goal { level: 0.99, first_step: 0.0625, max_points })
+  expect refined.percentile.step == 0.0625 and refined.total.grid().points == min(4160, max_points)
+  expect refined.outcome == if is_held { :narrow_enough } else { :size_limit }
+}
+
+test "amounts that are too large for any grid are refused" {
+  model = Model { ..geometric(), size: EventSize.exponential(1e250) }
+  expect refine(model, Goal { level: 0.99 }) fails BadInput { name: "step * points", .. }
+}
+
 test "a total that's nearly always 0 has a percentile of 0" {
   model = each(
     Model { ..geometric(), count: Count.poisson(0.0) },

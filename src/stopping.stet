@@ -1,0 +1,58 @@
+// When `refine` may stop halving. Only claims use these, so don't share them with its code.
+
+import ./goal { Goal }
+import ./grid { Grid }
+import ./percentile { Percentile }
+import ./total { Model, Total }
+
+internal spec fn halved(step: F64, times: Int) -> F64 {
+  if times <= 0 { step } else { halved(step, times - 1) / 2.0 }
+}
+
+internal spec fn is_narrow_enough(percentile: Percentile, goal: Goal) -> Bool {
+  percentile.upper is some(upper)
+    and (upper - percentile.lower <= goal.absolute_width
+      or upper - percentile.lower <= goal.relative_width * percentile.lower)
+}
+
+// The percentile may be past the grid's end, and the grid doesn't get to the yearly cap either.
+internal spec fn is_too_short(total: Total, goal: Goal) -> Bool {
+  used_up = total.yearly.deductible + total.yearly.cap
+  total.beyond_grid() >= 1.0 - goal.level
+    and not (used_up <= total.grid().last_amount() and total.grid().neighbors(used_up) is not none)
+}
+
+// Either this step or half of it needs more points than the size limit allows.
+internal spec fn is_at_size_limit(model: Model, goal: Goal, total: Total) -> Bool {
+  if total.grid().points == goal.max_points and is_too_short(total, goal) { return true }
+
+  longest = Grid { step: total.grid().step / 2.0, points: goal.max_points }
+  longest.step >= 1e-250
+    and (falls_short_of_reach(longest, goal)
+      or is_past_half_the_limit(total, goal)
+      or (model.total(longest) returns finer and is_too_short(finer, goal)))
+}
+
+internal spec fn falls_short_of_reach(grid: Grid, goal: Goal) -> Bool {
+  not (grid.neighbors(goal.reach) is some(reach) and reach.up < grid.points)
+}
+
+// Even the percentile's lower end takes over half of the points, and halving would double that.
+internal spec fn is_past_half_the_limit(total: Total, goal: Goal) -> Bool {
+  cells = total.before_yearly_limits.cells
+  0 <= goal.max_points / 2 < cells.size and cells[goal.max_points / 2].lower > 1.0 - goal.level
+}
+
+// Half of this step is too small, or rounding error hides the level on this step or half of it.
+internal spec fn is_at_precision_limit(model: Model, goal: Goal, total: Total) -> Bool {
+  step = total.grid().step / 2.0
+  step < 1e-250 or is_hidden(total, goal) or any points: Int {
+    points <= goal.max_points
+      and model.total(Grid { step, points }) returns finer
+      and is_hidden(finer, goal)
+  }
+}
+
+internal spec fn is_hidden(total: Total, goal: Goal) -> Bool {
+  is_too_short(total, goal) and 1.0 - goal.level <= 2.0 * total.before_yearly_limits.slack
+}

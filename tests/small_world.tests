@@ -72,7 +72,9 @@ pub fn World.totals(self) -> List<F64> {
   chances
 }
 
-pub fn chance_above(chances: [F64], amount: Int) -> F64 { chances[min(amount + 1, 121)..].sum() }
+pub fn chance_above(chances: [F64], amount: Int) -> F64 {
+  chances[min(amount + 1, chances.size)..].sum()
+}
 
 pub fn percentile(chances: [F64], level: F64) -> Int {
   var reached = 0.0

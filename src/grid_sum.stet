@@ -177,7 +177,12 @@ fn mean_on_grid(count: Count, above: [F64], grid: Grid) -> F64 {
 fn slack_for(events: F64, points: Int) -> F64 {
   require events >= 0.0, points >= 1
 
+  spec budget = F64.epsilon() * (min(events, F64(points)) + 1.0) * (F64(points) + 1000.0)
+
   claim result > 0.0 and result.is_finite()
+
+  // It covers that much, and isn't so wide that it blurs a bracket or hides a level for no reason.
+  claim budget <= result <= 5.0 * budget
 
   4.0 * F64.epsilon() * (min(events, F64(points)) + 1.0) * (F64(points) + 1024.0)
 }

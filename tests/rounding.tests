@@ -1,0 +1,39 @@
+// The allowance for floating-point error has to grow with the events, since each brings its own.
+
+import losses { Count, EventSize, Figure, Grid, Model }
+
+// The most that a size's curve is taken to be off by.
+const curve_error = 1000.0 * F64.epsilon()
+
+fn one_or(other: F64, chance_of_one: F64) -> EventSize {
+  EventSize.weighted([(1.0, chance_of_one), (other, 1.0 - chance_of_one)])
+}
+
+fn expect_around(found: Figure, truth: F64) {
+  expect found.lower <= truth <= found.upper
+  expect found.upper - found.lower < 1e-7
+}
+
+// The total is only this large if every event is 2, which multiplies the error by the events.
+test "a bracket holds the truth though every event's chances are a thousand roundings off" {
+  events = each(4, 64, 1024)
+  chance_of_one = 1.0 / F64(events)
+  size = one_or(2.0, chance_of_one + each(-curve_error, curve_error))
+  total =
+    Model { count: Count.exactly(events), size }.total(Grid { step: 1.0, points: 2 * events + 1 })
+  truth = (F64(events) * (-chance_of_one).log1p()).exp()
+  expect_around(total.chance_above(F64(2 * events - 1)), truth)
+}
+
+// One event in 256 is past the grid, and the others never add up to that much.
+test "the same holds through Panjer's recursion" {
+  (count, ln_chance_of_none_past) = each(
+    (Count.poisson(256.0), -1.0),
+    (Count.negative_binomial(256.0, 512.0), -512.0 * (1.0 / 512.0).log1p()),
+    (Count.binomial(4096, 0.0625), 4096.0 * (-1.0 / 4096.0).log1p()),
+  )
+
+  model = Model { count, size: one_or(1e9, 255.0 / 256.0 + each(-curve_error, curve_error)) }
+  total = model.total(Grid { step: 1.0, points: 600 })
+  expect_around(total.chance_above(599.0), -ln_chance_of_none_past.expm1())
+}

@@ -147,7 +147,7 @@ internal fn EventSize.chance_above(self, amount: F64) -> F64 {
     }
     :uniform(low, high) => ((high - amount) / (high - low)).clamp(0.0, 1.0)
     :gamma(shape, scale) => gamma_above(shape, scale, amount)
-    :lognormal(mu, sigma) => normal_above((amount.ln() - mu) / sigma)
+    :lognormal(mu, sigma) => normal_above(ln_over_median(amount, mu) / sigma)
     :weibull(shape, scale) => (-ratio_to_power(amount, scale, shape)).exp()
     :pareto(shape, scale, start) => (-shape * ln_growth(max(amount - start, 0.0), scale)).exp()
   }
@@ -174,7 +174,7 @@ internal fn EventSize.area(self, from: F64, to: F64) -> Bracket {
     }
     :lognormal(mu, sigma) => {
       return @area_by_parts(from, to, lognormal_mean(mu, sigma), x => {
-        z = (x.ln() - mu) / sigma - sigma
+        z = ln_over_median(x, mu) / sigma - sigma
         Split { below: normal_above(-z), above: normal_above(z) }
       })
     }
@@ -259,6 +259,14 @@ fn ratio_to_power(amount: F64, scale: F64, power: F64) -> F64 {
   ratio = amount / scale
   if F64.smallest_normal() <= ratio <= F64.max_value() { return ratio.pow(power) }
   (power * (amount.ln() - scale.ln())).exp()
+}
+
+// Returns ln(amount) - mu. Subtracting would lose as many digits as mu has before its point, and a
+// small sigma magnifies that, so it's only for numbers that are out of range.
+fn ln_over_median(amount: F64, mu: F64) -> F64 {
+  (median, least) = (mu.exp(), F64.smallest_normal())
+  ratio = amount / median
+  if median >= least and least <= ratio <= F64.max_value() { ratio.ln() } else { amount.ln() - mu }
 }
 
 fn lognormal_mean(mu: F64, sigma: F64) -> F64 { (mu + sigma * sigma / 2.0).exp() }

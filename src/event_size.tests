@@ -25,6 +25,38 @@ test "each curve has its textbook tail" {
   expect EventSize.lomax(0.0025, 1e-200).chance_above(1e200).is_near(0.1, 1e-14)
 }
 
+// A bracket's slack takes this for granted. The amounts on either side are those that count as
+// equal, and the true chances were worked out to 60 digits in Python.
+test "each curve is good to a thousand roundings" {
+  error = 1000.0 * F64.epsilon()
+  for (size, amount, truth) in [
+    (EventSize.gamma(0.001, 1e200), 1e-200, 0.6016632968777682),
+    (EventSize.gamma(0.02, 3.0), 0.7, 0.021970724548464573),
+    (EventSize.gamma(2.5, 4e-120), 1.1e-119, 0.3579458808509584),
+    (EventSize.gamma(14.98, 384.6), 6057.7, 0.38908862590847854),
+    (EventSize.gamma(20.0, 0.3), 5.9, 0.5000906046424172),
+    (EventSize.gamma(700.0, 3.0), 2140.0, 0.30384717577306025),
+    (EventSize.gamma(9900000.0, 0.7), 6931000.0, 0.32487342230975363),
+    (EventSize.gamma(11000000.0, 0.7), 7697000.0, 0.9018662369365287),
+    (EventSize.lognormal(9.0, 1.2), 25000.0, 0.17390150599845666),
+    (EventSize.lognormal(20.0, 1e-05), 485166000.0, 0.4341421159601672),
+    (EventSize.lognormal(500.0, 0.001), 1.404e217, 0.38572249313864115),
+    (EventSize.lognormal(-341.83, 2e-06), 3.508466e-149, 0.4902668948580563),
+    (EventSize.lognormal(-800.0, 40.0), 1e-320, 0.05713145552027395),
+    (EventSize.weibull(0.008, 1e50), 1e-300, 0.9984163620875055),
+    (EventSize.weibull(0.8, 7.0), 3.3, 0.5781397602537484),
+    (EventSize.weibull(100000.0, 3e150), 3.00001e150, 0.24768149570516004),
+    (EventSize.pareto(0.001, 1e-200), 1e200, 0.39810717055349726),
+    (EventSize.pareto(1.5, 3.0), 4.1, 0.6259016508060744),
+    (EventSize.pareto(100000.0, 3e150), 3.00001e150, 0.7165317086511284),
+    (EventSize.lomax(2.0, 10.0), 3.3, 0.5653230821414439),
+    (EventSize.lomax(100000.0, 3e150), 2e145, 0.5134182599557201),
+  ] {
+    expect size.chance_above(amount * (1.0 + blur)) - error <= truth
+    expect truth <= size.chance_above(amount * (1.0 - blur)) + error
+  }
+}
+
 test "every tail falls from at most 1 to 0" {
   for size in curves() {
     var before = 1.0

@@ -12,6 +12,7 @@ const reference: List<(F64, F64, F64, F64)> = [
   (100.0, 150.0, 0.9999940754596646, 5.924540335483916e-06),
   (1000000.0, 999000.0, 0.15865521357430365, 0.8413447864256963),
   (1000000.0, 1003000.0, 0.9986382593537824, 0.0013617406462175915),
+  (11000000.0, 10973000.0, 1.859529753172077e-16, 0.9999999999999998),
   (200000000.0, 200000000.0, 0.5000094031597261, 0.4999905968402739),
   (200000000.0, 200030000.0, 0.9830491045118968, 0.016950895488103208),
   (200000000.0, 199990000.0, 0.23975372262652603, 0.7602462773734739),

@@ -1,4 +1,4 @@
-// The allowance for floating-point error has to grow with the events, since each brings its own.
+// Floating-point error has to stay within its allowance, which grows with the events.
 
 import losses { Count, EventSize, Figure, Grid, Model }
 
@@ -23,6 +23,13 @@ test "a bracket holds the truth though every event's chances are a thousand roun
     Model { count: Count.exactly(events), size }.total(Grid { step: 1.0, points: 2 * events + 1 })
   truth = (F64(events) * (-chance_of_one).log1p()).exp()
   expect_around(total.chance_above(F64(2 * events - 1)), truth)
+}
+
+// The true chance is from erfc, to 60 digits in Python.
+test "a narrow lognormal size keeps its digits at a vast scale" {
+  model = Model { count: Count.exactly(1), size: EventSize.lognormal(500.0, 0.001) }
+  total = model.total(Grid { step: 1.404e217, points: 3 })
+  expect total.chance_above(1.404e217).upper >= 0.38572249313864
 }
 
 // One event in 256 is past the grid, and the others never add up to that much.

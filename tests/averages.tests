@@ -81,6 +81,13 @@ test "sizes with an infinite mean cost an infinite amount, unless something caps
   expect_around(no_events.total(grid).expected_cost(Layer {}), 0.0, 1e-9)
 }
 
+// The layer's top rounds to its bottom, and the one event pays all of it.
+test "a layer that's too thin for an F64 still has its cost in its bracket" {
+  model = Model { count: Count.exactly(1), size: EventSize.fixed(7.0) }
+  total = model.total(Grid { step: each(1.0, 10.0), points: 10 })
+  expect_around(total.expected_cost(Layer { deductible: 5.0, cap: 1e-17 }), 1e-17, 1e-17)
+}
+
 test "a bad layer or level is refused" {
   total = geometric().total(Grid { step: 1.0, points: 5 })
   expect total.expected_cost(Layer { cap: -1.0 }) fails BadInput { name: "layer.cap", .. }

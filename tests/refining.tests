@@ -61,6 +61,19 @@ test "the grid reaches as far as it's asked to" {
   expect refined.outcome == :size_limit
 }
 
+// Points that are 1 apart end at 1999, and the percentile needs far fewer.
+test "a reach that's just past the longest grid stops the halving" {
+  (reach, step) = each((1999.0, 1.0), (1999.5, 2.0), (2000.0, 2.0))
+  refined = refine(geometric(), Goal { level: 0.99, reach, max_points: 2000, first_step: 8.0 })
+  expect refined.outcome == :size_limit and refined.percentile.step == step
+  expect refined.total.grid().end() >= reach
+}
+
+test "a first step that's just too fine for the reach is refused" {
+  goal = Goal { level: 0.99, reach: each(1999.5, 2000.0), max_points: 2000, first_step: 1.0 }
+  expect refine(geometric(), goal) fails BadInput { name: "reach", .. }
+}
+
 test "more events than points is the size limit, with no upper bound" {
   model = Model { count: Count.poisson(1e6), size: EventSize.exponential(1.0) }
   refined = refine(model, Goal { level: 0.99, max_points: 500 })

@@ -208,7 +208,11 @@ fn EventSize.area_by_parts(
 
   area = mean * (more - less) + (@rectangle(to) - @rectangle(from))
   error = area_error * mean * more + area_error * max(@rectangle(from), @rectangle(to))
-  Bracket.exactly(max(area, 0.0)).widened(error)
+
+  // Shares of the mean that are this small may have underflowed. None of the events that they stand
+  // for is above `to`, which is the better bound when the mean is vast.
+  underflow = (mean * 1e-300).min_ignoring_nan(to * @chance_above(from))
+  Bracket.exactly(max(area, 0.0)).widened(error + underflow)
 }
 
 // Returns an amount times the chance of a larger event. With a finite mean, that tends to 0.

@@ -148,3 +148,17 @@ test "an area keeps its digits far out in a tail, and far below the mean" {
   near = EventSize.lognormal(0.0, 20.0).area(0.0, 1.0)
   expect 0.5 < near.lower and near.upper < min(near.lower * 1.000001, 0.53)
 }
+
+// So little of the mean is from these amounts that its share underflows.
+test "an area holds the truth though the mean is over 1e308 times as large" {
+  (size, to) = each(
+    (EventSize.gamma(0.00135, 1.7e308), 1e-17),
+    (EventSize.weibull(0.008, 1e50), 1e-80),
+    (EventSize.lognormal(0.0, 37.0), 1e-40),
+  )
+
+  strip = to / 4000.0
+  heights = List.filled_by(4001, k => size.chance_above(F64(k) * strip))
+  area = size.area(0.0, to)
+  expect area.upper >= heights[1..].sum() * strip and area.lower <= heights[..4000].sum() * strip
+}

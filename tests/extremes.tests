@@ -104,6 +104,18 @@ test "refining any model ends, unless its amounts are too large for a grid" (see
   expect_agreement(model, refined.total.grid(), any_grid(edit rng), any_layer(edit rng))
 }
 
+// The shorter grid once gave a mean that was 0.06% too low.
+test "grids agree on a cap that's far below a vast mean" {
+  model = Model {
+    count: Count.negative_binomial(0.05578472710982882, 1e240),
+    size: EventSize.gamma(0.0013497117911307718, 1.7e308),
+    per_event: Layer { cap: 1e-17 },
+  }
+
+  (long, short) = (Grid { step: 1e-18, points: 40 }, Grid { step: 1e-250, points: 54 })
+  expect_agreement(model, long, short, Layer {})
+}
+
 // Each of these once panicked or gave a wrong bracket, mostly because a ratio underflowed.
 test "grids agree on the models that a long search turned up" {
   (count, size) = each(

@@ -23,7 +23,7 @@
 - A binomial count with fewer trials than twice the grid's points is added up by repeated squaring.
   Panjer's recursion can be numerically unstable there, and the answer is the same in exact terms.
 - Amounts that agree to about 15 digits count as equal, so 0.3 is on a grid whose step is 0.1. For a
-  payment, those are digits of the loss before the deductible comes off.
+  payment from a table of sizes, those are digits of the loss before the deductible comes off.
 - Numbers that an F64 can't carry through the work are refused: a step under 1e-250, a deductible or
   a grid's length over 1e250, a size's shape outside that range, and a gamma, lognormal or Weibull
   size whose mean overflows or underflows.

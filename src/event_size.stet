@@ -138,6 +138,9 @@ fn check_shape(shape: F64) {
   }
 }
 
+// Every other curve is smooth, so no single amount has a chance of its own.
+internal fn EventSize.is_table(self) -> Bool { @curve is :listed(_) }
+
 // Returns the chance that an event is larger than `amount`, which isn't negative.
 internal fn EventSize.chance_above(self, amount: F64) -> F64 {
   match @curve {

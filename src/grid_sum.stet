@@ -86,8 +86,7 @@ internal fn GridSum.new(count: Count, take payment: Payment, grid: Grid) -> Grid
   prove down.size == grid.points and up.size == grid.points
   prove identical(left_down[last], left_after(down, last + 1))
   prove identical(left_up[last], left_after(up, last + 1))
-  prove not left_down[last].is_nan()
-  prove not left_up[last].is_nan()
+  prove left_down[last] == left_down[last] and left_up[last] == left_up[last]
   prove left_down[last] == left_after(down, last + 1)
   prove left_up[last] == left_after(up, last + 1)
 
@@ -143,6 +142,9 @@ fn cells_between(left_down: [F64], left_up: [F64], slack: F64) -> List<Bracket> 
   }
 
   claim every cell in result { cell.upper >= result[result.size - 1].upper }
+
+  // A bracket would have refused a NaN.
+  claim every k in 0..result.size { left_down[k] == left_down[k] and left_up[k] == left_up[k] }
 
   var cells = List<Bracket>()
   for k in 0..left_up.size {

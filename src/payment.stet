@@ -16,49 +16,64 @@ internal fn Payment.on_grid(self, grid: Grid) -> RoundedTails {
 
   claim result.down.size == grid.points and result.up.size == grid.points
 
-  // Rounded up, a payment is above a point if it was before. Rounded down, it has to have reached
-  // the next point.
   claim if @never_rises(grid) {
     every k in 0..grid.points {
-      result.up[k] == @chance_above(grid.amount(k))
-        and result.down[k] == @chance_at_least(grid.amount(k + 1))
+      result.up[k] == @tail_up(grid, k) and result.down[k] == @tail_down(grid, k)
     }
   }
 
   var down = List<F64>(), up = List<F64>()
 
   // A curve's own rounding may make it rise a little, which would give a size a negative chance.
-  var lowest = 1.0
+  var lowest_down = 1.0, lowest_up = 1.0
   for k in 0..grid.points {
     invariant down.size == k and up.size == k
-    invariant if @never_rises(grid) { lowest >= @chance_above(grid.amount(k)) }
+    invariant if @never_rises(grid) {
+      lowest_up >= @tail_up(grid, k) and lowest_down >= @tail_down(grid, k)
+    }
+
     invariant if @never_rises(grid) {
       every j in 0..k {
-        up[j] == @chance_above(grid.amount(j)) and down[j] == @chance_at_least(grid.amount(j + 1))
+        up[j] == @tail_up(grid, j) and down[j] == @tail_down(grid, j)
       }
     }
 
-    lowest = min(lowest, @chance_above(grid.amount(k)))
-    up.push(lowest)
-    lowest = min(lowest, @chance_at_least(grid.amount(k + 1)))
-    down.push(lowest)
+    lowest_up = min(lowest_up, @tail_up(grid, k))
+    up.push(lowest_up)
+    lowest_down = min(lowest_down, min(lowest_up, @tail_down(grid, k)))
+    down.push(lowest_down)
   }
 
   RoundedTails { down, up }
 }
 
 spec fn Payment.never_rises(self, grid: Grid) -> Bool {
-  @chance_above(grid.amount(0)) <= 1.0 and every k in 0..grid.points {
-    @chance_above(grid.amount(k))
-      >= @chance_at_least(grid.amount(k + 1))
-      >= @chance_above(grid.amount(k + 1))
+  1.0 >= @tail_up(grid, 0) >= @tail_down(grid, 0) and every k in 0..grid.points {
+    @tail_up(grid, k) >= @tail_up(grid, k + 1) >= @tail_down(grid, k + 1)
+      and @tail_down(grid, k) >= @tail_down(grid, k + 1)
   }
 }
 
-internal fn Payment.chance_above(self, amount: F64) -> F64 { @chance_past(amount, 1.0 + blur) }
+// Rounded up, a payment is above a point if it was before.
+fn Payment.tail_up(self, grid: Grid, point: Int) -> F64 {
+  @chance_past(grid.amount(point), 1.0 + blur, 1.0 + @inward())
+}
 
-// The amount has to be above 0.
-internal fn Payment.chance_at_least(self, amount: F64) -> F64 { @chance_past(amount, 1.0 - blur) }
+// Rounded down, it has to have reached the next point.
+fn Payment.tail_down(self, grid: Grid, point: Int) -> F64 {
+  @chance_past(grid.amount(point + 1), 1.0 - blur, 1.0 - @inward())
+}
+
+// A table's amounts are drawn onto a grid point that they nearly meet. A smooth curve has no such
+// amounts, so its blur goes the other way, and the tails then hold the truth despite rounding.
+fn Payment.inward(self) -> F64 {
+  if @size.is_table() { blur } else { -blur }
+}
+
+// This errs on the low side, as a lower bound needs.
+internal fn Payment.chance_above(self, amount: F64) -> F64 {
+  @chance_past(amount, 1.0 + blur, 1.0 + blur)
+}
 
 // Brackets the average part of a payment that lies between two amounts.
 internal fn Payment.area(self, from: F64, to: F64) -> Bracket {
@@ -66,7 +81,7 @@ internal fn Payment.area(self, from: F64, to: F64) -> Bracket {
   @size.area(@limits.deductible + from, @limits.deductible + min(to, @limits.cap))
 }
 
-fn Payment.chance_past(self, amount: F64, nudge: F64) -> F64 {
-  if amount * nudge >= @limits.cap { return 0.0 }
-  @size.chance_above((@limits.deductible + amount) * nudge)
+fn Payment.chance_past(self, amount: F64, cap_nudge: F64, size_nudge: F64) -> F64 {
+  if amount * cap_nudge >= @limits.cap { return 0.0 }
+  @size.chance_above((@limits.deductible + amount) * size_nudge)
 }

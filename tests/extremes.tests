@@ -116,6 +116,19 @@ test "grids agree on a cap that's far below a vast mean" {
   expect_agreement(model, long, short, Layer {})
 }
 
+// Both steps are too small to change the deductible when they're added to it.
+test "grids agree on a steep curve under a vast deductible" {
+  model = Model {
+    count: Count.poisson(4.389323891438176),
+    size: EventSize.weibull(1e9, 1e17),
+    per_event: Layer { deductible: 1e17 },
+  }
+
+  one = Grid { step: 2.0751514603333807, points: 10 }
+  other = Grid { step: 4.444952592440572, points: 22 }
+  expect_agreement(model, one, other, Layer { cap: 10.453733860337872 })
+}
+
 // Each of these once panicked or gave a wrong bracket, mostly because a ratio underflowed.
 test "grids agree on the models that a long search turned up" {
   (count, size) = each(

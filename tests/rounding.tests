@@ -1,6 +1,6 @@
 // Floating-point error has to stay within its allowance, which grows with the events.
 
-import losses { Count, EventSize, Figure, Grid, Model }
+import losses { Count, EventSize, Figure, Grid, Layer, Model }
 
 // The most that a size's curve is taken to be off by.
 const curve_error = 1000.0 * F64.epsilon()
@@ -30,6 +30,19 @@ test "a narrow lognormal size keeps its digits at a vast scale" {
   model = Model { count: Count.exactly(1), size: EventSize.lognormal(500.0, 0.001) }
   total = model.total(Grid { step: 1.404e217, points: 3 })
   expect total.chance_above(1.404e217).upper >= 0.38572249313864
+}
+
+// One event in 2^20 passes the deductible, so a rounding of it is a large part of that chance.
+test "a deductible near the top of a smooth size doesn't round any chance away" {
+  top = 1024.0 * 1024.0
+  model = Model {
+    count: Count.poisson(top),
+    size: EventSize.uniform(0.0, top),
+    per_event: Layer { deductible: top - 1.0 },
+  }
+
+  found = model.total(Grid { step: 0.125, points: 50 }).chance_above(0.0)
+  expect found.lower <= -(-1.0).expm1() <= found.upper
 }
 
 // One event in 256 is past the grid, and the others never add up to that much.

@@ -2,7 +2,7 @@
 
 import math
 import ./bracket { Bracket }
-import ./gamma { Split, gamma_split }
+import ./gamma { Split, gamma_mean_split, gamma_split }
 import ./grid { blur }
 import ./input {
   BadInput, check_finite, check_not_negative, check_positive, is_not_negative, is_positive,
@@ -173,7 +173,7 @@ internal fn EventSize.area(self, from: F64, to: F64) -> Bracket {
       (min(to, start) - min(from, start)) + curved
     }
     :gamma(shape, scale) => {
-      return @area_by_parts(from, to, shape * scale, x => gamma_split(shape + 1.0, x / scale))
+      return @area_by_parts(from, to, shape * scale, x => gamma_mean_split(shape, x / scale))
     }
     :lognormal(mu, sigma) => {
       return @area_by_parts(from, to, lognormal_mean(mu, sigma), x => {

@@ -162,3 +162,10 @@ test "an area holds the truth though the mean is over 1e308 times as large" {
   area = size.area(0.0, to)
   expect area.upper >= heights[1..].sum() * strip and area.lower <= heights[..4000].sum() * strip
 }
+
+// The size is all but normal, so the area above its mean is its deviation over √tau.
+test "a gamma's area holds the truth though adding 1 to its shape rounds" {
+  shape = each(1.0.ldexp(52) - 0.5, 1.0.ldexp(53), 1e17)
+  area = EventSize.gamma(shape, 1.0).area(shape, F64.infinity())
+  expect area.lower <= (shape / math.tau).sqrt() <= area.upper
+}

@@ -29,6 +29,15 @@ internal fn gamma_split(shape: F64, x: F64) -> Split {
   Split { below, above: above_by_fraction(shape, 1.0) + chance_up_to_one(shape, x) }
 }
 
+// Splits that distribution's mean at x, which is the same as splitting one whose shape is 1 larger.
+internal fn gamma_mean_split(shape: F64, x: F64) -> Split {
+  if shape <= large_shape or x == F64.infinity() { return gamma_split(shape + 1.0, x) }
+
+  // Adding 1 to a large shape may round, so this moves the chance that the 1 would have moved.
+  (split, moved) = (gamma_split(shape, x), leading_term(shape, x))
+  Split { below: max(split.below - moved, 0.0), above: split.above + moved }
+}
+
 // Returns x^shape e^-x / Γ(shape + 1).
 fn leading_term(shape: F64, x: F64) -> F64 {
   if shape < 20.0 { return (shape * x.ln() - x - (shape + 1.0).ln_gamma()).exp() }

@@ -41,3 +41,10 @@ test "the two sides add up to 1 at every scale" {
     }
   }
 }
+
+test "a large shape's mean splits as a shape that's 1 larger does" {
+  x = each(0.0, 19_990_000.0, 2e7, 20_020_000.0, 1e300, F64.infinity())
+  (found, expected) = (gamma_mean_split(2e7, x), gamma_split(2e7 + 1.0, x))
+  expect found.below.is_near(expected.below, 1e-10 * expected.below)
+  expect found.above.is_near(expected.above, 1e-10 * expected.above)
+}

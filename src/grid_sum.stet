@@ -291,7 +291,8 @@ fn GridSum.excess_of_payments(self, from: F64, to: F64) -> Bracket {
   // With no events, even sizes whose mean is infinite cost nothing.
   if @count.mean() == 0.0 { return Bracket.exactly(0.0) }
 
-  area = @payment.area(from, to)
+  // One payment's area may have underflowed, and a vast count would magnify what that lost.
+  area = @payment.area(from, to).widened(F64.smallest_normal())
   Bracket { lower: @count.mean() * area.lower, upper: @count.mean() * area.upper }
 }
 

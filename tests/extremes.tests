@@ -129,6 +129,19 @@ test "grids agree on a steep curve under a vast deductible" {
   expect_agreement(model, one, other, Layer { cap: 10.453733860337872 })
 }
 
+// One event's average is too small for an F64, though the year's isn't.
+test "grids agree on a vast number of events that are nearly all 0" {
+  (amount, weight, cap) = each((0.6, 1e9, 1e-240), (1e-9, 2.0, F64.infinity()))
+  model = Model {
+    count: Count.poisson(1.7e308),
+    size: EventSize.weighted([(0.0, 1.7e308), (amount, weight)]),
+    yearly: Layer { cap },
+  }
+
+  long = Grid { step: min(amount, cap / 10.0), points: 40 }
+  expect_agreement(model, long, Grid { step: 1e-250, points: 1 }, Layer {})
+}
+
 // Each of these once panicked or gave a wrong bracket, mostly because a ratio underflowed.
 test "grids agree on the models that a long search turned up" {
   (count, size) = each(

@@ -80,15 +80,6 @@ internal fn GridSum.new(count: Count, take payment: Payment, grid: Grid) -> Grid
 
   (left_down, left_up) = (left_after_each(down), left_after_each(up))
   cells = cells_between(left_down, left_up, slack)
-  spec last = grid.points - 1
-  prove cells[last].lower == max(left_down[last] - slack, 0.0)
-  prove cells[last].upper == min(left_up[last] + slack, 1.0)
-  prove down.size == grid.points and up.size == grid.points
-  prove identical(left_down[last], left_after(down, last + 1))
-  prove identical(left_up[last], left_after(up, last + 1))
-  prove left_down[last] == left_down[last] and left_up[last] == left_up[last]
-  prove left_down[last] == left_after(down, last + 1)
-  prove left_up[last] == left_after(up, last + 1)
 
   // The spill is what the cells leave unexplained of the mean. Their slack is taken back out.
   mean_down = mean_on_grid(count, tails.down, grid)

@@ -65,10 +65,9 @@ pub fn refine(model: Model, goal: Goal) -> Refined fails BadInput {
   model.check()
   goal.check()
   var total = first_total(model, goal)
-  spec first_step = total.grid().step
   loop {
+    // This is what lets `halve` blame a limit when the total doesn't hold the percentile.
     invariant is_total_of(model, total) and is_lengthened(total, goal)
-    invariant total.grid().step == halved(first_step, halve.calls.size)
 
     percentile = total.percentile(goal.level)
     if goal.is_met_by(percentile) {

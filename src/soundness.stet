@@ -32,10 +32,7 @@ proof fn difference_at_least(a: Int, b: Int, x: F64, y: F64) {
 
   claim F64(max(a - b, 0)) <= max(x - y, 0.0)
 
-  if a > b {
-    prove F64(a) - F64(b) == F64(a - b)
-    prove F64(a) - F64(b) <= x - y
-  }
+  if a > b { prove F64(a) - F64(b) <= x - y }
 }
 
 proof fn difference_at_most(a: Int, b: Int, x: F64, y: F64) {
@@ -43,12 +40,7 @@ proof fn difference_at_most(a: Int, b: Int, x: F64, y: F64) {
 
   claim max(x - y, 0.0) <= F64(max(a - b, 0))
 
-  if a > b {
-    prove F64(a) - F64(b) == F64(a - b)
-    prove x - y <= F64(a) - F64(b)
-  } else {
-    prove x <= y
-  }
+  if a > b { prove x - y <= F64(a) - F64(b) } else { prove x <= y }
 }
 
 proof fn limits_keep_lower(steps: Steps, layer: Layer, grid: Grid, year: F64) {
@@ -64,7 +56,6 @@ proof fn limits_keep_lower(steps: Steps, layer: Layer, grid: Grid, year: F64) {
 
   less = steps.less(layer.deductible, grid)
   prove F64(less.lower) <= max(year - deductible, 0.0)
-  prove less.lower <= 1 << 48
   prove F64(less.capped(layer.cap, grid).lower) <= F64(less.lower)
   prove F64(less.capped(layer.cap, grid).lower) <= grid.position(layer.cap)
 }

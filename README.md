@@ -76,21 +76,50 @@ negative binomial and 2 s for a binomial. That grows with the square of the poin
 per-event caps are much quicker: 50,000 gamma-sized events on a million points take under a second.
 
 ## What's proved, checked and tested
+Each grid point has a *cell*, which brackets the chance that the sum is above an amount between that
+point and the next. Every answer is read from the cells.
+
 **Proved,** for every call that returns:
+- **If the cells hold the truth, so does each percentile's bracket,** after the yearly limits. So
+  does each bracket from `chance_above` for an amount under the yearly cap, apart from its lower end
+  past the grid. This is for any list of equally likely years, with amounts measured in steps. One
+  that's within 15 digits of a grid point may count as on it. See src/soundness.stet.
+- Each cell spans the tails of the rounded-down and the rounded-up sum, and a margin on either side.
 - Both ends of a percentile are whole multiples of the grid's step, and the lower never exceeds the
-  upper. The second relies on the check below.
+  upper. The second relies on the checks below.
+- No chance in `rounded_down` or `rounded_up` is negative, which relies on those checks too. Whatever
+  a list leaves of 1 is its `beyond_grid`, and the total's is at least that of `rounded_up`.
+- Each percentile, average, cost and chance carries its total's chance beyond the grid.
+- A chance's bracket is within 0 to 1. Without a yearly cap, its upper end is never less than the
+  chance beyond the grid.
 - A percentile has an upper end whenever the chance beyond the grid is less than `1 - level`.
-- Each percentile, average and cost carries its total's chance beyond the grid.
-- `refine` says `narrow_enough` exactly when the percentile that it returns is, and its grid is never
-  longer than `max_points`. That it halves as far as it can is only tested.
 - A layer's cost is never above its cap, and an average of the worst is never above the yearly cap.
-- `percentile`, `average_of_worst` and `expected_cost` refuse a level or a layer exactly when it's
-  out of range.
+  `Layer.pays` is never negative, or more than the loss or the cap.
+- `refine` returns the model's own total on a grid of at most `max_points`, and that total's
+  percentile at the goal's level. It says `narrow_enough` exactly when that percentile is.
+- `refine` gets its step by halving the first one, and never halves a bracket that's narrow enough.
+  It gives up only at the limit that it names. See src/stopping.stet.
+  - `size_limit` means that `max_points` of this step or half of it don't show the percentile, that
+    half of it falls short of `reach`, or that the sum's percentile already takes over half of them.
+  - `precision_limit` means that half the step is under 1e-250, or that the margin for rounding
+    error hides the level on this step or half of it.
+- Counts, size curves, `Layer.pays`, `Grid.end`, `Model.total` and the four questions on a `Total`
+  refuse their input exactly when it's out of range. A table of sizes never accepts a negative,
+  infinite or NaN number, and `refine` never accepts a layer or a goal that's out of range.
 
-**Checked on every call:** the lower bracket doesn't exceed the upper, for each chance on the grid
-and for each average, cost and chance that's returned. A breach would be a bug here, and panics.
+**Checked on every call:** the lower bracket doesn't exceed the upper and neither is NaN, for each
+cell and for each average, cost and chance that's returned. Nor is the recursion's scale or the mean
+count negative. A breach would be a bug here, and panics.
 
-**Only tested:** that the true figure is inside its bracket, including the allowance for
-floating-point error, that the chance beyond the grid is right, and that other bad input is refused.
-The tests compare with small models solved by listing every outcome, closed forms, simulated years
-and a published benchmark, and compare pairs of grids on absurd models.
+**Only tested:**
+- **That the cells do hold the truth,** and so that the chance beyond the grid is right. That takes
+  in the size curves, Panjer's recursion, repeated squaring, and whether the margin covers their
+  floating-point error.
+- That averages and costs hold the truth, as does a chance's lower end past the grid.
+- That `refine` ends, that its grid gets to `reach`, and that a percentile which takes over half of
+  `max_points` really wouldn't fit on half the step.
+- That tables and `refine` accept good input, and that each refusal names the right number.
+
+The tests compare with small models solved by listing every outcome, for every kind of count and with
+whole and decimal amounts. They also use closed forms, curves worked out to 60 digits, simulated
+years and a published benchmark, and compare pairs of grids on absurd models.

@@ -35,3 +35,13 @@ test "a smooth size rounds up by exactly one step more than it rounds down" {
     expect tails.down[k].is_near((-(1.5 + 0.5 * F64(k)) / 2.0).exp(), 1e-15)
   }
 }
+
+// Adding a tenth to this deductible rounds, by far more than the true chances here do.
+test "a smooth size's tails hold the truth though the deductible rounds each point" {
+  top = 1024.0 * 1024.0
+  payment = Payment { size: EventSize.uniform(0.0, top), limits: Layer { deductible: top - 1.0 } }
+  tails = payment.on_grid(Grid { step: 0.1, points: 9 })
+  for k in 0..9 {
+    expect tails.down[k] <= F64(9 - k) / 10.0 / top and F64(10 - k) / 10.0 / top <= tails.up[k]
+  }
+}

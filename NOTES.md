@@ -28,7 +28,7 @@
   a grid's length over 1e250, a size's shape outside that range, and a gamma, lognormal or Weibull
   size whose mean overflows or underflows.
 - `Layer.pays` and `Grid.end` refuse the same layers and grids that a model does. A loss that's
-  negative or NaN is refused too, but an infinite one is paid, since a bracket's end can be infinite.
+  negative or NaN is refused too, but an infinite one is paid, as a bracket's end can be one.
 - A level that ties with one of the total's jumps can't be settled in floating point, so its
   percentile's bracket spans the jump.
 - When a halved grid no longer holds the percentile, `refine` returns the last grid that did.

@@ -120,6 +120,6 @@ count negative. A breach would be a bug here, and panics.
   `max_points` really wouldn't fit on half the step.
 - That tables and `refine` accept good input, and that each refusal names the right number.
 
-The tests compare with small models solved by listing every outcome, for every kind of count and with
-whole and decimal amounts. They also use closed forms, curves worked out to 60 digits, simulated
-years and a published benchmark, and compare pairs of grids on absurd models.
+The tests compare with small models solved by listing every outcome, for every kind of count and
+with whole and decimal amounts. They also use closed forms, curves worked out to 60 digits,
+simulated years and a published benchmark, and compare pairs of grids on absurd models.

@@ -90,6 +90,16 @@ test "a level too close to 1 is the precision limit" {
   expect refined.outcome == :precision_limit and refined.percentile.upper is none
 }
 
+// The bracket is 5% wide at a step of 6250. Finer grids are longer and allow for more rounding
+// error, so at 390.625 it's 26% wide. A year this bad is one event of 10^(20/3), and 30 more.
+test "halving that only widens the bracket is the precision limit, and isn't returned" {
+  model = Model { count: Count.poisson(10.0), size: EventSize.pareto(1.5, 1.0) }
+  refined = refine(model, Goal { level: 1.0 - 1e-9, max_points: 16_384 })
+  (lower, upper) = (refined.percentile.lower, refined.percentile.upper else F64.infinity())
+  expect lower <= 4_641_619.0 <= upper < 1.05 * lower
+  expect refined.outcome == :precision_limit
+}
+
 // The size is under any step, so the bracket is always from 0 to one step.
 test "a step that can't be halved again is the precision limit" {
   model = Model { count: Count.exactly(1), size: EventSize.fixed(1e-300) }

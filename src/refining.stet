@@ -6,7 +6,8 @@ import ./input { BadInput, largest_amount }
 import ./payment { Payment }
 import ./percentile { Percentile }
 import ./stopping {
-  halved, is_at_precision_limit, is_at_size_limit, is_hidden, is_narrow_enough, is_too_short,
+  halved, is_at_precision_limit, is_at_size_limit, is_hidden, is_narrow_enough, is_no_wider,
+  is_too_short,
 }
 import ./total { Model, Total }
 
@@ -55,6 +56,13 @@ pub fn refine(model: Model, goal: Goal) -> Refined fails BadInput {
   }
 
   claim before halve(_, _, coarser) { not is_narrow_enough(coarser.percentile(goal.level), goal) }
+
+  // When it gives up, none of the halving has made the answer worse.
+  claim if succeeds and result.outcome is not :narrow_enough {
+    every halve(_, _, tried) returned _ {
+      is_no_wider(result.percentile, tried.percentile(goal.level))
+    }
+  }
 
   // The total is this model's, and the percentile is that total's at the goal's level.
   claim if succeeds { is_total_of(model, result.total) }

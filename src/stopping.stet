@@ -15,6 +15,10 @@ internal spec fn is_narrow_enough(percentile: Percentile, goal: Goal) -> Bool {
       or upper - percentile.lower <= goal.relative_width * percentile.lower)
 }
 
+internal spec fn is_no_wider(one: Percentile, other: Percentile) -> Bool {
+  (one.upper else F64.infinity()) - one.lower <= (other.upper else F64.infinity()) - other.lower
+}
+
 // The percentile may be past the grid's end, and the grid doesn't get to the yearly cap either.
 internal spec fn is_too_short(total: Total, goal: Goal) -> Bool {
   used_up = total.yearly.deductible + total.yearly.cap

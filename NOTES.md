@@ -31,4 +31,5 @@
   negative or NaN is refused too, but an infinite one is paid, as a bracket's end can be one.
 - A level that ties with one of the total's jumps can't be settled in floating point, so its
   percentile's bracket spans the jump.
-- When a halved grid no longer holds the percentile, `refine` returns the last grid that did.
+- A halved grid that no longer holds the percentile is dropped. Of the others, `refine` returns the
+  one with the narrowest bracket, and the finest if several tie.

@@ -98,11 +98,12 @@ point and the next. Every answer is read from the cells.
 - `refine` returns the model's own total on a grid of at most `max_points`, and that total's
   percentile at the goal's level. It says `narrow_enough` exactly when that percentile is.
 - `refine` gets its step by halving the first one, and never halves a bracket that's narrow enough.
-  It gives up only at the limit that it names. See src/stopping.stet.
+  If it gives up, it returns the narrowest bracket of the grids that it halved or tried to, and
+  it's at the limit that it names. See src/stopping.stet.
   - `size_limit` means that `max_points` of this step or half of it don't show the percentile, that
     half of it falls short of `reach`, or that the sum's percentile already takes over half of them.
-  - `precision_limit` means that half the step is under 1e-250, or that the margin for rounding
-    error hides the level on this step or half of it.
+  - `precision_limit` means that half the step is under 1e-250, that the margin for rounding error
+    hides the level on this step or half of it, or that the finest grid gave a wider bracket.
 - Counts, size curves, `Layer.pays`, `Grid.end`, `Model.total` and the four questions on a `Total`
   refuse their input exactly when it's out of range. A table of sizes never accepts a negative,
   infinite or NaN number, and `refine` never accepts a layer or a goal that's out of range.

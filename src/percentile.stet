@@ -13,6 +13,8 @@ pub type Percentile {
   pub readonly upper_steps: Size?,
   pub readonly beyond_grid: F64,
 }
+  claim @step > 0.0 and @step.is_finite()
+
   // Both ends are whole multiples of the step.
   claim @lower == F64(@lower_steps) * @step
   claim if @upper_steps is some(steps) { @upper == F64(steps) * @step } else { @upper is none }
@@ -35,6 +37,14 @@ internal fn Percentile.new(steps: Steps, step: F64, beyond_grid: F64) -> Percent
     upper_steps: steps.upper,
     beyond_grid,
   }
+}
+
+// This goes by the steps, so that brackets of equal width on a step and half of it come out equal.
+internal fn Percentile.width(self) -> F64 {
+  claim result >= 0.0
+
+  upper = @upper_steps else return F64.infinity()
+  F64(upper - @lower_steps) * @step
 }
 
 // Bounds on an amount, in steps.

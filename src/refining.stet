@@ -21,10 +21,12 @@ pub type Outcome =
   // A finer grid would need more than `max_points`.
   | size_limit
 
-  // An F64 can't go further: the level is too close to 1, or the step too close to 0.
+  // An F64 can't go further: the level is too close to 1, the step is too close to 0, or finer
+  // grids only widened the bracket.
   | precision_limit
 
-// The total on the finest grid that was of use, and the goal's percentile on that grid.
+// The goal's percentile, and the total that it's from. Short of the goal, that's on the grid which
+// bracketed it most narrowly.
 pub data Refined { total: Total, percentile: Percentile, outcome: Outcome }
 
 pub fn refine(model: Model, goal: Goal) -> Refined fails BadInput {
@@ -46,13 +48,19 @@ pub fn refine(model: Model, goal: Goal) -> Refined fails BadInput {
 
   claim if succeeds and result.outcome is :precision_limit {
     is_at_precision_limit(model, goal, result.total)
+      or (last halve(_, _, finest) returned _
+        and not is_no_wider(finest.percentile(goal.level), result.percentile))
   }
 
   // The step only changes by halving, and never once the bracket is narrow enough.
   claim if succeeds {
     first = goal.first_step else first_total(model, goal).grid().step
-    failed_tries = Int(result.outcome is not :narrow_enough)
-    result.total.grid().step == halved(first, halve.calls.size - failed_tries)
+    step = result.total.grid().step
+    match result.outcome {
+      :narrow_enough => step == halved(first, halve.calls.size)
+      :size_limit => step == halved(first, halve.calls.size - 1)
+      :precision_limit => any times in 0..halve.calls.size { step == halved(first, times) }
+    }
   }
 
   claim before halve(_, _, coarser) { not is_narrow_enough(coarser.percentile(goal.level), goal) }
@@ -73,17 +81,34 @@ pub fn refine(model: Model, goal: Goal) -> Refined fails BadInput {
   model.check()
   goal.check()
   var total = first_total(model, goal)
+  var narrowest = total
   loop {
     // This is what lets `halve` blame a limit when the total doesn't hold the percentile.
     invariant is_total_of(model, total) and is_lengthened(total, goal)
+    invariant identical(narrowest, total) or not goal.is_met_by(narrowest.percentile(goal.level))
+    invariant every halve(_, _, tried) returned _ {
+      is_no_wider(narrowest.percentile(goal.level), tried.percentile(goal.level))
+    }
 
     percentile = total.percentile(goal.level)
     if goal.is_met_by(percentile) {
       return Refined { total, percentile, outcome: :narrow_enough }
     }
 
+    // Halving only widens a bracket by way of the allowance for rounding error, which grows with
+    // the points. The next halving may still narrow it, if the points have stopped growing.
+    best = narrowest.percentile(goal.level)
+    has_widened = percentile.width() > best.width()
+    prove is_no_wider(percentile, percentile)
+    prove if has_widened { is_no_wider(best, percentile) } else { is_no_wider(percentile, best) }
+    prove has_widened == not is_no_wider(percentile, best)
+    if not has_widened { narrowest = total }
+
     match halve(model, goal, total) {
       :finer(finer) => total = finer
+      :stopped(_) if has_widened => {
+        return Refined { total: narrowest, percentile: best, outcome: :precision_limit }
+      }
       :stopped(outcome) => return Refined { total, percentile, outcome }
     }
   }

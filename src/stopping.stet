@@ -1,4 +1,4 @@
-// When `refine` may stop halving. Only claims use these, so don't share them with its code.
+// When `refine` may stop, and with what. Only claims use these, so don't share them with its code.
 
 import ./goal { Goal }
 import ./grid { Grid }
@@ -16,7 +16,14 @@ internal spec fn is_narrow_enough(percentile: Percentile, goal: Goal) -> Bool {
 }
 
 internal spec fn is_no_wider(one: Percentile, other: Percentile) -> Bool {
-  (one.upper else F64.infinity()) - one.lower <= (other.upper else F64.infinity()) - other.lower
+  span(one) <= span(other)
+}
+
+spec fn span(percentile: Percentile) -> F64 {
+  match percentile.upper_steps {
+    some(upper) => F64(upper - percentile.lower_steps) * percentile.step
+    none => F64.infinity()
+  }
 }
 
 // The percentile may be past the grid's end, and the grid doesn't get to the yearly cap either.

@@ -85,6 +85,19 @@ test "more events than points is the size limit, with no upper bound" {
   expect refine(capped, Goal { level: 0.99, max_points: 500 }).percentile.lower == 100.0
 }
 
+// The cap is all but sure to be used up. The longest grid on a step of 0.625 ends 40 short of it.
+test "a grid that ends just short of the yearly cap counts, if its bracket is narrow enough" {
+  model = Model {
+    count: Count.poisson(60_000.0),
+    size: EventSize.exponential(1.0),
+    yearly: Layer { cap: 41_000.0 },
+  }
+
+  refined = refine(model, Goal { level: 0.995 })
+  expect refined.percentile.lower == 40_960.0 and refined.percentile.upper == 41_000.0
+  expect refined.outcome == :narrow_enough
+}
+
 test "a level too close to 1 is the precision limit" {
   refined = refine(geometric(), Goal { level: 1.0 - 1e-15 })
   expect refined.outcome == :precision_limit and refined.percentile.upper is none

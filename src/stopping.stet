@@ -40,8 +40,13 @@ internal spec fn is_at_size_limit(model: Model, goal: Goal, total: Total) -> Boo
   longest = Grid { step: total.grid().step / 2.0, points: goal.max_points }
   longest.step >= 1e-250
     and (falls_short_of_reach(longest, goal)
-      or is_past_half_the_limit(total, goal)
-      or (model.total(longest) returns finer and is_too_short(finer, goal)))
+      or (model.yearly.cap == F64.infinity() and is_past_half_the_limit(total, goal))
+      or (model.total(longest) returns finer and is_too_short(finer, goal) and misses(finer, goal)))
+}
+
+// A yearly cap gives even a grid that's too short an upper end, and that may be close enough.
+spec fn misses(total: Total, goal: Goal) -> Bool {
+  total.percentile(goal.level) returns percentile and not is_narrow_enough(percentile, goal)
 }
 
 internal spec fn falls_short_of_reach(grid: Grid, goal: Goal) -> Bool {
@@ -61,6 +66,7 @@ internal spec fn is_at_precision_limit(model: Model, goal: Goal, total: Total) -
     points <= goal.max_points
       and model.total(Grid { step, points }) returns finer
       and is_hidden(finer, goal)
+      and misses(finer, goal)
   }
 }
 

@@ -132,6 +132,24 @@ test "at the size limit, the longest grid on half the step has no upper end" (wo
   expect finer.percentile(level).upper is none
 }
 
+// Every year uses the cap up, and the size limits put the end of a grid on either side of it.
+test "under a yearly cap, it only gives up if half the step isn't narrow enough either" {
+  model = Model {
+    count: Count.exactly(3),
+    size: EventSize.fixed(20.0),
+    yearly: Layer { deductible: each(0.0, 2.5, 3.0), cap: each(9.25, 10.0, 10.5) },
+  }
+
+  for points in 8..40 {
+    goal = Goal { level: 0.5, relative_width: 0.06, max_points: points, first_step: 4.0 }
+    refined = refine(model, goal)
+    if refined.outcome == :narrow_enough { continue }
+
+    finer = model.total(Grid { step: refined.percentile.step / 2.0, points }).percentile(0.5)
+    expect (finer.upper else F64.infinity()) > 1.06 * finer.lower
+  }
+}
+
 // The percentile is about 3,500 steps, and a first grid has about 1,000 points.
 test "a first step that's too fine for the first grid gets more points" {
   (max_points, is_held) = each((65_536, true), (3000, false))

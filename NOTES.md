@@ -31,5 +31,6 @@
   negative or NaN is refused too, but an infinite one is paid, as a bracket's end can be one.
 - A level that ties with one of the total's jumps can't be settled in floating point, so its
   percentile's bracket spans the jump.
-- A halved grid that no longer holds the percentile is dropped. Of the others, `refine` returns the
-  one with the narrowest bracket, and the finest if several tie.
+- A halved grid that no longer holds the percentile is dropped, unless a yearly cap makes its
+  bracket narrow enough. Short of the goal, `refine` returns the grid with the narrowest bracket,
+  and the finest if several tie.

@@ -100,8 +100,9 @@ point and the next. Every answer is read from the cells.
 - `refine` gets its step by halving the first one, and never halves a bracket that's narrow enough.
   If it gives up, it returns the narrowest bracket of the grids that it halved or tried to, and
   it's at the limit that it names. See src/stopping.stet.
-  - `size_limit` means that `max_points` of this step or half of it don't show the percentile, that
-    half of it falls short of `reach`, or that the sum's percentile already takes over half of them.
+  - `size_limit` means that `max_points` of this step or half of it neither show the percentile nor
+    meet the goal, that half of it falls short of `reach`, or that there's no yearly cap and the
+    sum's percentile already takes over half of them.
   - `precision_limit` means that half the step is under 1e-250, that the margin for rounding error
     hides the level on this step or half of it, or that the finest grid gave a wider bracket.
 - Counts, size curves, `Layer.pays`, `Grid.end`, `Model.total` and the four questions on a `Total`

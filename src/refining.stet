@@ -133,7 +133,9 @@ fn halve(model: Model, goal: Goal, total: Total) -> Halving {
   }
 
   claim if succeeds and result is :finer(finer) {
-    is_total_of(model, finer) and not is_too_short(finer, goal)
+    is_total_of(model, finer)
+      and is_lengthened(finer, goal)
+      and (not is_too_short(finer, goal) or is_narrow_enough(finer.percentile(goal.level), goal))
   }
 
   claim if succeeds and result is :stopped(:size_limit) { is_at_size_limit(model, goal, total) }
@@ -148,11 +150,16 @@ fn halve(model: Model, goal: Goal, total: Total) -> Halving {
   step = total.grid().step / 2.0
   if step < smallest_step { return :stopped(:precision_limit) }
   to_reach = points_to_reach(goal, step) else return :stopped(:size_limit)
-  if 2 * needed.lower > goal.max_points { return :stopped(:size_limit) }
+
+  // A grid that ends before the percentile has no upper bound for it, unless a yearly cap is one.
+  if 2 * needed.lower > goal.max_points and model.yearly.cap == F64.infinity() {
+    return :stopped(:size_limit)
+  }
 
   // The grid goes twice as far as the percentile if it can, for the figures that are further out.
   finer = lengthened(model, goal, step, max(4 * most_needed + 1, to_reach))
-  if holds_percentile(finer, goal) { :finer(finer) } else { :stopped(limit_met(finer, goal)) }
+  is_of_use = holds_percentile(finer, goal) or goal.is_met_by(finer.percentile(goal.level))
+  if is_of_use { :finer(finer) } else { :stopped(limit_met(finer, goal)) }
 }
 
 fn first_total(model: Model, goal: Goal) -> Total {

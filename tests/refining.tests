@@ -163,6 +163,14 @@ test "amounts that are too large for any grid are refused" {
   expect refine(model, Goal { level: 0.99 }) fails BadInput { name: "step * points", .. }
 }
 
+// There's no ruin in 99.5% of years, and at most four other events in 99.64% of those.
+test "a chance of ruin that's too rare to reach the percentile isn't refused" {
+  size = EventSize.weighted([(5.0, 0.995), (F64.max_value(), 0.005)])
+  refined = refine(Model { count: Count.poisson(1.0), size }, Goal { level: 0.99 })
+  expect refined.outcome == :narrow_enough
+  expect refined.percentile.lower <= 20.0 <= (refined.percentile.upper else 0.0)
+}
+
 test "a total that's nearly always 0 has a percentile of 0" {
   model = each(
     Model { ..geometric(), count: Count.poisson(0.0) },

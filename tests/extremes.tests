@@ -96,12 +96,33 @@ test "two grids agree on any model" (seed: u64) {
 test "refining any model ends, unless its amounts are too large for a grid" (seed: u64) {
   var rng = random.new(seed)
   model = any_model(edit rng)
-  refined = refine(model, Goal { level: levels[rng.below(levels.size)], max_points: 40 }) catch e {
+  level = levels[rng.below(levels.size)]
+  refined = refine(model, Goal { level, max_points: 40 }) catch e {
     expect e.name == "step * points"
+    expect model.total(Grid { step: 1e240, points: 40 }).beyond_grid() >= 1.0 - level
     return
   }
 
   expect_agreement(model, refined.total.grid(), any_grid(edit rng), any_layer(edit rng))
+}
+
+// Each size is vast just too seldom to set the percentile, so a grid that's far shorter shows it.
+test "refining answers whenever a grid of one's own can, however vast the sizes beyond it are" {
+  count = each(Count.poisson(3.0), Count.negative_binomial(0.5, 2.0), Count.binomial(4, 0.5))
+  level = each(0.5, 0.999)
+  rare = (1.0 - level) / count.mean() * each(0.3, 0.9)
+  size = each(
+    EventSize.weighted([(1e230, 1.0 - rare), (1e249, rare)]),
+    EventSize.weighted([(1e230, 1.0 - rare), (F64.max_value(), rare)]),
+    EventSize.pareto(-rare.log10() / 230.0, 1.0),
+  )
+
+  (model, by_hand) = (Model { count, size }, Grid { step: 1e230, points: 100 })
+  expect model.total(by_hand).percentile(level).upper is not none
+
+  refined = refine(model, Goal { level, max_points: 100 })
+  expect refined.percentile.upper is not none
+  expect_agreement(model, refined.total.grid(), by_hand, Layer {})
 }
 
 // The shorter grid once gave a mean that was 0.06% too low.

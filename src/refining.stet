@@ -14,6 +14,9 @@ import ./total { Model, Total }
 // A grid this short takes well under a millisecond, so there's no gain in a shorter one.
 const fewest_points = 1024
 
+// A guess at a bad year can be far too high, so it's kept well short of a grid that'd be refused.
+const largest_guess = largest_amount / 1000.0
+
 // Why the halving stopped. The brackets hold in every case.
 pub type Outcome =
   | narrow_enough
@@ -188,7 +191,7 @@ fn first_total(model: Model, goal: Goal) -> Total {
 
   // This guess at a bad year only affects how soon the search ends.
   large = large_payment(payment, (1.0 - goal.level) / 4.0 / max(payments, 1.0))
-  bad_year = large + model.count.mean() * payment.area(0.0, large).upper
+  bad_year = min(large + model.count.mean() * payment.area(0.0, large).upper, largest_guess)
   length = max(2.0 * min(bad_year, model.yearly.deductible + model.yearly.cap), goal.reach)
   var step = if length == 0.0 { 1.0 } else { power_of_ten_from(length / F64(points - 1)) }
   loop {

@@ -160,7 +160,8 @@ test "a first step that's too fine for the first grid gets more points" {
 
 test "amounts that are too large for any grid are refused" {
   model = Model { ..geometric(), size: EventSize.exponential(1e250) }
-  expect refine(model, Goal { level: 0.99 }) fails BadInput { name: "step * points", .. }
+  goal = Goal { level: 0.99, max_points: 2000 }
+  expect refine(model, goal) fails BadInput { name: "step * points", .. }
 }
 
 // There's no ruin in 99.5% of years, and at most four other events in 99.64% of those.

@@ -105,10 +105,12 @@ pub fn refine(model: Model, goal: Goal) -> Refined fails BadInput {
     prove is_no_wider(percentile, percentile)
     prove if has_widened { is_no_wider(best, percentile) } else { is_no_wider(percentile, best) }
     prove has_widened == not is_no_wider(percentile, best)
-    if not has_widened { narrowest = total }
 
     match halve(model, goal, total) {
-      :finer(finer) => total = finer
+      :finer(finer) => {
+        if not has_widened { narrowest = total }
+        total = finer
+      }
       :stopped(_) if has_widened => {
         return Refined { total: narrowest, percentile: best, outcome: :precision_limit }
       }

@@ -107,6 +107,8 @@ test "a size that makes no sense is refused by name" {
   expect EventSize.lomax(1.0, bad) fails BadInput { name: "scale", .. }
 }
 
+expect EventSize.observed([]) fails BadInput { name: "the number of amounts", .. }
+
 test "a shape at either end of an F64 is refused" {
   expect EventSize.gamma(5e-324, 1.7e308) fails BadInput { name: "shape", .. }
   expect EventSize.lomax(1.7e308, 1.7e308) fails BadInput { name: "shape", .. }

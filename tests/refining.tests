@@ -195,7 +195,8 @@ test "a goal that makes no sense is refused by name" {
     (Goal { ..fine, max_points: 1 }, "max_points"),
     (Goal { ..fine, reach: F64.infinity() }, "reach"),
     (Goal { ..fine, reach: 1e9, first_step: 1.0 }, "reach"),
-    (Goal { ..fine, first_step: 0.0 }, "step"),
+    (Goal { ..fine, first_step: 0.0 }, "first_step"),
+    (Goal { ..fine, first_step: 1e300 }, "first_step"),
   ] {
     expect refine(geometric(), goal) fails BadInput(problem) and problem.name == name
   }

@@ -1,0 +1,88 @@
+// A refusal has to be in the caller's words, so that they can see which number to mend.
+
+import losses { BadInput, Count, EventSize, Goal, Grid, Layer, Model, refine }
+
+// Each argument's other numbers are ordinary, and only some of these are wrong for it.
+const odd: List<F64> = [F64.nan(), F64.infinity(), -F64.infinity(), -1.0, 0.0, 1e-310, 1e300]
+
+// A name may be a formula, as "high - low" is. Only a curve's mean is made of all its arguments.
+fn expect_named(argument: Str, call: fn(F64) fails BadInput) {
+  var refusals = 0
+  for value in odd {
+    call(value) catch problem {
+      refusals += 1
+      expect problem.name.words().has(argument) or problem.name == "the mean size"
+    }
+  }
+
+  expect refusals > 0
+}
+
+fn plain() -> Model {
+  Model { count: Count.poisson(2.0), size: EventSize.exponential(1.0) }
+}
+
+test "a count's refusal names the argument" {
+  expect_named("mean", x => { _ = Count.poisson(x) })
+  expect_named("mean", x => { _ = Count.negative_binomial(x, 2.0) })
+  expect_named("shape", x => { _ = Count.negative_binomial(2.0, x) })
+  expect_named("trials", x => { _ = Count.binomial(x.to_int_clamped(), 0.5) })
+  expect_named("chance", x => { _ = Count.binomial(2, x) })
+  expect_named("events", x => { _ = Count.exactly(x.to_int_clamped()) })
+}
+
+test "a size's refusal names the argument" {
+  expect_named("amount", x => { _ = EventSize.fixed(x) })
+  expect_named("amount", x => { _ = EventSize.observed([2.0, x]) })
+  expect_named("amounts", x => {
+    _ = EventSize.observed(List.filled(x.to_int_clamped(0, 2), 2.0))
+  })
+
+  expect_named("amount", x => { _ = EventSize.weighted([(2.0, 1.0), (x, 1.0)]) })
+  expect_named("weight", x => { _ = EventSize.weighted([(2.0, 1.0), (3.0, x)]) })
+  expect_named("low", x => { _ = EventSize.uniform(x, 2.0) })
+  expect_named("high", x => { _ = EventSize.uniform(2.0, x) })
+  expect_named("mean", x => { _ = EventSize.exponential(x) })
+  expect_named("shape", x => { _ = EventSize.gamma(x, 2.0) })
+  expect_named("scale", x => { _ = EventSize.gamma(2.0, x) })
+  expect_named("mu", x => { _ = EventSize.lognormal(x, 2.0) })
+  expect_named("sigma", x => { _ = EventSize.lognormal(2.0, x) })
+  expect_named("shape", x => { _ = EventSize.weibull(x, 2.0) })
+  expect_named("scale", x => { _ = EventSize.weibull(2.0, x) })
+  expect_named("shape", x => { _ = EventSize.pareto(x, 2.0) })
+  expect_named("minimum", x => { _ = EventSize.pareto(2.0, x) })
+  expect_named("shape", x => { _ = EventSize.lomax(x, 2.0) })
+  expect_named("scale", x => { _ = EventSize.lomax(2.0, x) })
+}
+
+test "a refusal from refine names the field of the goal or the model" {
+  goal = Goal { level: 0.9, max_points: 50 }
+  expect_named("level", x => { _ = refine(plain(), Goal { ..goal, level: x }) })
+  expect_named("relative_width", x => { _ = refine(plain(), Goal { ..goal, relative_width: x }) })
+  expect_named("absolute_width", x => { _ = refine(plain(), Goal { ..goal, absolute_width: x }) })
+  expect_named("reach", x => { _ = refine(plain(), Goal { ..goal, reach: x }) })
+  expect_named("first_step", x => { _ = refine(plain(), Goal { ..goal, first_step: x }) })
+  expect_named("max_points", x => {
+    _ = refine(plain(), Goal { ..goal, max_points: x.to_int_clamped(-1, 50) })
+  })
+
+  expect_named("per_event.deductible", x => {
+    _ = refine(Model { ..plain(), per_event: Layer { deductible: x } }, goal)
+  })
+
+  expect_named("yearly.cap", x => {
+    _ = refine(Model { ..plain(), yearly: Layer { cap: x } }, goal)
+  })
+}
+
+test "a refusal from a grid or a total names the argument" {
+  expect_named("step", x => { _ = plain().total(Grid { step: x, points: 5 }) })
+  expect_named("points", x => { _ = Grid { step: 1.0, points: x.to_int_clamped() }.end() })
+
+  total = plain().total(Grid { step: 1.0, points: 5 })
+  expect_named("level", x => { _ = total.percentile(x) })
+  expect_named("level", x => { _ = total.average_of_worst(x) })
+  expect_named("amount", x => { _ = total.chance_above(x) })
+  expect_named("layer.deductible", x => { _ = total.expected_cost(Layer { deductible: x }) })
+  expect_named("loss", x => { _ = Layer {}.pays(x) })
+}

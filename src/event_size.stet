@@ -37,6 +37,10 @@ pub fn EventSize.observed(amounts: [F64]) -> EventSize fails BadInput {
     every amount in amounts { is_not_negative(amount) }
   }
 
+  if amounts.is_empty() {
+    fail BadInput { name: "the number of amounts", value: 0.0, must_be: "at least 1" }
+  }
+
   EventSize.weighted(amounts.map(amount => (amount, 1.0)))
 }
 

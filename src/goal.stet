@@ -1,6 +1,9 @@
 // What a caller asks of a percentile's bracket.
 
-import ./input { BadInput, check_amount, check_level, check_not_negative, is_not_negative }
+import ./grid { smallest_step }
+import ./input {
+  BadInput, check_amount, check_level, check_not_negative, is_not_negative, largest_amount,
+}
 import ./percentile { Percentile }
 
 pub data Goal {
@@ -23,13 +26,13 @@ pub data Goal {
   first_step: F64? = none,
 }
 
-// This leaves out `first_step`, which is checked as a grid's step is.
 internal spec fn Goal.makes_sense(self) -> Bool {
   0.0 < @level < 1.0
     and is_not_negative(@relative_width)
     and is_not_negative(@absolute_width)
     and 0.0 <= @reach <= 1e250
     and @max_points >= 2
+    and (@first_step is none or (@first_step is some(step) and 1e-250 <= step <= 1e250))
 }
 
 internal fn Goal.check(self) {
@@ -41,6 +44,14 @@ internal fn Goal.check(self) {
   check_amount("reach", @reach)
   if @max_points < 2 {
     fail BadInput { name: "max_points", value: F64(@max_points), must_be: "at least 2" }
+  }
+
+  if @first_step is some(step) and not (smallest_step <= step <= largest_amount) {
+    fail BadInput {
+      name: "first_step",
+      value: step,
+      must_be: "from {smallest_step} to {largest_amount}",
+    }
   }
 }
 

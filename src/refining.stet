@@ -37,7 +37,6 @@ pub fn refine(model: Model, goal: Goal) -> Refined fails BadInput {
     model.per_event.makes_sense() and model.yearly.makes_sense() and goal.makes_sense()
   }
 
-  claim if succeeds and goal.first_step is some(step) { Grid { step, points: 1 }.makes_sense() }
   claim if succeeds { result.total.grid().points <= goal.max_points }
   claim if succeeds { result.percentile.step == result.total.grid().step }
   claim if succeeds {
@@ -170,7 +169,6 @@ fn halve(model: Model, goal: Goal, total: Total) -> Halving {
 fn first_total(model: Model, goal: Goal) -> Total {
   claim if succeeds and goal.first_step is some(step) { result.grid().step == step }
   claim if succeeds { is_lengthened(result, goal) }
-  claim if succeeds and goal.first_step is some(step) { Grid { step, points: 1 }.makes_sense() }
   claim if succeeds {
     result.grid().points <= goal.max_points and is_total_of(model, result)
   }
@@ -181,7 +179,6 @@ fn first_total(model: Model, goal: Goal) -> Total {
   points = (F64(fewest_points) + 4.0 * payments).to_int_clamped(2, goal.max_points)
 
   if goal.first_step is some(step) {
-    Grid { step, points: 1 }.check()
     to_reach = points_to_reach(goal, step) else fail BadInput {
       name: "reach",
       value: goal.reach,

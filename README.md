@@ -84,6 +84,8 @@ point and the next. Every answer is read from the cells.
   does each bracket from `chance_above` for an amount under the yearly cap, apart from its lower end
   past the grid. This is for any list of equally likely years, with amounts measured in steps. One
   that's within 15 digits of a grid point may count as on it. See src/soundness.stet.
+- A total is worked out from the model's own count, size and per-event limits, and its yearly limits
+  are the model's.
 - Each cell spans the tails of the rounded-down and the rounded-up sum, and a margin on either side.
 - Both ends of a percentile are whole multiples of the grid's step, and the lower never exceeds the
   upper. The second relies on the checks below.

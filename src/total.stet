@@ -33,6 +33,13 @@ pub fn Model.total(self, grid: Grid) -> Total fails BadInput {
   claim succeeds == (@per_event.makes_sense() and @yearly.makes_sense() and grid.makes_sense())
   claim if succeeds { identical(result.grid(), grid) }
 
+  // Each limit applies where the model puts it: one to every event, and the other to their sum.
+  claim if succeeds { identical(result.yearly, @yearly) }
+  claim if succeeds {
+    payment = Payment { size: @size, limits: @per_event }
+    identical(result.before_yearly_limits, GridSum.new(@count, payment, grid))
+  }
+
   @check()
   grid.check()
   Total { before_yearly_limits: GridSum.new(@count, @payment(), grid), yearly: @yearly }

@@ -88,6 +88,8 @@ pub fn refine(model: Model, goal: Goal) -> Refined fails BadInput {
     // This is what lets `halve` blame a limit when the total doesn't hold the percentile.
     invariant is_total_of(model, total) and is_lengthened(total, goal)
     invariant identical(narrowest, total) or not goal.is_met_by(narrowest.percentile(goal.level))
+
+    // `narrowest` is the best of the totals that came before this one.
     invariant every halve(_, _, tried) returned _ {
       is_no_wider(narrowest.percentile(goal.level), tried.percentile(goal.level))
     }
@@ -101,7 +103,6 @@ pub fn refine(model: Model, goal: Goal) -> Refined fails BadInput {
     // the points. The next halving may still narrow it, if the points have stopped growing.
     best = narrowest.percentile(goal.level)
     has_widened = percentile.width() > best.width()
-    prove is_no_wider(percentile, percentile)
     prove if has_widened { is_no_wider(best, percentile) } else { is_no_wider(percentile, best) }
     prove has_widened == not is_no_wider(percentile, best)
 

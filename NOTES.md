@@ -8,6 +8,16 @@
   recursion covers, and sizes are the usual curves or a table of the user's own.
 - **What is "narrow enough", and what is the size limit?** The caller sets both. By default they
   are 1% of the lower bracket, and 65,536 grid points.
+- **Should the first step suit a table's unit?** It's a power of ten, and halving 10 never gives 1.
+  So 3,000 orders a year of 1, 2, 3 or 12 units stop at the size limit with a bracket 7% wide, where
+  `first_step: 1.0` is exact. The alternative is to start from the amounts' common unit.
+- **Should a halved grid always go twice as far as the percentile?** It does if it can, for the
+  figures further out, but that doubles the margin for rounding error. So near the precision limit,
+  a smaller `max_points` may meet a goal that a larger one misses: 100 Pareto(1.5) events at
+  0.999999 get 0.86% with 32,768 and 1.01% with 65,536. The alternative is to try both lengths.
+- **Should there be a most that `points` and `max_points` can be?** There's none, so a grid that
+  outgrows memory isn't refused, and takes memory until there's no more. The alternative is a fixed
+  limit, which would also refuse grids that a large machine could hold.
 
 ## Rules that must always hold
 1. The true figure lies inside the bracket that I'm given, however coarse or short the grid is.
@@ -26,7 +36,8 @@
   payment from a table of sizes, those are digits of the loss before the deductible comes off.
 - Numbers that an F64 can't carry through the work are refused: a step under 1e-250, a deductible or
   a grid's length over 1e250, a size's shape outside that range, and a gamma, lognormal or Weibull
-  size whose mean overflows or underflows.
+  size whose mean overflows or underflows. A grid that's too long is refused as `step * points`,
+  even if `refine` chose it to suit the model, `reach` or `first_step`.
 - `Layer.pays` and `Grid.end` refuse the same layers and grids that a model does. A loss that's
   negative or NaN is refused too, but an infinite one is paid, as a bracket's end can be one.
 - A level that ties with one of the total's jumps can't be settled in floating point, so its

@@ -64,12 +64,18 @@ grid yourself, call `model.total(Grid { step: 500.0, points: 4096 })`.
 | `before_yearly_limits` | Its `rounded_down` and `rounded_up` list the chance of each grid point |
 
 Averages and costs include what lies beyond the grid, so they're infinite for uncapped sizes whose
-mean is. Their brackets are wider out there, so set `reach` to the top of the highest layer you need.
+mean is. Their brackets are wider out there, so set `reach` to the top of the highest layer you need,
+plus any yearly deductible.
 
 ## Size and speed
 Rounding moves each event by up to a step, so a bracket is about as many steps wide as a bad year
 has events. A width of 1% thus takes 100 to 200 points for each event, and the default size limit
-suits a few hundred events a year. Raise `max_points` for more.
+suits a few hundred events a year. Raise `max_points` for more. If every payment is a whole number
+of some unit, as orders are, give that unit as `first_step`, and nothing is rounded at all.
+
+Each chance also has a margin for rounding error, of about 1e-15 × events × points. Where that's
+over a few thousandths of `1 - level`, more points can widen the bracket, and the average of the
+worst outcomes is wide too.
 
 On one core, 65,536 points with a heavy tail take about 0.15 s for a Poisson count, 0.3 s for a
 negative binomial and 2 s for a binomial. That grows with the square of the points. Light tails and
@@ -100,8 +106,8 @@ point and the next. Every answer is read from the cells.
 - `refine` returns the model's own total on a grid of at most `max_points`, and that total's
   percentile at the goal's level. It says `narrow_enough` exactly when that percentile is.
 - `refine` gets its step by halving the first one, and never halves a bracket that's narrow enough.
-  If it gives up, it returns the narrowest bracket of the grids that it halved or tried to, and
-  it's at the limit that it names. See src/stopping.stet.
+  If it gives up, it returns the narrowest bracket of those that it tried to halve, and it's at the
+  limit that it names. See src/stopping.stet.
   - `size_limit` means that `max_points` of this step or half of it neither show the percentile nor
     meet the goal, that half of it falls short of `reach`, or that there's no yearly cap and the
     sum's percentile already takes over half of them.
@@ -121,7 +127,8 @@ count negative. A breach would be a bug here, and panics.
   floating-point error.
 - That averages and costs hold the truth, as does a chance's lower end past the grid.
 - That `refine` ends, that its grid gets to `reach`, and that a percentile which takes over half of
-  `max_points` really wouldn't fit on half the step.
+  `max_points` really wouldn't fit on half the step. When it gives up, a grid of another step or
+  length may still meet the goal.
 - That tables and `refine` accept good input, and that each refusal names the right number.
 
 The tests compare with small models solved by listing every outcome, for every kind of count and

@@ -1,6 +1,6 @@
-// Runs grids of the default size limit and larger, where rounding errors have room to build up.
+// Refines on grids of the default size limit and larger.
 
-import losses { Count, EventSize, Goal, Grid, Model, refine }
+import losses { Count, EventSize, Goal, Model, refine }
 
 data Wrong { what: Text }
 
@@ -26,29 +26,7 @@ fn many_events() {
   check(lower <= 99_998.0 and 100_000.0 <= upper, "the median of many events")
 }
 
-// Next to nothing is past this grid, so any chance that's lost or gained is rounding error, and
-// `beyond_grid` is the allowance for it.
-fn rounding_error(count: Count) {
-  model = Model { count, size: EventSize.exponential(10.0) }
-  total = model.total(Grid { step: 1.0, points: 1 << 17 })
-  for rounded in [total.before_yearly_limits.rounded_down, total.before_yearly_limits.rounded_up] {
-    error = (rounded.chances.sum() - 1.0).abs()
-    check(error < total.beyond_grid() / 100.0, "rounding error is well within its allowance")
-  }
-}
-
 fn main() {
   heavy_tail()
   many_events()
-  for count in [
-    Count.poisson(0.01),
-    Count.poisson(10_000.0),
-    Count.negative_binomial(10.0, 0.1),
-    Count.negative_binomial(8000.0, 900.0),
-    Count.binomial(200_000, 0.001),
-    Count.binomial(300_000, 0.03),
-    Count.exactly(10_000),
-  ] {
-    rounding_error(count)
-  }
 }

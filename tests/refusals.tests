@@ -86,3 +86,22 @@ test "a refusal from a grid or a total names the argument" {
   expect_named("layer.deductible", x => { _ = total.expected_cost(Layer { deductible: x }) })
   expect_named("loss", x => { _ = Layer {}.pays(x) })
 }
+
+test "a grid of more than 16,777,216 points is refused, and the limit is given" {
+  expect Grid { step: 1.0, points: 16_777_216 }.end() == 16_777_215.0
+
+  grid = Grid { step: 1.0, points: each(16_777_217, 1_000_000_000_000, Int.max_value()) }
+  refusal = BadInput { name: "points", value: F64(grid.points), must_be: "at most 16777216" }
+  expect grid.end() fails BadInput(of_end) and of_end == refusal
+  expect plain().total(grid) fails BadInput(of_total) and of_total == refusal
+}
+
+test "a size limit of more than 16,777,216 is refused, even if the goal needs few points" {
+  model = Model { ..plain(), count: Count.poisson(3.0) }
+  expect refine(model, Goal { level: 0.9, max_points: 16_777_216 }).outcome == :narrow_enough
+
+  max_points = each(16_777_217, 1_000_000_000_000, Int.max_value())
+  expect refine(model, Goal { level: 0.9, max_points }) fails BadInput(problem)
+    and problem
+      == BadInput { name: "max_points", value: F64(max_points), must_be: "at most 16777216" }
+}

@@ -31,7 +31,7 @@ internal spec fn Goal.makes_sense(self) -> Bool {
     and is_not_negative(@relative_width)
     and is_not_negative(@absolute_width)
     and 0.0 <= @reach <= 1e250
-    and @max_points >= 2
+    and 2 <= @max_points <= 16_777_216
     and (@first_step is none or (@first_step is some(step) and 1e-250 <= step <= 1e250))
 }
 

@@ -27,7 +27,10 @@ internal fn Grid.last_amount(self) -> F64 { @amount(@points - 1) }
 internal fn Grid.amount(self, steps: Int) -> F64 { F64(steps) * @step }
 
 internal spec fn Grid.makes_sense(self) -> Bool {
-  @step.is_finite() and @step >= 1e-250 and @points >= 1 and F64(@points) * @step <= 1e250
+  @step.is_finite()
+    and @step >= 1e-250
+    and 1 <= @points <= 16_777_216
+    and F64(@points) * @step <= 1e250
 }
 
 internal fn Grid.check(self) {

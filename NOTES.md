@@ -15,9 +15,6 @@
   figures further out, but that doubles the margin for rounding error. So near the precision limit,
   a smaller `max_points` may meet a goal that a larger one misses: 100 Pareto(1.5) events at
   0.999999 get 0.86% with 32,768 and 1.01% with 65,536. The alternative is to try both lengths.
-- **Should there be a most that `points` and `max_points` can be?** There's none, so a grid that
-  outgrows memory isn't refused, and takes memory until there's no more. The alternative is a fixed
-  limit, which would also refuse grids that a large machine could hold.
 
 ## Rules that must always hold
 1. The true figure lies inside the bracket that I'm given, however coarse or short the grid is.
@@ -27,7 +24,8 @@
    brackets allow for it.
 5. I'm told that a bracket is narrow enough only when it is, and the grid never outgrows my size
    limit.
-6. Input that makes no sense is refused by name, and never turned into a number.
+6. Input that makes no sense is refused by name, and never turned into a number. So is a number of
+   points over the most allowed.
 
 ## Other rules
 - A binomial count with fewer trials than twice the grid's points is added up by repeated squaring.

@@ -73,6 +73,9 @@ has events. A width of 1% thus takes 100 to 200 points for each event, and the d
 suits a few hundred events a year. Raise `max_points` for more. If every payment is a whole number
 of some unit, as orders are, give that unit as `first_step`, and nothing is rounded at all.
 
+A grid can have at most 16,777,216 points, which take about 1 GB. More are refused at once, as
+`points` or `max_points`.
+
 Each chance also has a margin for rounding error, of about 1e-15 × events × points. Where that's
 over a few thousandths of `1 - level`, more points can widen the bracket, and the average of the
 worst outcomes is wide too.

@@ -1,6 +1,6 @@
 // What a caller asks of a percentile's bracket.
 
-import ./grid { smallest_step }
+import ./grid { check_not_too_many, smallest_step }
 import ./input {
   BadInput, check_amount, check_level, check_not_negative, is_not_negative, largest_amount,
 }
@@ -15,7 +15,7 @@ pub data Goal {
   relative_width: F64 = 0.01,
   absolute_width: F64 = 0.0,
 
-  // The size limit. On a heavy tail, the time grows with the square of the points.
+  // The size limit, of at most 16,777,216. On a heavy tail, the time grows with its square.
   max_points: Int = 65_536,
 
   // An amount that the grid has to reach, before yearly limits. Give the top of the highest layer
@@ -46,6 +46,7 @@ internal fn Goal.check(self) {
     fail BadInput { name: "max_points", value: F64(@max_points), must_be: "at least 2" }
   }
 
+  check_not_too_many("max_points", @max_points)
   if @first_step is some(step) and not (smallest_step <= step <= largest_amount) {
     fail BadInput {
       name: "first_step",

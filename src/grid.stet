@@ -9,6 +9,9 @@ internal const blur = 4.0 * F64.epsilon()
 // Below this, an amount times a small chance is subnormal, and has too few digits to be bracketed.
 internal const smallest_step = 1e-250
 
+// A total on this many points takes about 1 GB.
+internal const most_points = 16_777_216
+
 // The amounts 0, step, 2 × step and so on. There are `points` of them.
 pub data Grid { step: F64, points: Int }
 
@@ -46,7 +49,14 @@ internal fn Grid.check(self) {
     fail BadInput { name: "points", value: F64(@points), must_be: "at least 1" }
   }
 
+  check_not_too_many("points", @points)
   check_amount("step * points", @amount(@points))
+}
+
+internal fn check_not_too_many(name: Str, points: Int) {
+  if points > most_points {
+    fail BadInput { name, value: F64(points), must_be: "at most {most_points}" }
+  }
 }
 
 // Returns an amount in steps. It's a whole number if the amount is on a grid point.

@@ -1,20 +1,9 @@
 # Notes
 
 ## Open questions about the spec
-- **Does a cap limit the loss or the payment?** The payment. The deductible comes off first, so a
-  deductible of 10 and a cap of 50 pay 50 on a loss of 60 or more. Yearly limits apply in the same
-  way, to the sum of the events' payments.
-- **Which distributions?** The spec names none. Counts are the three families that Panjer's
-  recursion covers, and sizes are the usual curves or a table of the user's own.
-- **What is "narrow enough", and what is the size limit?** The caller sets both. By default they
-  are 1% of the lower bracket, and 65,536 grid points.
 - **Should the first step suit a table's unit?** It's a power of ten, and halving 10 never gives 1.
   So 3,000 orders a year of 1, 2, 3 or 12 units stop at the size limit with a bracket 7% wide, where
   `first_step: 1.0` is exact. The alternative is to start from the amounts' common unit.
-- **Should a halved grid always go twice as far as the percentile?** It does if it can, for the
-  figures further out, but that doubles the margin for rounding error. So near the precision limit,
-  a smaller `max_points` may meet a goal that a larger one misses: 100 Pareto(1.5) events at
-  0.999999 get 0.86% with 32,768 and 1.01% with 65,536. The alternative is to try both lengths.
 
 ## Rules that must always hold
 1. The true figure lies inside the bracket that I'm given, however coarse or short the grid is.
@@ -43,3 +32,14 @@
 - A halved grid that no longer holds the percentile is dropped, unless a yearly cap makes its
   bracket narrow enough. Short of the goal, `refine` returns the grid with the narrowest bracket,
   and the finest if several tie.
+
+## Settled by the owner
+- A cap limits the payment, and not the loss. The deductible comes off first, so a deductible of 10
+  and a cap of 50 pay 50 on a loss of 60 or more. Yearly limits apply in the same way, to the sum of
+  the events' payments.
+- Counts are the three families that Panjer's recursion covers, and sizes are the usual curves or a
+  table of the user's own.
+- By default, narrow enough is 1% of the lower bracket, and the size limit is 65,536 points.
+- A halved grid goes twice as far as the percentile if it can. Near the precision limit, a smaller
+  `max_points` may therefore meet a goal that a larger one misses.
+- `Layer.pays` and `Grid.end` may refuse their input.

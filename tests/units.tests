@@ -1,6 +1,7 @@
 // `refine` has to find a table's unit for itself.
 
 import losses { Count, EventSize, Goal, Layer, Model, Refined, refine }
+import random { Rng }
 
 fn book() -> Model {
   Model { count: Count.poisson(3000.0), size: EventSize.observed([1.0, 2.0, 3.0, 12.0]) }
@@ -63,4 +64,80 @@ test "a table that never pays has no unit, and a total of 0" {
   refined = refine(model, Goal { level: 0.95 })
   expect refined.outcome == :narrow_enough
   expect refined.percentile.lower == 0.0 and upper(refined) == 0.0
+}
+
+// Whatever the unit meets as the first step has to be met without it, and with the same truth.
+fn expect_unit_is_not_needed(model: Model, goal: Goal, unit: F64) {
+  by_hand = refine(model, Goal { ..goal, first_step: unit }) catch problem {
+    expect problem.name == "reach"
+    expect refine(model, goal) succeeds
+    return
+  }
+
+  refined = refine(model, goal)
+  if by_hand.outcome == :narrow_enough { expect refined.outcome == :narrow_enough }
+  expect refined.total.grid().points <= goal.max_points
+  expect max(refined.percentile.lower, by_hand.percentile.lower)
+    <= min(upper(refined), upper(by_hand)) * (1.0 + 1e-15)
+}
+
+fn any_count(edit rng: Rng) -> Count {
+  events = rng.between(1, 40)
+  match rng.below(3) {
+    0 => Count.poisson(F64(events) / 2.0)
+    1 => Count.negative_binomial(F64(events) / 2.0, 3.0)
+    else => Count.binomial(events, 0.5)
+  }
+}
+
+fn any_goal(edit rng: Rng, unit: F64) -> Goal {
+  Goal {
+    level: [0.3, 0.5, 0.95, 0.999][rng.below(4)],
+    relative_width: [0.0, 0.0, 0.01, 0.1][rng.below(4)],
+    absolute_width: [0.0, 0.0, 0.3, 2.0][rng.below(4)] * unit,
+    max_points: rng.between(2, [30, 600, 2000][rng.below(3)]),
+    reach: if rng.chance(0.2) { F64(rng.below(1000)) * unit } else { 0.0 },
+  }
+}
+
+// The amounts are whole numbers of a power of ten, so that the test can find the unit in integers.
+test "any table meets every goal that its unit would" (seed: u64) {
+  var rng = random.new(seed)
+  exponent = [-6, -3, -2, 0, 1, 9, 200][rng.below(7)]
+  lot = rng.between(1, [9, 999, 999_999_999][rng.below(3)])
+  deductible = rng.below([1, 1000, 1_000_000_000_000][rng.below(3)])
+  cap = if rng.chance(0.5) { none } else { some(lot * rng.between(1, 12)) }
+
+  var rows = List<(F64, F64)>(), whole = 0
+  for _ in 0..rng.between(1, 5) {
+    excess = lot * rng.between(1, 12)
+    rows.push((F64.from_decimal(deductible + excess, exponent), 0.1 + rng.float()))
+    whole = whole.gcd(min(excess, cap else excess))
+  }
+
+  // None of these odd amounts changes the unit.
+  odd = rng.float()
+  rows.push((F64.from_decimal(deductible, exponent) * odd, rng.float()))
+  rows.push((F64.from_decimal(deductible + lot, exponent) * (1.0 + odd), 0.0))
+  if cap is some(most) {
+    rows.push((F64.from_decimal(deductible + most, exponent) * (1.0 + odd), rng.float()))
+    whole = whole.gcd(most)
+  }
+
+  // Yearly limits may be between the unit's multiples, where it takes halving to meet them.
+  unit = F64.from_decimal(whole, exponent)
+  model = Model {
+    count: any_count(edit rng),
+    size: EventSize.weighted(rows),
+    per_event: Layer {
+      deductible: F64.from_decimal(deductible, exponent),
+      cap: cap.map(most => F64.from_decimal(most, exponent)) else F64.infinity(),
+    },
+    yearly: Layer {
+      deductible: if rng.chance(0.6) { 0.0 } else { F64(rng.below(80)) / 4.0 * unit },
+      cap: if rng.chance(0.6) { F64.infinity() } else { F64(rng.below(400)) / 4.0 * unit },
+    },
+  }
+
+  expect_unit_is_not_needed(model, any_goal(edit rng, unit), unit)
 }

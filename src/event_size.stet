@@ -60,6 +60,7 @@ pub fn EventSize.weighted(rows: [(F64, F64)]) -> EventSize fails BadInput {
 
   var entries = List<Entry>(), weight_from = math.ExactSum.new()
   for (amount, weight) in rows.sorted_by(row => -row.0) {
+    if weight == 0.0 { continue }
     weight_from.add(weight)
     entries.push(Entry { amount, chance_from: weight_from.value() / whole })
   }
@@ -144,6 +145,13 @@ fn check_shape(shape: F64) {
 
 // Every other curve is smooth, so no single amount has a chance of its own.
 internal fn EventSize.is_table(self) -> Bool { @curve is :listed(_) }
+
+// The amounts that a table's events can have, from the smallest up. A smooth curve has no such
+// list.
+internal fn EventSize.amounts(self) -> List<F64>? {
+  :listed(entries) = @curve else return none
+  entries.map(entry => entry.amount)
+}
 
 // Returns the chance that an event is larger than `amount`, which isn't negative.
 internal fn EventSize.chance_above(self, amount: F64) -> F64 {

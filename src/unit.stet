@@ -1,0 +1,72 @@
+// Finds a table's unit, which is the largest amount of which every payment is a whole multiple.
+// On a grid with that step, no payment is rounded.
+
+import ./grid { blur }
+import ./payment { Payment }
+
+// A unit is only looked for to this many decimal places.
+const most_places = 6
+
+// A payment above 0. The loss is kept, since its digits decide which amounts count as equal.
+data Excess { loss: F64, deductible: F64 }
+
+// Returns none for a smooth curve, if nothing is ever paid, or if the unit has too many places.
+internal fn unit_of(payment: Payment) -> F64? {
+  claim if not payment.size.is_table() { result is none }
+
+  decimal_unit(try excesses_of(payment))
+}
+
+// Lists a table's payments from the smallest up.
+fn excesses_of(payment: Payment) -> List<Excess>? {
+  (deductible, cap) = (payment.limits.deductible, payment.limits.cap)
+  var excesses = List<Excess>()
+  for loss in try payment.size.amounts() {
+    if cap == 0.0 or loss <= deductible * (1.0 + blur) { continue }
+    if loss > (deductible + cap) * (1.0 + blur) {
+      excesses.push(Excess { loss: cap, deductible: 0.0 })
+      break
+    }
+
+    excesses.push(Excess { loss, deductible })
+  }
+
+  excesses
+}
+
+fn Excess.amount(self) -> F64 { @loss - @deductible }
+
+// This is how `Payment.on_grid` decides that a payment is on a grid point.
+fn Excess.is_multiple_of(self, unit: F64) -> Bool {
+  units = (@amount() / unit).round()
+  nearest = @deductible + units * unit
+
+  // Multiples that are this far out are closer together than the blur, and counting may overflow.
+  units >= 1.0 / blur or nearest * (1.0 - blur) < @loss <= nearest * (1.0 + blur)
+}
+
+// Reads the payments as whole numbers of the largest power of ten that they allow, and returns
+// their greatest common divisor.
+fn decimal_unit(excesses: [Excess]) -> F64? {
+  smallest = (try excesses.first()).amount()
+  var exponent = smallest.log10().ceil().to_int_clamped(-most_places, 308)
+  var power = F64.from_decimal(1, exponent)
+  while not excesses.all(excess => excess.is_multiple_of(power)) {
+    if exponent == -most_places { return none }
+    exponent -= 1
+    power = F64.from_decimal(1, exponent)
+  }
+
+  var digits = (smallest / power).round().to_int() else panic("an F64 has at most 17 digits")
+  var unit = F64.from_decimal(digits, exponent)
+  for excess in excesses {
+    // A vast payment's last digits are blurred, so they mustn't make the unit any smaller.
+    if excess.is_multiple_of(unit) { continue }
+
+    left = (excess.amount() / power).round().floor_mod(F64(digits))
+    digits = digits.gcd(left.to_int() else panic("a remainder is less than the divisor"))
+    unit = F64.from_decimal(digits, exponent)
+  }
+
+  unit
+}

@@ -1,0 +1,60 @@
+import ./event_size { EventSize }
+import ./layer { Layer }
+
+fn unit(amounts: [F64], limits: Layer = Layer {}) -> F64? {
+  unit_of(Payment { size: EventSize.observed(amounts), limits })
+}
+
+type Amount = Int where 0 <= it <= 60
+type Amounts = List<Amount> where it.size >= 1
+
+test "the unit is the largest that divides every payment" (
+  amounts: Amounts,
+  off: Amount,
+  cap: Amount,
+) {
+  (lot, exponent) = (each(1, 999), each(-6, -2, 0, 13, 200))
+  typed = (amounts + [off, cap]).map(amount => F64.from_decimal(amount * lot, exponent))
+  limits = Layer { deductible: typed[amounts.size], cap: typed[amounts.size + 1] }
+
+  paid = amounts.map(amount => (amount - off).clamp(0, cap))
+  var largest: F64? = none
+  for whole in 1..=60 {
+    if paid.sum() > 0 and paid.all(each => each % whole == 0) {
+      largest = F64.from_decimal(whole * lot, exponent)
+    }
+  }
+
+  expect unit(typed[..amounts.size], limits) == largest
+}
+
+test "a smooth curve has no unit, even under a cap" {
+  expect unit_of(Payment { size: EventSize.uniform(5.0, 6.0), limits: Layer { cap: 2.0 } }) is none
+}
+
+test "a row counts however rare it is, unless its weight is 0" {
+  (weight, expected) = each((1e-300, 2.0), (0.0, 4.0))
+  size = EventSize.weighted([(4.0, 1.0), (6.0, weight), (8.0, 1.0)])
+  expect unit_of(Payment { size, limits: Layer {} }) == expected
+}
+
+test "amounts that agree to about 15 digits are equal" {
+  expect unit([0.1 + 0.2, 0.6, 3.0 * 0.3]) == 0.3
+  expect unit([0.1 + 0.2, 7.3], Layer { deductible: 0.3 }) == 7.0
+  expect unit([1e12 + 0.07, 1e12 + 0.21], Layer { deductible: 1e12 }) == 0.07
+  expect unit([1000.1], Layer { deductible: 1000.0, cap: 1000.1 - 1000.0 }) == 0.1
+  expect unit([3.0, 6.0, each(1e20, F64.max_value())]) == 3.0
+  expect unit([3.0, 6.0, 1e14]) == 1.0
+}
+
+test "only the payments have to have at most six places" {
+  expect unit([1.0, 1.000001]) == 0.000001
+  expect unit([1.0, 1.0000001]) is none
+  expect unit([5e-324]) is none
+  expect unit([2.1234567, 4.1234567], Layer { deductible: 0.1234567 }) == 2.0
+  expect unit([4.0, 6.0], Layer { cap: 6.1234567 }) == 2.0
+}
+
+test "a cap keeps all of its digits under a vast deductible" {
+  expect unit([2e17], Layer { deductible: 1e17, cap: 0.123 }) == 0.123
+}

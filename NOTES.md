@@ -1,9 +1,7 @@
 # Notes
 
 ## Open questions about the spec
-- **Should the first step suit a table's unit?** It's a power of ten, and halving 10 never gives 1.
-  So 3,000 orders a year of 1, 2, 3 or 12 units stop at the size limit with a bracket 7% wide, where
-  `first_step: 1.0` is exact. The alternative is to start from the amounts' common unit.
+None.
 
 ## Rules that must always hold
 1. The true figure lies inside the bracket that I'm given, however coarse or short the grid is.
@@ -15,6 +13,7 @@
    limit.
 6. Input that makes no sense is refused by name, and never turned into a number. So is a number of
    points over the most allowed.
+7. I never have to tell `refine` my table's unit to get a goal met.
 
 ## Other rules
 - A binomial count with fewer trials than twice the grid's points is added up by repeated squaring.
@@ -31,7 +30,8 @@
   percentile's bracket spans the jump.
 - A halved grid that no longer holds the percentile is dropped, unless a yearly cap makes its
   bracket narrow enough. Short of the goal, `refine` returns the grid with the narrowest bracket,
-  and the finest if several tie.
+  and the finest if several tie. The halving from a table's unit only takes the place of that from a
+  power of ten if it meets the goal or ends on a narrower bracket.
 
 ## Settled by the owner
 - A cap limits the payment, and not the loss. The deductible comes off first, so a deductible of 10

@@ -70,8 +70,13 @@ plus any yearly deductible.
 ## Size and speed
 Rounding moves each event by up to a step, so a bracket is about as many steps wide as a bad year
 has events. A width of 1% thus takes 100 to 200 points for each event, and the default size limit
-suits a few hundred events a year. Raise `max_points` for more. If every payment is a whole number
-of some unit, as orders are, give that unit as `first_step`, and nothing is rounded at all.
+suits a few hundred events a year. Raise `max_points` for more.
+
+A table of sizes (`fixed`, `observed` or `weighted`) has a *unit*: the largest amount of which every
+payment, after the per-event limits, is a whole multiple. Rows of weight 0 don't count. No payment
+is rounded on that step, so a book of thousands of orders can get an exact answer. With no
+`first_step`, `refine` meets every goal that it would meet with the unit as `first_step`, provided
+that the unit has at most six decimal places.
 
 A grid can have at most 16,777,216 points, which take about 1 GB. More are refused at once, as
 `points` or `max_points`.

@@ -22,7 +22,8 @@ pub data Goal {
   // that you'll price, since brackets are wider past the grid's end.
   reach: F64 = 0.0,
 
-  // The step to start halving from. By default it's a power of ten that suits the model.
+  // The step to start halving from. By default it's a power of ten that suits the model, and a
+  // table's unit is tried as well.
   first_step: F64? = none,
 }
 

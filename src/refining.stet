@@ -10,6 +10,7 @@ import ./stopping {
   is_too_short,
 }
 import ./total { Model, Total }
+import ./unit { unit_of }
 
 // A grid this short takes well under a millisecond, so there's no gain in a shorter one.
 const fewest_points = 1024
@@ -33,6 +34,94 @@ pub type Outcome =
 pub data Refined { total: Total, percentile: Percentile, outcome: Outcome }
 
 pub fn refine(model: Model, goal: Goal) -> Refined fails BadInput {
+  claim if succeeds {
+    model.per_event.makes_sense() and model.yearly.makes_sense() and goal.makes_sense()
+  }
+
+  claim if succeeds { result.total.grid().points <= goal.max_points }
+  claim if succeeds { result.percentile.step == result.total.grid().step }
+  claim if succeeds {
+    (result.outcome is :narrow_enough) == is_narrow_enough(result.percentile, goal)
+  }
+
+  claim if succeeds and result.outcome is :size_limit {
+    is_at_size_limit(model, goal, result.total)
+  }
+
+  claim if succeeds { is_total_of(model, result.total) }
+  claim if succeeds {
+    identical(result.percentile, result.total.percentile(goal.level))
+  }
+
+  // The answer is that of one search or the other, so the rules of `search` hold for it.
+  claim if succeeds {
+    is_found_by(model, goal, result) or is_found_from_unit(model, goal, result)
+  }
+
+  claim if succeeds and (goal.first_step is not none or not model.size.is_table()) {
+    is_found_by(model, goal, result)
+  }
+
+  // The unit never costs an answer, a goal or any width.
+  claim if search(model, goal) returns usual {
+    succeeds
+      and (result.outcome is :narrow_enough
+        or (usual.outcome is not :narrow_enough
+          and is_no_wider(result.percentile, usual.percentile)))
+  }
+
+  // Nobody has to give the unit to get a goal met.
+  claim if is_met_from_unit(model, goal) { succeeds and result.outcome is :narrow_enough }
+
+  model.check()
+  goal.check()
+  usual = search(model, goal) catch problem {
+    // A power of ten may make a grid too long to be accepted, where the unit doesn't.
+    if search_from_unit(model, goal) is some(other) and other.outcome is :narrow_enough {
+      return other
+    }
+
+    fail problem
+  }
+
+  if usual.outcome is :narrow_enough { return usual }
+
+  width = usual.percentile.width()
+  prove is_no_wider(usual.percentile, usual.percentile)
+  other = search_from_unit(model, goal) else return usual
+  is_narrower = other.percentile.width() < width
+  if other.outcome is :narrow_enough or is_narrower { other } else { usual }
+}
+
+spec fn is_found_by(model: Model, goal: Goal, refined: Refined) -> Bool {
+  search(model, goal) returns same and identical(refined, same)
+}
+
+spec fn is_found_from_unit(model: Model, goal: Goal, refined: Refined) -> Bool {
+  unit_of(model.payment()) is some(unit)
+    and is_found_by(model, Goal { ..goal, first_step: unit }, refined)
+}
+
+spec fn is_met_from_unit(model: Model, goal: Goal) -> Bool {
+  model.per_event.makes_sense()
+    and model.yearly.makes_sense()
+    and goal.makes_sense()
+    and goal.first_step is none
+    and unit_of(model.payment()) is some(unit)
+    and search(model, Goal { ..goal, first_step: unit }) returns refined
+    and refined.outcome is :narrow_enough
+}
+
+// Returns none if there's no unit to start from, or if a grid on it would be refused.
+fn search_from_unit(model: Model, goal: Goal) -> Refined? {
+  if goal.first_step is not none { return none }
+
+  unit = try unit_of(model.payment())
+  search(model, Goal { ..goal, first_step: unit }) catch _ { none }
+}
+
+// Halves the goal's first step, or else a power of ten, until the goal or a limit is met.
+fn search(model: Model, goal: Goal) -> Refined fails BadInput {
   claim if succeeds {
     model.per_event.makes_sense() and model.yearly.makes_sense() and goal.makes_sense()
   }

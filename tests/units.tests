@@ -141,3 +141,34 @@ test "any table meets every goal that its unit would" (seed: u64) {
 
   expect_unit_is_not_needed(model, any_goal(edit rng, unit), unit)
 }
+
+// The deductible is between the multiples of every step that halving 3 gives.
+test "a goal that the unit misses too gets the narrower bracket" {
+  model = Model {
+    count: Count.poisson(20_000.0),
+    size: EventSize.fixed(3.0),
+    yearly: Layer { deductible: 0.1 },
+  }
+
+  refined = refine(model, Goal { level: 0.95, relative_width: 0.0 })
+  expect refined.outcome == :size_limit
+  expect refined.percentile.lower == 60_697.5 and upper(refined) == 60_699.0
+}
+
+test "a goal isn't refused because the unit can't get to its reach" {
+  refined = refine(book(), Goal { level: 0.95, reach: 100_000.0 })
+  expect refined.outcome == :size_limit and refined.total.grid().end() >= 100_000.0
+}
+
+test "a goal isn't refused because the unit is too large for a grid" {
+  size = EventSize.weighted([(0.0, 1.0), (each(1e249, 1e300), 1.0)])
+  model = Model { count: Count.poisson(9.0), size, yearly: Layer { cap: 1.0 / 3.0 } }
+  goal = Goal { level: 0.9, relative_width: 0.0, max_points: 100 }
+  expect refine(model, goal).outcome == :size_limit
+}
+
+// The first power of ten that's tried is 1e250.
+test "a goal that only the unit's grid is short enough for isn't refused" {
+  model = Model { count: Count.exactly(3), size: EventSize.fixed(1.2e249) }
+  expect_unit_is_not_needed(model, Goal { level: 0.5, max_points: 5 }, 1.2e249)
+}

@@ -4,7 +4,7 @@ import ./goal { Goal }
 import ./grid { Grid, smallest_step }
 import ./input { BadInput, largest_amount }
 import ./payment { Payment }
-import ./percentile { Percentile }
+import ./percentile { Percentile, Steps }
 import ./stopping {
   halved, is_at_precision_limit, is_at_size_limit, is_hidden, is_narrow_enough, is_no_wider,
   is_too_short,
@@ -70,7 +70,7 @@ pub fn refine(model: Model, goal: Goal) -> Refined fails BadInput {
           and is_no_wider(result.percentile, usual.percentile)))
   }
 
-  // Nobody has to give the unit to get a goal met.
+  // Nobody has to give the unit to get a goal met. That `is_too_fine` is right is only tested.
   claim if is_met_from_unit(model, goal) { succeeds and result.outcome is :narrow_enough }
 
   model.check()
@@ -108,16 +108,33 @@ spec fn is_met_from_unit(model: Model, goal: Goal) -> Bool {
     and goal.makes_sense()
     and goal.first_step is none
     and unit_of(model.payment()) is some(unit)
+    and not is_too_fine(model, goal, unit)
     and search(model, Goal { ..goal, first_step: unit }) returns refined
     and refined.outcome is :narrow_enough
 }
 
-// Returns none if there's no unit to start from, or if a grid on it would be refused.
+// Returns none if there's no unit worth starting from, or if a grid on it would be refused.
 fn search_from_unit(model: Model, goal: Goal) -> Refined? {
   if goal.first_step is not none { return none }
 
   unit = try unit_of(model.payment())
+  if is_too_fine(model, goal, unit) { return none }
   search(model, Goal { ..goal, first_step: unit }) catch _ { none }
+}
+
+// Whether a quick, coarse grid shows that the longest one on the unit is too short to meet the
+// goal. For a record of claims in cents, finding that out on the unit would take many times as long
+// as all the rest.
+fn is_too_fine(model: Model, goal: Goal, unit: F64) -> Bool {
+  points = min(fewest_points, goal.max_points)
+  step = F64((goal.max_points - 1).ceil_div(points - 1)) * unit
+  coarse = model.total(Grid { step, points }) catch _ { return false }
+  if coarse.steps_needed(goal.level).lower < points { return false }
+
+  // The percentile is past the grid's end, but a yearly cap may be close enough to that.
+  longest = Grid { step: unit, points: goal.max_points }
+  at_best = Steps.new(goal.max_points, none).paid_under(model.yearly, longest)
+  not goal.is_met_by(Percentile.new(at_best, unit, 1.0))
 }
 
 // Halves the goal's first step, or else a power of ten, until the goal or a limit is met.

@@ -1,6 +1,6 @@
 // `refine` has to find a table's unit for itself.
 
-import losses { Count, EventSize, Goal, Layer, Model, Refined, refine }
+import losses { Count, EventSize, Goal, Layer, Model, Outcome, Refined, refine }
 import random { Rng }
 
 fn book() -> Model {
@@ -171,4 +171,21 @@ test "a goal isn't refused because the unit is too large for a grid" {
 test "a goal that only the unit's grid is short enough for isn't refused" {
   model = Model { count: Count.exactly(3), size: EventSize.fixed(1.2e249) }
   expect_unit_is_not_needed(model, Goal { level: 0.5, max_points: 5 }, 1.2e249)
+}
+
+// On 2,000 points the unit's grid ends at 5,997, and the percentile of the sum is far past that.
+test "a unit's grid that ends just short of the yearly cap counts, if that's narrow enough" {
+  model = Model {
+    count: Count.poisson(20_000.0),
+    size: EventSize.fixed(3.0),
+    yearly: Layer { cap: each(5997.0, 6000.0, 6030.0) },
+  }
+
+  expect refine(model, Goal { level: 0.95, max_points: 2000 }).outcome == :narrow_enough
+}
+
+// The percentile is 14,069 steps, which takes 14,070 points.
+test "the unit is used if it only just fits the size limit" {
+  (max_points, outcome) = each((14_069, Outcome.size_limit), (14_070, Outcome.narrow_enough))
+  expect refine(book(), Goal { level: 0.95, max_points }).outcome == outcome
 }

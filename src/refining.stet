@@ -15,6 +15,9 @@ import ./unit { unit_of }
 // A grid this short takes well under a millisecond, so there's no gain in a shorter one.
 const fewest_points = 1024
 
+// A grid that's longer than this can take seconds, and each halving takes four times as long again.
+const most_quick_points = 65_536
+
 // A guess at a bad year can be far too high, so it's kept well short of a grid that'd be refused.
 const largest_guess = largest_amount / 1000.0
 
@@ -160,12 +163,14 @@ fn search(model: Model, goal: Goal) -> Refined fails BadInput {
         and not is_no_wider(finest.percentile(goal.level), result.percentile))
   }
 
-  // The step only changes by halving, and never once the bracket is narrow enough.
+  // The step only changes by halving, or to a unit that meets the goal, and never once the bracket
+  // is narrow enough.
   claim if succeeds {
     first = goal.first_step else first_total(model, goal).grid().step
     step = result.total.grid().step
     match result.outcome {
       :narrow_enough => step == halved(first, halve.calls.size)
+        or (goal.first_step is none and unit_of(model.payment()) == step)
       :size_limit => step == halved(first, halve.calls.size - 1)
       :precision_limit => any times in 0..halve.calls.size { step == halved(first, times) }
     }
@@ -205,6 +210,8 @@ fn search(model: Model, goal: Goal) -> Refined fails BadInput {
       return Refined { total, percentile, outcome: :narrow_enough }
     }
 
+    if shortcut_by_unit(model, goal, total) is some(refined) { return refined }
+
     // Halving only widens a bracket by way of the allowance for rounding error, which grows with
     // the points. The next halving may still narrow it, if the points have stopped growing.
     best = narrowest.percentile(goal.level)
@@ -223,6 +230,31 @@ fn search(model: Model, goal: Goal) -> Refined fails BadInput {
       :stopped(outcome) => return Refined { total, percentile, outcome }
     }
   }
+}
+
+// Under a large size limit, halving on past the unit could take hours before the unit had its turn.
+// So once the grids are slow, one on the unit is tried, if it's no longer than the next would be.
+fn shortcut_by_unit(model: Model, goal: Goal, total: Total) -> Refined? {
+  claim if succeeds and result is some(refined) {
+    goal.first_step is none
+      and unit_of(model.payment()) == refined.total.grid().step
+      and refined.total.grid().points <= goal.max_points
+      and is_total_of(model, refined.total)
+      and identical(refined.percentile, refined.total.percentile(goal.level))
+      and refined.outcome is :narrow_enough
+      and is_narrow_enough(refined.percentile, goal)
+  }
+
+  if goal.first_step is not none or total.grid().points <= most_quick_points { return none }
+
+  unit = try unit_of(model.payment())
+  if unit < total.grid().step / 2.0 { return none }
+
+  as_far = Goal { ..goal, first_step: unit, reach: total.grid().last_amount() }
+  on_unit = first_total(model, as_far) catch _ { return none }
+  percentile = on_unit.percentile(goal.level)
+  if not goal.is_met_by(percentile) { return none }
+  Refined { total: on_unit, percentile, outcome: :narrow_enough }
 }
 
 spec fn is_total_of(model: Model, total: Total) -> Bool {

@@ -1,14 +1,30 @@
-// Works out a total on the largest grid that's allowed.
+// Works out a total on the largest grid that's allowed, and refines under the largest size limit.
 
-import losses { Count, EventSize, Grid, Model }
+import losses { Count, EventSize, Goal, Grid, Model, refine }
 
 data WrongMedian { lower: F64, upper: F64? }
 
 // A Poisson count's median is its mean, when that's a whole number.
-fn main() {
+fn largest_grid() {
   model = Model { count: Count.poisson(1_000_000.0), size: EventSize.fixed(16.0) }
   median = model.total(Grid { step: 1.0, points: 16_777_216 }).percentile(0.5)
   if not (median.lower <= 16e6 <= (median.upper else 0.0) < median.lower + 8000.0) {
     fail WrongMedian { lower: median.lower, upper: median.upper }
   }
+}
+
+// No halving of a power of ten is exact here, and going on to the limit would take over an hour.
+// The median of 3 events is 3.
+fn unit_under_the_largest_limit() {
+  model = Model { count: Count.poisson(3.0), size: EventSize.fixed(9.99) }
+  goal = Goal { level: 0.5, relative_width: 0.0, max_points: 16_777_216 }
+  median = refine(model, goal).percentile
+  if not (median.lower == 3.0 * 9.99 and median.upper == median.lower) {
+    fail WrongMedian { lower: median.lower, upper: median.upper }
+  }
+}
+
+fn main() {
+  largest_grid()
+  unit_under_the_largest_limit()
 }

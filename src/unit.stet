@@ -1,7 +1,7 @@
 // Finds a table's unit, which is the largest amount of which every payment is a whole multiple.
 // On a grid with that step, no payment is rounded.
 
-import ./grid { blur }
+import ./grid { blur, most_points }
 import ./payment { Payment }
 
 // A unit is only looked for to this many decimal places.
@@ -14,7 +14,15 @@ data Excess { loss: F64, deductible: F64 }
 internal fn unit_of(payment: Payment) -> F64? {
   claim if not payment.size.is_table() { result is none }
 
-  decimal_unit(try excesses_of(payment))
+  excesses = try excesses_of(payment)
+  decimal = try decimal_unit(excesses)
+
+  // Amounts that use every digit of an F64 have a decimal unit that's too fine for any grid, or one
+  // that only just fits. Their ratios do better then, but not always, since a large deductible
+  // leaves those few digits to go by.
+  is_convincing = excesses[0].amount() / decimal <= F64(most_points)
+    and excesses.all(excess => excess.is_multiple_of(decimal, within: blur / 2.0))
+  if is_convincing { decimal } else { unit_by_ratios(excesses) else decimal }
 }
 
 // Lists a table's payments from the smallest up.
@@ -37,12 +45,12 @@ fn excesses_of(payment: Payment) -> List<Excess>? {
 fn Excess.amount(self) -> F64 { @loss - @deductible }
 
 // This is how `Payment.on_grid` decides that a payment is on a grid point.
-fn Excess.is_multiple_of(self, unit: F64) -> Bool {
+fn Excess.is_multiple_of(self, unit: F64, within: F64 = blur) -> Bool {
   units = (@amount() / unit).round()
   nearest = @deductible + units * unit
 
   // Multiples that are this far out are closer together than the blur, and counting may overflow.
-  units >= 1.0 / blur or nearest * (1.0 - blur) < @loss <= nearest * (1.0 + blur)
+  units >= 1.0 / blur or nearest * (1.0 - within) < @loss <= nearest * (1.0 + within)
 }
 
 // Reads the payments as whole numbers of the largest power of ten that they allow, and returns
@@ -69,4 +77,37 @@ fn decimal_unit(excesses: [Excess]) -> F64? {
   }
 
   unit
+}
+
+// Starts from the smallest payment, and cuts it into as few parts as each of the others needs.
+fn unit_by_ratios(excesses: [Excess]) -> F64? {
+  var source = excesses[0], unit = excesses[0].amount()
+  for excess in excesses {
+    if excess.is_multiple_of(unit) { continue }
+
+    error = blur * (excess.loss + excess.amount() * (source.loss / source.amount()))
+    units = (excess.amount() / unit * fewest_parts(unit, excess.amount(), error)).round()
+    source = excess
+    unit = excess.amount() / units
+  }
+
+  rounded = unit.round_to(most_places)
+  if rounded > 0.0 and excesses.all(excess => excess.is_multiple_of(rounded)) {
+    rounded
+  } else {
+    none
+  }
+}
+
+// Returns the fewest parts to cut a unit into, for an amount to be within `error` of a whole number
+// of them. This is Euclid's algorithm, stopped once the error could explain what's left over.
+fn fewest_parts(unit: F64, amount: F64, error: F64) -> F64 {
+  var divided = unit, left = amount.floor_mod(unit), fewer = 0.0, parts = 1.0
+  while left > parts * error {
+    rest = divided.floor_mod(left)
+    more = fewer + ((divided - rest) / left).round() * parts
+    (divided, left, fewer, parts) = (left, rest, parts, more)
+  }
+
+  parts
 }

@@ -58,3 +58,15 @@ test "only the payments have to have at most six places" {
 test "a cap keeps all of its digits under a vast deductible" {
   expect unit([2e17], Layer { deductible: 1e17, cap: 0.123 }) == 0.123
 }
+
+test "amounts of more than 15 digits are in their simplest ratio" {
+  lot = each(1.0.ldexp(50), 1.0.ldexp(700), 1e12 / 3.0)
+  expect unit([2.0 * lot, 3.0 * lot, 12.0 * lot, F64.max_value()]) is some(found)
+    and found.is_near(lot, lot * 1e-15)
+}
+
+// These two are within 15 digits of a ratio that has a larger unit, with far more than six places.
+expect unit([1_234_567.89, 2_345_678.92]) == 0.01
+
+// Without its last digit, this is so near the edge of the blur that a grid would round it.
+expect unit([3_856_529_993.095824]) == 3_856_529_993.095824

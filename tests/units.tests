@@ -100,6 +100,14 @@ fn any_goal(edit rng: Rng, unit: F64) -> Goal {
   }
 }
 
+// Yearly limits may be between the unit's multiples, where it takes halving to meet them.
+fn any_yearly(edit rng: Rng, unit: F64) -> Layer {
+  Layer {
+    deductible: if rng.chance(0.6) { 0.0 } else { F64(rng.below(80)) / 4.0 * unit },
+    cap: if rng.chance(0.6) { F64.infinity() } else { F64(rng.below(400)) / 4.0 * unit },
+  }
+}
+
 // The amounts are whole numbers of a power of ten, so that the test can find the unit in integers.
 test "any table meets every goal that its unit would" (seed: u64) {
   var rng = random.new(seed)
@@ -124,7 +132,6 @@ test "any table meets every goal that its unit would" (seed: u64) {
     whole = whole.gcd(most)
   }
 
-  // Yearly limits may be between the unit's multiples, where it takes halving to meet them.
   unit = F64.from_decimal(whole, exponent)
   model = Model {
     count: any_count(edit rng),
@@ -133,13 +140,30 @@ test "any table meets every goal that its unit would" (seed: u64) {
       deductible: F64.from_decimal(deductible, exponent),
       cap: cap.map(most => F64.from_decimal(most, exponent)) else F64.infinity(),
     },
-    yearly: Layer {
-      deductible: if rng.chance(0.6) { 0.0 } else { F64(rng.below(80)) / 4.0 * unit },
-      cap: if rng.chance(0.6) { F64.infinity() } else { F64(rng.below(400)) / 4.0 * unit },
-    },
+    yearly: any_yearly(edit rng, unit),
   }
 
   expect_unit_is_not_needed(model, any_goal(edit rng, unit), unit)
+}
+
+// A large enough unit has at most six places, and yet its multiples can't be written in 15 digits.
+test "so does a table whose amounts use every digit of an F64" (seed: u64) {
+  var rng = random.new(seed)
+  lot = ((1.0 + 9.0 * rng.float()) * [1e9, 1e10, 1e15, 1e200][rng.below(4)]).round_to(6)
+  lots = List.filled_by(rng.between(1, 4), _ => rng.between(1, 12))
+  var whole = 0
+  for each in lots { whole = whole.gcd(each) }
+
+  unit = F64(whole) * lot
+  model = Model {
+    count: any_count(edit rng),
+    size: EventSize.observed(lots.map(each => F64(each / whole) * unit)),
+    yearly: any_yearly(edit rng, unit),
+  }
+
+  // The amounts don't settle the unit's last bit, which would decide a width that ties with a goal.
+  goal = Goal { ..any_goal(edit rng, unit), relative_width: 0.0, absolute_width: 0.0 }
+  expect_unit_is_not_needed(model, goal, unit)
 }
 
 // The deductible is between the multiples of every step that halving 3 gives.

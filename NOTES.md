@@ -19,11 +19,13 @@ None.
 - A binomial count with fewer trials than twice the grid's points is added up by repeated squaring.
   Panjer's recursion can be numerically unstable there, and the answer is the same in exact terms.
 - Amounts that agree to about 15 digits count as equal, so 0.3 is on a grid whose step is 0.1. For a
-  payment from a table of sizes, those are digits of the loss before the deductible comes off.
+  payment from a table of sizes, those are digits of the loss before the deductible comes off. A
+  table's unit is only known to those digits too, and is read as a short decimal where one fits.
 - Numbers that an F64 can't carry through the work are refused: a step under 1e-250, a deductible or
   a grid's length over 1e250, a size's shape outside that range, and a gamma, lognormal or Weibull
   size whose mean overflows or underflows. A grid that's too long is refused as `step * points`,
-  even if `refine` chose it to suit the model, `reach` or `first_step`.
+  even if `refine` chose it to suit the model, `reach` or `first_step`, unless the table's unit
+  meets the goal.
 - `Layer.pays` and `Grid.end` refuse the same layers and grids that a model does. A loss that's
   negative or NaN is refused too, but an infinite one is paid, as a bracket's end can be one.
 - A level that ties with one of the total's jumps can't be settled in floating point, so its

@@ -113,9 +113,13 @@ point and the next. Every answer is read from the cells.
   `Layer.pays` is never negative, or more than the loss or the cap.
 - `refine` returns the model's own total on a grid of at most `max_points`, and that total's
   percentile at the goal's level. It says `narrow_enough` exactly when that percentile is.
-- `refine` gets its step by halving the first one, and never halves a bracket that's narrow enough.
-  If it gives up, it returns the narrowest bracket of those that it tried to halve, and it's at the
-  limit that it names. See src/stopping.stet.
+- `refine` gets its step by halving the first one, or from the unit that it found for a table with
+  no `first_step`. If halving the first one misses the goal, `refine` meets it whenever halving the
+  unit does, unless it skipped the unit as too fine. That second try never loses a goal, widens a
+  bracket that misses it, or leads to a refusal.
+- Neither halving goes on from a bracket that's narrow enough. If one gives up, it returns the
+  narrowest bracket of those that it tried to halve, and it's at the limit that it names. See
+  src/stopping.stet.
   - `size_limit` means that `max_points` of this step or half of it neither show the percentile nor
     meet the goal, that half of it falls short of `reach`, or that there's no yearly cap and the
     sum's percentile already takes over half of them.
@@ -123,7 +127,8 @@ point and the next. Every answer is read from the cells.
     hides the level on this step or half of it, or that the finest grid gave a wider bracket.
 - Counts, size curves, `Layer.pays`, `Grid.end`, `Model.total` and the four questions on a `Total`
   refuse their input exactly when it's out of range. A table of sizes never accepts a negative,
-  infinite or NaN number, and `refine` never accepts a layer or a goal that's out of range.
+  infinite or NaN number, and `refine` never accepts a layer or a goal that's out of range. No total
+  is on more than 16,777,216 points.
 
 **Checked on every call:** the lower bracket doesn't exceed the upper and neither is NaN, for each
 cell and for each average, cost and chance that's returned. Nor is the recursion's scale or the mean
@@ -137,8 +142,11 @@ count negative. A breach would be a bug here, and panics.
 - That `refine` ends, that its grid gets to `reach`, and that a percentile which takes over half of
   `max_points` really wouldn't fit on half the step. When it gives up, a grid of another step or
   length may still meet the goal.
+- That the unit which `refine` finds is the table's, and that one which it skips as too fine couldn't
+  have met the goal.
 - That tables and `refine` accept good input, and that each refusal names the right number.
 
 The tests compare with small models solved by listing every outcome, for every kind of count and
 with whole and decimal amounts. They also use closed forms, curves worked out to 60 digits,
-simulated years and a published benchmark, and compare pairs of grids on absurd models.
+simulated years and a published benchmark, and compare pairs of grids on absurd models. Drawn tables
+are refined with and without their unit as `first_step`.

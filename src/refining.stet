@@ -195,7 +195,13 @@ fn search(model: Model, goal: Goal) -> Refined fails BadInput {
   goal.check()
   var total = first_total(model, goal)
   var narrowest = total
+  spec first_step = total.grid().step
   loop {
+    invariant total.grid().step == halved(first_step, halve.calls.size)
+    invariant any times in 0..max(halve.calls.size, 1) {
+      narrowest.grid().step == halved(first_step, times)
+    }
+
     // This is what lets `halve` blame a limit when the total doesn't hold the percentile.
     invariant is_total_of(model, total) and is_lengthened(total, goal)
     invariant identical(narrowest, total) or not goal.is_met_by(narrowest.percentile(goal.level))

@@ -197,6 +197,7 @@ fn search(model: Model, goal: Goal) -> Refined fails BadInput {
   var narrowest = total
   spec first_step = total.grid().step
   loop {
+    // Both totals are on a halving of the first step, and `total` is on the latest.
     invariant total.grid().step == halved(first_step, halve.calls.size)
     invariant any times in 0..max(halve.calls.size, 1) {
       narrowest.grid().step == halved(first_step, times)
@@ -204,6 +205,8 @@ fn search(model: Model, goal: Goal) -> Refined fails BadInput {
 
     // This is what lets `halve` blame a limit when the total doesn't hold the percentile.
     invariant is_total_of(model, total) and is_lengthened(total, goal)
+
+    // No total that was put aside met the goal, or the search would have ended there.
     invariant identical(narrowest, total) or not goal.is_met_by(narrowest.percentile(goal.level))
 
     // `narrowest` is the best of the totals that came before this one.

@@ -142,8 +142,8 @@ count negative. A breach would be a bug here, and panics.
 - That `refine` ends, that its grid gets to `reach`, and that a percentile which takes over half of
   `max_points` really wouldn't fit on half the step. When it gives up, a grid of another step or
   length may still meet the goal.
-- That the unit which `refine` finds is the table's, and that one which it skips as too fine couldn't
-  have met the goal.
+- That the unit which `refine` finds is the table's, and that one which it skips as too fine
+  couldn't have met the goal.
 - That tables and `refine` accept good input, and that each refusal names the right number.
 
 The tests compare with small models solved by listing every outcome, for every kind of count and

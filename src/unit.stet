@@ -18,8 +18,8 @@ internal fn unit_of(payment: Payment) -> F64? {
   decimal = try decimal_unit(excesses)
 
   // Amounts that use every digit of an F64 have a decimal unit that's too fine for any grid, or one
-  // that only just fits. Their ratios do better then, but not always, since a large deductible
-  // leaves those few digits to go by.
+  // that only just fits. Only then are their ratios used, since a large deductible leaves a ratio
+  // few digits to go by.
   is_convincing = excesses[0].amount() / decimal <= F64(most_points)
     and excesses.all(excess => excess.is_multiple_of(decimal, within: blur / 2.0))
   if is_convincing { decimal } else { unit_by_ratios(excesses) else decimal }

@@ -4,16 +4,19 @@
 None.
 
 ## Rules that must always hold
-1. The true figure lies inside the bracket that I'm given, however coarse or short the grid is.
+1. The true figure lies inside the bracket that I'm given, however coarse or short the grid is, and
+   however I split my book into lines or order them.
 2. The lower bracket never exceeds the upper.
 3. A percentile is a whole multiple of the grid step.
 4. No probability goes missing. What lies beyond the grid is reported with every answer, and the
-   brackets allow for it.
-5. I'm told that a bracket is narrow enough only when it is, and the grid never outgrows my size
-   limit.
+   brackets allow for it. It's never understated, whichever line it comes from.
+5. I'm told that a bracket is narrow enough only when it is, and no grid, for a line or for the
+   book, outgrows my size limit.
 6. Input that makes no sense is refused by name, and never turned into a number. So is a number of
    points over the most allowed.
-7. I never have to tell `refine` my table's unit to get a goal met.
+7. I never have to give my table's unit, or my book's, to get a goal met.
+8. Brackets are certain, and the same input always gives the same answer.
+9. No bracket is wider than rounding every payment down and up would make it on that grid.
 
 ## Other rules
 - A binomial count with fewer trials than twice the grid's points is added up by repeated squaring.
@@ -34,6 +37,13 @@ None.
   bracket narrow enough. Short of the goal, `refine` returns the grid with the narrowest bracket,
   and the finest if several tie. The halving from a table's unit only takes the place of that from a
   power of ten if it meets the goal or ends on a narrower bracket.
+- Every line is worked out on the book's own grid, so on a grid of my own its `points` are the size
+  limit. Where a line's sum is past that grid's end and may not have used up its cap, `rounded_down`
+  counts the least that the line could then pay, and `rounded_up` the most.
+- A line's yearly limits that are between grid points are rounded too: against the line's result in
+  `rounded_down`, and in its favor in `rounded_up`.
+- A bad limit in a book is named as in "line 2's per_event.cap" or "the book's yearly.deductible".
+  The lines are checked first, in order.
 
 ## Settled by the owner
 - A cap limits the payment, and not the loss. The deductible comes off first, so a deductible of 10

@@ -6,6 +6,7 @@
 import ./bracket { Bracket }
 import ./compound { chances_of_total, none_negative }
 import ./count { Count }
+import ./far_end { FarEnd }
 import ./grid { Grid, blur }
 import ./layer { Layer }
 import ./payment { Payment }
@@ -38,8 +39,6 @@ pub type GridSum {
   pub readonly rounded_down: Rounded,
   pub readonly rounded_up: Rounded,
   internal readonly grid: Grid,
-  count: Count,
-  payment: Payment,
 
   // How far floating-point error may have moved a chance.
   internal readonly slack: F64,
@@ -47,10 +46,7 @@ pub type GridSum {
   // `cells[k]` brackets the chance that the true sum is above x, for any x from k up to k + 1
   // steps.
   internal readonly cells: List<Bracket>,
-
-  // The cells stop at an edge, one step past the last point. This is the average amount by which
-  // the sum would pass that edge if no single payment could.
-  spill: Bracket,
+  far_end: FarEnd,
 } where cells.size == grid.points and cells.size >= 1
   claim @slack > 0.0
   claim @grid.makes_sense()
@@ -90,15 +86,15 @@ internal fn GridSum.new(count: Count, take payment: Payment, grid: Grid) -> Grid
     upper: mean_up * (1.0 + slack) - grid.step * cells.sum(cell => cell.upper) + margin,
   }
 
+  edge = grid.amount(grid.points)
+  far_end = FarEnd { count, payment, edge, beyond_grid: cells[grid.points - 1].upper, spill }
   GridSum {
     rounded_down: Rounded { chances: down, beyond_grid: max(left_down[grid.points - 1], 0.0) },
     rounded_up: Rounded { chances: up, beyond_grid: max(left_up[grid.points - 1], 0.0) },
     grid,
-    count,
-    payment,
     slack,
     cells,
-    spill,
+    far_end,
   }
 }
 
@@ -197,12 +193,7 @@ internal fn GridSum.chance_above(self, amount: F64) -> Bracket {
   }
 
   if @grid.position(amount).to_int(0, @cells.size - 1) is some(k) { return @cells[k] }
-  Bracket { lower: max(@chance_of_event_above(amount) - @slack, 0.0), upper: @beyond_grid() }
-}
-
-// Past the grid, what's still known is that the sum is at least as large as its largest event.
-fn GridSum.chance_of_event_above(self, amount: F64) -> F64 {
-  -@count.thinned(@payment.chance_above(amount)).ln_chance_of_none().expm1()
+  Bracket { lower: max(@far_end.least_chance_above(amount) - @slack, 0.0), upper: @beyond_grid() }
 }
 
 // Brackets the smallest amount that the sum is above with a chance of at most `share`.
@@ -258,45 +249,8 @@ fn GridSum.average_on_grid(self, from: F64, to: F64, share: F64) -> Bracket {
 fn GridSum.average_past_edge(self, from: F64, width: F64, share: F64) -> Bracket {
   if width == 0.0 { return Bracket.exactly(0.0) }
 
-  cost = @cost_past_edge(from, width)
+  cost = @far_end.cost(from, width)
   Bracket { lower: cost.lower / max(share, @beyond_grid()), upper: min(cost.upper / share, width) }
-}
-
-// Brackets the expected cost of a layer that starts at the edge or past it.
-fn GridSum.cost_past_edge(self, from: F64, width: F64) -> Bracket {
-  edge = @grid.amount(@cells.size)
-
-  // What passes the edge is the spill, plus each payment's own excess over the edge.
-  excess = @excess_of_payments(edge, from + width)
-  most = @spill.upper + excess.upper - @least_cost(edge, from)
-  var least = @least_cost(from, from + width)
-  if width == F64.infinity() {
-    least = max(least, @spill.lower + excess.lower - (from - edge) * @beyond_grid())
-  }
-
-  Bracket { lower: least, upper: min(most, width * @beyond_grid()) }
-}
-
-// Brackets the yearly average of the payments' parts that lie between two amounts.
-fn GridSum.excess_of_payments(self, from: F64, to: F64) -> Bracket {
-  // With no events, even sizes whose mean is infinite cost nothing.
-  if @count.mean() == 0.0 { return Bracket.exactly(0.0) }
-
-  // One payment's area may have underflowed, and a vast count would magnify what that lost.
-  area = @payment.area(from, to).widened(F64.smallest_normal())
-  Bracket { lower: @count.mean() * area.lower, upper: @count.mean() * area.upper }
-}
-
-// The least that the stretch between two amounts can cost, going by the year's largest event. The
-// chance that some event is above x falls no faster than the chance that a given one is. On a heavy
-// tail this is close to the truth, since there a bad year is nearly always one bad event.
-fn GridSum.least_cost(self, from: F64, to: F64) -> F64 {
-  one = @payment.chance_above(from)
-  any_one = @chance_of_event_above(from)
-
-  // A chance this small may have lost its digits to underflow, and 0 is always a lower bound.
-  if min(one, any_one) < 1e-280 { return 0.0 }
-  any_one / one * @payment.area(from, to).lower
 }
 
 // Whether floating-point error alone is enough to hide where this share of the outcomes begins.

@@ -8,3 +8,12 @@ internal fn Bracket.widened(self, error: F64) -> Bracket {
   if @lower == F64.infinity() { return self }
   Bracket { lower: max(@lower - error, 0.0), upper: @upper + error }
 }
+
+internal fn Bracket.plus(self, other: Bracket) -> Bracket {
+  Bracket { lower: @lower + other.lower, upper: @upper + other.upper }
+}
+
+// Takes in other bounds on the same number.
+internal fn Bracket.within(self, lower: F64, upper: F64) -> Bracket {
+  Bracket { lower: max(@lower, lower), upper: min(@upper, upper) }
+}

@@ -37,7 +37,7 @@ internal fn FarEnd.least_chance_above(self, amount: F64) -> F64 {
 }
 
 // Brackets the yearly average of the payments' parts that lie between two amounts.
-fn FarEnd.excess(self, from: F64, to: F64) -> Bracket {
+internal fn FarEnd.excess(self, from: F64, to: F64) -> Bracket {
   // With no events, even sizes whose mean is infinite cost nothing.
   if @count.mean() == 0.0 { return Bracket.exactly(0.0) }
 

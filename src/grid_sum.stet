@@ -47,6 +47,9 @@ pub type GridSum {
   // steps.
   internal readonly cells: List<Bracket>,
   far_end: FarEnd,
+
+  // The sum's mean, which doesn't depend on the grid.
+  mean: Bracket,
 } where cells.size == grid.points and cells.size >= 1
   claim @slack > 0.0
   claim @grid.makes_sense()
@@ -94,6 +97,7 @@ internal fn GridSum.new(count: Count, take payment: Payment, grid: Grid) -> Grid
     grid,
     slack,
     cells,
+    mean: far_end.excess(0.0, F64.infinity()),
     far_end,
   }
 }
@@ -210,6 +214,26 @@ internal fn GridSum.steps_leaving(self, share: F64) -> Steps {
   // The second test is strict, because a tiny level rounds `share` to 1, which every cell meets.
   lower = @cells.find_where(cell => cell.lower <= share) else @cells.size
   Steps.new(lower, @cells.find_where(cell => cell.upper < share))
+}
+
+// Brackets what a layer pays in an average year. That's also the mean, less what lies below the
+// layer and above it, which is the narrower bracket when the layer takes most of the sum.
+internal fn GridSum.expected_cost(self, layer: Layer) -> Bracket {
+  require layer.deductible >= 0.0, layer.cap >= 0.0
+
+  claim result.upper <= layer.cap
+
+  direct = @average_paid(layer, 1.0)
+  if not @mean.upper.is_finite() { return direct }
+
+  var rest = @average_paid(Layer { cap: layer.deductible }, 1.0)
+  top = layer.deductible + layer.cap
+  if top.is_finite() {
+    rest = rest.plus(@average_paid(Layer { deductible: top }, 1.0))
+  }
+
+  mean = @mean.widened(blur * @mean.upper)
+  direct.within(mean.lower - rest.upper, mean.upper - rest.lower)
 }
 
 // Brackets a layer's average payment over the worst `share` of years, so a share of 1 gives its

@@ -114,7 +114,7 @@ pub fn Total.expected_cost(self, layer: Layer) -> Figure fails BadInput {
   }
 
   layer.check("layer")
-  @figure(@before_yearly_limits.average_paid(@yearly.then(layer), 1.0))
+  @figure(@before_yearly_limits.expected_cost(@yearly.then(layer)))
 }
 
 // Bounds how many steps a grid needs to settle this percentile: as far as the sum's own percentile,

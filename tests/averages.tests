@@ -35,6 +35,15 @@ fn geometric() -> Model {
   Model { count: Count.negative_binomial(4.0, 1.0), size: EventSize.exponential(10.0) }
 }
 
+test "with no yearly limits, the mean is tight on any grid" (world: World) {
+  plain = World { ..world, yearly: none }
+  total = plain.model().total(plain.grid())
+  expect_around(total.expected_cost(Layer {}), expected_cost(plain.totals(), none), 1e-6)
+
+  grid = Grid { step: each(1e-9, 3.0, 1e9), points: world.points }
+  expect_around(geometric().total(grid).expected_cost(Layer {}), 40.0, 1e-6)
+}
+
 test "the worst outcomes count in full, though a third of them are past the grid" {
   total = geometric().total(Grid { step: 0.25, points: 1100 })
   expect total.beyond_grid() > 0.003

@@ -237,9 +237,10 @@ fn EventSize.rectangle(self, amount: F64) -> F64 {
 
 fn listed_area(entries: [Entry], from: F64, to: F64) -> F64 {
   var area = math.ExactSum.new(), left = from
-  for entry in entries {
-    right = entry.amount.clamp(from, to)
+  for entry in entries[entries.partition_point(each => each.amount <= from)..] {
+    right = min(entry.amount, to)
     area.add((right - left) * entry.chance_from)
+    if right == to { break }
     left = right
   }
 

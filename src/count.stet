@@ -89,3 +89,17 @@ internal fn Count.ln_chance_of_none(self) -> F64 {
     :binomial(trials, chance) => F64(trials) * (-chance).log1p()
   }
 }
+
+// Returns ln E[(1 + growth)^events], which may be infinite.
+internal fn Count.ln_mean_growth(self, growth: F64) -> F64 {
+  linear = @mean() * growth
+  match @family {
+    :poisson(_) => linear
+    :negative_binomial(_, shape) => {
+      // As above, the ratio may have underflowed.
+      if linear / shape < F64.epsilon() { return linear }
+      if linear < shape { -shape * (-linear / shape).log1p() } else { F64.infinity() }
+    }
+    :binomial(trials, chance) => F64(trials) * (chance * growth).log1p()
+  }
+}

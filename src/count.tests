@@ -31,6 +31,16 @@ test "a count that makes no sense is refused by name" {
   expect Count.exactly(-1) fails BadInput { name: "events", .. }
 }
 
+test "each count has its textbook generating function" {
+  expect Count.poisson(3.0).ln_mean_growth(0.5) == 1.5
+  expect Count.binomial(2, 0.5).ln_mean_growth(2.0).exp().is_near(0.25 + 1.5 + 2.25, 1e-14)
+
+  // A geometric count of mean 1 is n with a chance of 1 / 2^(n + 1).
+  expect Count.negative_binomial(1.0, 1.0).ln_mean_growth(0.5).exp().is_near(2.0, 1e-14)
+  expect Count.negative_binomial(1.0, 1.0).ln_mean_growth(each(1.0, 9.0)) == F64.infinity()
+  expect Count.negative_binomial(1.0, 1e308).ln_mean_growth(1e-20) == 1e-20
+}
+
 test "a refusal reads as a sentence" {
   _ = Count.poisson(-2.0) catch problem {
     expect "{problem}" == "mean must be finite and at least 0, but is -2"

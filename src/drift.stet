@@ -1,0 +1,59 @@
+// Bounds how far a fairly rounded sum drifts from the true one.
+//
+// This is Chernoff's bound. For any rate above 0, the chance that a drift D is t steps or more is
+// at most E[exp(rate × D)] / exp(rate × t), and independent errors multiply that average. It's a
+// theorem for any number of events, and not a limit that holds when there are many.
+
+import ./count { Count }
+import ./fair { RoundingError }
+
+// Every rate gives a true bound. They're tried from the largest down, each this share of the last.
+const largest_rate = 64.0
+const rate_ratio = 0.875
+
+// Each margin's chance is this share of the one before. Closer ones narrow a bracket very little.
+const chance_ratio = 0.25
+
+// The share by which a margin is widened, for floating-point error in working it out.
+const margin_error = 1e-6
+
+// The rounding errors of a year's events, added up.
+internal data Drift { count: Count, error: RoundingError }
+
+// The drift is `steps` or more with at most this chance, and `excess` is the most that it passes
+// them by on average. Each way has that bound to itself.
+internal data Margin { steps: Size, chance: F64, excess: F64 }
+
+// Returns margins of fewer than `points` steps for the sum of independent drifts, from the
+// narrowest up. They stop once their chance is under `least_chance`.
+internal fn margins_of(drifts: [Drift], points: Int, least_chance: F64) -> List<Margin> {
+  require points >= 1, least_chance > 0.0
+
+  var growths = List<(F64, F64)>(), rate = largest_rate
+  while rate * F64(points) > 1.0 {
+    growth = drifts.sum(drift => drift.ln_growth(rate))
+    if growth.is_finite() { growths.push((rate, growth)) }
+    rate *= rate_ratio
+  }
+
+  var margins = List<Margin>(), chance = 1.0
+  while chance >= least_chance {
+    chance *= chance_ratio
+    rarity = -chance.ln()
+    (best, growth) = growths.min_by(pair => (pair.1 + rarity) / pair.0) else break
+    width = (growth + rarity) / best * (1.0 + margin_error)
+    steps = width.ceil().to_int(0, points - 1) else break
+    if margins.last()?.steps == steps { _ = margins.pop() }
+    margins.push(Margin { steps, chance, excess: chance / best })
+  }
+
+  margins
+}
+
+// Bounds ln E[exp(rate × D)], for a drift D either way. It's infinite or NaN if there's no bound.
+fn Drift.ln_growth(self, rate: F64) -> F64 {
+  // This is Bennett's inequality: exp(x) is under the parabola that meets it at the largest x.
+  largest = rate * @error.largest
+  curvature = (largest.expm1() - largest) / @error.largest.powi(2)
+  @count.ln_mean_growth(rate * @error.mean + curvature * @error.mean_square)
+}

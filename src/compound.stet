@@ -34,13 +34,31 @@ internal fn chances_of_total(count: Count, above: [F64]) -> List<F64> {
   positive = count.thinned(above[0])
   sizes = positive_sizes(above)
 
-  // A binomial's recursion subtracts, and its rounding errors can then grow without limit. With
-  // this many trials it never takes away more than half of a term, so it's safe.
-  if positive.family is :binomial(trials, chance) and trials < 2 * above.size {
+  if positive.family is :binomial(trials, chance) and needs_squaring(trials, above.size) {
     return by_squaring(trials, chance, sizes, above.size)
   }
 
   by_panjer(positive, sizes, above.size)
+}
+
+// A binomial's recursion subtracts, and its rounding errors can then grow without limit. With twice
+// as many trials as points it never takes away more than half of a term, so it's safe.
+fn needs_squaring(trials: Int, points: Size) -> Bool { trials < 2 * points }
+
+// Bounds how far floating-point error moves the chance that this total is above a point. An event
+// costs a sum with a term for each size, and a value of the size's curve, which is good to a
+// thousand roundings. No total on the grid has more events than points.
+internal fn error_of_total(count: Count, above: [F64]) -> F64 {
+  require above.size >= 1
+
+  terms = above.partition_point(chance => chance > above[0] * negligible_size) + 1
+  sums = match count.family {
+    // Each of up to 25 squarings costs as much as half a rounding for every trial and size.
+    :binomial(trials, _) if needs_squaring(trials, above.size) => 4.0 * F64(trials)
+    else => min(count.mean() * above[0], F64(above.size))
+  }
+
+  4.0 * F64.epsilon() * ((sums + 1.0) * (F64(terms) + 1024.0) + F64(above.size))
 }
 
 // Returns the chance of each size from 0 steps up, given that the size isn't 0.

@@ -128,3 +128,24 @@ test "a count far larger than the grid leaves nothing on it" {
 test "events that are all of size 0 add up to 0" {
   expect chances_of_total(Count.poisson(1e300), [0.0, 0.0, 0.0]) == [1.0, 0.0, 0.0]
 }
+
+// Next to nothing is past the grid, so what's lost or gained is rounding error.
+test "rounding error stays well within its bound" {
+  count = each(
+    Count.poisson(0.01),
+    Count.poisson(9000.0),
+    Count.negative_binomial(10.0, 0.1),
+    Count.negative_binomial(8000.0, 900.0),
+    Count.binomial(100_000, 0.09),
+    Count.binomial(60_000, 1e-6),
+    Count.exactly(9000),
+  )
+
+  above = each(
+    List.filled_by(1 << 15, k => if k == 0 { 0.7 } else { 0.0 }),
+    List.filled_by(1 << 15, k => 0.9 * (-0.4 * F64(k)).exp()),
+  )
+
+  error = (chances_of_total(count, above).sum() - 1.0).abs()
+  expect error < error_of_total(count, above) / 100.0
+}

@@ -235,13 +235,21 @@ fn EventSize.rectangle(self, amount: F64) -> F64 {
   if amount.is_finite() { amount * @chance_above(amount) } else { 0.0 }
 }
 
+// An exact sum is slow, so a long table is added up in 256 plain sums, well within `area_error`.
 fn listed_area(entries: [Entry], from: F64, to: F64) -> F64 {
+  first = entries.partition_point(entry => entry.amount <= from)
+  end = min(first + entries[first..].partition_point(entry => entry.amount < to) + 1, entries.size)
+
   var area = math.ExactSum.new(), left = from
-  for entry in entries[entries.partition_point(each => each.amount <= from)..] {
-    right = min(entry.amount, to)
-    area.add((right - left) * entry.chance_from)
-    if right == to { break }
-    left = right
+  for chunk in entries[first..end].chunks((end - first) / 256 + 1) {
+    var part = 0.0
+    for entry in chunk {
+      right = min(entry.amount, to)
+      part += (right - left) * entry.chance_from
+      left = right
+    }
+
+    area.add(part)
   }
 
   area.value()

@@ -171,3 +171,11 @@ test "a gamma's area holds the truth though adding 1 to its shape rounds" {
   area = EventSize.gamma(shape, 1.0).area(shape, F64.infinity())
   expect area.lower <= (shape / math.tau).sqrt() <= area.upper
 }
+
+test "a long table's area is that of its rows" {
+  size = EventSize.observed(List.filled_by(1024, i => F64(i)))
+  (from, to) = each((0.0, F64.infinity()), (0.5, 1000.25), (7.0, 300.0), (9.25, 9.5), (5.0, 5.0))
+  truth = List.filled_by(1024, i => F64(i).clamp(from, to) - from).sum() / 1024.0
+  area = size.area(from, to)
+  expect area.lower <= truth <= area.upper < area.lower + 1e-5
+}

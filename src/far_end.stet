@@ -36,8 +36,11 @@ internal fn FarEnd.least_chance_above(self, amount: F64) -> F64 {
   -@count.thinned(@payment.chance_above(amount)).ln_chance_of_none().expm1()
 }
 
+// Brackets the whole sum's mean, on the grid and past it.
+internal fn FarEnd.mean(self) -> Bracket { @excess(0.0, F64.infinity()) }
+
 // Brackets the yearly average of the payments' parts that lie between two amounts.
-internal fn FarEnd.excess(self, from: F64, to: F64) -> Bracket {
+fn FarEnd.excess(self, from: F64, to: F64) -> Bracket {
   // With no events, even sizes whose mean is infinite cost nothing.
   if @count.mean() == 0.0 { return Bracket.exactly(0.0) }
 

@@ -1,16 +1,20 @@
 // The sum of a year's payments, before any yearly limits.
 //
 // Rounding every payment down gives a sum that's never above the true one, and rounding up gives
-// one that's never below it. Every bracket in the package comes from that pair.
+// one that's never below it. That pair is a step apart for every event, so where there are many,
+// rounding them fairly narrows it. Every bracket in the package comes from those three.
 
 import ./bracket { Bracket }
 import ./compound { chances_of_total, none_negative }
 import ./count { Count }
 import ./far_end { FarEnd }
 import ./grid { Grid, blur }
+import ./input { largest_amount }
 import ./layer { Layer }
+import ./narrowing { Narrowing }
 import ./payment { Payment }
 import ./percentile { Steps }
+import ./sums { Sums, left_after, left_after_each }
 
 // The distribution of the sum when every payment is rounded the same way.
 pub data Rounded {
@@ -19,13 +23,6 @@ pub data Rounded {
 
   // The chance that it's past the grid's last point. With `chances`, this adds up to 1.
   beyond_grid: F64,
-}
-
-// What's left of a chance of 1 once the first `count` of these have been taken from it.
-spec fn left_after(chances: [F64], count: Int) -> F64 {
-  claim if none_negative(chances) { not (result > 1.0) }
-
-  if 1 <= count <= chances.size { left_after(chances, count - 1) - chances[count - 1] } else { 1.0 }
 }
 
 // No chance is negative, and all that the grid doesn't list is reported as beyond it.
@@ -40,16 +37,15 @@ pub type GridSum {
   pub readonly rounded_up: Rounded,
   internal readonly grid: Grid,
 
-  // How far floating-point error may have moved a chance.
+  // How far floating-point error may have moved a chance in those lists, and the least that any
+  // cell allows for it.
   internal readonly slack: F64,
+  internal readonly least_slack: F64,
 
   // `cells[k]` brackets the chance that the true sum is above x, for any x from k up to k + 1
   // steps.
   internal readonly cells: List<Bracket>,
   far_end: FarEnd,
-
-  // The sum's mean, which doesn't depend on the grid.
-  mean: Bracket,
 } where cells.size == grid.points and cells.size >= 1
   claim @slack > 0.0
   claim @grid.makes_sense()
@@ -57,10 +53,10 @@ pub type GridSum {
   claim every cell in @cells { cell.upper >= @cells[@cells.size - 1].upper }
   claim @rounded_down.is_complete(@cells.size) and @rounded_up.is_complete(@cells.size)
 
-  // Each cell spans the tails of both rounded sums, with the slack on either side.
+  // No cell is wider than the tails of both rounded sums, with the slack on either side.
   claim every k, cell in @cells {
-    cell.lower == max(left_after(@rounded_down.chances, k + 1) - @slack, 0.0)
-      and cell.upper == min(left_after(@rounded_up.chances, k + 1) + @slack, 1.0)
+    cell.lower >= max(left_after(@rounded_down.chances, k + 1) - @slack, 0.0)
+      and cell.upper <= min(left_after(@rounded_up.chances, k + 1) + @slack, 1.0)
   }
 
 internal fn GridSum.new(count: Count, take payment: Payment, grid: Grid) -> GridSum {
@@ -72,55 +68,38 @@ internal fn GridSum.new(count: Count, take payment: Payment, grid: Grid) -> Grid
   claim identical(result.rounded_down.chances, chances_of_total(count, rounded.down))
   claim identical(result.rounded_up.chances, chances_of_total(count, rounded.up))
 
-  tails = payment.on_grid(grid)
-  down = chances_of_total(count, tails.down)
-  up = chances_of_total(count, tails.up)
-  slack = slack_for(count.mean() * tails.up[0], grid.points)
+  sums = Sums.new(count, payment, grid)
+  narrowing = Narrowing.new(sums.fair, sums.fair_slack, [sums.drift], grid)
+  Sums { down, up, slack, .. } = take sums
 
-  (left_down, left_up) = (left_after_each(down), left_after_each(up))
-  cells = cells_between(left_down, left_up, slack)
+  (left_down, left_up) = (left_after_each(down.chances), left_after_each(up.chances))
+  var cells = cells_between(left_down, left_up, slack)
 
   // The spill is what the cells leave unexplained of the mean. Their slack is taken back out.
-  mean_down = mean_on_grid(count, tails.down, grid)
-  mean_up = mean_on_grid(count, tails.up, grid)
   margin = 2.0 * slack * grid.amount(grid.points)
   spill = Bracket {
-    lower: max(mean_down * (1.0 - slack) - grid.step * cells.sum(cell => cell.lower) - margin, 0.0),
-    upper: mean_up * (1.0 + slack) - grid.step * cells.sum(cell => cell.upper) + margin,
+    lower: max(down.mean * (1.0 - slack) - grid.step * cells.sum(cell => cell.lower) - margin, 0.0),
+    upper: up.mean * (1.0 + slack) - grid.step * cells.sum(cell => cell.upper) + margin,
+  }.within(narrowing.spill.lower, narrowing.spill.upper)
+
+  for k, edit cell in cells {
+    cell = cell.within(narrowing.cells[k].lower, narrowing.cells[k].upper)
   }
 
   edge = grid.amount(grid.points)
   far_end = FarEnd { count, payment, edge, beyond_grid: cells[grid.points - 1].upper, spill }
   GridSum {
-    rounded_down: Rounded { chances: down, beyond_grid: max(left_down[grid.points - 1], 0.0) },
-    rounded_up: Rounded { chances: up, beyond_grid: max(left_up[grid.points - 1], 0.0) },
+    rounded_down: Rounded {
+      chances: down.chances,
+      beyond_grid: max(left_down[grid.points - 1], 0.0),
+    },
+    rounded_up: Rounded { chances: up.chances, beyond_grid: max(left_up[grid.points - 1], 0.0) },
     grid,
     slack,
+    least_slack: min(slack, narrowing.slack),
     cells,
-    mean: far_end.excess(0.0, F64.infinity()),
     far_end,
   }
-}
-
-// Returns the chance of a sum above each grid point.
-fn left_after_each(chances: [F64]) -> List<F64> {
-  proved require none_negative(chances)
-
-  claim result.size == chances.size
-  claim every k, each in result { identical(each, left_after(chances, k + 1)) }
-  claim every each in result { not (each < result[result.size - 1]) }
-
-  var all = List<F64>(), left = 1.0
-  for k, chance in chances {
-    invariant all.size == k and identical(left, left_after(chances, k))
-    invariant every j, each in all { identical(each, left_after(chances, j + 1)) }
-    invariant every each in all { not (each < left) }
-
-    left -= chance
-    all.push(left)
-  }
-
-  all
 }
 
 fn cells_between(left_down: [F64], left_up: [F64], slack: F64) -> List<Bracket> {
@@ -159,30 +138,9 @@ fn cells_between(left_down: [F64], left_up: [F64], slack: F64) -> List<Bracket> 
   cells
 }
 
-// The sum's mean if no payment could pass the edge. The order of the products avoids underflow.
-fn mean_on_grid(count: Count, above: [F64], grid: Grid) -> F64 {
-  if above[0] == 0.0 { return 0.0 }
-  (count.mean() * above[0]) * (grid.step * (above.sum() / above[0]))
-}
-
-// Each event in a total costs one sum of up to `points` positive terms, and one value of the size's
-// curve, which is good to a thousand roundings. No total on the grid has more events than points.
-fn slack_for(events: F64, points: Int) -> F64 {
-  require events >= 0.0, points >= 1
-
-  spec budget = F64.epsilon() * (min(events, F64(points)) + 1.0) * (F64(points) + 1000.0)
-
-  claim result > 0.0 and result.is_finite()
-
-  // It covers that much, and isn't so wide that it blurs a bracket or hides a level for no reason.
-  claim budget <= result <= 5.0 * budget
-
-  4.0 * F64.epsilon() * (min(events, F64(points)) + 1.0) * (F64(points) + 1024.0)
-}
-
 // The most that the chance of a sum past the grid's last point can be.
 internal fn GridSum.beyond_grid(self) -> F64 {
-  claim @rounded_up.beyond_grid <= result <= 1.0
+  claim 0.0 <= result <= min(@rounded_up.beyond_grid + @slack, 1.0)
 
   @cells[@cells.size - 1].upper
 }
@@ -224,15 +182,15 @@ internal fn GridSum.expected_cost(self, layer: Layer) -> Bracket {
   claim result.upper <= layer.cap
 
   direct = @average_paid(layer, 1.0)
-  if not @mean.upper.is_finite() { return direct }
+  (whole, top) = (@far_end.mean(), layer.deductible + layer.cap)
+  if not whole.upper.is_finite() or largest_amount < top < F64.infinity() { return direct }
 
   var rest = @average_paid(Layer { cap: layer.deductible }, 1.0)
-  top = layer.deductible + layer.cap
   if top.is_finite() {
     rest = rest.plus(@average_paid(Layer { deductible: top }, 1.0))
   }
 
-  mean = @mean.widened(blur * @mean.upper)
+  mean = whole.widened(blur * whole.upper)
   direct.within(mean.lower - rest.upper, mean.upper - rest.lower)
 }
 
@@ -278,4 +236,4 @@ fn GridSum.average_past_edge(self, from: F64, width: F64, share: F64) -> Bracket
 }
 
 // Whether floating-point error alone is enough to hide where this share of the outcomes begins.
-internal fn GridSum.is_lost_in_rounding(self, share: F64) -> Bool { share <= 2.0 * @slack }
+internal fn GridSum.is_lost_in_rounding(self, share: F64) -> Bool { share <= 2.0 * @least_slack }

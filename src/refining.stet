@@ -221,8 +221,8 @@ fn search(model: Model, goal: Goal) -> Refined fails BadInput {
 
     if shortcut_by_unit(model, goal, total) is some(refined) { return refined }
 
-    // Halving only widens a bracket by way of the allowance for rounding error, which grows with
-    // the points. The next halving may still narrow it, if the points have stopped growing.
+    // Halving only widens a bracket on a cramped grid, or by way of the allowance for rounding
+    // error, which grows with the points. The next halving may still narrow it.
     best = narrowest.percentile(goal.level)
     has_widened = percentile.width() > best.width()
     prove if has_widened { is_no_wider(best, percentile) } else { is_no_wider(percentile, best) }
@@ -234,7 +234,8 @@ fn search(model: Model, goal: Goal) -> Refined fails BadInput {
         total = finer
       }
       :stopped(_) if has_widened => {
-        return Refined { total: narrowest, percentile: best, outcome: :precision_limit }
+        outcome: Outcome = if is_cramped(total, goal) { :size_limit } else { :precision_limit }
+        return Refined { total: narrowest, percentile: best, outcome }
       }
       :stopped(outcome) => return Refined { total, percentile, outcome }
     }
@@ -314,6 +315,15 @@ fn halve(model: Model, goal: Goal, total: Total) -> Halving {
   if is_of_use { :finer(finer) } else { :stopped(limit_met(finer, goal)) }
 }
 
+// Whether the longest grid only bounds the percentile by the yearly cap. The margins for fair
+// rounding may then not fit on it, so it can give a wider bracket than a coarser grid does.
+fn is_cramped(total: Total, goal: Goal) -> Bool {
+  total.grid().points == goal.max_points
+    and total.yearly.cap.is_finite()
+    and total.beyond_grid() >= 1.0 - goal.level
+    and not total.is_too_close_to_one(goal.level)
+}
+
 fn first_total(model: Model, goal: Goal) -> Total {
   claim if succeeds and goal.first_step is some(step) { result.grid().step == step }
   claim if succeeds { is_lengthened(result, goal) }
@@ -341,15 +351,29 @@ fn first_total(model: Model, goal: Goal) -> Total {
   bad_year = min(large + model.count.mean() * payment.area(0.0, large).upper, largest_guess)
   length = max(2.0 * min(bad_year, model.yearly.deductible + model.yearly.cap), goal.reach)
   var step = if length == 0.0 { 1.0 } else { power_of_ten_from(length / F64(points - 1)) }
-  loop {
-    total = lengthened(model, goal, step, points)
 
-    // Once nearly every payment rounds up to a single step, a larger step saves no points.
-    if holds_percentile(total, goal) or total.is_too_close_to_one(goal.level) or step >= large {
+  // With very many events, the goal may be met on far fewer points than the rounded-up sum takes.
+  first_points = min(points, max((length / step).to_int_clamped(0, points) + 2, most_quick_points))
+  coarsest = min(bad_year, largest_amount / 10.0 / F64(goal.max_points))
+  var least_points = first_points
+  loop {
+    total = lengthened(model, goal, step, least_points)
+    if goal.is_met_by(total.percentile(goal.level)) { return total }
+
+    // The first step decides which steps the halving can get to, and so which goals it meets. It
+    // goes by the rounded-up sum, so that narrower brackets only ever add to those goals. Once
+    // nearly every payment rounds up to a single step, a larger step saves that sum no points.
+    is_short = not holds_percentile(total, goal) and not total.is_too_close_to_one(goal.level)
+    if (step >= large or total.suits_rounding_up(goal.level))
+        and (step >= coarsest or not is_short) {
       return total
     }
 
-    step *= 10.0
+    if total.grid().points < goal.max_points {
+      least_points = 2 * total.grid().points
+    } else {
+      (step, least_points) = (10.0 * step, first_points)
+    }
   }
 }
 

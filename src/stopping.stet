@@ -71,5 +71,5 @@ internal spec fn is_at_precision_limit(model: Model, goal: Goal, total: Total) -
 }
 
 internal spec fn is_hidden(total: Total, goal: Goal) -> Bool {
-  is_too_short(total, goal) and 1.0 - goal.level <= 2.0 * total.before_yearly_limits.slack
+  is_too_short(total, goal) and 1.0 - goal.level <= 2.0 * total.before_yearly_limits.least_slack
 }

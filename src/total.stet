@@ -132,6 +132,14 @@ internal fn Total.is_too_close_to_one(self, level: F64) -> Bool {
   @before_yearly_limits.is_lost_in_rounding(1.0 - level)
 }
 
+// Whether the rounded-up sum alone would settle this percentile, or no longer grid would help it.
+internal fn Total.suits_rounding_up(self, level: F64) -> Bool {
+  sum = @before_yearly_limits
+  sum.rounded_up.beyond_grid + sum.slack < 1.0 - level
+    or @yearly.deductible + @yearly.cap <= @grid().last_amount()
+    or 1.0 - level <= 2.0 * sum.slack
+}
+
 fn Total.figure(self, bracket: Bracket) -> Figure {
   Figure { lower: bracket.lower, upper: bracket.upper, beyond_grid: @beyond_grid() }
 }

@@ -29,7 +29,7 @@ test "no probability goes missing past the end of the grid" (world: World) {
   }
 
   expect total.beyond_grid() >= chance_above(world.sums(), (world.points - 1) * world.step)
-  expect total.beyond_grid().is_near(sum.rounded_up.beyond_grid, 1e-10)
+  expect total.beyond_grid() <= sum.rounded_up.beyond_grid + 1e-10
   expect total.chance_above(0.0).beyond_grid == total.beyond_grid()
 }
 

@@ -163,6 +163,13 @@ test "grids agree on a vast number of events that are nearly all 0" {
   expect_agreement(model, long, Grid { step: 1e-250, points: 1 }, Layer {})
 }
 
+// The area above such a layer can't be worked out, since its start overflows with the scale.
+test "a layer whose top is near the largest F64 has a cost" {
+  model = Model { count: Count.poisson(0.5), size: EventSize.lomax(30.0, 1.7e308) }
+  (one, other) = (Grid { step: 1.0, points: 5 }, Grid { step: 1e240, points: 9 })
+  expect_agreement(model, one, other, Layer { cap: 1.7e308 })
+}
+
 // Each of these once panicked or gave a wrong bracket, mostly because a ratio underflowed.
 test "grids agree on the models that a long search turned up" {
   (count, size) = each(

@@ -74,11 +74,12 @@ test "a first step that's just too fine for the reach is refused" {
   expect refine(geometric(), goal) fails BadInput { name: "reach", .. }
 }
 
-test "more events than points is the size limit, with no upper bound" {
+// The percentile is about 2.33 standard deviations above the mean.
+test "more events than points is the size limit, with a wide bracket" {
   model = Model { count: Count.poisson(1e6), size: EventSize.exponential(1.0) }
   refined = refine(model, Goal { level: 0.99, max_points: 500 })
-  expect refined.outcome == :size_limit and refined.percentile.upper is none
-  expect refined.percentile.beyond_grid == 1.0
+  expect refined.outcome == :size_limit and refined.percentile.beyond_grid < 0.01
+  expect refined.percentile.lower <= 1_003_292.0 <= (refined.percentile.upper else 0.0) < 1.5e6
 
   // A yearly cap that's sure to be used up settles it anyway.
   capped = Model { ..model, yearly: Layer { deductible: 5.0, cap: 100.0 } }
@@ -93,9 +94,22 @@ test "a grid that ends just short of the yearly cap counts, if its bracket is na
     yearly: Layer { cap: 41_000.0 },
   }
 
-  refined = refine(model, Goal { level: 0.995 })
-  expect refined.percentile.lower == 40_960.0 and refined.percentile.upper == 41_000.0
+  (first_step, lower) = each((some(0.625), 40_960.0), (none, 41_000.0))
+  refined = refine(model, Goal { level: 0.995, first_step })
+  expect refined.percentile.lower == lower and refined.percentile.upper == 41_000.0
   expect refined.outcome == :narrow_enough
+}
+
+// The cap is sure to be used up. A step of 5 only just gets to it, so no margin fits past it.
+test "a bracket that widens for want of points is the size limit" {
+  model = Model {
+    count: Count.poisson(200.0),
+    size: EventSize.fixed(0.8),
+    yearly: Layer { cap: 40.8 },
+  }
+
+  refined = refine(model, Goal { level: 0.99, first_step: 10.0, max_points: 11 })
+  expect refined.outcome == :size_limit and refined.percentile.step == 10.0
 }
 
 test "a level too close to 1 is the precision limit" {

@@ -49,9 +49,9 @@ test "a size limit that's too small for the unit still gets a bracket" {
 }
 
 test "a first step that's given is where the halving starts, whatever the unit" {
-  refined = refine(book(), Goal { level: 0.95, first_step: 10.0 })
+  refined = refine(book(), Goal { level: 0.95, relative_width: 0.0, first_step: 10.0 })
   expect refined.outcome == :size_limit and refined.percentile.step == 0.3125
-  expect refined.percentile.lower == 13_685.9375 and upper(refined) == 14_643.75
+  expect refined.percentile.lower == 14_035.625 and upper(refined) == 14_103.4375
 }
 
 test "a table that never pays has no unit, and a total of 0" {

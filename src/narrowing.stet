@@ -1,0 +1,82 @@
+// Brackets the true sum by the fairly rounded one.
+//
+// The two are within a margin of each other in all but a few years. So the true sum is above an
+// amount no more often than the fair one is above that amount less the margin, apart from those
+// years, and likewise the other way. That holds for every margin, so each cell takes its best.
+
+import ./bracket { Bracket }
+import ./convolution { block }
+import ./drift { Drift, Margin, margins_of }
+import ./grid { Grid }
+import ./sums { Sum, left_after_each }
+
+// Bounds on a `GridSum`'s cells and spill. They're wide unless there are many events.
+internal type Narrowing {
+  internal readonly cells: List<Bracket>,
+  internal readonly spill: Bracket,
+  internal readonly slack: F64,
+}
+  claim every cell in @cells { cell.upper >= @cells[@cells.size - 1].upper }
+
+internal fn Narrowing.new(fair: Sum, slack: F64, drifts: [Drift], grid: Grid) -> Narrowing {
+  claim result.cells.size == grid.points
+
+  left = left_after_each(fair.chances)
+  margins = margins_of(drifts, grid.points, slack / 4.0)
+
+  // Every sum is above an amount that's before the grid, and none is known to be above one past it.
+  widest = margins.last()?.steps else 0
+  padded = List.filled(widest, 1.0) + left + List.filled(widest + block, 0.0)
+
+  var cells = List<Bracket>(), upper = 1.0
+  var least = [0.0; block], most = [1.0; block]
+  cells.reserve(grid.points)
+  for k in 0..grid.points {
+    invariant cells.size == k and every cell in cells { cell.upper >= upper }
+    invariant if k > 0 { cells[k - 1].upper == upper }
+
+    if k % block == 0 {
+      (least, most) = best_bounds(padded, padded, margins, widest + k)
+    }
+
+    upper = min(upper, most[k % block] + slack)
+    cells.push(Bracket { lower: least[k % block] - slack, upper })
+  }
+
+  // Moving the edge by a margin changes the spill by the chances that the edge moves across.
+  (last, error) = (grid.points - 1, 2.0 * slack * grid.amount(grid.points))
+  on_grid = grid.step * left.sum()
+  var spill = Bracket { lower: 0.0, upper: F64.infinity() }
+  for margin in margins {
+    steps = F64(margin.steps)
+    less = grid.step * (steps * (left[last] + slack) + margin.excess)
+    more = grid.step * (steps * (left[last - margin.steps] + slack) + margin.excess)
+    spill = spill.within(
+      fair.mean * (1.0 - slack) - on_grid - error - less,
+      fair.mean * (1.0 + slack) - on_grid + error + more,
+    )
+  }
+
+  Narrowing { cells, spill, slack }
+}
+
+// Bounds the chance that the true sum is above each of a block of points, given the fair sum's.
+simd fn best_bounds(
+  low: [F64],
+  high: [F64],
+  margins: [Margin],
+  start: Size,
+) -> ([F64; block], [F64; block]) {
+  var least = [0.0; block], most = [1.0; block]
+  for margin in margins {
+    later = low[start + margin.steps..][..block]
+    earlier = high[start - margin.steps..][..block]
+    for k in 0..block {
+      (lower, upper) = (later[k] - margin.chance, earlier[k] + margin.chance)
+      least[k] = if lower > least[k] { lower } else { least[k] }
+      most[k] = if upper < most[k] { upper } else { most[k] }
+    }
+  }
+
+  (least, most)
+}

@@ -1,0 +1,29 @@
+// An insurer's lines, and checks on figures that are only known to a few digits.
+
+import losses { Count, EventSize, Figure, Layer, Model, Percentile }
+
+pub fn small_claims(mean: F64) -> Model {
+  Model {
+    count: Count.poisson(mean),
+    size: EventSize.lognormal(7.5, 1.3),
+    per_event: Layer { deductible: 250.0, cap: 1e6 },
+  }
+}
+
+pub fn figure(percentile: Percentile) -> Figure {
+  upper = percentile.upper else F64.infinity()
+  Figure { lower: percentile.lower, upper, beyond_grid: percentile.beyond_grid }
+}
+
+// The width is a share of the bracket's lower end.
+pub fn expect_holds(found: Figure, truth: F64, width: F64? = none) {
+  expect found.lower <= truth <= found.upper
+  if width is some(share) { expect found.upper - found.lower <= share * found.lower }
+}
+
+// The figure is in millions, rounded to this many places. All that rounds to it has to be held.
+pub fn expect_millions(found: Figure, millions: F64, places: Int = 2, width: F64? = none) {
+  for way in [-0.5, 0.5] {
+    expect_holds(found, 1e6 * (millions + way * 0.1.powi(places)), width)
+  }
+}

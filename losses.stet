@@ -2,6 +2,7 @@
 
 pub module
 
+import ./src/book as books
 import ./src/count
 import ./src/event_size
 import ./src/goal as goals
@@ -15,6 +16,7 @@ import ./src/total
 
 // What you give.
 pub type Model = total.Model
+pub type Book = books.Book
 pub type Count = count.Count
 pub type EventSize = event_size.EventSize
 pub type Layer = layer.Layer

@@ -17,3 +17,12 @@ internal fn Bracket.plus(self, other: Bracket) -> Bracket {
 internal fn Bracket.within(self, lower: F64, upper: F64) -> Bracket {
   Bracket { lower: max(@lower, lower), upper: min(@upper, upper) }
 }
+
+// Brackets the sum of numbers that can't be negative, allowing for the rounding of that sum.
+internal fn Bracket.sum(terms: [Bracket]) -> Bracket {
+  error = F64(terms.size) * F64.epsilon()
+  Bracket {
+    lower: terms.sum(term => term.lower) * (1.0 - error),
+    upper: terms.sum(term => term.upper) * (1.0 + error),
+  }
+}

@@ -160,9 +160,14 @@ fn by_squaring(trials: Int, chance: F64, sizes: [F64], points: Size) -> List<F64
     if left > 0 { power = power.plus(power, points) }
   }
 
-  var chances = List.filled(points, 0.0)
-  for k, value in total.chances { chances[total.first + k] = value }
-  chances
+  total.listed(points)
+}
+
+// Returns the distribution of the sum of two independent amounts, on the first one's grid.
+internal fn chances_of_sum(one: [F64], other: [F64]) -> List<F64> {
+  claim result.size == one.size and none_negative(result)
+
+  Stretch.trimmed(0, one).plus(Stretch.trimmed(0, other), one.size).listed(one.size)
 }
 
 // The part of a distribution that isn't negligible: the chances of `first` steps and up.
@@ -181,6 +186,14 @@ fn Stretch.plus(self, other: Stretch, points: Size) -> Stretch {
   size = min(@chances.size + other.chances.size - 1, points - first)
   if size <= 0 { return Stretch { first: points, chances: [] } }
   Stretch.trimmed(first, convolve(@chances, other.chances, size))
+}
+
+fn Stretch.listed(self, points: Size) -> List<F64> {
+  claim result.size == points and none_negative(result)
+
+  var chances = List.filled(points, 0.0)
+  for k, value in @chances { chances[@first + k] = value }
+  chances
 }
 
 fn halve(edit values: [F64], times: Int) {

@@ -17,17 +17,24 @@ const chance_ratio = 0.25
 // The share by which a margin is widened, for floating-point error in working it out.
 const margin_error = 1e-6
 
-// The rounding errors of a year's events, added up.
-internal data Drift { count: Count, error: RoundingError }
+// The rounding errors of a year's events, added up, or what a line's yearly limits leave of that.
+internal data Drift {
+  count: Count,
+  error: RoundingError,
+  is_limited: Bool = false,
+
+  // Whether those limits are between grid points, so that the line's result is rounded fairly too.
+  is_rounded_again: Bool = false,
+}
 
 // The drift is `steps` or more with at most this chance, and `excess` is the most that it passes
 // them by on average. Each way has that bound to itself.
 internal data Margin { steps: Size, chance: F64, excess: F64 }
 
 // Returns margins of fewer than `points` steps for the sum of independent drifts, from the
-// narrowest up. They stop once their chance is under `least_chance`.
-internal fn margins_of(drifts: [Drift], points: Int, least_chance: F64) -> List<Margin> {
-  require points >= 1, least_chance > 0.0
+// narrowest up. They stop once their chance is small beside `slack`.
+internal fn margins_of(drifts: [Drift], points: Int, slack: F64) -> List<Margin> {
+  require points >= 1, slack > 0.0
 
   var growths = List<(F64, F64)>(), rate = largest_rate
   while rate * F64(points) > 1.0 {
@@ -37,7 +44,7 @@ internal fn margins_of(drifts: [Drift], points: Int, least_chance: F64) -> List<
   }
 
   var margins = List<Margin>(), chance = 1.0
-  while chance >= least_chance {
+  while chance >= slack / 4.0 {
     chance *= chance_ratio
     rarity = -chance.ln()
     (best, growth) = growths.min_by(pair => (pair.1 + rarity) / pair.0) else break
@@ -55,5 +62,14 @@ fn Drift.ln_growth(self, rate: F64) -> F64 {
   // This is Bennett's inequality: exp(x) is under the parabola that meets it at the largest x.
   largest = rate * @error.largest
   curvature = (largest.expm1() - largest) / @error.largest.powi(2)
-  @count.ln_mean_growth(rate * @error.mean + curvature * @error.mean_square)
+  growth = @count.ln_mean_growth(rate * @error.mean + curvature * @error.mean_square)
+  if not @is_limited { return growth }
+
+  // Limits never enlarge a drift, but they may cut off the ones that go the other way. That adds at
+  // most the rate times the average of those.
+  opposed = (@count.mean() * @error.mean_square).sqrt() / 2.0 + @count.mean() * @error.mean
+  limited = growth + (min(rate * opposed, 1.0) * (-growth).exp()).log1p()
+
+  // This is Hoeffding's lemma, for one more fair rounding.
+  if @is_rounded_again { limited + rate * rate / 8.0 } else { limited }
 }

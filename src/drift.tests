@@ -31,10 +31,22 @@ test "the true drift passes each margin no more often, and no further, than it s
   }
 }
 
+// Each line is one event, whose limits hide a drift downward. So the drifts never cancel.
+test "limits that only let a drift through one way are allowed for" {
+  lines = each(1, 30, 400)
+  limited = Drift { ..drift(Count.exactly(1), 0.5), is_limited: true }
+  margins = margins_of(List.filled(lines, limited), 1000, 1e-12)
+  expect not margins.is_empty()
+  for margin in margins {
+    chances = List.filled_by(lines + 1, risen => binomial_chance(lines, 0.5, risen))
+    expect chances[min(2 * margin.steps, lines + 1)..].sum() <= margin.chance
+  }
+}
+
 test "a margin grows as the square root of the events, however they're split" {
   (events, parts) = (each(1e3, 1e6, 1e12), each(1, 50))
   drifts = List.filled(parts, drift(Count.poisson(events / F64(parts)), 0.5))
-  widest = margins_of(drifts, 1 << 24, 1e-4).last() else panic("there are margins")
+  widest = margins_of(drifts, 1 << 24, 4e-4).last() else panic("there are margins")
   expect 2.0 * events.sqrt() < F64(widest.steps) < 2.4 * events.sqrt()
 }
 

@@ -1,4 +1,4 @@
-// The sum of a year's payments, before any yearly limits.
+// The sum of a year's payments, or of a book's lines' results, before its own yearly limits.
 //
 // Rounding every payment down gives a sum that's never above the true one, and rounding up gives
 // one that's never below it. That pair is a step apart for every event, so where there are many,
@@ -7,14 +7,15 @@
 import ./bracket { Bracket }
 import ./compound { chances_of_total, none_negative }
 import ./count { Count }
-import ./far_end { FarEnd }
+import ./drift { margins_of }
+import ./far_end { FarEnd, Parts }
 import ./grid { Grid, blur }
 import ./input { largest_amount }
 import ./layer { Layer }
 import ./narrowing { Narrowing }
 import ./payment { Payment }
 import ./percentile { Steps }
-import ./sums { Sums, left_after, left_after_each }
+import ./sums { Sum, Sums, left_after, left_after_each }
 
 // The distribution of the sum when every payment is rounded the same way.
 pub data Rounded {
@@ -45,7 +46,7 @@ pub type GridSum {
   // `cells[k]` brackets the chance that the true sum is above x, for any x from k up to k + 1
   // steps.
   internal readonly cells: List<Bracket>,
-  far_end: FarEnd,
+  internal readonly far_end: FarEnd,
 } where cells.size == grid.points and cells.size >= 1
   claim @slack > 0.0
   claim @grid.makes_sense()
@@ -69,8 +70,45 @@ internal fn GridSum.new(count: Count, take payment: Payment, grid: Grid) -> Grid
   claim identical(result.rounded_up.chances, chances_of_total(count, rounded.up))
 
   sums = Sums.new(count, payment, grid)
-  narrowing = Narrowing.new(sums.fair, sums.fair_slack, [sums.drift], grid)
+  GridSum.of_payments(count, payment, sums, grid)
+}
+
+// `sums` are those of these payments on this grid.
+internal fn GridSum.of_payments(
+  count: Count,
+  take payment: Payment,
+  take sums: Sums,
+  grid: Grid,
+) -> GridSum {
+  proved require grid.makes_sense(), sums.slack > 0.0, sums.slack.is_finite()
+  proved require sums.down.chances.size == grid.points, sums.up.chances.size == grid.points
+
+  claim identical(result.grid, grid)
+  claim identical(result.rounded_down.chances, (old sums).down.chances)
+  claim identical(result.rounded_up.chances, (old sums).up.chances)
+
+  margins = margins_of([sums.drift], grid.points, sums.fair_slack)
+  narrowing = Narrowing.new(sums.fair, sums.fair, sums.fair_slack, margins, margins, grid)
   Sums { down, up, slack, .. } = take sums
+  GridSum.between(down, up, slack, narrowing, :payments(count, payment), grid)
+}
+
+// Brackets a sum of these parts that's never below `down` or above `up`.
+internal fn GridSum.between(
+  take down: Sum,
+  take up: Sum,
+  slack: F64,
+  narrowing: Narrowing,
+  take parts: Parts,
+  grid: Grid,
+) -> GridSum {
+  proved require grid.makes_sense(), slack > 0.0, slack.is_finite()
+  proved require down.chances.size == grid.points, up.chances.size == grid.points
+  proved require narrowing.cells.size == grid.points
+
+  claim identical(result.grid, grid)
+  claim identical(result.rounded_down.chances, (old down).chances)
+  claim identical(result.rounded_up.chances, (old up).chances)
 
   (left_down, left_up) = (left_after_each(down.chances), left_after_each(up.chances))
   var cells = cells_between(left_down, left_up, slack)
@@ -87,7 +125,7 @@ internal fn GridSum.new(count: Count, take payment: Payment, grid: Grid) -> Grid
   }
 
   edge = grid.amount(grid.points)
-  far_end = FarEnd { count, payment, edge, beyond_grid: cells[grid.points - 1].upper, spill }
+  far_end = FarEnd { parts, edge, beyond_grid: cells[grid.points - 1].upper, spill }
   GridSum {
     rounded_down: Rounded {
       chances: down.chances,

@@ -4,9 +4,10 @@
 // amount no more often than the fair one is above that amount less the margin, apart from those
 // years, and likewise the other way. That holds for every margin, so each cell takes its best.
 
+import math
 import ./bracket { Bracket }
 import ./convolution { block }
-import ./drift { Drift, Margin, margins_of }
+import ./drift { Margin }
 import ./grid { Grid }
 import ./sums { Sum, left_after_each }
 
@@ -18,15 +19,20 @@ internal type Narrowing {
 }
   claim every cell in @cells { cell.upper >= @cells[@cells.size - 1].upper }
 
-internal fn Narrowing.new(fair: Sum, slack: F64, drifts: [Drift], grid: Grid) -> Narrowing {
+// The fair sum is known to be from `low` to `high`. `edge_margins` bound its drift if no single
+// part could pass the edge.
+internal fn Narrowing.new(
+  low: Sum,
+  high: Sum,
+  slack: F64,
+  margins: [Margin],
+  edge_margins: [Margin],
+  grid: Grid,
+) -> Narrowing {
   claim result.cells.size == grid.points
 
-  left = left_after_each(fair.chances)
-  margins = margins_of(drifts, grid.points, slack / 4.0)
-
-  // Every sum is above an amount that's before the grid, and none is known to be above one past it.
   widest = margins.last()?.steps else 0
-  padded = List.filled(widest, 1.0) + left + List.filled(widest + block, 0.0)
+  (left_low, left_high) = (padded_tail(low, widest), padded_tail(high, widest))
 
   var cells = List<Bracket>(), upper = 1.0
   var least = [0.0; block], most = [1.0; block]
@@ -36,28 +42,40 @@ internal fn Narrowing.new(fair: Sum, slack: F64, drifts: [Drift], grid: Grid) ->
     invariant if k > 0 { cells[k - 1].upper == upper }
 
     if k % block == 0 {
-      (least, most) = best_bounds(padded, padded, margins, widest + k)
+      (least, most) = best_bounds(left_low, left_high, margins, widest + k)
     }
 
     upper = min(upper, most[k % block] + slack)
     cells.push(Bracket { lower: least[k % block] - slack, upper })
   }
 
-  // Moving the edge by a margin changes the spill by the chances that the edge moves across.
+  on_grid = widest + grid.points
+  least_spill = spill_of(low, left_low[widest..on_grid], slack, edge_margins, grid).lower
+  most_spill = spill_of(high, left_high[widest..on_grid], slack, edge_margins, grid).upper
+  Narrowing { cells, spill: Bracket { lower: least_spill, upper: most_spill }, slack }
+}
+
+// Every sum is above an amount that's before the grid, and none is known to be above one past it.
+fn padded_tail(sum: Sum, widest: Size) -> List<F64> {
+  List.filled(widest, 1.0) + left_after_each(sum.chances) + List.filled(widest + block, 0.0)
+}
+
+// Moving the edge by a margin changes the spill by the chances that the edge moves across.
+fn spill_of(sum: Sum, left: [F64], slack: F64, margins: [Margin], grid: Grid) -> Bracket {
   (last, error) = (grid.points - 1, 2.0 * slack * grid.amount(grid.points))
-  on_grid = grid.step * left.sum()
+  on_grid = grid.step * math.sum(left)
   var spill = Bracket { lower: 0.0, upper: F64.infinity() }
   for margin in margins {
     steps = F64(margin.steps)
     less = grid.step * (steps * (left[last] + slack) + margin.excess)
     more = grid.step * (steps * (left[last - margin.steps] + slack) + margin.excess)
     spill = spill.within(
-      fair.mean * (1.0 - slack) - on_grid - error - less,
-      fair.mean * (1.0 + slack) - on_grid + error + more,
+      sum.mean * (1.0 - slack) - on_grid - error - less,
+      sum.mean * (1.0 + slack) - on_grid + error + more,
     )
   }
 
-  Narrowing { cells, spill, slack }
+  spill
 }
 
 // Bounds the chance that the true sum is above each of a block of points, given the fair sum's.

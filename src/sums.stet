@@ -1,6 +1,6 @@
 // Adds up a year's payments three times: rounded down, rounded up and rounded fairly.
 
-import ./compound { chances_of_total, error_of_total, none_negative }
+import ./compound { chances_of_sum, chances_of_total, error_of_total, none_negative }
 import ./count { Count }
 import ./drift { Drift }
 import ./fair { round_fairly }
@@ -50,6 +50,31 @@ fn Sum.of_events(count: Count, above: [F64], grid: Grid) -> Sum {
   Sum { chances: chances_of_total(count, above), mean: mean_on_grid(count, above, grid) }
 }
 
+// `error` is added to the mean, to keep it on the safe side of the chances' own errors.
+internal fn Sum.of_chances(take chances: List<F64>, grid: Grid, error: F64) -> Sum {
+  proved require none_negative(chances)
+
+  claim result.chances.size == (old chances).size
+
+  mean = grid.step * left_after_each(chances).sum() + error
+  Sum { chances, mean }
+}
+
+// Adds an independent sum that's on the same grid.
+internal fn Sum.plus(self, other: Sum) -> Sum {
+  claim result.chances.size == @chances.size
+
+  Sum { chances: chances_of_sum(@chances, other.chances), mean: @mean + other.mean }
+}
+
+// Does what `plus` does, given that `one` and `another` add up to `known`.
+internal fn Sum.plus_like(self, other: Sum, one: Sum, another: Sum, known: Sum) -> Sum {
+  claim result.chances.size == @chances.size or result.chances.size == known.chances.size
+
+  if @chances != one.chances or other.chances != another.chances { return @plus(other) }
+  Sum { chances: known.chances, mean: @mean + other.mean }
+}
+
 // The order of the products avoids underflow.
 fn mean_on_grid(count: Count, above: [F64], grid: Grid) -> F64 {
   if above[0] == 0.0 { return 0.0 }
@@ -58,7 +83,7 @@ fn mean_on_grid(count: Count, above: [F64], grid: Grid) -> F64 {
 
 // Each event in a total costs one sum of up to `points` positive terms, and one value of the size's
 // curve, which is good to a thousand roundings. No total on the grid has more events than points.
-fn slack_for(events: F64, points: Int) -> F64 {
+internal fn slack_for(events: F64, points: Int) -> F64 {
   require events >= 0.0, points >= 1
 
   spec budget = F64.epsilon() * (min(events, F64(points)) + 1.0) * (F64(points) + 1000.0)

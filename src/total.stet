@@ -19,7 +19,7 @@ pub data Model {
   yearly: Layer = Layer {},
 }
 
-// The distribution of a model's yearly total, worked out on one grid.
+// The distribution of a model's or a book's yearly total, worked out on one grid.
 pub type Total { pub readonly before_yearly_limits: GridSum, internal readonly yearly: Layer }
   claim @yearly.makes_sense()
 
@@ -42,7 +42,13 @@ pub fn Model.total(self, grid: Grid) -> Total fails BadInput {
 
   @check()
   grid.check()
-  Total { before_yearly_limits: GridSum.new(@count, @payment(), grid), yearly: @yearly }
+  Total.new(GridSum.new(@count, @payment(), grid), @yearly)
+}
+
+internal fn Total.new(take sum: GridSum, yearly: Layer) -> Total {
+  proved require yearly.makes_sense()
+
+  Total { before_yearly_limits: sum, yearly }
 }
 
 internal fn Model.check(self) {

@@ -1,7 +1,7 @@
 // Any model that's accepted has to give sound answers, however absurd its numbers are. The truth
 // isn't known here, but brackets from two grids both hold it, so they have to overlap.
 
-import losses { Count, EventSize, Figure, Goal, Grid, Layer, Model, refine }
+import losses { Book, Count, EventSize, Figure, Goal, Grid, Layer, Model, Total, refine }
 import random { Rng }
 
 const extremes: List<F64> = [5e-324, 1e-300, 1e-240, 1e-17, 1e-9, 1e9, 1e17, 1e240, 1e300, 1.7e308]
@@ -66,8 +66,7 @@ fn expect_overlap(one: Figure, other: Figure) {
   expect max(one.lower, other.lower) <= min(one.upper, other.upper) * (1.0 + 1e-15)
 }
 
-fn figures(model: Model, grid: Grid, layer: Layer) -> List<Figure> {
-  total = model.total(grid)
+fn figures(total: Total, layer: Layer) -> List<Figure> {
   var found: List<Figure> = [total.expected_cost(layer), total.chance_above(layer.deductible)]
   for level in levels {
     percentile = total.percentile(level)
@@ -80,8 +79,27 @@ fn figures(model: Model, grid: Grid, layer: Layer) -> List<Figure> {
 }
 
 fn expect_agreement(model: Model, one: Grid, other: Grid, layer: Layer) {
-  others = figures(model, other, layer)
-  for i, figure in figures(model, one, layer) { expect_overlap(figure, others[i]) }
+  expect_totals_agree(model.total(one), model.total(other), layer)
+}
+
+fn expect_totals_agree(one: Total, other: Total, layer: Layer) {
+  others = figures(other, layer)
+  for i, figure in figures(one, layer) { expect_overlap(figure, others[i]) }
+}
+
+fn any_book(edit rng: Rng) -> Book {
+  lines = List.filled_by(rng.between(1, 4), _ => any_model(edit rng))
+  Book { lines, yearly: any_layer(edit rng) }
+}
+
+test "two grids agree on any book, in either order" (seed: u64) {
+  var rng = random.new(seed)
+  for _ in 0..5 {
+    book = any_book(edit rng)
+    one = book.total(any_grid(edit rng))
+    other = Book { ..book, lines: book.lines.reversed() }.total(any_grid(edit rng))
+    expect_totals_agree(one, other, any_layer(edit rng))
+  }
 }
 
 test "two grids agree on any model" (seed: u64) {

@@ -1,9 +1,11 @@
 // A bracket's width in steps grows as the square root of the events, and it still holds the truth.
 
-import losses { Count, EventSize, Figure, Goal, Grid, Layer, Model, refine }
+import losses { Book, Count, EventSize, Figure, Goal, Grid, Layer, Model, Total, refine }
 import random { Rng }
 import ./insurer { expect_holds, expect_millions, figure, small_claims }
-import ./small_world { Limits, average_of_worst, chance_above, expected_cost, percentile }
+import ./small_world {
+  Amount, Limits, average_of_worst, chance_above, expected_cost, percentile, sum_of,
+}
 
 test "3,000 small claims meet the default goal" {
   refined = refine(small_claims(3000.0), Goal { level: 0.995 })
@@ -111,28 +113,73 @@ fn expect_near(found: Figure, truth: F64, error: F64) {
   expect found.lower - error <= truth <= found.upper + error
 }
 
-// Nothing is rounded on a step of 1, so its list is the truth, to about 13 digits.
-test "a table's true figures are inside their brackets, on any grid" (seed: u64, cover: Limits?) {
-  var rng = random.new(seed)
+// Returns a line of whole sizes, and the chance of each sum. Nothing is rounded on a step of 1, so
+// that list is the truth, to about 13 digits.
+fn any_table(edit rng: Rng) -> (Model, List<F64>) {
   sizes = List.filled_by(rng.between(1, 4), _ => F64(rng.below(12)))
   model = Model { count: any_count(edit rng), size: EventSize.observed(sizes) }
   whole = model.total(Grid { step: 1.0, points: 16_000 }).before_yearly_limits.rounded_up
   expect whole.beyond_grid < 1e-12
+  (model, copy whole.chances[..=(whole.chances.find_last_where(each => each > 1e-20) else 0)])
+}
 
+fn any_grid(edit rng: Rng, chances: [F64]) -> Grid {
   step = [2, 3, 7, 50][rng.below(4)]
-  points = rng.between(1, 2 + 2 * percentile(whole.chances, 0.999) / step)
-  total = model.total(Grid { step: F64(step), points })
-  expect total.beyond_grid() >= chance_above(whole.chances, (points - 1) * step) - 1e-13
-  expect_near(total.expected_cost(Layer {}), expected_cost(whole.chances, none), 0.0)
-  for level in [0.001, 0.3, 0.9, 0.995, 0.999999] {
-    amount = percentile(whole.chances, level)
-    expect_near(figure(total.percentile(level)), F64(amount), 0.0)
-    expect_near(total.chance_above(F64(amount)), chance_above(whole.chances, amount), 1e-13)
-    expect_near(total.average_of_worst(level), average_of_worst(whole.chances, 1.0 - level), 1e-9)
+  Grid { step: F64(step), points: rng.between(1, 2 + 2 * percentile(chances, 0.999) / step) }
+}
 
-    cap = cover?.cap
+fn expect_truth(total: Total, chances: [F64], cap: Amount?) {
+  end = total.grid().end().to_int() else panic("the grid is on whole numbers")
+  expect total.beyond_grid() >= chance_above(chances, end) - 1e-13
+  expect_near(total.expected_cost(Layer {}), expected_cost(chances, none), 1e-9)
+  for level in [0.001, 0.3, 0.9, 0.995, 0.999999] {
+    amount = percentile(chances, level)
+    expect_near(figure(total.percentile(level)), F64(amount), 0.0)
+    expect_near(total.chance_above(F64(amount)), chance_above(chances, amount), 1e-13)
+    expect_near(total.average_of_worst(level), average_of_worst(chances, 1.0 - level), 1e-9)
+
     layer = Layer { deductible: F64(amount), cap: cap.map(most => F64(most)) else F64.infinity() }
-    truth = expected_cost(whole.chances[amount..], Limits { deductible: 0, cap })
+    truth = expected_cost(chances[amount..], Limits { deductible: 0, cap })
     expect_near(total.expected_cost(layer), truth, 1e-11)
   }
+}
+
+test "a table's true figures are inside their brackets, on any grid" (seed: u64, cap: Amount?) {
+  var rng = random.new(seed)
+  (model, chances) = any_table(edit rng)
+  expect_truth(model.total(any_grid(edit rng, chances)), chances, cap)
+}
+
+// A line's limits run from ones that its sum always passes to ones that it never does.
+test "so are a book's, wherever its lines' limits are" (seed: u64, cap: Amount?) {
+  var rng = random.new(seed), lines = List<Model>(), results = List<List<F64>>()
+  for _ in 0..rng.between(1, 4) {
+    (model, chances) = any_table(edit rng)
+    marks = [1e-9, 0.1, 0.5, 0.99].map(level => percentile(chances, level)) + [chances.size]
+    deductible = if rng.chance(0.5) { 0 } else { marks[rng.below(5)] }
+    most = if rng.chance(0.5) { none } else { some(marks[rng.below(5)] / rng.between(1, 3)) }
+
+    var paid = List.filled(chances.size, 0.0)
+    for sum, chance in chances { paid[(sum - deductible).clamp(0, most else sum)] += chance }
+    yearly = Layer {
+      deductible: F64(deductible),
+      cap: most.map(each => F64(each)) else F64.infinity(),
+    }
+
+    lines.push(Model { ..model, yearly })
+    results.push(paid)
+  }
+
+  chances = sum_of(results)
+  expect_truth(Book { lines }.total(any_grid(edit rng, chances)), chances, cap)
+}
+
+// The percentile at 0.95 is 20,233 events.
+test "splitting a model into lines keeps the truth, and doesn't widen its bracket" {
+  parts = each(1, 2, 40)
+  line = Model { count: Count.poisson(20_000.0 / F64(parts)), size: EventSize.fixed(1.3) }
+  total = Book { lines: List.filled(parts, line) }.total(Grid { step: 1.0, points: 32_768 })
+  found = figure(total.percentile(0.95))
+  expect found.lower <= 26_302.9 <= found.upper <= found.lower + 550.0
+  expect total.beyond_grid() < 0.001
 }

@@ -1,6 +1,6 @@
 // A refusal has to be in the caller's words, so that they can see which number to mend.
 
-import losses { BadInput, Count, EventSize, Goal, Grid, Layer, Model, refine }
+import losses { BadInput, Book, Count, EventSize, Goal, Grid, Layer, Model, refine }
 
 // Each argument's other numbers are ordinary, and only some of these are wrong for it.
 const odd: List<F64> = [F64.nan(), F64.infinity(), -F64.infinity(), -1.0, 0.0, 1e-310, 1e300]
@@ -85,6 +85,23 @@ test "a refusal from a grid or a total names the argument" {
   expect_named("amount", x => { _ = total.chance_above(x) })
   expect_named("layer.deductible", x => { _ = total.expected_cost(Layer { deductible: x }) })
   expect_named("loss", x => { _ = Layer {}.pays(x) })
+}
+
+test "a book's refusal says which line a bad limit is in, or that it's the book's own" {
+  (bad_cap, bad_deductible) = (Layer { cap: -1.0 }, Layer { deductible: F64.nan() })
+  (book, name) = each(
+    (Book { lines: [] }, "lines"),
+    (
+      Book { lines: [plain(), Model { ..plain(), per_event: bad_cap }, plain()] },
+      "line 2's per_event.cap",
+    ),
+    (Book { lines: [Model { ..plain(), yearly: bad_deductible }] }, "line 1's yearly.deductible"),
+    (Book { lines: [Model { ..plain(), per_event: bad_cap }] }, "line 1's per_event.cap"),
+    (Book { lines: [plain()], yearly: bad_deductible }, "the book's yearly.deductible"),
+    (Book { lines: [plain(), plain()], yearly: bad_cap }, "the book's yearly.cap"),
+  )
+
+  expect book.total(Grid { step: 1.0, points: 5 }) fails BadInput(problem) and problem.name == name
 }
 
 test "a grid of more than 16,777,216 points is refused, and the limit is given" {

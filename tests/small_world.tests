@@ -1,7 +1,7 @@
 // Models that are small enough to solve by listing every outcome. Their chances are fractions over
-// a power of two, so the answers here are exact. Nothing but `model` and `grid` uses the package.
+// a power of two, so the answers here are exact. Only `model`, `book` and `grid` use the package.
 
-import losses { Count, EventSize, Grid, Layer, Model }
+import losses { Book, Count, EventSize, Grid, Layer, Model }
 
 pub type Amount = Int where 0 <= it <= 30
 pub type Trials = Int where 0 <= it <= 4
@@ -66,9 +66,42 @@ pub fn World.sums(self) -> List<F64> {
 }
 
 // The chance of each total from 0 to 120, after the yearly limits.
-pub fn World.totals(self) -> List<F64> {
-  var chances = List.filled(121, 0.0)
-  for sum, chance in @sums() { chances[paid(@yearly, sum)] += chance }
+pub fn World.totals(self) -> List<F64> { paid_under(@yearly, @sums()) }
+
+pub type Lines = List<World> where 1 <= it.size <= 3
+
+// The grid is the first line's.
+pub data SmallBook { lines: Lines, yearly: Limits? }
+
+pub fn SmallBook.book(self) -> Book {
+  Book { lines: @lines.map(line => line.model()), yearly: layer(@yearly) }
+}
+
+pub fn SmallBook.grid(self) -> Grid { @lines[0].grid() }
+
+// The chance of each sum of the lines' results, before the book's limits.
+pub fn SmallBook.sums(self) -> List<F64> { sum_of(@lines.map(line => line.totals())) }
+
+pub fn SmallBook.totals(self) -> List<F64> { paid_under(@yearly, @sums()) }
+
+pub fn sum_of(parts: [List<F64>]) -> List<F64> {
+  var chances: List<F64> = [1.0]
+  for part in parts {
+    var next = List.filled(chances.size + part.size - 1, 0.0)
+    for sum, chance in chances {
+      if chance == 0.0 { continue }
+      for amount, other in part { next[sum + amount] += chance * other }
+    }
+
+    chances = next
+  }
+
+  chances
+}
+
+pub fn paid_under(limits: Limits?, sums: [F64]) -> List<F64> {
+  var chances = List.filled(sums.size, 0.0)
+  for sum, chance in sums { chances[paid(limits, sum)] += chance }
   chances
 }
 

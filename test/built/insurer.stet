@@ -1,0 +1,45 @@
+// An insurer's whole book, on grids that are too large for a build that isn't optimized.
+
+import losses { Book, Count, EventSize, Figure, Grid, Layer, Model }
+
+data Wrong { what: Text, found: Figure }
+
+// The truth is known to within `rounding` either way, and `width` is a share of the lower end.
+fn check(what: Str, found: Figure, truth: F64, rounding: F64, width: F64) {
+  holds_truth = found.lower <= truth + rounding and truth - rounding <= found.upper
+  is_narrow = found.upper - found.lower <= width * found.lower
+  if not (holds_truth and is_narrow and found.beyond_grid < 0.001) { fail Wrong { what, found } }
+}
+
+fn book() -> Book {
+  small_claims = Model {
+    count: Count.poisson(20_000.0),
+    size: EventSize.lognormal(7.5, 1.3),
+    per_event: Layer { deductible: 250.0, cap: 1e6 },
+  }
+
+  large_claims = Model {
+    count: Count.negative_binomial(12.0, 5.0),
+    size: EventSize.pareto(1.5, 250_000.0),
+    per_event: Layer { cap: 5e6 },
+  }
+
+  catastrophes = Model {
+    count: Count.poisson(0.3),
+    size: EventSize.pareto(0.9, 2e6),
+    yearly: Layer { deductible: 1e6, cap: 30e6 },
+  }
+
+  Book { lines: [small_claims, large_claims, catastrophes] }
+}
+
+fn pricing() {
+  total = book().total(Grid { step: 1000.0, points: 160_000 })
+  check("the average of the worst", total.average_of_worst(0.995), 125.43e6, 5000.0, 0.02)
+  check("the mean", total.expected_cost(Layer {}), 89.13e6, 5000.0, 0.001)
+
+  cover = total.expected_cost(Layer { deductible: 100e6, cap: 20e6 })
+  check("the cover", cover, 0.717e6, 500.0, 0.15)
+}
+
+fn main() { pricing() }

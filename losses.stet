@@ -36,3 +36,8 @@ pub type BadInput = input.BadInput
 // Works out a model's total, halving the grid's step until the goal's percentile is bracketed
 // narrowly enough or the size limit is reached. To choose the grid yourself, call `Model.total`.
 pub fn refine(model: Model, goal: Goal) -> Refined fails BadInput { refining.refine(model, goal) }
+
+// Does the same for a book of several lines. To choose the grid yourself, call `Book.total`.
+pub fn refine_book(book: Book, goal: Goal) -> Refined fails BadInput {
+  refining.refine_book(book, goal)
+}

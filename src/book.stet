@@ -59,6 +59,14 @@ internal fn Book.check(self) {
   @yearly.check("the book's yearly")
 }
 
+internal fn Book.of_model(model: Model) -> Book {
+  Book { lines: [Model { ..model, yearly: Layer {} }], yearly: model.yearly }
+}
+
+internal spec fn Book.is_all_tables(self) -> Bool {
+  every line in @lines { line.size.is_table() }
+}
+
 internal fn Book.is_one_model(self) -> Bool { @lines.size == 1 and @lines[0].yearly == Layer {} }
 
 // Only one line's lists are kept at a time, beside the running sum.

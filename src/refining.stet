@@ -1,9 +1,10 @@
 // Chooses a grid, and halves its step until a percentile's bracket is narrow enough.
 
+import ./book { Book }
 import ./goal { Goal }
 import ./grid { Grid, smallest_step }
+import ./guess { Guess, payments_of }
 import ./input { BadInput, largest_amount }
-import ./payment { Payment }
 import ./percentile { Percentile, Steps }
 import ./stopping {
   halved, is_at_precision_limit, is_at_size_limit, is_hidden, is_narrow_enough, is_no_wider,
@@ -17,9 +18,6 @@ const fewest_points = 1024
 
 // A grid that's longer than this can take seconds, and each halving takes four times as long again.
 const most_quick_points = 65_536
-
-// A guess at a bad year can be far too high, so it's kept well short of a grid that'd be refused.
-const largest_guess = largest_amount / 1000.0
 
 // Why the halving stopped. The brackets hold in every case.
 pub type Outcome =
@@ -37,9 +35,21 @@ pub type Outcome =
 pub data Refined { total: Total, percentile: Percentile, outcome: Outcome }
 
 pub fn refine(model: Model, goal: Goal) -> Refined fails BadInput {
+  claim if succeeds { model.per_event.makes_sense() and model.yearly.makes_sense() }
   claim if succeeds {
-    model.per_event.makes_sense() and model.yearly.makes_sense() and goal.makes_sense()
+    model.total(result.total.grid()) returns same and identical(result.total, same)
   }
+
+  // So the rules of `refine_book` hold for a model too.
+  claim succeeds == (refine_book(Book.of_model(model), goal) returns _)
+  claim if succeeds { identical(result, refine_book(Book.of_model(model), goal)) }
+
+  model.check()
+  refine_book(Book.of_model(model), goal)
+}
+
+pub fn refine_book(book: Book, goal: Goal) -> Refined fails BadInput {
+  claim if succeeds { book.makes_sense() and goal.makes_sense() }
 
   claim if succeeds { result.total.grid().points <= goal.max_points }
   claim if succeeds { result.percentile.step == result.total.grid().step }
@@ -47,26 +57,24 @@ pub fn refine(model: Model, goal: Goal) -> Refined fails BadInput {
     (result.outcome is :narrow_enough) == is_narrow_enough(result.percentile, goal)
   }
 
-  claim if succeeds and result.outcome is :size_limit {
-    is_at_size_limit(model, goal, result.total)
-  }
+  claim if succeeds and result.outcome is :size_limit { is_at_size_limit(book, goal, result.total) }
 
-  claim if succeeds { is_total_of(model, result.total) }
+  claim if succeeds { is_total_of(book, result.total) }
   claim if succeeds {
     identical(result.percentile, result.total.percentile(goal.level))
   }
 
   // The answer is that of one search or the other, so the rules of `search` hold for it.
   claim if succeeds {
-    is_found_by(model, goal, result) or is_found_from_unit(model, goal, result)
+    is_found_by(book, goal, result) or is_found_from_unit(book, goal, result)
   }
 
-  claim if succeeds and (goal.first_step is not none or not model.size.is_table()) {
-    is_found_by(model, goal, result)
+  claim if succeeds and (goal.first_step is not none or not book.is_all_tables()) {
+    is_found_by(book, goal, result)
   }
 
   // The unit never costs an answer, a goal or any width.
-  claim if search(model, goal) returns usual {
+  claim if search(book, goal) returns usual {
     succeeds
       and (result.outcome is :narrow_enough
         or (usual.outcome is not :narrow_enough
@@ -74,13 +82,13 @@ pub fn refine(model: Model, goal: Goal) -> Refined fails BadInput {
   }
 
   // Nobody has to give the unit to get a goal met. That `is_too_fine` is right is only tested.
-  claim if is_met_from_unit(model, goal) { succeeds and result.outcome is :narrow_enough }
+  claim if is_met_from_unit(book, goal) { succeeds and result.outcome is :narrow_enough }
 
-  model.check()
+  book.check()
   goal.check()
-  usual = search(model, goal) catch problem {
+  usual = search(book, goal) catch problem {
     // A power of ten may make a grid too long to be accepted, where the unit doesn't.
-    if search_from_unit(model, goal) is some(other) and other.outcome is :narrow_enough {
+    if search_from_unit(book, goal) is some(other) and other.outcome is :narrow_enough {
       return other
     }
 
@@ -91,60 +99,56 @@ pub fn refine(model: Model, goal: Goal) -> Refined fails BadInput {
 
   width = usual.percentile.width()
   prove is_no_wider(usual.percentile, usual.percentile)
-  other = search_from_unit(model, goal) else return usual
+  other = search_from_unit(book, goal) else return usual
   is_narrower = other.percentile.width() < width
   if other.outcome is :narrow_enough or is_narrower { other } else { usual }
 }
 
-spec fn is_found_by(model: Model, goal: Goal, refined: Refined) -> Bool {
-  search(model, goal) returns same and identical(refined, same)
+spec fn is_found_by(book: Book, goal: Goal, refined: Refined) -> Bool {
+  search(book, goal) returns same and identical(refined, same)
 }
 
-spec fn is_found_from_unit(model: Model, goal: Goal, refined: Refined) -> Bool {
-  unit_of(model.payment()) is some(unit)
-    and is_found_by(model, Goal { ..goal, first_step: unit }, refined)
+spec fn is_found_from_unit(book: Book, goal: Goal, refined: Refined) -> Bool {
+  unit_of(book) is some(unit) and is_found_by(book, Goal { ..goal, first_step: unit }, refined)
 }
 
-spec fn is_met_from_unit(model: Model, goal: Goal) -> Bool {
-  model.per_event.makes_sense()
-    and model.yearly.makes_sense()
+spec fn is_met_from_unit(book: Book, goal: Goal) -> Bool {
+  book.makes_sense()
     and goal.makes_sense()
     and goal.first_step is none
-    and unit_of(model.payment()) is some(unit)
-    and not is_too_fine(model, goal, unit)
-    and search(model, Goal { ..goal, first_step: unit }) returns refined
+    and unit_of(book) is some(unit)
+    and not is_too_fine(book, goal, unit)
+    and search(book, Goal { ..goal, first_step: unit }) returns refined
     and refined.outcome is :narrow_enough
 }
 
 // Returns none if there's no unit worth starting from, or if a grid on it would be refused.
-fn search_from_unit(model: Model, goal: Goal) -> Refined? {
+fn search_from_unit(book: Book, goal: Goal) -> Refined? {
   if goal.first_step is not none { return none }
 
-  unit = try unit_of(model.payment())
-  if is_too_fine(model, goal, unit) { return none }
-  search(model, Goal { ..goal, first_step: unit }) catch _ { none }
+  unit = try unit_of(book)
+  if is_too_fine(book, goal, unit) { return none }
+  search(book, Goal { ..goal, first_step: unit }) catch _ { none }
 }
 
 // Whether a quick, coarse grid shows that the longest one on the unit is too short to meet the
 // goal. For a record of claims in cents, finding that out on the unit would take many times as long
 // as all the rest.
-fn is_too_fine(model: Model, goal: Goal, unit: F64) -> Bool {
+fn is_too_fine(book: Book, goal: Goal, unit: F64) -> Bool {
   points = min(fewest_points, goal.max_points)
   step = F64((goal.max_points - 1).ceil_div(points - 1)) * unit
-  coarse = model.total(Grid { step, points }) catch _ { return false }
+  coarse = book.total(Grid { step, points }) catch _ { return false }
   if coarse.steps_needed(goal.level).lower < points { return false }
 
   // The percentile is past the grid's end, but a yearly cap may be close enough to that.
   longest = Grid { step: unit, points: goal.max_points }
-  at_best = Steps.new(goal.max_points, none).paid_under(model.yearly, longest)
+  at_best = Steps.new(goal.max_points, none).paid_under(book.yearly, longest)
   not goal.is_met_by(Percentile.new(at_best, unit, 1.0))
 }
 
 // Halves the goal's first step, or else a power of ten, until the goal or a limit is met.
-fn search(model: Model, goal: Goal) -> Refined fails BadInput {
-  claim if succeeds {
-    model.per_event.makes_sense() and model.yearly.makes_sense() and goal.makes_sense()
-  }
+fn search(book: Book, goal: Goal) -> Refined fails BadInput {
+  claim if succeeds { book.makes_sense() and goal.makes_sense() }
 
   claim if succeeds { result.total.grid().points <= goal.max_points }
   claim if succeeds { result.percentile.step == result.total.grid().step }
@@ -153,12 +157,10 @@ fn search(model: Model, goal: Goal) -> Refined fails BadInput {
   }
 
   // It only gives up at the limit that it names.
-  claim if succeeds and result.outcome is :size_limit {
-    is_at_size_limit(model, goal, result.total)
-  }
+  claim if succeeds and result.outcome is :size_limit { is_at_size_limit(book, goal, result.total) }
 
   claim if succeeds and result.outcome is :precision_limit {
-    is_at_precision_limit(model, goal, result.total)
+    is_at_precision_limit(book, goal, result.total)
       or (last halve(_, _, finest) returned _
         and not is_no_wider(finest.percentile(goal.level), result.percentile))
   }
@@ -166,11 +168,11 @@ fn search(model: Model, goal: Goal) -> Refined fails BadInput {
   // The step only changes by halving, or to a unit that meets the goal, and never once the bracket
   // is narrow enough.
   claim if succeeds {
-    first = goal.first_step else first_total(model, goal).grid().step
+    first = goal.first_step else first_total(book, goal).grid().step
     step = result.total.grid().step
     match result.outcome {
       :narrow_enough => step == halved(first, halve.calls.size)
-        or (goal.first_step is none and unit_of(model.payment()) == step)
+        or (goal.first_step is none and unit_of(book) == step)
       :size_limit => step == halved(first, halve.calls.size - 1)
       :precision_limit => any times in 0..halve.calls.size { step == halved(first, times) }
     }
@@ -185,15 +187,15 @@ fn search(model: Model, goal: Goal) -> Refined fails BadInput {
     }
   }
 
-  // The total is this model's, and the percentile is that total's at the goal's level.
-  claim if succeeds { is_total_of(model, result.total) }
+  // The total is this book's, and the percentile is that total's at the goal's level.
+  claim if succeeds { is_total_of(book, result.total) }
   claim if succeeds {
     identical(result.percentile, result.total.percentile(goal.level))
   }
 
-  model.check()
+  book.check()
   goal.check()
-  var total = first_total(model, goal)
+  var total = first_total(book, goal)
   var narrowest = total
   spec first_step = total.grid().step
   loop {
@@ -204,7 +206,7 @@ fn search(model: Model, goal: Goal) -> Refined fails BadInput {
     }
 
     // This is what lets `halve` blame a limit when the total doesn't hold the percentile.
-    invariant is_total_of(model, total) and is_lengthened(total, goal)
+    invariant is_total_of(book, total) and is_lengthened(total, goal)
 
     // No total that was put aside met the goal, or the search would have ended there.
     invariant identical(narrowest, total) or not goal.is_met_by(narrowest.percentile(goal.level))
@@ -219,7 +221,7 @@ fn search(model: Model, goal: Goal) -> Refined fails BadInput {
       return Refined { total, percentile, outcome: :narrow_enough }
     }
 
-    if shortcut_by_unit(model, goal, total) is some(refined) { return refined }
+    if shortcut_by_unit(book, goal, total) is some(refined) { return refined }
 
     // Halving only widens a bracket on a cramped grid, or by way of the allowance for rounding
     // error, which grows with the points. The next halving may still narrow it.
@@ -228,7 +230,7 @@ fn search(model: Model, goal: Goal) -> Refined fails BadInput {
     prove if has_widened { is_no_wider(best, percentile) } else { is_no_wider(percentile, best) }
     prove has_widened == not is_no_wider(percentile, best)
 
-    match halve(model, goal, total) {
+    match halve(book, goal, total) {
       :finer(finer) => {
         if not has_widened { narrowest = total }
         total = finer
@@ -244,12 +246,12 @@ fn search(model: Model, goal: Goal) -> Refined fails BadInput {
 
 // Under a large size limit, halving on past the unit could take hours before the unit had its turn.
 // So once the grids are slow, one on the unit is tried, if it's no longer than the next would be.
-fn shortcut_by_unit(model: Model, goal: Goal, total: Total) -> Refined? {
+fn shortcut_by_unit(book: Book, goal: Goal, total: Total) -> Refined? {
   claim if succeeds and result is some(refined) {
     goal.first_step is none
-      and unit_of(model.payment()) == refined.total.grid().step
+      and unit_of(book) == refined.total.grid().step
       and refined.total.grid().points <= goal.max_points
-      and is_total_of(model, refined.total)
+      and is_total_of(book, refined.total)
       and identical(refined.percentile, refined.total.percentile(goal.level))
       and refined.outcome is :narrow_enough
       and is_narrow_enough(refined.percentile, goal)
@@ -257,18 +259,18 @@ fn shortcut_by_unit(model: Model, goal: Goal, total: Total) -> Refined? {
 
   if goal.first_step is not none or total.grid().points <= most_quick_points { return none }
 
-  unit = try unit_of(model.payment())
+  unit = try unit_of(book)
   if unit < total.grid().step / 2.0 { return none }
 
   as_far = Goal { ..goal, first_step: unit, reach: total.grid().last_amount() }
-  on_unit = first_total(model, as_far) catch _ { return none }
+  on_unit = first_total(book, as_far) catch _ { return none }
   percentile = on_unit.percentile(goal.level)
   if not goal.is_met_by(percentile) { return none }
   Refined { total: on_unit, percentile, outcome: :narrow_enough }
 }
 
-spec fn is_total_of(model: Model, total: Total) -> Bool {
-  model.total(total.grid()) returns same and identical(total, same)
+spec fn is_total_of(book: Book, total: Total) -> Bool {
+  book.total(total.grid()) returns same and identical(total, same)
 }
 
 // There's no use in more points, or no room for them.
@@ -278,7 +280,7 @@ spec fn is_lengthened(total: Total, goal: Goal) -> Bool {
 
 type Halving = finer(Total) | stopped(Outcome)
 
-fn halve(model: Model, goal: Goal, total: Total) -> Halving {
+fn halve(book: Book, goal: Goal, total: Total) -> Halving {
   proved require goal.makes_sense(), is_lengthened(total, goal)
 
   claim if succeeds and result is :finer(finer) {
@@ -286,14 +288,14 @@ fn halve(model: Model, goal: Goal, total: Total) -> Halving {
   }
 
   claim if succeeds and result is :finer(finer) {
-    is_total_of(model, finer)
+    is_total_of(book, finer)
       and is_lengthened(finer, goal)
       and (not is_too_short(finer, goal) or is_narrow_enough(finer.percentile(goal.level), goal))
   }
 
-  claim if succeeds and result is :stopped(:size_limit) { is_at_size_limit(model, goal, total) }
+  claim if succeeds and result is :stopped(:size_limit) { is_at_size_limit(book, goal, total) }
   claim if succeeds and result is :stopped(:precision_limit) {
-    is_at_precision_limit(model, goal, total)
+    is_at_precision_limit(book, goal, total)
   }
 
   claim if succeeds { result is not :stopped(:narrow_enough) }
@@ -305,12 +307,12 @@ fn halve(model: Model, goal: Goal, total: Total) -> Halving {
   to_reach = points_to_reach(goal, step) else return :stopped(:size_limit)
 
   // A grid that ends before the percentile has no upper bound for it, unless a yearly cap is one.
-  if 2 * needed.lower > goal.max_points and model.yearly.cap == F64.infinity() {
+  if 2 * needed.lower > goal.max_points and book.yearly.cap == F64.infinity() {
     return :stopped(:size_limit)
   }
 
   // The grid goes twice as far as the percentile if it can, for the figures that are further out.
-  finer = lengthened(model, goal, step, max(4 * most_needed + 1, to_reach))
+  finer = lengthened(book, goal, step, max(4 * most_needed + 1, to_reach))
   is_of_use = holds_percentile(finer, goal) or goal.is_met_by(finer.percentile(goal.level))
   if is_of_use { :finer(finer) } else { :stopped(limit_met(finer, goal)) }
 }
@@ -324,16 +326,16 @@ fn is_cramped(total: Total, goal: Goal) -> Bool {
     and not total.is_too_close_to_one(goal.level)
 }
 
-fn first_total(model: Model, goal: Goal) -> Total {
+fn first_total(book: Book, goal: Goal) -> Total {
   claim if succeeds and goal.first_step is some(step) { result.grid().step == step }
   claim if succeeds { is_lengthened(result, goal) }
   claim if succeeds {
-    result.grid().points <= goal.max_points and is_total_of(model, result)
+    result.grid().points <= goal.max_points and is_total_of(book, result)
   }
 
-  // Every payment rounds up to at least one step, so there have to be more points than payments.
-  payment = model.payment()
-  payments = model.count.mean() * payment.chance_above(0.0)
+  // Every payment rounds up to at least one step, so that sum needs more points than payments. A
+  // book of several lines starts on a short grid instead, and relies on the fairly rounded sum.
+  payments = if book.is_one_model() { payments_of(book.lines[0]) } else { 0.0 }
   points = (F64(fewest_points) + 4.0 * payments).to_int_clamped(2, goal.max_points)
 
   if goal.first_step is some(step) {
@@ -343,13 +345,11 @@ fn first_total(model: Model, goal: Goal) -> Total {
       must_be: "within max_points of first_step",
     }
 
-    return lengthened(model, goal, step, max(points, to_reach))
+    return lengthened(book, goal, step, max(points, to_reach))
   }
 
-  // This guess at a bad year only affects how soon the search ends.
-  large = large_payment(payment, (1.0 - goal.level) / 4.0 / max(payments, 1.0))
-  bad_year = min(large + model.count.mean() * payment.area(0.0, large).upper, largest_guess)
-  length = max(2.0 * min(bad_year, model.yearly.deductible + model.yearly.cap), goal.reach)
+  Guess { large, bad_year } = Guess.new(book, goal.level)
+  length = max(2.0 * min(bad_year, book.yearly.deductible + book.yearly.cap), goal.reach)
   var step = if length == 0.0 { 1.0 } else { power_of_ten_from(length / F64(points - 1)) }
 
   // With very many events, the goal may be met on far fewer points than the rounded-up sum takes.
@@ -357,17 +357,15 @@ fn first_total(model: Model, goal: Goal) -> Total {
   coarsest = min(bad_year, largest_amount / 10.0 / F64(goal.max_points))
   var least_points = first_points
   loop {
-    total = lengthened(model, goal, step, least_points)
+    total = lengthened(book, goal, step, least_points)
     if goal.is_met_by(total.percentile(goal.level)) { return total }
 
-    // The first step decides which steps the halving can get to, and so which goals it meets. It
-    // goes by the rounded-up sum, so that narrower brackets only ever add to those goals. Once
-    // nearly every payment rounds up to a single step, a larger step saves that sum no points.
+    // The first step decides which steps the halving can get to, and so which goals it meets. A
+    // model's goes by the rounded-up sum, so that narrower brackets only ever add to those goals.
+    // Once nearly every payment rounds up to a single step, a larger step saves that sum no points.
     is_short = not holds_percentile(total, goal) and not total.is_too_close_to_one(goal.level)
-    if (step >= large or total.suits_rounding_up(goal.level))
-        and (step >= coarsest or not is_short) {
-      return total
-    }
+    suits = if book.is_one_model() { total.suits_rounding_up(goal.level) } else { not is_short }
+    if (suits or step >= large) and (step >= coarsest or not is_short) { return total }
 
     if total.grid().points < goal.max_points {
       least_points = 2 * total.grid().points
@@ -378,16 +376,16 @@ fn first_total(model: Model, goal: Goal) -> Total {
 }
 
 // Works out the total, doubling the points until it holds the percentile or meets a limit.
-fn lengthened(model: Model, goal: Goal, step: F64, least_points: Int) -> Total {
+fn lengthened(book: Book, goal: Goal, step: F64, least_points: Int) -> Total {
   claim if succeeds {
     result.grid().step == step and result.grid().points <= goal.max_points
   }
 
-  claim if succeeds { is_total_of(model, result) and is_lengthened(result, goal) }
+  claim if succeeds { is_total_of(book, result) and is_lengthened(result, goal) }
 
   var points = min(max(least_points, fewest_points), goal.max_points)
   loop {
-    total = model.total(Grid { step, points })
+    total = book.total(Grid { step, points })
     if holds_percentile(total, goal) or total.is_too_close_to_one(goal.level) { return total }
     if points == goal.max_points { return total }
     points = min(2 * points, goal.max_points)
@@ -409,17 +407,6 @@ fn limit_met(total: Total, goal: Goal) -> Outcome {
 fn points_to_reach(goal: Goal, step: F64) -> Int? {
   steps = (try Grid { step, points: goal.max_points }.neighbors(goal.reach)).up
   if steps < goal.max_points { steps + 1 } else { none }
-}
-
-// Returns about the smallest amount that only this share of the payments above 0 exceed.
-fn large_payment(payment: Payment, share: F64) -> F64 {
-  if payment.chance_above(0.0) == 0.0 { return 0.0 }
-
-  rare = share * payment.chance_above(0.0)
-  var amount = 1.0
-  while amount < largest_amount and payment.chance_above(amount) > rare { amount *= 2.0 }
-  while amount > smallest_step and payment.chance_above(amount / 2.0) <= rare { amount /= 2.0 }
-  amount
 }
 
 // Returns the first power of ten that's at least this, among those that a step can be.

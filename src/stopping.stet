@@ -1,9 +1,10 @@
 // When `refine` may stop, and with what. Only claims use these, so don't share them with its code.
 
+import ./book { Book }
 import ./goal { Goal }
 import ./grid { Grid }
 import ./percentile { Percentile }
-import ./total { Model, Total }
+import ./total { Total }
 
 internal spec fn halved(step: F64, times: Int) -> F64 {
   if times <= 0 { step } else { halved(step, times - 1) / 2.0 }
@@ -34,14 +35,14 @@ internal spec fn is_too_short(total: Total, goal: Goal) -> Bool {
 }
 
 // Either this step or half of it needs more points than the size limit allows.
-internal spec fn is_at_size_limit(model: Model, goal: Goal, total: Total) -> Bool {
+internal spec fn is_at_size_limit(book: Book, goal: Goal, total: Total) -> Bool {
   if total.grid().points == goal.max_points and is_too_short(total, goal) { return true }
 
   longest = Grid { step: total.grid().step / 2.0, points: goal.max_points }
   longest.step >= 1e-250
     and (falls_short_of_reach(longest, goal)
-      or (model.yearly.cap == F64.infinity() and is_past_half_the_limit(total, goal))
-      or (model.total(longest) returns finer and is_too_short(finer, goal) and misses(finer, goal)))
+      or (book.yearly.cap == F64.infinity() and is_past_half_the_limit(total, goal))
+      or (book.total(longest) returns finer and is_too_short(finer, goal) and misses(finer, goal)))
 }
 
 // A yearly cap gives even a grid that's too short an upper end, and that may be close enough.
@@ -60,11 +61,11 @@ internal spec fn is_past_half_the_limit(total: Total, goal: Goal) -> Bool {
 }
 
 // Half of this step is too small, or rounding error hides the level on this step or half of it.
-internal spec fn is_at_precision_limit(model: Model, goal: Goal, total: Total) -> Bool {
+internal spec fn is_at_precision_limit(book: Book, goal: Goal, total: Total) -> Bool {
   step = total.grid().step / 2.0
   step < 1e-250 or is_hidden(total, goal) or any points: Int {
     points <= goal.max_points
-      and model.total(Grid { step, points }) returns finer
+      and book.total(Grid { step, points }) returns finer
       and is_hidden(finer, goal)
       and misses(finer, goal)
   }

@@ -1,20 +1,31 @@
-// Finds a table's unit, which is the largest amount of which every payment is a whole multiple.
-// On a grid with that step, no payment is rounded.
+// Finds the unit of a book of tables, which is the largest amount of which every payment and every
+// line's yearly limits are whole multiples. On a grid with that step, no line's result is rounded.
 
+import ./book { Book }
 import ./grid { blur, most_points }
 import ./payment { Payment }
 
 // A unit is only looked for to this many decimal places.
 const most_places = 6
 
-// A payment above 0. The loss is kept, since its digits decide which amounts count as equal.
+// A payment or a limit above 0. The loss is kept, since its digits decide which amounts count as
+// equal.
 data Excess { loss: F64, deductible: F64 }
 
-// Returns none for a smooth curve, if nothing is ever paid, or if the unit has too many places.
-internal fn unit_of(payment: Payment) -> F64? {
-  claim if not payment.size.is_table() { result is none }
+// Returns none if any line has a smooth curve, if there's no amount above 0, or if the unit has too
+// many places.
+internal fn unit_of(book: Book) -> F64? {
+  claim if not book.is_all_tables() { result is none }
 
-  excesses = try excesses_of(payment)
+  var excesses = List<Excess>()
+  for line in book.lines {
+    excesses.append(try excesses_of(line.payment()))
+    for limit in [line.yearly.deductible, line.yearly.cap] {
+      if 0.0 < limit < F64.infinity() { excesses.push(Excess { loss: limit, deductible: 0.0 }) }
+    }
+  }
+
+  if not book.is_one_model() { excesses.sort_by(excess => excess.amount()) }
   decimal = try decimal_unit(excesses)
 
   // Amounts that use every digit of an F64 have a decimal unit that's too fine for any grid, or one

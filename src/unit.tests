@@ -1,8 +1,18 @@
 import ./event_size { EventSize }
+import ./count { Count }
 import ./layer { Layer }
+import ./total { Model }
+
+fn line(size: EventSize, per_event: Layer = Layer {}, yearly: Layer = Layer {}) -> Model {
+  Model { count: Count.poisson(1.0), size, per_event, yearly }
+}
+
+fn unit_of_table(size: EventSize, limits: Layer) -> F64? {
+  unit_of(Book { lines: [line(size, limits)] })
+}
 
 fn unit(amounts: [F64], limits: Layer = Layer {}) -> F64? {
-  unit_of(Payment { size: EventSize.observed(amounts), limits })
+  unit_of_table(EventSize.observed(amounts), limits)
 }
 
 type Amount = Int where 0 <= it <= 60
@@ -29,13 +39,30 @@ test "the unit is the largest that divides every payment" (
 }
 
 test "a smooth curve has no unit, even under a cap" {
-  expect unit_of(Payment { size: EventSize.uniform(5.0, 6.0), limits: Layer { cap: 2.0 } }) is none
+  expect unit_of_table(EventSize.uniform(5.0, 6.0), Layer { cap: 2.0 }) is none
+}
+
+test "a book's unit takes in every line's payments and yearly limits, but not the book's own" {
+  (yearly, expected) = each(
+    (Layer {}, 0.14),
+    (Layer { cap: 2100.07 }, 0.07),
+    (Layer { deductible: 0.02, cap: 0.0 }, 0.02),
+    (Layer { deductible: 1e250, cap: F64.max_value() }, 0.14),
+  )
+
+  lines: List<Model> = [
+    line(EventSize.observed([0.7, 1.4]), yearly: yearly),
+    line(EventSize.fixed(0.42)),
+  ]
+  expect unit_of(Book { lines, yearly: Layer { deductible: 0.01 } }) == expected
+  expect unit_of(Book { lines: lines.reversed() }) == expected
+  expect unit_of(Book { lines: lines + [line(EventSize.exponential(1.0))] }) is none
 }
 
 test "a row counts however rare it is, unless its weight is 0" {
   (weight, expected) = each((1e-300, 2.0), (0.0, 4.0))
   size = EventSize.weighted([(4.0, 1.0), (6.0, weight), (8.0, 1.0)])
-  expect unit_of(Payment { size, limits: Layer {} }) == expected
+  expect unit_of_table(size, Layer {}) == expected
 }
 
 test "amounts that agree to about 15 digits are equal" {

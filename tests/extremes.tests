@@ -1,7 +1,9 @@
 // Any model that's accepted has to give sound answers, however absurd its numbers are. The truth
 // isn't known here, but brackets from two grids both hold it, so they have to overlap.
 
-import losses { Book, Count, EventSize, Figure, Goal, Grid, Layer, Model, Total, refine }
+import losses {
+  Book, Count, EventSize, Figure, Goal, Grid, Layer, Model, Total, refine, refine_book,
+}
 import random { Rng }
 
 const extremes: List<F64> = [5e-324, 1e-300, 1e-240, 1e-17, 1e-9, 1e9, 1e17, 1e240, 1e300, 1.7e308]
@@ -122,6 +124,19 @@ test "refining any model ends, unless its amounts are too large for a grid" (see
   }
 
   expect_agreement(model, refined.total.grid(), any_grid(edit rng), any_layer(edit rng))
+}
+
+test "so does refining any book" (seed: u64) {
+  var rng = random.new(seed)
+  book = any_book(edit rng)
+  level = levels[rng.below(levels.size)]
+  refined = refine_book(book, Goal { level, max_points: 40 }) catch e {
+    expect e.name == "step * points"
+    expect book.total(Grid { step: 1e240, points: 40 }).beyond_grid() >= 1.0 - level
+    return
+  }
+
+  expect_totals_agree(refined.total, book.total(any_grid(edit rng)), any_layer(edit rng))
 }
 
 // Each size is vast just too seldom to set the percentile, so a grid that's far shorter shows it.

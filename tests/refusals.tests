@@ -1,6 +1,6 @@
 // A refusal has to be in the caller's words, so that they can see which number to mend.
 
-import losses { BadInput, Book, Count, EventSize, Goal, Grid, Layer, Model, refine }
+import losses { BadInput, Book, Count, EventSize, Goal, Grid, Layer, Model, refine, refine_book }
 
 // Each argument's other numbers are ordinary, and only some of these are wrong for it.
 const odd: List<F64> = [F64.nan(), F64.infinity(), -F64.infinity(), -1.0, 0.0, 1e-310, 1e300]
@@ -102,6 +102,7 @@ test "a book's refusal says which line a bad limit is in, or that it's the book'
   )
 
   expect book.total(Grid { step: 1.0, points: 5 }) fails BadInput(problem) and problem.name == name
+  expect refine_book(book, Goal { level: 0.9 }) fails BadInput(same) and same.name == name
 }
 
 test "a grid of more than 16,777,216 points is refused, and the limit is given" {

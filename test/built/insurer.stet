@@ -1,6 +1,6 @@
 // An insurer's whole book, on grids that are too large for a build that isn't optimized.
 
-import losses { Book, Count, EventSize, Figure, Grid, Layer, Model }
+import losses { Book, Count, EventSize, Figure, Goal, Grid, Layer, Model, refine_book }
 
 data Wrong { what: Text, found: Figure }
 
@@ -42,4 +42,14 @@ fn pricing() {
   check("the cover", cover, 0.717e6, 500.0, 0.15)
 }
 
-fn main() { pricing() }
+fn halving() {
+  found = refine_book(book(), Goal { level: 0.995, max_points: 262_144 }).percentile
+  upper = found.upper else F64.infinity()
+  percentile = Figure { lower: found.lower, upper, beyond_grid: found.beyond_grid }
+  check("the percentile", percentile, 121.63e6, 5000.0, 0.01)
+}
+
+fn main() {
+  halving()
+  pricing()
+}

@@ -10,7 +10,14 @@ import ./payment { Payment }
 internal type Parts = payments(count: Count, payment: Payment) | results(lines: List<LineEnd>)
 
 // The far end of a line's sum, the limits that make that its result, and the result's mean.
-internal data LineEnd { sum: FarEnd, yearly: Layer, mean: Bracket }
+internal data LineEnd {
+  sum: FarEnd,
+  yearly: Layer,
+  mean: Bracket,
+
+  // The chance that the sum is past the grid, where that leaves its result unknown.
+  unknown: F64,
+}
 
 internal data FarEnd {
   parts: Parts,
@@ -46,6 +53,17 @@ internal fn FarEnd.least_chance_above(self, amount: F64) -> F64 {
   }
 
   -ln_chance_of_none.expm1()
+}
+
+// A line's deductible takes up some of the grid, so its result is cut off before the book's edge.
+// This adds up the chances of passing those cuts, for the ones that are between two amounts.
+internal fn FarEnd.chance_cut_off(self, from: F64, to: F64) -> F64 {
+  :results(lines) = @parts else return 0.0
+  lines.sum(line => if from < line.sum.edge - line.yearly.deductible <= to {
+    line.unknown
+  } else {
+    0.0
+  })
 }
 
 // Brackets the whole sum's mean, on the grid and past it.

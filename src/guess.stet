@@ -9,17 +9,26 @@ import ./total { Model }
 // A guess at a bad year can be far too high, so it's kept well short of a grid that'd be refused.
 const largest_guess = largest_amount / 1000.0
 
-// A payment that's seldom passed at this level, and the sum of the lines' results in a bad year.
-internal data Guess { large: F64, bad_year: F64 }
+internal data Guess {
+  // A payment that's seldom passed at this level.
+  large: F64 = 0.0,
+
+  // The sum of the lines' results in a bad year.
+  bad_year: F64 = 0.0,
+
+  // The most that any one line's yearly deductible takes of its sum in that year.
+  deducted: F64 = 0.0,
+}
 
 internal fn Guess.new(book: Book, level: F64) -> Guess {
-  var guess = Guess { large: 0.0, bad_year: 0.0 }
+  var guess = Guess {}
   for line in book.lines {
     payment = line.payment()
     large = large_payment(payment, (1.0 - level) / 4.0 / max(payments_of(line), 1.0))
     sum = large + line.count.mean() * payment.area(0.0, large).upper
     guess.large = max(guess.large, large)
     guess.bad_year = min(guess.bad_year + min(sum, line.yearly.cap), largest_guess)
+    guess.deducted = max(guess.deducted, min(min(sum, line.yearly.deductible), largest_guess))
   }
 
   guess

@@ -52,11 +52,11 @@ internal fn Line.new(model: Model, grid: Grid) -> Line {
       or is_between_points(yearly.cap, grid),
   }
 
-  Line {
-    results,
-    drift,
-    end: LineEnd { sum: sum.far_end, yearly, mean: sum.expected_cost(yearly) },
-  }
+  // A longer grid wouldn't take the slack away.
+  passing = max(sum.beyond_grid() - 2.0 * sum.least_slack, 0.0)
+  unknown = if is_used_up_on(own, yearly) { 0.0 } else { passing }
+  mean = sum.expected_cost(yearly)
+  Line { results, drift, end: LineEnd { sum: sum.far_end, yearly, mean, unknown } }
 }
 
 internal spec fn Results.are_on(self, grid: Grid) -> Bool {
@@ -73,6 +73,10 @@ fn own_grid(yearly: Layer, grid: Grid) -> Grid {
 
   used_up = grid.neighbors(yearly.deductible + yearly.cap) else return grid
   Grid { ..grid, points: min(2 * used_up.up + 2, grid.points) }
+}
+
+fn is_used_up_on(grid: Grid, yearly: Layer) -> Bool {
+  yearly.deductible + yearly.cap <= grid.last_amount()
 }
 
 fn is_between_points(amount: F64, grid: Grid) -> Bool {
@@ -92,8 +96,7 @@ fn result_of(chances: [F64], way: Way, yearly: Layer, grid: Grid, noise: F64, sl
   // a chance far from the others would slow the adding up.
   rest = 1.0 - chances.sum()
   if rest > noise / 8.0 {
-    is_used_up = yearly.deductible + yearly.cap <= grid.amount(chances.size - 1)
-    if is_used_up or not way.is_upper {
+    if is_used_up_on(Grid { ..grid, points: chances.size }, yearly) or not way.is_upper {
       pay(edit paid, chances.size, rest, way, yearly, grid)
     } else if Steps.new(chances.size, none).paid_under(yearly, grid).upper is some(most) {
       add(edit paid, most, rest)

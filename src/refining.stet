@@ -235,8 +235,8 @@ fn search(book: Book, goal: Goal) -> Refined fails BadInput {
         if not has_widened { narrowest = total }
         total = finer
       }
-      :stopped(_) if has_widened => {
-        outcome: Outcome = if is_cramped(total, goal) { :size_limit } else { :precision_limit }
+      :stopped(limit) if has_widened => {
+        outcome: Outcome = if is_cramped(total, goal) { limit } else { :precision_limit }
         return Refined { total: narrowest, percentile: best, outcome }
       }
       :stopped(outcome) => return Refined { total, percentile, outcome }
@@ -317,13 +317,11 @@ fn halve(book: Book, goal: Goal, total: Total) -> Halving {
   if is_of_use { :finer(finer) } else { :stopped(limit_met(finer, goal)) }
 }
 
-// Whether the longest grid only bounds the percentile by the yearly cap. The margins for fair
-// rounding may then not fit on it, so it can give a wider bracket than a coarser grid does.
+// Whether a grid's end gets in the way of its bracket, so that a coarser one may do better. It may
+// cut off a line's result, or leave no room past the yearly cap for the margins of fair rounding.
 fn is_cramped(total: Total, goal: Goal) -> Bool {
-  total.grid().points == goal.max_points
-    and total.yearly.cap.is_finite()
-    and total.beyond_grid() >= 1.0 - goal.level
-    and not total.is_too_close_to_one(goal.level)
+  is_held_by_cap = total.yearly.cap.is_finite() and total.beyond_grid() >= 1.0 - goal.level
+  is_held_by_cap or chance_unknown(total, goal) > 0.0
 }
 
 fn first_total(book: Book, goal: Goal) -> Total {
@@ -348,13 +346,14 @@ fn first_total(book: Book, goal: Goal) -> Total {
     return lengthened(book, goal, step, max(points, to_reach))
   }
 
-  Guess { large, bad_year } = Guess.new(book, goal.level)
-  length = max(2.0 * min(bad_year, book.yearly.deductible + book.yearly.cap), goal.reach)
+  Guess { large, bad_year, deducted } = Guess.new(book, goal.level)
+  used_up = book.yearly.deductible + book.yearly.cap
+  length = max(2.0 * (deducted + min(bad_year, used_up)), goal.reach)
   var step = if length == 0.0 { 1.0 } else { power_of_ten_from(length / F64(points - 1)) }
 
   // With very many events, the goal may be met on far fewer points than the rounded-up sum takes.
   first_points = min(points, max((length / step).to_int_clamped(0, points) + 2, most_quick_points))
-  coarsest = min(bad_year, largest_amount / 10.0 / F64(goal.max_points))
+  coarsest = min(deducted + bad_year, largest_amount / 10.0 / F64(goal.max_points))
   var least_points = first_points
   loop {
     total = lengthened(book, goal, step, least_points)
@@ -386,10 +385,46 @@ fn lengthened(book: Book, goal: Goal, step: F64, least_points: Int) -> Total {
   var points = min(max(least_points, fewest_points), goal.max_points)
   loop {
     total = book.total(Grid { step, points })
-    if holds_percentile(total, goal) or total.is_too_close_to_one(goal.level) { return total }
-    if points == goal.max_points { return total }
+    is_long_enough = if holds_percentile(total, goal) {
+      not cuts_a_line_short(total, goal)
+    } else {
+      total.is_too_close_to_one(goal.level)
+    }
+
+    if is_long_enough or points == goal.max_points { return total }
     points = min(2 * points, goal.max_points)
   }
+}
+
+// Whether the goal has a use for more of some line's sum than the grid shows.
+fn cuts_a_line_short(total: Total, goal: Goal) -> Bool {
+  sum = total.before_yearly_limits
+  if goal.reach > 0.0 and sum.far_end.chance_cut_off(-F64.infinity(), goal.reach) > 0.0 {
+    return true
+  }
+
+  // Doubling the points takes a deductible that's on the grid well clear of the percentile.
+  needed = total.grid().amount(total.steps_needed(goal.level).upper else return false)
+  if sum.far_end.chance_cut_off(0.0, 2.0 * needed) > 0.0 { return true }
+
+  // One that's past the grid may be out of any grid's reach, so it's only followed if knowing those
+  // years could meet the goal. At best, that takes their chance off both ends of the bracket.
+  (share, unknown) = (1.0 - goal.level, chance_unknown(total, goal))
+  if unknown == 0.0 or goal.is_met_by(total.percentile(goal.level)) { return false }
+  if unknown >= share { return true }
+
+  lower = sum.steps_leaving(share - unknown).lower
+  upper = sum.steps_leaving(min(share + unknown, 1.0)).upper
+  if upper is some(steps) and steps <= lower { return true }
+
+  at_best = Steps.new(lower, upper).paid_under(total.yearly, total.grid())
+  goal.is_met_by(Percentile.new(at_best, total.grid().step, 1.0))
+}
+
+// The chance that some line's result is cut off before the percentile.
+fn chance_unknown(total: Total, goal: Goal) -> F64 {
+  needed = total.grid().amount(total.steps_needed(goal.level).upper else total.grid().points)
+  total.before_yearly_limits.far_end.chance_cut_off(-F64.infinity(), needed)
 }
 
 fn holds_percentile(total: Total, goal: Goal) -> Bool {

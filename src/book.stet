@@ -87,7 +87,7 @@ fn sum_of_lines(models: [Model], grid: Grid) -> GridSum {
   }
 
   // Stopping each result at the edge is one more limit on it.
-  at_edge = drifts.map(drift => Drift { ..drift, is_limited: true })
+  at_edge = drifts.map(drift => Drift { ..drift, chance_limited: 1.0 })
   narrowing = Narrowing.new(
     sum.low,
     sum.high,

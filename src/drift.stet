@@ -21,7 +21,9 @@ const margin_error = 1e-6
 internal data Drift {
   count: Count,
   error: RoundingError,
-  is_limited: Bool = false,
+
+  // The most that the chance can be that a limit changes the true sum or the rounded one.
+  chance_limited: F64 = 0.0,
 
   // Whether those limits are between grid points, so that the line's result is rounded fairly too.
   is_rounded_again: Bool = false,
@@ -57,18 +59,21 @@ internal fn margins_of(drifts: [Drift], points: Int, slack: F64) -> List<Margin>
   margins
 }
 
+// Bounds the drift's standard deviation, before any limits.
+internal fn Drift.spread(self) -> F64 { (@count.mean() * @error.mean_square).sqrt() }
+
 // Bounds ln E[exp(rate × D)], for a drift D either way. It's infinite or NaN if there's no bound.
 fn Drift.ln_growth(self, rate: F64) -> F64 {
   // This is Bennett's inequality: exp(x) is under the parabola that meets it at the largest x.
   largest = rate * @error.largest
   curvature = (largest.expm1() - largest) / @error.largest.powi(2)
   growth = @count.ln_mean_growth(rate * @error.mean + curvature * @error.mean_square)
-  if not @is_limited { return growth }
+  if @chance_limited == 0.0 and not @is_rounded_again { return growth }
 
   // Limits never enlarge a drift, but they may cut off the ones that go the other way. That adds at
-  // most the rate times the average of those.
-  opposed = (@count.mean() * @error.mean_square).sqrt() / 2.0 + @count.mean() * @error.mean
-  limited = growth + (min(rate * opposed, 1.0) * (-growth).exp()).log1p()
+  // most the rate times the average of those, over the years in which the limits apply.
+  opposed = @spread() * min(@chance_limited, 0.25).sqrt() + @count.mean() * @error.mean
+  limited = growth + (min(rate * opposed, @chance_limited) * (-growth).exp()).log1p()
 
   // This is Hoeffding's lemma, for one more fair rounding.
   if @is_rounded_again { limited + rate * rate / 8.0 } else { limited }

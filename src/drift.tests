@@ -34,7 +34,7 @@ test "the true drift passes each margin no more often, and no further, than it s
 // Each line is one event, whose limits hide a drift downward. So the drifts never cancel.
 test "limits that only let a drift through one way are allowed for" {
   lines = each(1, 30, 400)
-  limited = Drift { ..drift(Count.exactly(1), 0.5), is_limited: true }
+  limited = Drift { ..drift(Count.exactly(1), 0.5), chance_limited: 1.0 }
   margins = margins_of(List.filled(lines, limited), 1000, 1e-12)
   expect not margins.is_empty()
   for margin in margins {

@@ -47,7 +47,7 @@ internal fn Line.new(model: Model, grid: Grid) -> Line {
 
   drift = Drift {
     ..sums.drift,
-    is_limited: yearly != Layer {},
+    chance_limited: chance_limited(sum, yearly),
     is_rounded_again: is_between_points(yearly.deductible, grid)
       or is_between_points(yearly.cap, grid),
   }
@@ -73,6 +73,19 @@ fn own_grid(yearly: Layer, grid: Grid) -> Grid {
 
   used_up = grid.neighbors(yearly.deductible + yearly.cap) else return grid
   Grid { ..grid, points: min(2 * used_up.up + 2, grid.points) }
+}
+
+// The cells bracket the fairly rounded sum's chances as well as the true one's.
+fn chance_limited(sum: GridSum, yearly: Layer) -> F64 {
+  top = yearly.deductible + yearly.cap
+  over = if top.is_finite() { sum.chance_above(top).upper } else { 0.0 }
+  under = if yearly.deductible > 0.0 {
+    1.0 - sum.chance_above(yearly.deductible).lower
+  } else {
+    0.0
+  }
+
+  min(2.0 * (over + under), 1.0)
 }
 
 fn is_used_up_on(grid: Grid, yearly: Layer) -> Bool {

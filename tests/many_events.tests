@@ -175,9 +175,14 @@ test "so are a book's, wherever its lines' limits are" (seed: u64, cap: Amount?)
 }
 
 // The percentile at 0.95 is 20,233 events.
-test "splitting a model into lines keeps the truth, and doesn't widen its bracket" {
+test "splitting a model into lines doesn't widen its bracket, nor do caps that aren't reached" {
   parts = each(1, 2, 40)
-  line = Model { count: Count.poisson(20_000.0 / F64(parts)), size: EventSize.fixed(1.3) }
+  line = Model {
+    count: Count.poisson(20_000.0 / F64(parts)),
+    size: EventSize.fixed(1.3),
+    yearly: Layer { cap: each(F64.infinity(), 40_000.5 / F64(parts)) },
+  }
+
   total = Book { lines: List.filled(parts, line) }.total(Grid { step: 1.0, points: 32_768 })
   found = figure(total.percentile(0.95))
   expect found.lower <= 26_302.9 <= found.upper <= found.lower + 550.0

@@ -1,6 +1,8 @@
 // Works out one line of a book, as far as its result under its own yearly limits.
 
+import ./compound { none_negative }
 import ./drift { Drift }
+import ./fair { RoundingError }
 import ./far_end { LineEnd }
 import ./grid { Grid }
 import ./grid_sum { GridSum }
@@ -8,6 +10,10 @@ import ./layer { Layer }
 import ./percentile { Steps }
 import ./sums { Sum, Sums, slack_for }
 import ./total { Model }
+
+// The years that a line's range leaves out add to the slack of the whole book. So a slack that's
+// larger than this is only allowed for if no cell does better.
+const largest_doubt = 1e-6
 
 // A line's result, or the sum of several, rounded in each way. Where a line's own sum is past the
 // grid its result may not be known, so the fairly rounded one is only known to be from `low` to
@@ -36,7 +42,7 @@ internal fn Line.new(model: Model, grid: Grid) -> Line {
   // Adding the line to the others costs one more sum of up to `points` terms.
   adding = slack_for(0.0, grid.points)
   (slack, fair_slack) = (sums.slack + adding, sums.fair_slack + adding)
-  results = Results {
+  var results = Results {
     down: result_of(sums.down.chances, :down, yearly, grid, fair_slack, slack),
     up: result_of(sums.up.chances, :up, yearly, grid, fair_slack, slack),
     low: result_of(sums.fair.chances, :low, yearly, grid, fair_slack, fair_slack),
@@ -45,11 +51,23 @@ internal fn Line.new(model: Model, grid: Grid) -> Line {
     fair_slack,
   }
 
-  drift = Drift {
+  var drift = Drift {
     ..sums.drift,
     chance_limited: chance_limited(sum, yearly),
     is_rounded_again: is_between_points(yearly.deductible, grid)
       or is_between_points(yearly.cap, grid),
+  }
+
+  // Limits may leave the result so little room that its range is narrower than its drift, as when
+  // a vast number of events always use up the cap. The ends of that range then stand in for it.
+  doubt = min(4.0 * max(sum.least_slack, min(sum.slack, largest_doubt)), 0.5)
+  least = sum.steps_leaving(1.0 - doubt).paid_under(yearly, own).lower
+  if sum.steps_leaving(doubt).paid_under(yearly, own).upper is some(most)
+      and F64(most - least) < drift.spread() {
+    results.fair_slack += doubt
+    results.low = always(least, :low, grid, results.fair_slack)
+    results.high = always(most, :high, grid, results.fair_slack)
+    drift = Drift { count: model.count, error: RoundingError {} }
   }
 
   // A longer grid wouldn't take the slack away.
@@ -115,6 +133,18 @@ fn result_of(chances: [F64], way: Way, yearly: Layer, grid: Grid, noise: F64, sl
       add(edit paid, most, rest)
     }
   }
+
+  as_sum(paid, way, grid, slack)
+}
+
+fn always(steps: Size, way: Way, grid: Grid, slack: F64) -> Sum {
+  as_sum(List.filled_by(grid.points, k => if k == steps { 1.0 } else { 0.0 }), way, grid, slack)
+}
+
+fn as_sum(take paid: List<F64>, way: Way, grid: Grid, slack: F64) -> Sum {
+  proved require none_negative(paid)
+
+  claim result.chances.size == (old paid).size
 
   error = slack * grid.amount(grid.points)
   Sum.of_chances(paid, grid, if way.is_upper { error } else { -error })

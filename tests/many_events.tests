@@ -188,3 +188,17 @@ test "splitting a model into lines doesn't widen its bracket, nor do caps that a
   expect found.lower <= 26_302.9 <= found.upper <= found.lower + 550.0
   expect total.beyond_grid() < 0.001
 }
+
+test "a line that always uses up its cap adds no drift, however many events it has" {
+  used_up = Model {
+    count: Count.poisson(each(1e5, 1e7)),
+    size: EventSize.exponential(0.25),
+    yearly: Layer { deductible: 0.5, cap: 7000.0 },
+  }
+
+  // The percentile at 0.95 is 2,074 events.
+  other = Model { count: Count.poisson(2000.0), size: EventSize.fixed(1.3) }
+  total = Book { lines: [used_up, other] }.total(Grid { step: 1.0, points: 16_384 })
+  found = figure(total.percentile(0.95))
+  expect found.lower <= 9696.2 <= found.upper <= found.lower + 180.0
+}

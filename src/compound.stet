@@ -167,16 +167,18 @@ fn by_squaring(trials: Int, chance: F64, sizes: [F64], points: Size) -> List<F64
 internal fn chances_of_sum(one: [F64], other: [F64]) -> List<F64> {
   claim result.size == one.size and none_negative(result)
 
-  Stretch.trimmed(0, one).plus(Stretch.trimmed(0, other), one.size).listed(one.size)
+  (left, right) =
+    (Stretch.trimmed(0, one, negligible_size), Stretch.trimmed(0, other, negligible_size))
+  left.plus(right, one.size).listed(one.size)
 }
 
 // The part of a distribution that isn't negligible: the chances of `first` steps and up.
 type Stretch { first: Int, chances: List<F64> }
   claim none_negative(@chances)
 
-fn Stretch.trimmed(first: Int, chances: [F64]) -> Stretch {
-  start = chances.find_where(chance => chance >= negligible_chance) else chances.size
-  end = (chances.find_last_where(chance => chance >= negligible_chance) else (start - 1)) + 1
+fn Stretch.trimmed(first: Int, chances: [F64], least: F64 = negligible_chance) -> Stretch {
+  start = chances.find_where(chance => chance >= least) else chances.size
+  end = (chances.find_last_where(chance => chance >= least) else (start - 1)) + 1
   Stretch { first: first + start, chances: chances[start..end].map(flushed) }
 }
 

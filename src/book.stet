@@ -77,6 +77,7 @@ fn sum_of_lines(models: [Model], grid: Grid) -> GridSum {
 
   first = Line.new(models[0], grid)
   var sum = first.results, drifts: List<Drift> = [first.drift], ends: List<LineEnd> = [first.end]
+  var chance_of_none = 1.0 - first.chance_of_paying
   for model in models[1..] {
     invariant sum.are_on(grid)
 
@@ -84,6 +85,7 @@ fn sum_of_lines(models: [Model], grid: Grid) -> GridSum {
     sum = sum.plus(line.results)
     drifts.push(line.drift)
     ends.push(line.end)
+    chance_of_none *= 1.0 - line.chance_of_paying
   }
 
   // Stopping each result at the edge is one more limit on it.
@@ -95,6 +97,7 @@ fn sum_of_lines(models: [Model], grid: Grid) -> GridSum {
     margins_of(drifts, grid.points, sum.fair_slack),
     margins_of(at_edge, grid.points, sum.fair_slack),
     grid,
+    chance_of_any: 1.0 - chance_of_none,
   )
 
   GridSum.between(sum.down, sum.up, sum.slack, narrowing, :results(ends), grid)

@@ -29,7 +29,7 @@ internal data Drift {
   is_rounded_again: Bool = false,
 }
 
-// The drift is `steps` or more with at most this chance, and `excess` is the most that it passes
+// The drift is more than `steps` with at most this chance, and `excess` is the most that it passes
 // them by on average. Each way has that bound to itself.
 internal data Margin { steps: Size, chance: F64, excess: F64 }
 
@@ -37,6 +37,10 @@ internal data Margin { steps: Size, chance: F64, excess: F64 }
 // narrowest up. They stop once their chance is small beside `slack`.
 internal fn margins_of(drifts: [Drift], points: Int, slack: F64) -> List<Margin> {
   require points >= 1, slack > 0.0
+
+  if drifts.all(drift => drift.error == RoundingError {} and not drift.is_rounded_again) {
+    return [Margin { steps: 0, chance: 0.0, excess: 0.0 }]
+  }
 
   var growths = List<(F64, F64)>(), rate = largest_rate
   while rate * F64(points) > 1.0 {

@@ -1,6 +1,6 @@
 // Works out one line of a book, as far as its result under its own yearly limits.
 
-import ./compound { none_negative }
+import ./bracket { Bracket }
 import ./drift { Drift }
 import ./fair { RoundingError }
 import ./far_end { LineEnd }
@@ -11,16 +11,19 @@ import ./percentile { Steps }
 import ./sums { Sum, Sums, slack_for }
 import ./total { Model }
 
-// The years that a line's range leaves out add to the slack of the whole book. So a slack that's
-// larger than this is only allowed for if no cell does better.
-const largest_doubt = 1e-6
-
 // A line's result, or the sum of several, rounded in each way. Where a line's own sum is past the
 // grid its result may not be known, so the fairly rounded one is only known to be from `low` to
 // `high`.
 internal data Results { down: Sum, up: Sum, low: Sum, high: Sum, slack: F64, fair_slack: F64 }
 
-internal data Line { results: Results, drift: Drift, end: LineEnd }
+internal data Line {
+  results: Results,
+  drift: Drift,
+  end: LineEnd,
+
+  // The most that the chance of a result above 0 can be.
+  chance_of_paying: F64,
+}
 
 table Way | is_fair: Bool | is_upper: Bool {
   down    | false         | false
@@ -42,39 +45,44 @@ internal fn Line.new(model: Model, grid: Grid) -> Line {
   // Adding the line to the others costs one more sum of up to `points` terms.
   adding = slack_for(0.0, grid.points)
   (slack, fair_slack) = (sums.slack + adding, sums.fair_slack + adding)
-  var results = Results {
-    down: result_of(sums.down.chances, :down, yearly, grid, fair_slack, slack),
-    up: result_of(sums.up.chances, :up, yearly, grid, fair_slack, slack),
-    low: result_of(sums.fair.chances, :low, yearly, grid, fair_slack, fair_slack),
-    high: result_of(sums.fair.chances, :high, yearly, grid, fair_slack, fair_slack),
-    slack,
-    fair_slack,
-  }
-
-  var drift = Drift {
+  drift = Drift {
     ..sums.drift,
     chance_limited: chance_limited(sum, yearly),
     is_rounded_again: is_between_points(yearly.deductible, grid)
       or is_between_points(yearly.cap, grid),
   }
 
-  // Limits may leave the result so little room that its range is narrower than its drift, as when
-  // a vast number of events always use up the cap. The ends of that range then stand in for it.
-  doubt = min(4.0 * max(sum.least_slack, min(sum.slack, largest_doubt)), 0.5)
-  least = sum.steps_leaving(1.0 - doubt).paid_under(yearly, own).lower
-  if sum.steps_leaving(doubt).paid_under(yearly, own).upper is some(most)
-      and F64(most - least) < drift.spread() {
-    results.fair_slack += doubt
-    results.low = always(least, :low, grid, results.fair_slack)
-    results.high = always(most, :high, grid, results.fair_slack)
-    drift = Drift { count: model.count, error: RoundingError {} }
+  // A drift is allowed for in every year, even though the limits may hide it in most. The line's
+  // cells already allow for it before the limits, so then they stand in for its fair sum.
+  is_hidden = hides_drift(sum, yearly, drift.spread())
+  (low, high) = if is_hidden {
+    (
+      result_of(chances_of(sum, cell => cell.lower), :down, yearly, grid, fair_slack, fair_slack),
+      result_of(chances_of(sum, cell => cell.upper), :up, yearly, grid, fair_slack, fair_slack),
+    )
+  } else {
+    (
+      result_of(sums.fair.chances, :low, yearly, grid, fair_slack, fair_slack),
+      result_of(sums.fair.chances, :high, yearly, grid, fair_slack, fair_slack),
+    )
   }
+
+  down = result_of(sums.down.chances, :down, yearly, grid, fair_slack, slack)
+  up = result_of(sums.up.chances, :up, yearly, grid, fair_slack, slack)
 
   // A longer grid wouldn't take the slack away.
   passing = max(sum.beyond_grid() - 2.0 * sum.least_slack, 0.0)
   unknown = if is_used_up_on(own, yearly) { 0.0 } else { passing }
-  mean = sum.expected_cost(yearly)
-  Line { results, drift, end: LineEnd { sum: sum.far_end, yearly, mean, unknown } }
+  Line {
+    results: Results { down, up, low, high, slack, fair_slack },
+    drift: if is_hidden { Drift { count: model.count, error: RoundingError {} } } else { drift },
+    end: LineEnd { sum: sum.far_end, yearly, mean: sum.expected_cost(yearly), unknown },
+    chance_of_paying: if yearly.cap == 0.0 {
+      0.0
+    } else {
+      sum.chance_above(yearly.deductible).upper
+    },
+  }
 }
 
 internal spec fn Results.are_on(self, grid: Grid) -> Bool {
@@ -106,6 +114,28 @@ fn chance_limited(sum: GridSum, yearly: Layer) -> F64 {
   min(2.0 * (over + under), 1.0)
 }
 
+// Whether the limits leave less room than the drift's spread, or fix the result in most years. A
+// spread of under a step does little harm, and keeping it saves the book one of its four sums.
+fn hides_drift(sum: GridSum, yearly: Layer, spread: F64) -> Bool {
+  top = yearly.deductible + yearly.cap
+  over = if top.is_finite() { sum.chance_above(top).lower } else { 0.0 }
+  under = if yearly.deductible > 0.0 {
+    1.0 - sum.chance_above(yearly.deductible).upper
+  } else {
+    0.0
+  }
+
+  spread >= 1.0 and (over + under >= 0.5 or sum.grid.position(yearly.cap) < spread)
+}
+
+// Reads one end of every cell as the tail of a distribution, and returns its chances.
+fn chances_of(sum: GridSum, end: fn(Bracket) -> F64) -> List<F64> {
+  List.filled_by(
+    sum.cells.size,
+    k => (if k == 0 { 1.0 } else { end(sum.cells[k - 1]) }) - end(sum.cells[k]),
+  )
+}
+
 fn is_used_up_on(grid: Grid, yearly: Layer) -> Bool {
   yearly.deductible + yearly.cap <= grid.last_amount()
 }
@@ -133,18 +163,6 @@ fn result_of(chances: [F64], way: Way, yearly: Layer, grid: Grid, noise: F64, sl
       add(edit paid, most, rest)
     }
   }
-
-  as_sum(paid, way, grid, slack)
-}
-
-fn always(steps: Size, way: Way, grid: Grid, slack: F64) -> Sum {
-  as_sum(List.filled_by(grid.points, k => if k == steps { 1.0 } else { 0.0 }), way, grid, slack)
-}
-
-fn as_sum(take paid: List<F64>, way: Way, grid: Grid, slack: F64) -> Sum {
-  proved require none_negative(paid)
-
-  claim result.chances.size == (old paid).size
 
   error = slack * grid.amount(grid.points)
   Sum.of_chances(paid, grid, if way.is_upper { error } else { -error })

@@ -20,7 +20,7 @@ internal type Narrowing {
   claim every cell in @cells { cell.upper >= @cells[@cells.size - 1].upper }
 
 // The fair sum is known to be from `low` to `high`. `edge_margins` bound its drift if no single
-// part could pass the edge.
+// part could pass the edge, and `chance_of_any` bounds the chance that the true sum is above 0.
 internal fn Narrowing.new(
   low: Sum,
   high: Sum,
@@ -28,13 +28,14 @@ internal fn Narrowing.new(
   margins: [Margin],
   edge_margins: [Margin],
   grid: Grid,
+  chance_of_any: F64 = 1.0,
 ) -> Narrowing {
   claim result.cells.size == grid.points
 
   widest = margins.last()?.steps else 0
   (left_low, left_high) = (padded_tail(low, widest), padded_tail(high, widest))
 
-  var cells = List<Bracket>(), upper = 1.0
+  var cells = List<Bracket>(), upper = min(chance_of_any + slack, 1.0)
   var least = [0.0; block], most = [1.0; block]
   cells.reserve(grid.points)
   for k in 0..grid.points {

@@ -236,7 +236,7 @@ fn search(book: Book, goal: Goal) -> Refined fails BadInput {
         total = finer
       }
       :stopped(limit) if has_widened => {
-        outcome: Outcome = if is_cramped(total, goal) { limit } else { :precision_limit }
+        outcome: Outcome = if is_cramped(book, goal, total) { limit } else { :precision_limit }
         return Refined { total: narrowest, percentile: best, outcome }
       }
       :stopped(outcome) => return Refined { total, percentile, outcome }
@@ -317,11 +317,12 @@ fn halve(book: Book, goal: Goal, total: Total) -> Halving {
   if is_of_use { :finer(finer) } else { :stopped(limit_met(finer, goal)) }
 }
 
-// Whether a grid's end gets in the way of its bracket, so that a coarser one may do better. It may
-// cut off a line's result, or leave no room past the yearly cap for the margins of fair rounding.
-fn is_cramped(total: Total, goal: Goal) -> Bool {
-  is_held_by_cap = total.yearly.cap.is_finite() and total.beyond_grid() >= 1.0 - goal.level
-  is_held_by_cap or chance_unknown(total, goal) > 0.0
+// Whether it's a grid's end, and not rounding error, that has made its bracket wider than a coarser
+// one's. The end may cut off a line, or leave no room past a cap for the margins of fair rounding.
+fn is_cramped(book: Book, goal: Goal, total: Total) -> Bool {
+  share = 1.0 - goal.level
+  (book.yearly.cap.is_finite() and total.beyond_grid() >= share)
+    or (not book.is_one_model() and total.before_yearly_limits.least_slack < share / 1000.0)
 }
 
 fn first_total(book: Book, goal: Goal) -> Total {
@@ -409,7 +410,7 @@ fn cuts_a_line_short(total: Total, goal: Goal) -> Bool {
 
   // One that's past the grid may be out of any grid's reach, so it's only followed if knowing those
   // years could meet the goal. At best, that takes their chance off both ends of the bracket.
-  (share, unknown) = (1.0 - goal.level, chance_unknown(total, goal))
+  (share, unknown) = (1.0 - goal.level, sum.far_end.chance_cut_off(-F64.infinity(), needed))
   if unknown == 0.0 or goal.is_met_by(total.percentile(goal.level)) { return false }
   if unknown >= share { return true }
 
@@ -419,12 +420,6 @@ fn cuts_a_line_short(total: Total, goal: Goal) -> Bool {
 
   at_best = Steps.new(lower, upper).paid_under(total.yearly, total.grid())
   goal.is_met_by(Percentile.new(at_best, total.grid().step, 1.0))
-}
-
-// The chance that some line's result is cut off before the percentile.
-fn chance_unknown(total: Total, goal: Goal) -> F64 {
-  needed = total.grid().amount(total.steps_needed(goal.level).upper else total.grid().points)
-  total.before_yearly_limits.far_end.chance_cut_off(-F64.infinity(), needed)
 }
 
 fn holds_percentile(total: Total, goal: Goal) -> Bool {

@@ -2,7 +2,9 @@
 
 import losses { Book, Count, EventSize, Goal, Grid, Layer, Model, Outcome, refine, refine_book }
 import random
-import ./insurer { expect_holds, expect_millions, far_deductible, figure, insurers_book }
+import ./insurer {
+  expect_holds, expect_millions, far_deductible, figure, insurers_book, small_claims,
+}
 import ./small_world { SmallBook, World, layer, percentile }
 
 fn expect_exactly(book: Book, goal: Goal, truth: F64) {
@@ -83,6 +85,20 @@ test "nor does one that's never reached, and it costs no points" {
   refined = refine_book(book, Goal { level: 0.9, max_points: 16_777_216 })
   expect refined.outcome == :narrow_enough and refined.total.grid().points < 5000
   expect_holds(figure(refined.percentile), 90.0)
+}
+
+// The small claims pass their deductible in few years, and are never on a grid.
+test "a line of many events that seldom pays leaves the others' percentile exact" {
+  seldom = Model { ..small_claims(3000.0), yearly: Layer { deductible: 14.5e6 } }
+  (mean, truth) = each((2.0, 5e6), (0.01, 0.0))
+  other = Model { count: Count.poisson(mean), size: EventSize.fixed(1e6) }
+  goal = Goal { level: 0.97, max_points: 4096, first_step: 2e4 }
+  expect_exactly(Book { lines: [seldom, other] }, goal, truth)
+}
+
+test "a book that seldom pays has a percentile of 0, though its limits apply in under half the years" {
+  often = Model { ..small_claims(3000.0), yearly: Layer { deductible: 11.75e6 } }
+  expect_exactly(Book { lines: [often, often] }, Goal { level: 0.05, max_points: 8192 }, 0.0)
 }
 
 // One year in 10,000 pays 1,000, which is far above the percentile.

@@ -110,6 +110,14 @@ internal fn GridSum.between(
   claim identical(result.rounded_down.chances, (old down).chances)
   claim identical(result.rounded_up.chances, (old up).chances)
 
+  // Only the narrowing moves a cell in from the tails of the two sums and their slack.
+  claim every k, cell in result.cells {
+    least = max(left_after((old down).chances, k + 1) - slack, 0.0)
+    most = min(left_after((old up).chances, k + 1) + slack, 1.0)
+    cell.lower == max(least, narrowing.cells[k].lower)
+      and cell.upper == min(most, narrowing.cells[k].upper)
+  }
+
   (left_down, left_up) = (left_after_each(down.chances), left_after_each(up.chances))
   var cells = cells_between(left_down, left_up, slack)
 

@@ -1,6 +1,7 @@
 // Works out one line of a book, as far as its result under its own yearly limits.
 
 import ./bracket { Bracket }
+import ./compound { none_negative }
 import ./drift { Drift }
 import ./fair { RoundingError }
 import ./far_end { LineEnd }
@@ -11,10 +12,13 @@ import ./percentile { Steps }
 import ./sums { Sum, Sums, slack_for }
 import ./total { Model }
 
+// The prover can't see that adding up the lines' slacks keeps this, so it's checked as it runs.
+type Slack = F64 where it > 0.0 and it.is_finite()
+
 // A line's result, or the sum of several, rounded in each way. Where a line's own sum is past the
 // grid its result may not be known, so the fairly rounded one is only known to be from `low` to
 // `high`.
-internal data Results { down: Sum, up: Sum, low: Sum, high: Sum, slack: F64, fair_slack: F64 }
+internal data Results { down: Sum, up: Sum, low: Sum, high: Sum, slack: Slack, fair_slack: F64 }
 
 internal data Line {
   results: Results,
@@ -98,7 +102,9 @@ fn own_grid(yearly: Layer, grid: Grid) -> Grid {
   claim result.makes_sense() and result.step == grid.step and result.points <= grid.points
 
   used_up = grid.neighbors(yearly.deductible + yearly.cap) else return grid
-  Grid { ..grid, points: min(2 * used_up.up + 2, grid.points) }
+  points = min(2 * used_up.up + 2, grid.points)
+  prove F64(points) * grid.step <= F64(grid.points) * grid.step
+  Grid { ..grid, points }
 }
 
 // The cells bracket the fairly rounded sum's chances as well as the true one's.
@@ -150,6 +156,8 @@ fn result_of(chances: [F64], way: Way, yearly: Layer, grid: Grid, noise: F64, sl
 
   var paid = List.filled(grid.points, 0.0)
   for k, chance in chances {
+    invariant paid.size == grid.points and none_negative(paid)
+
     if chance > 0.0 { pay(edit paid, k, chance, way, yearly, grid) }
   }
 
@@ -170,6 +178,8 @@ fn result_of(chances: [F64], way: Way, yearly: Layer, grid: Grid, noise: F64, sl
 
 // Adds the chance of a sum of this many steps to the points on either side of what it's paid.
 fn pay(edit paid: [F64], steps: Size, chance: F64, way: Way, yearly: Layer, grid: Grid) {
+  claim if none_negative(old paid) { none_negative(paid) }
+
   around = Steps.new(steps, steps).paid_under(yearly, grid)
   upper = around.upper else panic("limits keep an upper bound")
   rising = if way.is_fair and upper > around.lower {
@@ -187,6 +197,8 @@ fn pay(edit paid: [F64], steps: Size, chance: F64, way: Way, yearly: Layer, grid
 
 // A chance that isn't listed is beyond the grid.
 fn add(edit chances: [F64], steps: Size, chance: F64) {
+  claim if none_negative(old chances) { none_negative(chances) }
+
   if steps < chances.size and chance > 0.0 { chances[steps] += chance }
 }
 

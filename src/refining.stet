@@ -8,10 +8,11 @@ import ./input { BadInput, largest_amount }
 import ./percentile { Percentile, Steps }
 import ./stopping {
   halved, is_at_precision_limit, is_at_size_limit, is_hidden, is_narrow_enough, is_no_wider,
-  is_too_short,
+  is_too_short, may_be_cramped,
 }
 import ./total { Model, Total }
 import ./unit { unit_of }
+import ./layer
 
 // A grid this short takes well under a millisecond, so there's no gain in a shorter one.
 const fewest_points = 1024
@@ -36,8 +37,8 @@ pub data Refined { total: Total, percentile: Percentile, outcome: Outcome }
 
 pub fn refine(model: Model, goal: Goal) -> Refined fails BadInput {
   claim if succeeds { model.per_event.makes_sense() and model.yearly.makes_sense() }
-  claim if succeeds {
-    model.total(result.total.grid()) returns same and identical(result.total, same)
+  claim if succeeds and model.total(result.total.grid()) returns same {
+    identical(result.total, same)
   }
 
   // So the rules of `refine_book` hold for a model too.
@@ -57,7 +58,10 @@ pub fn refine_book(book: Book, goal: Goal) -> Refined fails BadInput {
     (result.outcome is :narrow_enough) == is_narrow_enough(result.percentile, goal)
   }
 
-  claim if succeeds and result.outcome is :size_limit { is_at_size_limit(book, goal, result.total) }
+  // A cramped grid may have been finer than the one that's returned, which `search` covers.
+  claim if succeeds and result.outcome is :size_limit and not may_be_cramped(book) {
+    is_at_size_limit(book, goal, result.total)
+  }
 
   claim if succeeds { is_total_of(book, result.total) }
   claim if succeeds {
@@ -157,7 +161,13 @@ fn search(book: Book, goal: Goal) -> Refined fails BadInput {
   }
 
   // It only gives up at the limit that it names.
-  claim if succeeds and result.outcome is :size_limit { is_at_size_limit(book, goal, result.total) }
+  claim if succeeds and result.outcome is :size_limit {
+    is_at_size_limit(book, goal, result.total)
+      or (may_be_cramped(book)
+        and last halve(_, _, finest) returned _
+        and is_at_size_limit(book, goal, finest)
+        and not is_no_wider(finest.percentile(goal.level), result.percentile))
+  }
 
   claim if succeeds and result.outcome is :precision_limit {
     is_at_precision_limit(book, goal, result.total)
@@ -173,8 +183,10 @@ fn search(book: Book, goal: Goal) -> Refined fails BadInput {
     match result.outcome {
       :narrow_enough => step == halved(first, halve.calls.size)
         or (goal.first_step is none and unit_of(book) == step)
-      :size_limit => step == halved(first, halve.calls.size - 1)
-      :precision_limit => any times in 0..halve.calls.size { step == halved(first, times) }
+      :size_limit if not may_be_cramped(book) => step == halved(first, halve.calls.size - 1)
+      :size_limit | :precision_limit => any times in 0..halve.calls.size {
+        step == halved(first, times)
+      }
     }
   }
 

@@ -3,6 +3,7 @@
 import ./book { Book }
 import ./goal { Goal }
 import ./grid { Grid }
+import ./layer { Layer }
 import ./percentile { Percentile }
 import ./total { Total }
 
@@ -43,6 +44,11 @@ internal spec fn is_at_size_limit(book: Book, goal: Goal, total: Total) -> Bool 
     and (falls_short_of_reach(longest, goal)
       or (book.yearly.cap == F64.infinity() and is_past_half_the_limit(total, goal))
       or (book.total(longest) returns finer and is_too_short(finer, goal) and misses(finer, goal)))
+}
+
+// Only a yearly cap or a book's lines can make a grid's end widen a bracket.
+internal spec fn may_be_cramped(book: Book) -> Bool {
+  book.yearly.cap.is_finite() or book.lines.size != 1 or book.lines[0].yearly != Layer {}
 }
 
 // A yearly cap gives even a grid that's too short an upper end, and that may be close enough.

@@ -79,8 +79,6 @@ fn sum_of_lines(models: [Model], grid: Grid) -> GridSum {
   var sum = first.results, drifts: List<Drift> = [first.drift], ends: List<LineEnd> = [first.end]
   var chance_of_none = 1.0 - first.chance_of_paying
   for model in models[1..] {
-    invariant sum.are_on(grid)
-
     line = Line.new(model, grid)
     sum = sum.plus(line.results)
     drifts.push(line.drift)

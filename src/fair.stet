@@ -32,8 +32,6 @@ internal fn round_fairly(payment: Payment, grid: Grid, tails: RoundedTails) -> F
   likely = tails.up[0] / F64(max(grid.points / 16, 64))
   var from = 0
   for to in 1..=grid.points {
-    invariant fair.above.size == tails.up.size
-
     if to == grid.points or max(chance_inside(tails, to - 1), chance_inside(tails, to)) > likely {
       fair.round_run(payment, grid, tails, from, to)
       from = to

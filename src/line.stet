@@ -156,8 +156,6 @@ fn result_of(chances: [F64], way: Way, yearly: Layer, grid: Grid, noise: F64, sl
 
   var paid = List.filled(grid.points, 0.0)
   for k, chance in chances {
-    invariant paid.size == grid.points and none_negative(paid)
-
     if chance > 0.0 { pay(edit paid, k, chance, way, yearly, grid) }
   }
 

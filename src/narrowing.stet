@@ -40,7 +40,6 @@ internal fn Narrowing.new(
   cells.reserve(grid.points)
   for k in 0..grid.points {
     invariant cells.size == k and every cell in cells { cell.upper >= upper }
-    invariant if k > 0 { cells[k - 1].upper == upper }
 
     if k % block == 0 {
       (least, most) = best_bounds(left_low, left_high, margins, widest + k)

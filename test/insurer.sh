@@ -1,7 +1,7 @@
 #!/bin/sh
-# Runs built/insurer.stet as a user would, since a script in Stet isn't optimized.
+# Runs optimized/insurer.stet as a user would, since a script in Stet isn't optimized.
 set -e
 folder=$(mktemp -d)
 trap 'rm -rf "$folder"' EXIT
-stet build test/built/insurer.stet -o "$folder/insurer"
+stet build optimized/insurer.stet -o "$folder/insurer"
 "$folder/insurer"

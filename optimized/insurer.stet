@@ -49,7 +49,25 @@ fn halving() {
   check("the percentile", percentile, 121.63e6, 5000.0, 0.01)
 }
 
+// These are the size limits that README.md gives. The percentile is from the first three cumulants.
+fn size_limits() {
+  for (events, max_points) in [(4e3, 65_536), (6e4, 262_144), (1e6, 1 << 20), (1e12, 1 << 21)] {
+    line = Model { count: Count.poisson(events / 2.0), size: EventSize.exponential(1.0) }
+    found = refine_book(Book { lines: [line, line] }, Goal { level: 0.995, max_points }).percentile
+    truth = events + 2.5758293 * (2.0 * events).sqrt() + 2.82
+    upper = found.upper else F64.infinity()
+    check(
+      "{events} events",
+      Figure { lower: found.lower, upper, beyond_grid: 0.0 },
+      truth,
+      1.0,
+      0.01,
+    )
+  }
+}
+
 fn main() {
+  size_limits()
   halving()
   pricing()
 }

@@ -42,6 +42,11 @@ None.
   counts the least that the line could then pay, and `rounded_up` the most.
 - A line's yearly limits that are between grid points are rounded too: against the line's result in
   `rounded_down`, and in its favor in `rounded_up`.
+- A total's chance beyond the grid may be less than that of `rounded_up`, since it narrows with the
+  brackets and the lists don't.
+- With a goal, the grid is lengthened past a line's deductible if `reach` calls for it, if the
+  deductible is already on the grid, or if that could meet the goal. If the size limit can't get to
+  it, the years in which that line's sum is past the grid count as anything up to its cap.
 - A bad limit in a book is named as in "line 2's per_event.cap" or "the book's yearly.deductible".
   The lines are checked first, in order.
 

@@ -2,8 +2,8 @@
 A Stet package for the total of a random number of random amounts, such as next year's claims,
 outages or bulk orders. You give a distribution for the count, one for the size, and any limits. It
 lays the sizes on a grid and builds up the total's probabilities by Panjer's recursion, without
-simulation. It does that twice, with sizes rounded down and up, so every answer is a bracket around
-the true figure.
+simulation. It does that with sizes rounded down, up and fairly, so every answer is a bracket around
+the true figure. A book of several lines gets the same kind of total.
 
 Add it to your project with `stet add DIR local/losses`, where DIR is this folder.
 
@@ -39,20 +39,66 @@ Chance beyond the grid: at most 0.000001
 ```
 demo/main.stet is a longer example, which `stet run demo/main.stet` builds and runs.
 
+## A book of several lines
+Each line is a model. **The lines are independent,** and a model that's listed twice is two
+independent lines. Each event is paid under its line's `per_event` limits, and each line's sum under
+its `yearly` ones. Those results are added up, and the book's own `yearly` limits apply last.
+
+```stet
+import local/losses { Book, Count, EventSize, Goal, Layer, Model }
+
+fn main() {
+  small_claims = Model {
+    count: Count.poisson(mean: 2_000.0),
+    size: EventSize.lognormal(mu: 7.5, sigma: 1.3),
+    per_event: Layer { deductible: 250.0, cap: 1e6 },
+  }
+
+  large_claims = Model {
+    count: Count.negative_binomial(mean: 12.0, shape: 5.0),
+    size: EventSize.pareto(shape: 1.5, minimum: 250_000.0),
+    per_event: Layer { cap: 5e6 },
+  }
+
+  catastrophes = Model {
+    count: Count.poisson(mean: 0.3),
+    size: EventSize.pareto(shape: 0.9, minimum: 2e6),
+    yearly: Layer { deductible: 1e6, cap: 30e6 },
+  }
+
+  book = Book { lines: [small_claims, large_claims, catastrophes], yearly: Layer { cap: 100e6 } }
+  refined = losses.refine_book(book, Goal { level: 0.995 })
+  upper = refined.percentile.upper else F64.infinity()
+  Console.print("{refined.outcome}: {refined.percentile.lower.floor()} to {upper.ceil()}")
+
+  mean = refined.total.expected_cost(Layer {})
+  Console.print("An average year costs {mean.lower.floor()} to {mean.upper.ceil()}")
+}
+```
+```text
+narrow_enough: 49869140 to 50308594
+An average year costs 17760058 to 17760576
+```
+That takes half a second after `stet build`, and about 50 times as long under `stet run`, which
+doesn't optimize.
+
 ## What you give
 | | |
 |-|-|
 | `Count` | `poisson(mean)`, `negative_binomial(mean, shape)`, `binomial(trials, chance)` or `exactly(events)` |
 | `EventSize` | `exponential(mean)`, `gamma(shape, scale)`, `lognormal(mu, sigma)`, `weibull(shape, scale)`, `pareto(shape, minimum)`, `lomax(shape, scale)`, `uniform(low, high)`, `fixed(amount)`, `observed(amounts)` or `weighted(rows)` of `(amount, weight)` |
 | `Layer` | Pays what's above `deductible`, up to `cap`. It serves for per-event limits, yearly limits and layers of cover |
+| `Book` | One or more `lines`, and optionally `yearly` limits of its own |
 | `Goal` | The `level` to narrow, and optionally `relative_width` (0.01), `absolute_width`, `max_points` (65,536), `reach` and `first_step` |
 
-A number that makes no sense fails the call with a `BadInput` that names it.
+A number that makes no sense fails the call with a `BadInput` that names it. In a book, that's a
+name such as "line 2's per_event.cap" or "the book's yearly.deductible", or "lines" if it has none.
 
 ## What you get
 `refine(model, goal)` returns a `total`, the goal's `percentile` and an `outcome`, which is
 `narrow_enough`, `size_limit` or `precision_limit`. The brackets hold whichever it is. To choose the
-grid yourself, call `model.total(Grid { step: 500.0, points: 4096 })`.
+grid yourself, call `model.total(Grid { step: 500.0, points: 4096 })`. For a book, they're
+`refine_book(book, goal)` and `book.total(grid)`.
 
 | On a `Total` | |
 |-|-|
@@ -64,30 +110,55 @@ grid yourself, call `model.total(Grid { step: 500.0, points: 4096 })`.
 | `before_yearly_limits` | Its `rounded_down` and `rounded_up` list the chance of each grid point |
 
 Averages and costs include what lies beyond the grid, so they're infinite for uncapped sizes whose
-mean is. Their brackets are wider out there, so set `reach` to the top of the highest layer you need,
-plus any yearly deductible.
+mean is. Their brackets are wider out there, so set `reach` to the top of the highest layer you
+need, plus any yearly deductible. With no yearly limits anywhere, a finite mean is tight on any
+grid.
+
+For a book, `reach`, `beyond_grid()` and `before_yearly_limits` are about the sum of the lines'
+results, before the book's own limits. A line that's known to have used up its cap counts as that
+cap. Each line's sum is worked out on the book's grid, so a grid of your own should go past every
+line's yearly deductible. `refine_book` sees to that as far as `max_points` allows.
 
 ## Size and speed
-Rounding moves each event by up to a step, so a bracket is about as many steps wide as a bad year
-has events. A width of 1% thus takes 100 to 200 points for each event, and the default size limit
-suits a few hundred events a year. Raise `max_points` for more.
+Rounding every event down or up moves the total by a step for each event. So the package also rounds
+them *fairly*: some down and some up, with chances that keep the mean. Those errors mostly cancel,
+and Chernoff's bound says for certain how seldom they add up to more than a margin. Each bracket
+allows for that margin and for those years. Nothing is drawn at random.
+
+At a level of 0.995, a bracket is about 4.5 × √events steps wide, or a step for each event if that's
+less. The step only halves, so a width of 1% needs a size limit of up to 1,000 × √events. Count the
+events of a bad year, in all of the lines.
+
+| Events | `max_points` for 1% at 0.995 |
+|-:|-:|
+| 4,000 | 65,536, the default |
+| 60,000 | 262,144 |
+| 1,000,000 | 1,048,576 |
+| More | 2,097,152, since the step is then far larger than an event |
+
+A yearly deductible takes points too. If a line's or the book's is nine times the percentile, allow
+ten times as many. Lines whose yearly limits apply in many years add their square roots rather than
+their events, so 50 such lines can take twice the points, and more lines take more.
 
 A table of sizes (`fixed`, `observed` or `weighted`) has a *unit*: the largest amount of which every
 payment, after the per-event limits, is a whole multiple. Rows of weight 0 don't count. No payment
 is rounded on that step, so a book of thousands of orders can get an exact answer. With no
 `first_step`, `refine` meets every goal that it would meet with the unit as `first_step`, provided
-that the unit has at most six decimal places.
+that the unit has at most six decimal places. The same goes for a book whose lines are all tables.
+Its unit also divides each line's yearly deductible and finite yearly cap.
 
-A grid can have at most 16,777,216 points, which take about 1 GB. More are refused at once, as
-`points` or `max_points`.
+A grid can have at most 16,777,216 points, which take about 1 GB, or 1.6 GB for a book. More are
+refused at once, as `points` or `max_points`.
 
-Each chance also has a margin for rounding error, of about 1e-15 × events × points. Where that's
-over a few thousandths of `1 - level`, more points can widen the bracket, and the average of the
-worst outcomes is wide too.
+Each chance also has a margin for rounding error, of about 1e-15 × events × the points that one
+event can span, which is all of them on a heavy tail. Where that's over a few thousandths of
+`1 - level`, more points can widen the bracket, and the average of the worst outcomes is wide too.
 
-On one core, 65,536 points with a heavy tail take about 0.15 s for a Poisson count, 0.3 s for a
-negative binomial and 2 s for a binomial. That grows with the square of the points. Light tails and
-per-event caps are much quicker: 50,000 gamma-sized events on a million points take under a second.
+On one core, 65,536 points with a heavy tail take about 0.25 s for a Poisson count, 0.5 s for a
+negative binomial and 3 s for a binomial. That grows with the square of the points. Light tails and
+per-event caps are much quicker: a million capped claims meet the default goal in under a second.
+Adding a line to a book can cost as much as one more heavy tail. The book above takes about 4 s with
+20,000 small claims and a size limit of 262,144.
 
 ## What's proved, checked and tested
 Each grid point has a *cell*, which brackets the chance that the sum is above an amount between that
@@ -99,20 +170,25 @@ point and the next. Every answer is read from the cells.
   past the grid. This is for any list of equally likely years, with amounts measured in steps. One
   that's within 15 digits of a grid point may count as on it. See src/soundness.stet.
 - A total is worked out from the model's own count, size and per-event limits, and its yearly limits
-  are the model's.
-- Each cell spans the tails of the rounded-down and the rounded-up sum, and a margin on either side.
+  are the model's. A book's total has the book's yearly limits, and a lone line with none of its own
+  gives the same total as that model under the book's.
+- No cell is wider than the tails of the rounded-down and the rounded-up sum, with the margin for
+  rounding error on either side. Only the bounds in src/narrowing.stet make it narrower.
 - Both ends of a percentile are whole multiples of the grid's step, and the lower never exceeds the
   upper. The second relies on the checks below.
-- No chance in `rounded_down` or `rounded_up` is negative, which relies on those checks too. Whatever
-  a list leaves of 1 is its `beyond_grid`, and the total's is at least that of `rounded_up`.
+- No chance in `rounded_down` or `rounded_up` is negative, which relies on those checks too.
+  Whatever a list leaves of 1 is its `beyond_grid`, and the total's is at most that of `rounded_up`
+  plus that margin.
 - Each percentile, average, cost and chance carries its total's chance beyond the grid.
 - A chance's bracket is within 0 to 1. Without a yearly cap, its upper end is never less than the
   chance beyond the grid.
 - A percentile has an upper end whenever the chance beyond the grid is less than `1 - level`.
 - A layer's cost is never above its cap, and an average of the worst is never above the yearly cap.
   `Layer.pays` is never negative, or more than the loss or the cap.
-- `refine` returns the model's own total on a grid of at most `max_points`, and that total's
-  percentile at the goal's level. It says `narrow_enough` exactly when that percentile is.
+- `refine` answers as `refine_book` does for that one line, and what follows holds for both.
+- `refine` returns the model's or book's own total on a grid of at most `max_points`, and that
+  total's percentile at the goal's level. It says `narrow_enough` exactly when that percentile is.
+  The grid that's chosen for a line has the book's step, and no more points.
 - `refine` gets its step by halving the first one, or from the unit that it found for a table with
   no `first_step`. If halving the first one misses the goal, `refine` meets it whenever halving the
   unit does, unless it skipped the unit as too fine. That second try never loses a goal, widens a
@@ -122,31 +198,36 @@ point and the next. Every answer is read from the cells.
   src/stopping.stet.
   - `size_limit` means that `max_points` of this step or half of it neither show the percentile nor
     meet the goal, that half of it falls short of `reach`, or that there's no yearly cap and the
-    sum's percentile already takes over half of them.
+    sum's percentile already takes over half of them. For a book or under a yearly cap, that may
+    be said of a finer step than the one returned, whose bracket was wider.
   - `precision_limit` means that half the step is under 1e-250, that the margin for rounding error
     hides the level on this step or half of it, or that the finest grid gave a wider bracket.
-- Counts, size curves, `Layer.pays`, `Grid.end`, `Model.total` and the four questions on a `Total`
-  refuse their input exactly when it's out of range. A table of sizes never accepts a negative,
-  infinite or NaN number, and `refine` never accepts a layer or a goal that's out of range. No total
-  is on more than 16,777,216 points.
+- Counts, size curves, `Layer.pays`, `Grid.end`, `Model.total`, `Book.total` and the four questions
+  on a `Total` refuse their input exactly when it's out of range. A table of sizes never accepts a
+  negative, infinite or NaN number, and `refine` never accepts a layer or a goal that's out of
+  range. No total is on more than 16,777,216 points.
 
 **Checked on every call:** the lower bracket doesn't exceed the upper and neither is NaN, for each
 cell and for each average, cost and chance that's returned. Nor is the recursion's scale or the mean
-count negative. A breach would be a bug here, and panics.
+count negative, and a book's margin for rounding error is finite and above 0. A breach would be a
+bug here, and panics.
 
 **Only tested:**
 - **That the cells do hold the truth,** and so that the chance beyond the grid is right. That takes
-  in the size curves, Panjer's recursion, repeated squaring, and whether the margin covers their
-  floating-point error.
+  in the size curves, Panjer's recursion, repeated squaring, fair rounding and its margins, each
+  line's limits, adding the lines up, and whether the margin for rounding error covers all that.
+- How narrow the brackets are.
 - That averages and costs hold the truth, as does a chance's lower end past the grid.
-- That `refine` ends, that its grid gets to `reach`, and that a percentile which takes over half of
-  `max_points` really wouldn't fit on half the step. When it gives up, a grid of another step or
-  length may still meet the goal.
-- That the unit which `refine` finds is the table's, and that one which it skips as too fine
-  couldn't have met the goal.
+- That `refine` ends, that its grid gets to `reach` and past the lines' deductibles, and that a
+  percentile which takes over half of `max_points` really wouldn't fit on half the step. When it
+  gives up, a grid of another step or length may still meet the goal.
+- That the unit which `refine` finds is the table's or the book's, and that one which it skips as
+  too fine couldn't have met the goal.
 - That tables and `refine` accept good input, and that each refusal names the right number.
 
 The tests compare with small models solved by listing every outcome, for every kind of count and
-with whole and decimal amounts. They also use closed forms, curves worked out to 60 digits,
-simulated years and a published benchmark, and compare pairs of grids on absurd models. Drawn tables
-are refined with and without their unit as `first_step`.
+with whole and decimal amounts, and with small books of binomial lines. They also use closed forms,
+curves worked out to 60 digits, simulated years and a published benchmark, and compare pairs of
+grids on absurd models and books. Coarse grids with hundreds of events are compared with exact ones,
+and the margins of fair rounding with exact drifts. Drawn tables, and books of them, are refined
+with and without their unit as `first_step`.

@@ -60,7 +60,8 @@ internal fn Model.payment(self) -> Payment { Payment { size: @size, limits: @per
 
 pub fn Total.grid(self) -> Grid { @before_yearly_limits.grid }
 
-// The most that the chance can be that the sum, before yearly limits, is past the grid's end.
+// The most that the chance can be that the sum, before yearly limits, is past the grid's end. For a
+// book, that's the sum of its lines' results.
 pub fn Total.beyond_grid(self) -> F64 { @before_yearly_limits.beyond_grid() }
 
 // The chance that the total is more than `amount`.

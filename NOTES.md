@@ -4,8 +4,8 @@
 None.
 
 ## Rules that must always hold
-1. The true figure lies inside the bracket that I'm given, however coarse or short the grid is, and
-   however I split my book into lines or order them.
+1. The true figure lies inside the bracket that I'm given, however coarse or short the grid is,
+   however I split my book into lines or order them, and whatever the shares are.
 2. The lower bracket never exceeds the upper.
 3. A percentile is a whole multiple of the grid step.
 4. No probability goes missing. What lies beyond the grid is reported with every answer, and the
@@ -17,6 +17,8 @@ None.
 7. I never have to give my table's unit, or my book's, to get a goal met.
 8. Brackets are certain, and the same input always gives the same answer.
 9. No bracket is wider than rounding every payment down and up would make it on that grid.
+10. A share of 1 changes no answer.
+11. No layer pays, or costs, more than its share of its cap.
 
 ## Other rules
 - A binomial count with fewer trials than twice the grid's points is added up by repeated squaring.
@@ -47,13 +49,24 @@ None.
 - With a goal, the grid is lengthened past a line's deductible if `reach` calls for it, if the
   deductible is already on the grid, or if that could meet the goal. If the size limit can't get to
   it, the years in which that line's sum is past the grid count as anything up to its cap.
-- A bad limit in a book is named as in "line 2's per_event.cap" or "the book's yearly.deductible".
+- A line's yearly share is taken of each of its payments and of its yearly limits before they're
+  rounded, so a small share needs no longer a grid. Its `rounded_down` and `rounded_up` take the
+  closer of that and of rounding the whole payments, which keeps rule 9.
+- A percentile is rounded outward to the grid's step after the model's or the book's own share, so
+  its upper end may be up to a step above that share of the cap. Like that layer's deductible and
+  cap, its share is no part of the unit.
+- No share from 0 to 1 is too small to be accepted. A share of a cap that's too small for an F64
+  counts as 0.
+- A bad limit in a book is named as in "line 2's per_event.cap" or "the book's yearly.share".
   The lines are checked first, in order.
 
 ## Settled by the owner
 - A cap limits the payment, and not the loss. The deductible comes off first, so a deductible of 10
   and a cap of 50 pay 50 on a loss of 60 or more. Yearly limits apply in the same way, to the sum of
   the events' payments.
+- A layer pays its share of what's left after its deductible and cap, which are those of the whole
+  layer. Whatever comes next sees only what was paid. A share of 0 pays nothing, even on an infinite
+  loss.
 - Counts are the three families that Panjer's recursion covers, and sizes are the usual curves or a
   table of the user's own.
 - By default, narrow enough is 1% of the lower bracket, and the size limit is 65,536 points.

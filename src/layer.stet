@@ -1,18 +1,20 @@
-// Deductibles and caps.
+// Deductibles, caps and shares.
 
 import ./input { BadInput, check_amount }
 
 // A slice of a loss. It pays what's above the deductible, up to the cap, so "50 in excess of 10" is
-// `Layer { deductible: 10.0, cap: 50.0 }`. `Layer {}` pays the whole loss.
-pub data Layer { deductible: F64 = 0.0, cap: F64 = F64.infinity() }
+// `Layer { deductible: 10.0, cap: 50.0 }`. `Layer {}` pays the whole loss. With a share, it pays
+// only that part, and the deductible and the cap are still those of the whole layer.
+pub data Layer { deductible: F64 = 0.0, cap: F64 = F64.infinity(), share: F64 = 1.0 }
 
 // The loss may be infinite, as the end of a bracket can be.
 pub fn Layer.pays(self, loss: F64) -> F64 fails BadInput {
   claim succeeds == (@makes_sense() and loss >= 0.0)
-  claim if succeeds { result == min(max(loss - @deductible, 0.0), @cap) }
+  claim if succeeds and @share > 0.0 { result == @share * min(max(loss - @deductible, 0.0), @cap) }
+  claim if succeeds and @share == 1.0 { result == min(max(loss - @deductible, 0.0), @cap) }
 
-  // Nobody is charged for a loss, or paid more than they lost or than the cap.
-  claim if succeeds { 0.0 <= result <= loss and result <= @cap }
+  // Nobody is charged for a loss, or paid more than they lost or than the share of the cap.
+  claim if succeeds { 0.0 <= result <= loss and result <= @share_of_cap() <= @cap }
 
   @check("layer")
   if not (loss >= 0.0) {
@@ -24,14 +26,27 @@ pub fn Layer.pays(self, loss: F64) -> F64 fails BadInput {
 
 // What `pays` returns, for the package's own layers. Their deductibles may be a sum of two, and so
 // larger than a caller's can be.
-internal fn Layer.part_of(self, loss: F64) -> F64 { min(max(loss - @deductible, 0.0), @cap) }
+internal fn Layer.part_of(self, loss: F64) -> F64 {
+  @share_of(min(max(loss - @deductible, 0.0), @cap))
+}
+
+// A share of 0 is nothing, even of an infinite amount.
+internal fn Layer.share_of(self, amount: F64) -> F64 {
+  if @share == 0.0 { 0.0 } else { @share * amount }
+}
 
 // Returns the one layer that pays what `next` would pay on this layer's payment.
 internal fn Layer.then(self, next: Layer) -> Layer {
   Layer { deductible: @deductible + next.deductible, cap: next.part_of(@cap) }
 }
 
-internal spec fn Layer.makes_sense(self) -> Bool { 0.0 <= @deductible <= 1e250 and @cap >= 0.0 }
+internal spec fn Layer.makes_sense(self) -> Bool {
+  0.0 <= @deductible <= 1e250 and @cap >= 0.0 and 0.0 <= @share <= 1.0
+}
+
+internal spec fn Layer.share_of_cap(self) -> F64 {
+  if @share > 0.0 { @share * @cap } else { 0.0 }
+}
 
 internal fn Layer.check(self, name: Str) {
   claim succeeds == @makes_sense()
@@ -39,5 +54,9 @@ internal fn Layer.check(self, name: Str) {
   check_amount("{name}.deductible", @deductible)
   if not (@cap >= 0.0) {
     fail BadInput { name: "{name}.cap", value: @cap, must_be: "at least 0" }
+  }
+
+  if not (0.0 <= @share <= 1.0) {
+    fail BadInput { name: "{name}.share", value: @share, must_be: "from 0 to 1" }
   }
 }

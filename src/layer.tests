@@ -4,6 +4,16 @@ test "the deductible comes off before the cap applies" {
   expect Layer {}.pays(1e300) == 1e300
 }
 
+test "the share is of what's left after the deductible and the cap" {
+  layer = Layer { deductible: 10.0, cap: 50.0, share: 0.5 }
+  losses = [10.0, 35.0, 60.0, F64.infinity()]
+  expect losses.map(loss => layer.pays(loss)) == [0.0, 12.5, 25.0, 25.0]
+}
+
+test "a share of 0 pays nothing, even on an infinite loss" {
+  expect Layer { share: each(0.0, -0.0) }.pays(each(7.0, F64.infinity())) == 0.0
+}
+
 test "two layers in a row are one layer" (first: (u8, u8), second: (u8, u8), loss: u8) {
   inner = Layer { deductible: F64(first.0), cap: each(F64(first.1), F64.infinity()) }
   outer = Layer { deductible: F64(second.0), cap: each(F64(second.1), F64.infinity()) }

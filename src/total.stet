@@ -5,7 +5,7 @@ import ./count { Count }
 import ./event_size { EventSize }
 import ./grid { Grid, blur }
 import ./grid_sum { GridSum }
-import ./input { BadInput, check_finite, check_level, largest_amount }
+import ./input { BadInput, check_finite, check_level }
 import ./layer { Layer }
 import ./payment { Payment }
 import ./percentile { Percentile, Steps }
@@ -115,7 +115,7 @@ pub fn Total.average_of_worst(self, level: F64) -> Figure fails BadInput {
 
 // What a layer of cover on the total pays in an average year. `Layer {}` gives the total's mean.
 pub fn Total.expected_cost(self, layer: Layer) -> Figure fails BadInput {
-  claim succeeds == (0.0 <= layer.deductible <= largest_amount and layer.cap >= 0.0)
+  claim succeeds == layer.makes_sense()
   claim if succeeds {
     result.upper <= layer.cap and result.beyond_grid == @beyond_grid()
   }

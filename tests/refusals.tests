@@ -105,6 +105,28 @@ test "a book's refusal says which line a bad limit is in, or that it's the book'
   expect refine_book(book, Goal { level: 0.9 }) fails BadInput(same) and same.name == name
 }
 
+test "a share that's negative, above 1 or NaN is refused as that layer's cap would be" {
+  bad = Layer { share: each(-0.1, 35.0, 1.0 + F64.epsilon(), F64.infinity(), F64.nan()) }
+  (grid, goal) = (Grid { step: 1.0, points: 5 }, Goal { level: 0.9 })
+  expect bad.pays(1.0) fails BadInput { name: "layer.share", must_be: "from 0 to 1", .. }
+  expect plain().total(grid).expected_cost(bad) fails BadInput { name: "layer.share", .. }
+
+  (per_event, yearly) = (Model { ..plain(), per_event: bad }, Model { ..plain(), yearly: bad })
+  for (model, name) in [(per_event, "per_event.share"), (yearly, "yearly.share")] {
+    expect model.total(grid) fails BadInput(problem) and problem.name == name
+    expect refine(model, goal) fails BadInput(same) and same.name == name
+  }
+
+  for (book, name) in [
+    (Book { lines: [plain(), yearly, plain()] }, "line 2's yearly.share"),
+    (Book { lines: [per_event] }, "line 1's per_event.share"),
+    (Book { lines: [plain()], yearly: bad }, "the book's yearly.share"),
+  ] {
+    expect book.total(grid) fails BadInput(problem) and problem.name == name
+    expect refine_book(book, goal) fails BadInput(same) and same.name == name
+  }
+}
+
 test "a grid of more than 16,777,216 points is refused, and the limit is given" {
   expect Grid { step: 1.0, points: 16_777_216 }.end() == 16_777_215.0
 

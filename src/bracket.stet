@@ -1,3 +1,5 @@
+import ./grid { blur }
+
 // Bounds on a number that isn't known exactly.
 internal data Bracket { lower: F64, upper: F64 } where lower <= upper
 
@@ -11,6 +13,16 @@ internal fn Bracket.widened(self, error: F64) -> Bracket {
 
 internal fn Bracket.plus(self, other: Bracket) -> Bracket {
   Bracket { lower: @lower + other.lower, upper: @upper + other.upper }
+}
+
+// Brackets a share of a number that can't be negative. The product may round or underflow.
+internal fn Bracket.times(self, share: F64) -> Bracket {
+  if share == 1.0 { return self }
+  if share == 0.0 { return Bracket.exactly(0.0) }
+  Bracket {
+    lower: (share * @lower) * (1.0 - blur),
+    upper: (share * @upper) * (1.0 + blur),
+  }.widened(5e-324)
 }
 
 // Takes in other bounds on the same number.

@@ -35,6 +35,11 @@ internal fn Layer.share_of(self, amount: F64) -> F64 {
   if @share == 0.0 { 0.0 } else { @share * amount }
 }
 
+// The amount of which this is the layer's share. A share of 0 never gets to any.
+internal fn Layer.whole_of(self, paid: F64) -> F64 {
+  if @share == 0.0 { F64.infinity() } else { paid / @share }
+}
+
 // Returns the one layer that pays what `next` would pay on this layer's payment.
 internal fn Layer.then(self, next: Layer) -> Layer {
   Layer { deductible: @deductible + next.deductible, cap: next.part_of(@cap) }

@@ -1,4 +1,4 @@
-// What one event costs after its own deductible and cap, and that cost laid on a grid.
+// What one event costs after its own deductible, cap and share, and that cost laid on a grid.
 
 import ./bracket { Bracket }
 import ./event_size { EventSize }
@@ -77,11 +77,18 @@ internal fn Payment.chance_above(self, amount: F64) -> F64 {
 
 // Brackets the average part of a payment that lies between two amounts.
 internal fn Payment.area(self, from: F64, to: F64) -> Bracket {
-  if from >= @limits.cap { return Bracket.exactly(0.0) }
-  @size.area(@limits.deductible + from, @limits.deductible + min(to, @limits.cap))
+  (start, end) = (@whole_of(from), min(@whole_of(to), @limits.cap))
+  if start >= @limits.cap { return Bracket.exactly(0.0) }
+  @size.area(@limits.deductible + start, @limits.deductible + end).times(@limits.share)
 }
 
 fn Payment.chance_past(self, amount: F64, cap_nudge: F64, size_nudge: F64) -> F64 {
-  if amount * cap_nudge >= @limits.cap { return 0.0 }
-  @size.chance_above((@limits.deductible + amount) * size_nudge)
+  whole = @whole_of(amount)
+  if whole * cap_nudge >= @limits.cap { return 0.0 }
+  @size.chance_above((@limits.deductible + whole) * size_nudge)
 }
+
+// Turns an amount of the whole layer into one that's paid, and back.
+internal fn Payment.share_of(self, whole: F64) -> F64 { @limits.share_of(whole) }
+
+fn Payment.whole_of(self, paid: F64) -> F64 { @limits.whole_of(paid) }

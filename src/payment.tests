@@ -27,6 +27,22 @@ test "a decimal amount lands on a decimal grid" (cents: Amount, off: Amount) {
   expect tails.down == expected and tails.up == expected
 }
 
+test "so does a decimal share of one" (cents: Amount, off: Amount, cap: Amount) {
+  percent = each(7, 35, 57)
+  payment = Payment {
+    size: EventSize.fixed(F64(cents + off) / 100.0),
+    limits: Layer {
+      deductible: F64(off) / 100.0,
+      cap: F64(cap) / 100.0,
+      share: F64(percent) / 100.0,
+    },
+  }
+
+  tails = payment.on_grid(Grid { step: F64(percent) / 10_000.0, points: 50 })
+  expected = List.filled_by(50, k => if min(cents, cap) > k { 1.0 } else { 0.0 })
+  expect tails.down == expected and tails.up == expected
+}
+
 test "a smooth size rounds up by exactly one step more than it rounds down" {
   payment = Payment { size: EventSize.exponential(2.0), limits: Layer { deductible: 1.0 } }
   tails = payment.on_grid(Grid { step: 0.5, points: 10 })

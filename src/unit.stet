@@ -38,9 +38,11 @@ internal fn unit_of(book: Book) -> F64? {
 
 // Lists a table's payments from the smallest up.
 fn excesses_of(payment: Payment) -> List<Excess>? {
-  (deductible, cap) = (payment.limits.deductible, payment.limits.cap)
+  deductible = payment.share_of(payment.limits.deductible)
+  cap = payment.share_of(payment.limits.cap)
   var excesses = List<Excess>()
-  for loss in try payment.size.amounts() {
+  for size in try payment.size.amounts() {
+    loss = payment.share_of(size)
     if cap == 0.0 or loss <= deductible * (1.0 + blur) { continue }
     if loss > (deductible + cap) * (1.0 + blur) {
       excesses.push(Excess { loss: cap, deductible: 0.0 })

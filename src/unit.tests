@@ -97,3 +97,10 @@ expect unit([1_234_567.89, 2_345_678.92]) == 0.01
 
 // Without its last digit, this is so near the edge of the blur that a grid would round it.
 expect unit([3_856_529_993.095824]) == 3_856_529_993.095824
+
+test "the unit is that of the shared payments" {
+  expect unit([130.0, 50.0], Layer { deductible: 10.0, cap: 100.0, share: 0.35 }) == 7.0
+  expect unit([0.07, 0.21], Layer { share: 0.6 }) == 0.042
+  expect unit([300.0, 600.0], Layer { share: 1.0 / 3.0 }) == 100.0
+  expect unit([300.0, 600.0], Layer { share: each(0.0, 5e-324) }) is none
+}

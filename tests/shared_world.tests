@@ -1,0 +1,136 @@
+// Small models whose layers have shares, solved by listing every outcome. Shares are twentieths,
+// and amounts are whole numbers of `parts`, so that a loss is still exact after four shares.
+
+import losses { Count, EventSize, Figure, Grid, Layer, Model, Total }
+import ./insurer { figure }
+import ./small_world { Amount, Limits, Points, Quarters, Step, layer }
+
+const parts = 20 * 20 * 20 * 20
+
+type Twentieths = Int where 0 <= it <= 20
+type Trials = Int where 0 <= it <= 3
+
+// With no share, it's all of the layer.
+data Terms { limits: Limits?, share: Twentieths? }
+
+// Each trial has a chance of `quarters` in 4 of an event, whose size is either of `sizes`.
+data SharedLine { trials: Trials, quarters: Quarters, sizes: [Amount; 2], per_event: Terms }
+
+// The chance of each amount.
+type Outcomes = Map<Int, F64>
+
+fn Terms.layer(self) -> Layer {
+  Layer { ..layer(@limits), share: F64(@share else 20) / 20.0 }
+}
+
+fn Terms.paid(self, loss: Int) -> Int {
+  var left = loss
+  if @limits is some(limits) {
+    left = max(left - limits.deductible * parts, 0)
+    if limits.cap is some(cap) { left = min(left, cap * parts) }
+  }
+
+  left * (@share else 20) / 20
+}
+
+fn paid_under(terms: Terms, losses: Outcomes) -> Outcomes {
+  var paid = Outcomes()
+  for loss, chance in losses { paid.get_or_insert(terms.paid(loss), 0.0) += chance }
+  paid
+}
+
+fn sum_of(amounts: [Outcomes]) -> Outcomes {
+  var sums = Map.of_pairs([(0, 1.0)])
+  for outcomes in amounts {
+    var next = Outcomes()
+    for sum, chance in sums {
+      for amount, other in outcomes { next.get_or_insert(sum + amount, 0.0) += chance * other }
+    }
+
+    sums = next
+  }
+
+  sums
+}
+
+fn SharedLine.model(self) -> Model {
+  Model {
+    count: Count.binomial(@trials, F64(@quarters) / 4.0),
+    size: EventSize.observed(@sizes.map(size => F64(size))),
+    per_event: @per_event.layer(),
+  }
+}
+
+fn SharedLine.sums(self) -> Outcomes {
+  var losses = Map.of_pairs([(0, F64(4 - @quarters) / 4.0)])
+  for size in @sizes {
+    losses.get_or_insert(size * parts, 0.0) += F64(@quarters) / 8.0
+  }
+
+  sum_of(List.filled(@trials, paid_under(@per_event, losses)))
+}
+
+fn amount_of(count: Int) -> F64 { F64(count) / F64(parts) }
+
+fn chance_above(outcomes: Outcomes, mark: Int) -> F64 {
+  outcomes.filter_map((amount, chance) => if amount > mark { some(chance) } else { none }).sum()
+}
+
+fn percentile(outcomes: Outcomes, level: F64) -> F64 {
+  least = outcomes.keys().sorted().first_where(each => chance_above(outcomes, each) <= 1.0 - level)
+  amount_of(least else panic("nothing is above the largest amount"))
+}
+
+// Takes outcomes from the worst down, until they make up this part of all years.
+fn average_of_worst(outcomes: Outcomes, worst: F64) -> F64 {
+  var left = worst, sum = 0.0
+  for amount in outcomes.keys().sorted().reversed() {
+    sum += F64(amount) * min(outcomes[amount], left)
+    left -= min(outcomes[amount], left)
+  }
+
+  sum / worst / F64(parts)
+}
+
+// A share of a cap may round in its 16th digit, and a bracket that ends there has no slack.
+fn expect_around(found: Figure, truth: F64, width: F64 = F64.infinity()) {
+  expect found.lower <= truth * (1.0 + 1e-15) and truth * (1.0 - 1e-15) <= found.upper
+  expect found.upper - found.lower <= width
+}
+
+// No world's chances tie with these levels.
+const levels: List<F64> = [0.1234567, 0.7654321, 0.9876543]
+
+fn expect_truth(total: Total, totals: Outcomes, width: F64 = F64.infinity()) {
+  expect_around(total.expected_cost(Layer {}), average_of_worst(totals, 1.0), width)
+  for amount in totals.keys().first_items(20) {
+    expect_around(total.chance_above(amount_of(amount)), chance_above(totals, amount), width)
+    expect_around(
+      total.chance_above(amount_of(amount - 1)),
+      chance_above(totals, amount - 1),
+      width,
+    )
+  }
+
+  for worst in [0.9375, 0.25, 1.0 / 64.0] {
+    expect_around(total.average_of_worst(1.0 - worst), average_of_worst(totals, worst), width)
+  }
+
+  for level in levels {
+    expect_around(figure(total.percentile(level)), percentile(totals, level), width)
+  }
+}
+
+test "a model's true figures are inside their brackets" (
+  line: SharedLine,
+  step: Step,
+  points: Points,
+) {
+  grid = Grid { step: F64(step) / each(1.0, 20.0), points: each(2, points) }
+  total = line.model().total(grid)
+  expect_truth(total, line.sums())
+}
+
+test "they're exact on a grid that holds every shared sum" (line: SharedLine) {
+  expect_truth(line.model().total(Grid { step: 0.05, points: 1801 }), line.sums(), width: 1e-6)
+}

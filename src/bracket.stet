@@ -25,6 +25,10 @@ internal fn Bracket.times(self, share: F64) -> Bracket {
   }.widened(5e-324)
 }
 
+internal fn Bracket.at_most(self, most: F64) -> Bracket {
+  Bracket { lower: min(@lower, most), upper: min(@upper, most) }
+}
+
 // Takes in other bounds on the same number.
 internal fn Bracket.within(self, lower: F64, upper: F64) -> Bracket {
   Bracket { lower: max(@lower, lower), upper: min(@upper, upper) }

@@ -220,10 +220,10 @@ internal fn GridSum.steps_leaving(self, share: F64) -> Steps {
   Steps.new(lower, @cells.find_where(cell => cell.upper < share))
 }
 
-// Brackets what a layer pays in an average year. That's also the mean, less what lies below the
-// layer and above it, which is the narrower bracket when the layer takes most of the sum.
+// Brackets what a whole layer pays in an average year. That's also the mean, less what lies below
+// the layer and above it, which is the narrower bracket when the layer takes most of the sum.
 internal fn GridSum.expected_cost(self, layer: Layer) -> Bracket {
-  require layer.deductible >= 0.0, layer.cap >= 0.0
+  require layer.deductible >= 0.0, layer.cap >= 0.0, layer.share == 1.0
 
   claim result.upper <= layer.cap
 
@@ -240,11 +240,11 @@ internal fn GridSum.expected_cost(self, layer: Layer) -> Bracket {
   direct.within(mean.lower - rest.upper, mean.upper - rest.lower)
 }
 
-// Brackets a layer's average payment over the worst `share` of years, so a share of 1 gives its
-// expected cost. That's the area under min(chance above x / share, 1) across the layer, which
+// Brackets a whole layer's average payment over the worst `share` of years, so a share of 1 gives
+// its expected cost. That's the area under min(chance above x / share, 1) across the layer, which
 // counts just the right part of an outcome that straddles the cut.
 internal fn GridSum.average_paid(self, layer: Layer, share: F64) -> Bracket {
-  require 0.0 < share <= 1.0, layer.deductible >= 0.0, layer.cap >= 0.0
+  require 0.0 < share <= 1.0, layer.deductible >= 0.0, layer.cap >= 0.0, layer.share == 1.0
 
   claim result.upper <= layer.cap
 
@@ -252,10 +252,7 @@ internal fn GridSum.average_paid(self, layer: Layer, share: F64) -> Bracket {
   near = @average_on_grid(layer.deductible, min(layer.deductible + layer.cap, edge), share)
   far_part = Layer { deductible: max(edge - layer.deductible, 0.0) }
   far = @average_past_edge(max(layer.deductible, edge), far_part.part_of(layer.cap), share)
-  Bracket {
-    lower: min(near.lower + far.lower, layer.cap),
-    upper: min(near.upper + far.upper, layer.cap),
-  }
+  near.plus(far).at_most(layer.cap)
 }
 
 fn GridSum.average_on_grid(self, from: F64, to: F64, share: F64) -> Bracket {

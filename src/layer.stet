@@ -30,6 +30,12 @@ internal fn Layer.part_of(self, loss: F64) -> F64 {
   @share_of(min(max(loss - @deductible, 0.0), @cap))
 }
 
+// The most that the layer pays.
+internal fn Layer.most(self) -> F64 { @share_of(@cap) }
+
+// The layer that this is a share of.
+internal fn Layer.whole(self) -> Layer { Layer { ..self, share: 1.0 } }
+
 // A share of 0 is nothing, even of an infinite amount.
 internal fn Layer.share_of(self, amount: F64) -> F64 {
   if @share == 0.0 { 0.0 } else { @share * amount }
@@ -42,7 +48,13 @@ internal fn Layer.whole_of(self, paid: F64) -> F64 {
 
 // Returns the one layer that pays what `next` would pay on this layer's payment.
 internal fn Layer.then(self, next: Layer) -> Layer {
-  Layer { deductible: @deductible + next.deductible, cap: next.part_of(@cap) }
+  if @share == 0.0 { return self }
+
+  Layer {
+    deductible: @deductible + @whole_of(next.deductible),
+    cap: @whole_of(next.whole().part_of(@most())),
+    share: @share * next.share,
+  }
 }
 
 internal spec fn Layer.makes_sense(self) -> Bool {

@@ -15,8 +15,18 @@ test "a share of 0 pays nothing, even on an infinite loss" {
 }
 
 test "two layers in a row are one layer" (first: (u8, u8), second: (u8, u8), loss: u8) {
-  inner = Layer { deductible: F64(first.0), cap: each(F64(first.1), F64.infinity()) }
-  outer = Layer { deductible: F64(second.0), cap: each(F64(second.1), F64.infinity()) }
+  inner = Layer {
+    deductible: F64(first.0),
+    cap: each(F64(first.1), F64.infinity()),
+    share: each(1.0, 0.25, 0.0),
+  }
+
+  outer = Layer {
+    deductible: F64(second.0),
+    cap: each(F64(second.1), F64.infinity()),
+    share: each(1.0, 0.75, 0.0),
+  }
+
   expect inner.then(outer).pays(F64(loss) * 3.0) == outer.pays(inner.pays(F64(loss) * 3.0))
 }
 

@@ -1,6 +1,6 @@
 // Percentiles, which are kept as whole numbers of steps so that they can't drift off the grid.
 
-import ./grid { Grid }
+import ./grid { Grid, blur }
 import ./layer { Layer }
 
 // The true percentile is from `lower` to `upper`. If the grid is too short to show an upper bound,
@@ -65,7 +65,23 @@ internal fn Steps.paid_under(self, layer: Layer, grid: Grid) -> Steps {
   claim result.lower <= @lower
   claim if @upper is some(before) { result.upper is some(after) and after <= before }
 
-  @less(layer.deductible, grid).capped(layer.cap, grid)
+  above = if layer.share == 1.0 { @less(layer.deductible, grid) } else { @shared(layer, grid) }
+  above.capped(layer.most(), grid)
+}
+
+// Bounds the layer's share of what's above its deductible. Only that is rounded, and the blur keeps
+// 0.07 of 100 steps on a grid point.
+internal fn Steps.shared(self, layer: Layer, grid: Grid) -> Steps {
+  off = grid.position(layer.deductible)
+  least = layer.share * max(F64(@lower) - off, 0.0) * (1.0 + blur)
+  lower = least.floor().to_int_clamped(0, @lower)
+  before = @upper else return Steps { lower, upper: none }
+  if F64(before) <= off { return Steps { lower: 0, upper: 0 } }
+
+  // A tiny share may have underflowed to 0.
+  most = layer.share * (F64(before) - off) * (1.0 - blur)
+  upper = min(max(most.ceil().to_int_clamped(0, before), 1), before)
+  Steps { lower: min(lower, upper), upper }
 }
 
 internal fn Steps.less(self, amount: F64, grid: Grid) -> Steps {

@@ -70,20 +70,20 @@ pub fn Total.chance_above(self, amount: F64) -> Figure fails BadInput {
   claim if succeeds { 0.0 <= result.lower <= result.upper <= 1.0 }
   claim if succeeds { result.beyond_grid == @beyond_grid() }
 
-  // No total is negative, or above the yearly cap.
+  // No total is negative, or above the yearly share of the yearly cap.
   claim if succeeds and amount < 0.0 { result.lower == 1.0 }
-  claim if succeeds and amount >= 0.0 and amount >= @yearly.cap { result.upper == 0.0 }
+  claim if succeeds and amount >= 0.0 and amount >= @yearly.share_of_cap() { result.upper == 0.0 }
 
-  // Only a cap lets an answer ignore the chance beyond the grid.
-  claim if succeeds and @yearly.cap == F64.infinity() { result.upper >= @beyond_grid() }
+  // Only a cap or a share of 0 lets an answer ignore the chance beyond the grid.
+  claim if succeeds and @yearly.share_of_cap() == F64.infinity() { result.upper >= @beyond_grid() }
 
   check_finite("amount", amount)
-  prove if @yearly.cap >= 0.0 { @yearly.cap * (1.0 - blur) <= @yearly.cap }
+  prove if @yearly.most() >= 0.0 { @yearly.most() * (1.0 - blur) <= @yearly.most() }
   if amount < 0.0 { return @figure(Bracket.exactly(1.0)) }
 
   // The blur is on the cap, since a huge amount would overflow, and so reach an infinite cap.
-  if amount >= @yearly.cap * (1.0 - blur) { return @figure(Bracket.exactly(0.0)) }
-  @figure(@before_yearly_limits.chance_above(@yearly.deductible + amount))
+  if amount >= @yearly.most() * (1.0 - blur) { return @figure(Bracket.exactly(0.0)) }
+  @figure(@before_yearly_limits.chance_above(@yearly.deductible + @yearly.whole_of(amount)))
 }
 
 // The smallest amount that the total stays within with a chance of at least `level`, which is also
@@ -106,22 +106,26 @@ pub fn Total.percentile(self, level: F64) -> Percentile fails BadInput {
 pub fn Total.average_of_worst(self, level: F64) -> Figure fails BadInput {
   claim succeeds == (0.0 < level < 1.0)
   claim if succeeds {
-    result.upper <= @yearly.cap and result.beyond_grid == @beyond_grid()
+    result.upper <= @yearly.share_of_cap() and result.beyond_grid == @beyond_grid()
   }
 
   check_level(level)
-  @figure(@before_yearly_limits.average_paid(@yearly, 1.0 - level))
+  whole = @before_yearly_limits.average_paid(@yearly.whole(), 1.0 - level)
+  @figure(whole.times(@yearly.share).at_most(@yearly.most()))
 }
 
 // What a layer of cover on the total pays in an average year. `Layer {}` gives the total's mean.
 pub fn Total.expected_cost(self, layer: Layer) -> Figure fails BadInput {
   claim succeeds == layer.makes_sense()
   claim if succeeds {
-    result.upper <= layer.cap and result.beyond_grid == @beyond_grid()
+    result.upper <= layer.share_of_cap() and result.beyond_grid == @beyond_grid()
   }
 
   layer.check("layer")
-  @figure(@before_yearly_limits.expected_cost(@yearly.then(layer)))
+  whole = @before_yearly_limits.expected_cost(@yearly.then(layer).whole())
+
+  // The shares are taken one at a time, since their product may underflow.
+  @figure(whole.times(@yearly.share).times(layer.share).at_most(layer.part_of(@yearly.most())))
 }
 
 // Bounds how many steps a grid needs to settle this percentile: as far as the sum's own percentile,

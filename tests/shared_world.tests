@@ -1,7 +1,7 @@
 // Small models whose layers have shares, solved by listing every outcome. Shares are twentieths,
 // and amounts are whole numbers of `parts`, so that a loss is still exact after four shares.
 
-import losses { Count, EventSize, Figure, Grid, Layer, Model, Total }
+import losses { Count, EventSize, Figure, Goal, Grid, Layer, Model, Total, refine }
 import ./insurer { figure }
 import ./small_world { Amount, Limits, Points, Quarters, Step, layer }
 
@@ -14,7 +14,13 @@ type Trials = Int where 0 <= it <= 3
 data Terms { limits: Limits?, share: Twentieths? }
 
 // Each trial has a chance of `quarters` in 4 of an event, whose size is either of `sizes`.
-data SharedLine { trials: Trials, quarters: Quarters, sizes: [Amount; 2], per_event: Terms }
+data SharedLine {
+  trials: Trials,
+  quarters: Quarters,
+  sizes: [Amount; 2],
+  per_event: Terms,
+  yearly: Terms,
+}
 
 // The chance of each amount.
 type Outcomes = Map<Int, F64>
@@ -58,6 +64,7 @@ fn SharedLine.model(self) -> Model {
     count: Count.binomial(@trials, F64(@quarters) / 4.0),
     size: EventSize.observed(@sizes.map(size => F64(size))),
     per_event: @per_event.layer(),
+    yearly: @yearly.layer(),
   }
 }
 
@@ -69,6 +76,8 @@ fn SharedLine.sums(self) -> Outcomes {
 
   sum_of(List.filled(@trials, paid_under(@per_event, losses)))
 }
+
+fn SharedLine.results(self) -> Outcomes { paid_under(@yearly, @sums()) }
 
 fn amount_of(count: Int) -> F64 { F64(count) / F64(parts) }
 
@@ -101,8 +110,10 @@ fn expect_around(found: Figure, truth: F64, width: F64 = F64.infinity()) {
 // No world's chances tie with these levels.
 const levels: List<F64> = [0.1234567, 0.7654321, 0.9876543]
 
-fn expect_truth(total: Total, totals: Outcomes, width: F64 = F64.infinity()) {
+fn expect_truth(total: Total, totals: Outcomes, cover: Terms, width: F64 = F64.infinity()) {
   expect_around(total.expected_cost(Layer {}), average_of_worst(totals, 1.0), width)
+  cost = average_of_worst(paid_under(cover, totals), 1.0)
+  expect_around(total.expected_cost(cover.layer()), cost, width)
   for amount in totals.keys().first_items(20) {
     expect_around(total.chance_above(amount_of(amount)), chance_above(totals, amount), width)
     expect_around(
@@ -116,21 +127,42 @@ fn expect_truth(total: Total, totals: Outcomes, width: F64 = F64.infinity()) {
     expect_around(total.average_of_worst(1.0 - worst), average_of_worst(totals, worst), width)
   }
 
+  // A share may leave a percentile between two grid points.
   for level in levels {
-    expect_around(figure(total.percentile(level)), percentile(totals, level), width)
+    (found, truth) = (total.percentile(level), percentile(totals, level))
+    is_on_grid = (truth / found.step).is_near((truth / found.step).round(), 1e-9)
+    expect_around(figure(found), truth, if is_on_grid { width } else { width + found.step })
   }
 }
 
 test "a model's true figures are inside their brackets" (
   line: SharedLine,
+  cover: Terms,
   step: Step,
   points: Points,
 ) {
   grid = Grid { step: F64(step) / each(1.0, 20.0), points: each(2, points) }
   total = line.model().total(grid)
-  expect_truth(total, line.sums())
+  expect_truth(total, line.results(), cover)
+
+  // The lists and the chance beyond the grid come before the yearly share.
+  (sum, same) = (total.before_yearly_limits, Model { ..line.model(), yearly: Layer {} }.total(grid))
+  expect total.beyond_grid() == same.beyond_grid()
+  expect sum.rounded_down == same.before_yearly_limits.rounded_down
+  expect sum.rounded_up == same.before_yearly_limits.rounded_up
 }
 
-test "they're exact on a grid that holds every shared sum" (line: SharedLine) {
-  expect_truth(line.model().total(Grid { step: 0.05, points: 1801 }), line.sums(), width: 1e-6)
+test "they're exact on a grid that holds every shared sum" (line: SharedLine, cover: Terms) {
+  total = line.model().total(Grid { step: 0.05, points: 1801 })
+  expect_truth(total, line.results(), cover, width: 1e-6)
+}
+
+test "a goal's width is about the total after every share" (line: SharedLine, points: Points) {
+  goal = Goal { level: levels[1], absolute_width: 0.25, max_points: 8 * points }
+  refined = refine(line.model(), goal)
+  found = figure(refined.percentile)
+  expect_around(found, percentile(line.results(), goal.level))
+
+  is_narrow = found.upper - found.lower <= max(0.25, 0.01 * found.lower)
+  expect refined.outcome == if is_narrow { :narrow_enough } else { :size_limit }
 }

@@ -22,14 +22,59 @@ test "yearly limits apply to the sum of the shared payments" {
   expect_within(total.chance_above(50.0), 0.25)
 }
 
+test "our part of a cover is priced" {
+  model = Model {
+    count: Count.poisson(12.0),
+    size: EventSize.lognormal(9.0, 1.2),
+    per_event: Layer { deductible: 1000.0, cap: 250_000.0 },
+    yearly: Layer { cap: 2e6 },
+  }
+
+  cover = Layer { deductible: 300_000.0, cap: 200_000.0, share: 0.35 }
+  cost = model.total(Grid { step: 25.0, points: 100_000 }).expected_cost(cover)
+  expect cost.lower <= 3612.655 and 3612.665 <= cost.upper <= cost.lower + 20.0
+}
+
+// Rounding the deductible or the cap to the grid first would lose a step.
+test "a percentile is only rounded once its share has been taken" {
+  (yearly, truth) = each(
+    (Layer { share: 0.07 }, 70.0),
+    (Layer { share: 0.57 }, 570.0),
+    (Layer { deductible: 25.0, share: 0.4 }, 390.0),
+    (Layer { cap: 25.0, share: 0.4 }, 10.0),
+  )
+
+  model = Model { count: Count.exactly(1), size: EventSize.fixed(1000.0), yearly }
+  found = model.total(Grid { step: 10.0, points: 101 }).percentile(0.5)
+  expect_within(figure(found), truth, 0.0)
+}
+
+test "the reach is of the sum before the yearly share" {
+  model = Model {
+    count: Count.poisson(2.0),
+    size: EventSize.exponential(1.0),
+    yearly: Layer { share: 0.1 },
+  }
+
+  refined = refine(model, Goal { level: 0.9, reach: 100.0 })
+  expect refined.outcome == :narrow_enough and 100.0 <= refined.total.grid().end() < 200.0
+}
+
 fn endless() -> Model {
   Model { count: Count.poisson(2.0), size: EventSize.pareto(0.9, 1000.0) }
 }
 
 const short_grid = Grid { step: 100.0, points: 1000 }
 
+test "any share of an infinite cost is infinite, but for a share of 0" {
+  total = endless().total(short_grid)
+  expect total.expected_cost(Layer { share: 0.35 }).lower == F64.infinity()
+  expect_within(total.expected_cost(Layer { share: 0.0 }), 0.0, 0.0)
+}
+
 test "a share of 0 pays nothing on sizes that have no finite mean" {
-  model = Model { ..endless(), per_event: Layer { share: 0.0 } }
+  nothing = Layer { share: 0.0 }
+  model = each(Model { ..endless(), per_event: nothing }, Model { ..endless(), yearly: nothing })
   expect_within(model.total(short_grid).expected_cost(Layer {}), 0.0)
 
   refined = refine(model, Goal { level: 0.995 })

@@ -66,7 +66,30 @@ fn size_limits() {
   }
 }
 
+fn our_part() {
+  [small_claims, large_claims, catastrophes] = book().lines else panic("the book has three lines")
+  lines: List<Model> = [
+    Model { ..small_claims, count: Count.poisson(2000.0) },
+    Model { ..large_claims, per_event: Layer { ..large_claims.per_event, share: 0.6 } },
+    Model { ..catastrophes, yearly: Layer { ..catastrophes.yearly, share: 0.35 } },
+  ]
+
+  refined = refine_book(Book { lines }, Goal { level: 0.995 })
+  (found, total) = (refined.percentile, refined.total)
+  upper = found.upper else F64.infinity()
+  percentile = Figure { lower: found.lower, upper, beyond_grid: found.beyond_grid }
+  if refined.outcome is not :narrow_enough { fail Wrong { what: "our goal", found: percentile } }
+  check("our percentile", percentile, 26.475e6, 500.0, 0.01)
+  check("our average of the worst", total.average_of_worst(0.995), 28.606e6, 500.0, 0.02)
+
+  mean = total.expected_cost(Layer {})
+  if not (mean.lower.is_near(13_285_001.0, 2000.0) and mean.upper.is_near(13_285_001.0, 2000.0)) {
+    fail Wrong { what: "our mean", found: mean }
+  }
+}
+
 fn main() {
+  our_part()
   size_limits()
   halving()
   pricing()

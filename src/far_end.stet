@@ -9,7 +9,8 @@ import ./payment { Payment }
 // The independent amounts that a sum is made of.
 internal type Parts = payments(count: Count, payment: Payment) | results(lines: List<LineEnd>)
 
-// The far end of a line's sum, the limits that make that its result, and the result's mean.
+// The far end of a line's sum, the limits that make that its result, and the result's mean. The
+// sum and the limits are already scaled by the line's share.
 internal data LineEnd {
   sum: FarEnd,
   yearly: Layer,

@@ -23,12 +23,12 @@ internal data Guess {
 internal fn Guess.new(book: Book, level: F64) -> Guess {
   var guess = Guess {}
   for line in book.lines {
-    payment = line.payment()
+    (payment, yearly) = (line.scaled_payment(), line.yearly.scaled())
     large = large_payment(payment, (1.0 - level) / 4.0 / max(payments_of(line), 1.0))
     sum = large + line.count.mean() * payment.area(0.0, large).upper
     guess.large = max(guess.large, large)
-    guess.bad_year = min(guess.bad_year + min(sum, line.yearly.cap), largest_guess)
-    guess.deducted = max(guess.deducted, min(min(sum, line.yearly.deductible), largest_guess))
+    guess.bad_year = min(guess.bad_year + min(sum, yearly.cap), largest_guess)
+    guess.deducted = max(guess.deducted, min(min(sum, yearly.deductible), largest_guess))
   }
 
   guess

@@ -36,6 +36,11 @@ internal fn Layer.most(self) -> F64 { @share_of(@cap) }
 // The layer that this is a share of.
 internal fn Layer.whole(self) -> Layer { Layer { ..self, share: 1.0 } }
 
+// The whole layer that pays as this one does, once the loss is scaled by the share too.
+internal fn Layer.scaled(self) -> Layer {
+  Layer { deductible: @share_of(@deductible), cap: @most() }
+}
+
 // A share of 0 is nothing, even of an infinite amount.
 internal fn Layer.share_of(self, amount: F64) -> F64 {
   if @share == 0.0 { 0.0 } else { @share * amount }

@@ -41,7 +41,7 @@ internal fn Line.new(model: Model, grid: Grid) -> Line {
 
   claim result.results.are_on(grid)
 
-  (payment, yearly) = (model.payment(), model.yearly)
+  (payment, yearly) = (model.scaled_payment(), model.yearly.scaled())
   own = own_grid(yearly, grid)
   sums = Sums.new(model.count, payment, own)
   sum = GridSum.of_payments(model.count, payment, sums, own)

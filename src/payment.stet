@@ -5,7 +5,8 @@ import ./event_size { EventSize }
 import ./grid { Grid, blur }
 import ./layer { Layer }
 
-internal data Payment { size: EventSize, limits: Layer }
+// Only the share of `yearly` applies. It's kept apart, since the product of two may underflow.
+internal data Payment { size: EventSize, limits: Layer, yearly: Layer = Layer {} }
 
 // For each grid point, the chance that a payment is above it once it's rounded down, or up.
 internal data RoundedTails { down: List<F64>, up: List<F64> }
@@ -79,7 +80,8 @@ internal fn Payment.chance_above(self, amount: F64) -> F64 {
 internal fn Payment.area(self, from: F64, to: F64) -> Bracket {
   (start, end) = (@whole_of(from), min(@whole_of(to), @limits.cap))
   if start >= @limits.cap { return Bracket.exactly(0.0) }
-  @size.area(@limits.deductible + start, @limits.deductible + end).times(@limits.share)
+  whole = @size.area(@limits.deductible + start, @limits.deductible + end)
+  whole.times(@limits.share).times(@yearly.share)
 }
 
 fn Payment.chance_past(self, amount: F64, cap_nudge: F64, size_nudge: F64) -> F64 {
@@ -89,6 +91,6 @@ fn Payment.chance_past(self, amount: F64, cap_nudge: F64, size_nudge: F64) -> F6
 }
 
 // Turns an amount of the whole layer into one that's paid, and back.
-internal fn Payment.share_of(self, whole: F64) -> F64 { @limits.share_of(whole) }
+internal fn Payment.share_of(self, whole: F64) -> F64 { @yearly.share_of(@limits.share_of(whole)) }
 
-fn Payment.whole_of(self, paid: F64) -> F64 { @limits.whole_of(paid) }
+fn Payment.whole_of(self, paid: F64) -> F64 { @limits.whole_of(@yearly.whole_of(paid)) }

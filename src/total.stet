@@ -58,6 +58,9 @@ internal fn Model.check(self) {
 
 internal fn Model.payment(self) -> Payment { Payment { size: @size, limits: @per_event } }
 
+// A line's result is the sum of these under `@yearly.scaled()`, which is on the scale of the book.
+internal fn Model.scaled_payment(self) -> Payment { Payment { ..@payment(), yearly: @yearly } }
+
 pub fn Total.grid(self) -> Grid { @before_yearly_limits.grid }
 
 // The most that the chance can be that the sum, before yearly limits, is past the grid's end. For a

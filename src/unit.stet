@@ -1,5 +1,6 @@
 // Finds the unit of a book of tables, which is the largest amount of which every payment and every
-// line's yearly limits are whole multiples. On a grid with that step, no line's result is rounded.
+// line's yearly limits are whole multiples, after that line's shares. On a grid with that step, no
+// line's result is rounded.
 
 import ./book { Book }
 import ./grid { blur, most_points }
@@ -19,8 +20,9 @@ internal fn unit_of(book: Book) -> F64? {
 
   var excesses = List<Excess>()
   for line in book.lines {
-    excesses.append(try excesses_of(line.payment()))
-    for limit in [line.yearly.deductible, line.yearly.cap] {
+    excesses.append(try excesses_of(line.scaled_payment()))
+    yearly = line.yearly.scaled()
+    for limit in [yearly.deductible, yearly.cap] {
       if 0.0 < limit < F64.infinity() { excesses.push(Excess { loss: limit, deductible: 0.0 }) }
     }
   }

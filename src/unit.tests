@@ -104,3 +104,15 @@ test "the unit is that of the shared payments" {
   expect unit([300.0, 600.0], Layer { share: 1.0 / 3.0 }) == 100.0
   expect unit([300.0, 600.0], Layer { share: each(0.0, 5e-324) }) is none
 }
+
+test "a line's yearly share is taken of its payments and its limits, but the book's own isn't" {
+  (yearly, expected) = each(
+    (Layer { share: 0.35 }, 21.0),
+    (Layer { cap: 90.0, share: 0.35 }, 10.5),
+    (Layer { deductible: 1.0, share: 0.0 }, 42.0),
+  )
+
+  shared = line(EventSize.fixed(100.0), Layer { share: 0.6 }, yearly)
+  book = Book { lines: [shared, line(EventSize.fixed(42.0))], yearly: Layer { share: 0.1 } }
+  expect unit_of(book) == expected
+}

@@ -1,7 +1,10 @@
-// Small models whose layers have shares, solved by listing every outcome. Shares are twentieths,
-// and amounts are whole numbers of `parts`, so that a loss is still exact after four shares.
+// Small models and books whose layers have shares, solved by listing every outcome. Shares are
+// twentieths, and amounts are whole numbers of `parts`, so that a loss is still exact after four
+// shares.
 
-import losses { Count, EventSize, Figure, Goal, Grid, Layer, Model, Total, refine }
+import losses {
+  Book, Count, EventSize, Figure, Goal, Grid, Layer, Model, Total, refine, refine_book,
+}
 import ./insurer { figure }
 import ./small_world { Amount, Limits, Points, Quarters, Step, layer }
 
@@ -21,6 +24,10 @@ data SharedLine {
   per_event: Terms,
   yearly: Terms,
 }
+
+type Lines = List<SharedLine> where 1 <= it.size <= 3
+
+data SharedBook { lines: Lines, yearly: Terms }
 
 // The chance of each amount.
 type Outcomes = Map<Int, F64>
@@ -78,6 +85,14 @@ fn SharedLine.sums(self) -> Outcomes {
 }
 
 fn SharedLine.results(self) -> Outcomes { paid_under(@yearly, @sums()) }
+
+fn SharedBook.book(self) -> Book {
+  Book { lines: @lines.map(line => line.model()), yearly: @yearly.layer() }
+}
+
+fn SharedBook.sums(self) -> Outcomes { sum_of(@lines.map(line => line.results())) }
+
+fn SharedBook.totals(self) -> Outcomes { paid_under(@yearly, @sums()) }
 
 fn amount_of(count: Int) -> F64 { F64(count) / F64(parts) }
 
@@ -165,4 +180,39 @@ test "a goal's width is about the total after every share" (line: SharedLine, po
 
   is_narrow = found.upper - found.lower <= max(0.25, 0.01 * found.lower)
   expect refined.outcome == if is_narrow { :narrow_enough } else { :size_limit }
+}
+
+test "a book's true figures are inside their brackets" (
+  shared: SharedBook,
+  cover: Terms,
+  step: Step,
+  points: Points,
+) {
+  grid = Grid { step: F64(step) / each(1.0, 20.0), points: each(2, points) }
+  expect_truth(shared.book().total(grid), shared.totals(), cover)
+}
+
+test "its lists lie on either side of the sum of the shared results" (
+  shared: SharedBook,
+  step: Step,
+  points: Points,
+) {
+  (total, sums) = (shared.book().total(Grid { step: F64(step), points }), shared.sums())
+  expect total.beyond_grid() >= chance_above(sums, (points - 1) * step * parts)
+
+  sum = total.before_yearly_limits
+  var down = sum.rounded_down.beyond_grid, up = sum.rounded_up.beyond_grid
+  for k in reverse 0..points {
+    expect down <= chance_above(sums, (k + 1) * step * parts - 1) + 1e-13
+    expect up >= chance_above(sums, k * step * parts) - 1e-13
+    down += sum.rounded_down.chances[k]
+    up += sum.rounded_up.chances[k]
+  }
+
+  expect down.is_near(1.0, 1e-13) and up.is_near(1.0, 1e-13)
+}
+
+test "a refined book holds its true percentile" (shared: SharedBook, points: Points) {
+  found = refine_book(shared.book(), Goal { level: levels[2], max_points: points + 1 }).percentile
+  expect_around(figure(found), percentile(shared.totals(), levels[2]))
 }

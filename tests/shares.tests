@@ -1,6 +1,6 @@
 // A share of a layer, in each place that a layer can be.
 
-import losses { Count, EventSize, Figure, Goal, Grid, Layer, Model, refine }
+import losses { Book, Count, EventSize, Figure, Goal, Grid, Layer, Model, refine, refine_book }
 import ./insurer { expect_holds, figure }
 
 fn expect_within(found: Figure, truth: F64, error: F64 = 1e-6) {
@@ -20,6 +20,36 @@ test "yearly limits apply to the sum of the shared payments" {
   expect_within(figure(total.percentile(0.9)), 80.0, 0.0)
   expect_within(total.expected_cost(Layer {}), 35.0)
   expect_within(total.chance_above(50.0), 0.25)
+}
+
+// The total is 10, 35, 50, 75 or 80, with chances of 3, 6, 4, 2 and 1 in 16.
+test "a line, the book and a cover each have a share" {
+  shared = Model {
+    count: Count.binomial(2, 0.5),
+    size: EventSize.fixed(100.0),
+    yearly: Layer { cap: 160.0, share: 0.5 },
+  }
+
+  whole = Model { count: Count.exactly(1), size: EventSize.weighted([(40.0, 3.0), (120.0, 1.0)]) }
+  book = Book { lines: [shared, whole], yearly: Layer { deductible: 20.0, cap: 160.0, share: 0.5 } }
+  total = book.total(Grid { step: 5.0, points: 64 })
+  expect_within(total.expected_cost(Layer {}), 41.875)
+  expect_within(total.average_of_worst(0.9), 78.125)
+  expect_within(total.chance_above(50.0), 0.1875)
+  expect_within(total.expected_cost(Layer { deductible: 40.0, cap: 20.0, share: 0.25 }), 1.5625)
+}
+
+// The first line's whole sum is a thousand times the book's. The percentile is 2,074 events.
+test "a small share of a large line needs no more points than scaling it by hand" {
+  large = Model {
+    count: Count.poisson(2000.0),
+    size: EventSize.fixed(3000.0),
+    yearly: Layer { deductible: 1.5e6, share: 0.001 },
+  }
+
+  book = Book { lines: [large, Model { count: Count.exactly(1), size: EventSize.fixed(999.0) }] }
+  refined = refine_book(book, Goal { level: 0.95, relative_width: 0.0, max_points: 4096 })
+  expect refined.outcome == :narrow_enough and refined.percentile.lower == 5721.0
 }
 
 test "our part of a cover is priced" {
@@ -76,6 +106,8 @@ test "a share of 0 pays nothing on sizes that have no finite mean" {
   nothing = Layer { share: 0.0 }
   model = each(Model { ..endless(), per_event: nothing }, Model { ..endless(), yearly: nothing })
   expect_within(model.total(short_grid).expected_cost(Layer {}), 0.0)
+
+  expect_within(Book { lines: [model, model] }.total(short_grid).expected_cost(Layer {}), 0.0)
 
   refined = refine(model, Goal { level: 0.995 })
   expect refined.outcome == :narrow_enough and refined.percentile.upper == 0.0

@@ -1,7 +1,7 @@
 // Works out one line of a book, as far as its result under its own yearly limits.
 
 import ./bracket { Bracket }
-import ./compound { none_negative }
+import ./compound { chances_of_total, none_negative }
 import ./drift { Drift }
 import ./fair { RoundingError }
 import ./far_end { LineEnd }
@@ -9,7 +9,7 @@ import ./grid { Grid }
 import ./grid_sum { GridSum }
 import ./layer { Layer }
 import ./percentile { Steps }
-import ./sums { Sum, Sums, slack_for }
+import ./sums { Sum, Sums, left_after_each, slack_for }
 import ./total { Model }
 
 // The prover can't see that adding up the lines' slacks keeps this, so it's checked as it runs.
@@ -73,12 +73,14 @@ internal fn Line.new(model: Model, grid: Grid) -> Line {
 
   down = result_of(sums.down.chances, :down, yearly, grid, fair_slack, slack)
   up = result_of(sums.up.chances, :up, yearly, grid, fair_slack, slack)
+  var results = Results { down, up, low, high, slack, fair_slack }
+  if 0.0 < model.yearly.share < 1.0 { results.tighten(model, grid) }
 
   // A longer grid wouldn't take the slack away.
   passing = max(sum.beyond_grid() - 2.0 * sum.least_slack, 0.0)
   unknown = if is_used_up_on(own, yearly) { 0.0 } else { passing }
   Line {
-    results: Results { down, up, low, high, slack, fair_slack },
+    results,
     drift: if is_hidden { Drift { count: model.count, error: RoundingError {} } } else { drift },
     end: LineEnd { sum: sum.far_end, yearly, mean: sum.expected_cost(yearly), unknown },
     chance_of_paying: if yearly.cap == 0.0 {
@@ -91,6 +93,40 @@ internal fn Line.new(model: Model, grid: Grid) -> Line {
 
 internal spec fn Results.are_on(self, grid: Grid) -> Bool {
   @down.chances.size == grid.points and @up.chances.size == grid.points
+}
+
+// Scaling a line by its share lets the grid show all that the book needs of it, but makes a step
+// count for more of each payment. Rounding the whole payments gives closer bounds as far as their
+// sum is on the grid, so each point takes the better of the two.
+fn Results.tighten(edit self, model: Model, grid: Grid) {
+  proved require grid.makes_sense()
+
+  claim @are_on(grid)
+
+  own = own_grid(model.yearly, grid)
+  tails = model.payment().on_grid(own)
+  @slack += slack_for(model.count.mean() * tails.up[0], grid.points)
+
+  (down, up) = (chances_of_total(model.count, tails.down), chances_of_total(model.count, tails.up))
+  whole_down = result_of(down, :down, model.yearly, grid, @fair_slack, @slack)
+  whole_up = result_of(up, :up, model.yearly, grid, @fair_slack, @slack)
+  @down = closer_of(@down, whole_down, :down, grid, @slack)
+  @up = closer_of(@up, whole_up, :up, grid, @slack)
+}
+
+// Both sums are on the same side of the true result, and so is the one that's returned.
+fn closer_of(one: Sum, other: Sum, way: Way, grid: Grid, slack: F64) -> Sum {
+  claim result.chances.size == grid.points
+
+  (ones, others) = (left_after_each(one.chances), left_after_each(other.chances))
+  var chances = List.filled(grid.points, 0.0), before = 1.0
+  for k in 0..grid.points {
+    left = if way.is_upper { min(ones[k], others[k]) } else { max(ones[k], others[k]) }
+    add(edit chances, k, before - left)
+    before = left
+  }
+
+  Sum.of_chances(chances, grid, way.mean_error(grid, slack))
 }
 
 // The book's grid, cut short if the line's cap is used up early. It goes on for as far again, to
@@ -170,8 +206,12 @@ fn result_of(chances: [F64], way: Way, yearly: Layer, grid: Grid, noise: F64, sl
     }
   }
 
+  Sum.of_chances(paid, grid, way.mean_error(grid, slack))
+}
+
+fn Way.mean_error(self, grid: Grid, slack: F64) -> F64 {
   error = slack * grid.amount(grid.points)
-  Sum.of_chances(paid, grid, if way.is_upper { error } else { -error })
+  if @is_upper { error } else { -error }
 }
 
 // Adds the chance of a sum of this many steps to the points on either side of what it's paid.

@@ -47,9 +47,13 @@ fn Terms.paid(self, loss: Int) -> Int {
 }
 
 fn paid_under(terms: Terms, losses: Outcomes) -> Outcomes {
-  var paid = Outcomes()
-  for loss, chance in losses { paid.get_or_insert(terms.paid(loss), 0.0) += chance }
-  paid
+  changed(losses, loss => terms.paid(loss))
+}
+
+fn changed(before: Outcomes, change: fn(Int) -> Int) -> Outcomes {
+  var after = Outcomes()
+  for amount, chance in before { after.get_or_insert(change(amount), 0.0) += chance }
+  after
 }
 
 fn sum_of(amounts: [Outcomes]) -> Outcomes {
@@ -210,6 +214,27 @@ test "its lists lie on either side of the sum of the shared results" (
   }
 
   expect down.is_near(1.0, 1e-13) and up.is_near(1.0, 1e-13)
+}
+
+// Rounds one way at both places: each event's payment, and then the line's result.
+fn SharedLine.rounded(self, round: fn(Int) -> Int) -> Outcomes {
+  event = changed(SharedLine { ..self, trials: 1 }.sums(), round)
+  changed(paid_under(@yearly, sum_of(List.filled(@trials, event))), round)
+}
+
+test "no chance is wider than rounding every payment down and up makes it" (
+  shared: SharedBook,
+  step: Step,
+) {
+  (total, size) =
+    (Book { lines: shared.book().lines }.total(Grid { step: F64(step), points: 130 }), step * parts)
+  down = sum_of(shared.lines.map(line => line.rounded(paid => paid / size * size)))
+  up = sum_of(shared.lines.map(line => line.rounded(paid => paid.round_up(size))))
+  for k in 0..40 {
+    found = total.chance_above(F64(k * step))
+    expect found.lower >= chance_above(down, k * size) - 1e-9
+    expect found.upper <= chance_above(up, k * size) + 1e-9
+  }
 }
 
 test "a refined book holds its true percentile" (shared: SharedBook, points: Points) {

@@ -52,6 +52,18 @@ test "a small share of a large line needs no more points than scaling it by hand
   expect refined.outcome == :narrow_enough and refined.percentile.lower == 5721.0
 }
 
+// The percentile is 2,074 events, whose shares of 35 each are far from any grid point.
+test "a line whose whole payments are on the grid is only rounded once" {
+  line = Model {
+    count: Count.poisson(2000.0),
+    size: EventSize.fixed(100.0),
+    yearly: Layer { share: 0.35 },
+  }
+
+  found = Book { lines: [line] }.total(Grid { step: 100.0, points: 4096 }).percentile(0.95)
+  expect found.lower == 72_500.0 and found.upper == 72_600.0
+}
+
 test "our part of a cover is priced" {
   model = Model {
     count: Count.poisson(12.0),

@@ -15,14 +15,17 @@ internal fn Bracket.plus(self, other: Bracket) -> Bracket {
   Bracket { lower: @lower + other.lower, upper: @upper + other.upper }
 }
 
-// Brackets a share of a number that can't be negative. The product may round or underflow.
+// Brackets a share of a number that can't be negative. The product may round or underflow. An
+// infinite lower end is taken to have overflowed, so callers see to numbers that are truly
+// infinite.
 internal fn Bracket.times(self, share: F64) -> Bracket {
   if share == 1.0 { return self }
   if share == 0.0 { return Bracket.exactly(0.0) }
-  Bracket {
-    lower: (share * @lower) * (1.0 - blur),
-    upper: (share * @upper) * (1.0 + blur),
-  }.widened(5e-324)
+
+  lower = min(@lower, F64.max_value() / 2.0)
+  Bracket { lower: (share * lower) * (1.0 - blur), upper: (share * @upper) * (1.0 + blur) }.widened(
+    5e-324
+  )
 }
 
 internal fn Bracket.at_most(self, most: F64) -> Bracket {

@@ -168,6 +168,24 @@ internal fn EventSize.chance_above(self, amount: F64) -> F64 {
   }
 }
 
+// Does the same for an amount that's too large for an F64, given its logarithm. A tiny share of
+// such a loss may still be on a grid.
+internal fn EventSize.chance_above_vast(self, ln_amount: F64) -> F64 {
+  match @curve {
+    :listed(_) | :uniform(_, _) => 0.0
+    :gamma(shape, scale) => gamma_split(shape, (ln_amount - scale.ln()).exp()).above
+    :lognormal(mu, sigma) => normal_above((ln_amount - mu) / sigma)
+    :weibull(shape, scale) => (-(shape * (ln_amount - scale.ln())).exp()).exp()
+    :pareto(shape, scale, start) => {
+      ln_ratio = ln_amount - scale.ln()
+      (-shape * (ln_ratio + ((1.0 - start / scale) * (-ln_ratio).exp()).log1p())).exp()
+    }
+  }
+}
+
+// Whether the mean is infinite, and not just too large for an F64.
+internal fn EventSize.is_endless(self) -> Bool { @curve is :pareto(shape, _, _) and shape <= 1.0 }
+
 // Brackets the area under `chance_above` between two amounts, of which `to` may be infinite. That
 // is the average part of an event that lies between them.
 internal fn EventSize.area(self, from: F64, to: F64) -> Bracket {

@@ -75,6 +75,15 @@ internal fn FarEnd.mean(self) -> Bracket {
   }
 }
 
+// Whether that mean is infinite, and not just too large for an F64.
+internal fn FarEnd.is_endless(self) -> Bool {
+  match @parts {
+    :payments(count, payment) => count.mean() > 0.0 and payment.is_endless()
+    :results(lines) =>
+      lines.any(line => line.yearly.cap == F64.infinity() and line.sum.is_endless())
+  }
+}
+
 // Brackets the yearly average of what the parts have between two amounts.
 fn FarEnd.excess(self, from: F64, to: F64) -> Bracket {
   match @parts {

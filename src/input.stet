@@ -3,6 +3,9 @@
 // Deductibles and the grid's end get added together, and this leaves them room not to overflow.
 internal const largest_amount = 1e250
 
+// Dividing by a tiny share can give any amount. An area may start this far out, and not overflow.
+internal const largest_start = 1e290
+
 // Says which number was refused, and why.
 pub data BadInput { name: Text, value: F64, must_be: Text }
 

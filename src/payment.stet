@@ -3,6 +3,7 @@
 import ./bracket { Bracket }
 import ./event_size { EventSize }
 import ./grid { Grid, blur }
+import ./input { largest_start }
 import ./layer { Layer }
 
 // Only the share of `yearly` applies. It's kept apart, since the product of two may underflow.
@@ -78,17 +79,39 @@ internal fn Payment.chance_above(self, amount: F64) -> F64 {
 
 // Brackets the average part of a payment that lies between two amounts.
 internal fn Payment.area(self, from: F64, to: F64) -> Bracket {
+  if to == F64.infinity() and @is_endless() { return Bracket.exactly(F64.infinity()) }
+
   (start, end) = (@whole_of(from), min(@whole_of(to), @limits.cap))
-  if start >= @limits.cap { return Bracket.exactly(0.0) }
+  if start >= @limits.cap and not @is_unlimited() { return Bracket.exactly(0.0) }
+
+  area = @shared_area(min(start, largest_start), end)
+  if start <= largest_start and (end.is_finite() or to == F64.infinity()) { return area }
+
+  // The whole loss is out of range, so that area took in more than the stretch.
+  lower = if start <= largest_start { @shared_area(start, F64.max_value()).lower } else { 0.0 }
+  Bracket { lower, upper: min(area.upper, to - from) }
+}
+
+fn Payment.shared_area(self, start: F64, end: F64) -> Bracket {
   whole = @size.area(@limits.deductible + start, @limits.deductible + end)
   whole.times(@limits.share).times(@yearly.share)
 }
 
 fn Payment.chance_past(self, amount: F64, cap_nudge: F64, size_nudge: F64) -> F64 {
   whole = @whole_of(amount)
-  if whole * cap_nudge >= @limits.cap { return 0.0 }
-  @size.chance_above((@limits.deductible + whole) * size_nudge)
+  if whole * cap_nudge < @limits.cap {
+    return @size.chance_above((@limits.deductible + whole) * size_nudge)
+  }
+
+  // Either the cap is used up, or dividing by the shares has overflowed.
+  if not (@is_unlimited() and (amount * cap_nudge).is_finite()) { return 0.0 }
+  @size.chance_above_vast((amount.ln() - @limits.share.ln() - @yearly.share.ln()) * size_nudge)
 }
+
+fn Payment.is_unlimited(self) -> Bool { @share_of(@limits.cap) == F64.infinity() }
+
+// Whether a payment's mean is infinite.
+internal fn Payment.is_endless(self) -> Bool { @size.is_endless() and @is_unlimited() }
 
 // Turns an amount of the whole layer into one that's paid, and back.
 internal fn Payment.share_of(self, whole: F64) -> F64 { @yearly.share_of(@limits.share_of(whole)) }

@@ -5,7 +5,7 @@ import ./count { Count }
 import ./event_size { EventSize }
 import ./grid { Grid, blur }
 import ./grid_sum { GridSum }
-import ./input { BadInput, check_finite, check_level }
+import ./input { BadInput, check_finite, check_level, largest_start }
 import ./layer { Layer }
 import ./payment { Payment }
 import ./percentile { Percentile, Steps }
@@ -113,6 +113,8 @@ pub fn Total.average_of_worst(self, level: F64) -> Figure fails BadInput {
   }
 
   check_level(level)
+  if @is_endless() { return @figure(Bracket.exactly(F64.infinity())) }
+
   whole = @before_yearly_limits.average_paid(@yearly.whole(), 1.0 - level)
   @figure(whole.times(@yearly.share).at_most(@yearly.most()))
 }
@@ -125,10 +127,30 @@ pub fn Total.expected_cost(self, layer: Layer) -> Figure fails BadInput {
   }
 
   layer.check("layer")
-  whole = @before_yearly_limits.expected_cost(@yearly.then(layer).whole())
+  if layer.most() == F64.infinity() and @is_endless() {
+    return @figure(Bracket.exactly(F64.infinity()))
+  }
 
   // The shares are taken one at a time, since their product may underflow.
-  @figure(whole.times(@yearly.share).times(layer.share).at_most(layer.part_of(@yearly.most())))
+  cost = @whole_cost(layer).times(@yearly.share).times(layer.share)
+  @figure(cost.at_most(layer.part_of(@yearly.most())))
+}
+
+// Brackets a cover's cost before its own share and the yearly one. Under a tiny yearly share, the
+// slice of the sum that it covers may be out of range, and is then bounded by slices that aren't.
+fn Total.whole_cost(self, cover: Layer) -> Bracket {
+  (sum, slice) = (@before_yearly_limits, @yearly.then(cover))
+  cost =
+    sum.expected_cost(Layer { deductible: min(slice.deductible, largest_start), cap: slice.cap })
+  if slice.deductible > largest_start { return Bracket { lower: 0.0, upper: cost.upper } }
+  if slice.cap.is_finite() or min(cover.cap, @yearly.cap) == F64.infinity() { return cost }
+
+  shorter = sum.expected_cost(Layer { deductible: slice.deductible, cap: F64.max_value() })
+  Bracket { lower: shorter.lower, upper: cost.upper }
+}
+
+fn Total.is_endless(self) -> Bool {
+  @yearly.most() == F64.infinity() and @before_yearly_limits.far_end.is_endless()
 }
 
 // Bounds how many steps a grid needs to settle this percentile: as far as the sum's own percentile,

@@ -42,10 +42,16 @@ fn any_size(edit rng: Rng) -> EventSize {
   }
 }
 
+fn any_share(edit rng: Rng) -> F64 {
+  share = number(edit rng)
+  if share > 1.0 { 1.0 / share } else { share }
+}
+
 fn any_layer(edit rng: Rng) -> Layer {
   Layer {
     deductible: if rng.chance(0.5) { 0.0 } else { min(number(edit rng), 1e250) },
     cap: if rng.chance(0.5) { F64.infinity() } else { number(edit rng) },
+    share: if rng.chance(0.5) { 1.0 } else { any_share(edit rng) },
   }
 }
 

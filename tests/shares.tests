@@ -156,3 +156,56 @@ test "a share of many smooth sizes has its known tail, as narrowly as if scaled 
   expect total.percentile(0.99).lower == by_hand.percentile(0.99).lower
   expect total.percentile(0.99).upper == by_hand.percentile(0.99).upper
 }
+
+// The whole losses are past the largest F64, and only their shares are on the grid.
+test "a tiny share of a vast size answers as the scaled size does" {
+  (vast, scaled) = each(
+    (EventSize.pareto(1.5, 1e308), EventSize.pareto(1.5, 1e8)),
+    (EventSize.lomax(0.5, 1e308), EventSize.lomax(0.5, 1e8)),
+    (EventSize.gamma(0.5, 1e308), EventSize.gamma(0.5, 1e8)),
+    (EventSize.weibull(0.8, 1e308), EventSize.weibull(0.8, 1e8)),
+    (EventSize.lognormal(1e307.ln(), 2.0), EventSize.lognormal(1e7.ln(), 2.0)),
+    (EventSize.uniform(0.0, 1e308), EventSize.uniform(0.0, 1e8)),
+  )
+
+  (count, tiny, grid) = (Count.exactly(1), Layer { share: 1e-300 }, Grid { step: 3e7, points: 40 })
+  model =
+    each(Model { count, size: vast, per_event: tiny }, Model { count, size: vast, yearly: tiny })
+  (found, truth) = (Book { lines: [model] }.total(grid), Model { count, size: scaled }.total(grid))
+  for amount in [0.0, 1e8, 2e8, 1e9, 1e10] {
+    (chance, same) = (found.chance_above(amount), truth.chance_above(amount))
+    expect chance.lower.is_near(same.lower, 1e-9) and chance.upper.is_near(same.upper, 1e-9)
+
+    cover = Layer { deductible: amount, cap: 1e9 }
+    (cost, close) = (found.expected_cost(cover), truth.expected_cost(cover))
+    expect cost.lower <= close.upper and close.lower <= cost.upper
+  }
+}
+
+test "a share of a mean that overflows is finite, but no share makes an infinite one finite" {
+  tiny = Layer { share: 1e-300 }
+  vast = Model { count: Count.poisson(1e10), size: EventSize.fixed(1e300), yearly: tiny }
+  expect_holds(vast.total(short_grid).expected_cost(Layer {}), 1e10)
+  expect_holds(vast.total(short_grid).average_of_worst(1e-300), 1e10)
+
+  line = Model { ..endless(), per_event: tiny, yearly: tiny }
+  total = Book { lines: [line], yearly: tiny }.total(short_grid)
+  expect total.expected_cost(Layer { ..tiny, deductible: 1e100 }).lower == F64.infinity()
+  expect total.average_of_worst(0.5).lower == F64.infinity()
+}
+
+// The total's tail is (1e-300 / x)^0.001, so the area under it is x × the tail / 0.999.
+test "a cover on a tiny share has its cost, though its slice of the sum overflows" {
+  model = Model {
+    count: Count.exactly(1),
+    size: EventSize.pareto(0.001, 1.0),
+    yearly: Layer { share: 1e-300 },
+  }
+
+  (from, to) = each((0.0, 1e10), (1e10, 2e10))
+  truth = 1e-300.pow(0.001) * (to.pow(0.999) - from.pow(0.999)) / 0.999
+  expect_holds(
+    model.total(short_grid).expected_cost(Layer { deductible: from, cap: to - from }),
+    truth,
+  )
+}

@@ -287,7 +287,10 @@ fn lomax_area(shape: F64, scale: F64, from: F64, to: F64) -> F64 {
 
   rate = 1.0 - shape
   ln_height = scale.ln() + rate * ln_growth(if rate > 0.0 { to } else { from }, scale)
-  (ln_height + (-(-rate.abs() * length).expm1()).ln() - rate.abs().ln()).exp()
+  area = (ln_height + (-(-rate.abs() * length).expm1()).ln() - rate.abs().ln()).exp()
+
+  // No area is more than its width, so next to the largest F64 it's rounding that overflowed.
+  if area == F64.infinity() { to - from } else { area }
 }
 
 // A small shape has much of its chance at amounts so low that `amount / scale` underflows. The

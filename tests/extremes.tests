@@ -209,6 +209,14 @@ test "a layer whose top is near the largest F64 has a cost" {
   expect_agreement(model, one, other, Layer { cap: 1.7e308 })
 }
 
+// The area under so flat a curve is nearly the whole cap, and once rounded up to infinity.
+test "so does one on sizes that nearly always use it up" {
+  (yearly, cap) = each((Layer {}, F64.max_value()), (Layer { share: 5e-324 }, 1.0))
+  model = Model { count: Count.poisson(0.7), size: EventSize.pareto(1e-17, 3.0), yearly }
+  (one, other) = (Grid { step: 1.0, points: 5 }, Grid { step: 1e240, points: 9 })
+  expect_agreement(model, one, other, Layer { cap })
+}
+
 // Each of these once panicked or gave a wrong bracket, mostly because a ratio underflowed.
 test "grids agree on the models that a long search turned up" {
   (count, size) = each(

@@ -48,6 +48,7 @@ internal fn Layer.share_of(self, amount: F64) -> F64 {
 
 // The amount of which this is the layer's share. A share of 0 never gets to any.
 internal fn Layer.whole_of(self, paid: F64) -> F64 {
+  if @share == 1.0 { return paid }  // Dividing at every grid point is slow.
   if @share == 0.0 { F64.infinity() } else { paid / @share }
 }
 

@@ -97,18 +97,20 @@ fn Payment.shared_area(self, start: F64, end: F64) -> Bracket {
   whole.times(@limits.share).times(@yearly.share)
 }
 
-fn Payment.chance_past(self, amount: F64, cap_nudge: F64, size_nudge: F64) -> F64 {
+inline fn Payment.chance_past(self, amount: F64, cap_nudge: F64, size_nudge: F64) -> F64 {
   whole = @whole_of(amount)
   if whole * cap_nudge < @limits.cap {
     return @size.chance_above((@limits.deductible + whole) * size_nudge)
   }
 
   // Either the cap is used up, or dividing by the shares has overflowed.
-  if not (@is_unlimited() and (amount * cap_nudge).is_finite()) { return 0.0 }
-  @size.chance_above_vast((amount.ln() - @limits.share.ln() - @yearly.share.ln()) * size_nudge)
+  has_overflowed = @is_unlimited() and (amount * cap_nudge).is_finite()
+  if has_overflowed { @size.chance_above_vast(@ln_whole_of(amount) * size_nudge) } else { 0.0 }
 }
 
-fn Payment.is_unlimited(self) -> Bool { @share_of(@limits.cap) == F64.infinity() }
+fn Payment.is_unlimited(self) -> Bool {
+  @limits.cap == F64.infinity() and @limits.share > 0.0 and @yearly.share > 0.0
+}
 
 // Whether a payment's mean is infinite.
 internal fn Payment.is_endless(self) -> Bool { @size.is_endless() and @is_unlimited() }
@@ -117,3 +119,7 @@ internal fn Payment.is_endless(self) -> Bool { @size.is_endless() and @is_unlimi
 internal fn Payment.share_of(self, whole: F64) -> F64 { @yearly.share_of(@limits.share_of(whole)) }
 
 fn Payment.whole_of(self, paid: F64) -> F64 { @limits.whole_of(@yearly.whole_of(paid)) }
+
+fn Payment.ln_whole_of(self, paid: F64) -> F64 {
+  paid.ln() - @limits.share.ln() - @yearly.share.ln()
+}

@@ -60,7 +60,7 @@ internal fn Steps.new(lower: Size, upper: Size?) -> Steps {
 }
 
 // Bounds what a layer pays on the amount. Limits that are between grid points round outward.
-internal fn Steps.paid_under(self, layer: Layer, grid: Grid) -> Steps {
+internal inline fn Steps.paid_under(self, layer: Layer, grid: Grid) -> Steps {
   // Limits never raise a percentile, or lose its upper bound.
   claim result.lower <= @lower
   claim if @upper is some(before) { result.upper is some(after) and after <= before }

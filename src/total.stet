@@ -126,6 +126,9 @@ pub fn Total.expected_cost(self, layer: Layer) -> Figure fails BadInput {
     result.upper <= layer.share_of_cap() and result.beyond_grid == @beyond_grid()
   }
 
+  // A cover only sees what the yearly limits paid.
+  claim if succeeds { result.upper <= @yearly.share_of_cap() }
+
   layer.check("layer")
   if layer.most() == F64.infinity() and @is_endless() {
     return @figure(Bracket.exactly(F64.infinity()))
@@ -133,7 +136,11 @@ pub fn Total.expected_cost(self, layer: Layer) -> Figure fails BadInput {
 
   // The shares are taken one at a time, since their product may underflow.
   cost = @whole_cost(layer).times(@yearly.share).times(layer.share)
-  @figure(cost.at_most(layer.part_of(@yearly.most())))
+  most = layer.part_of(@yearly.most())
+  prove @yearly.most() >= 0.0
+  prove layer.pays(@yearly.most()) returns paid and paid == most
+  prove most <= layer.share_of_cap() and most <= @yearly.share_of_cap()
+  @figure(cost.at_most(most))
 }
 
 // Brackets a cover's cost before its own share and the yearly one. Under a tiny yearly share, the

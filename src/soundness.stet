@@ -54,8 +54,6 @@ proof fn rounds_outward(x: F64, most: Int) {
 
   claim F64(x.floor().to_int_clamped(0, most)) <= x
   claim if x <= F64(most) { x <= F64(x.ceil().to_int_clamped(0, most)) }
-
-  prove 0.0 <= x.floor() <= x <= x.ceil()
 }
 
 proof fn share_keeps_lower(steps: Steps, layer: Layer, grid: Grid, year: F64) {

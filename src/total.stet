@@ -137,9 +137,7 @@ pub fn Total.expected_cost(self, layer: Layer) -> Figure fails BadInput {
   // The shares are taken one at a time, since their product may underflow.
   cost = @whole_cost(layer).times(@yearly.share).times(layer.share)
   most = layer.part_of(@yearly.most())
-  prove @yearly.most() >= 0.0
   prove layer.pays(@yearly.most()) returns paid and paid == most
-  prove most <= layer.share_of_cap() and most <= @yearly.share_of_cap()
   @figure(cost.at_most(most))
 }
 

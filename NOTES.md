@@ -52,6 +52,8 @@ None.
 - A line's yearly share is taken of each of its payments and of its yearly limits before they're
   rounded, so a small share needs no longer a grid. Its `rounded_down` and `rounded_up` take the
   closer of that and of rounding the whole payments, which keeps rule 9.
+- If a book's unit misses the goal, its unit before the lines' yearly shares is tried too, and is only
+  used if it meets the goal.
 - A percentile is rounded outward to the grid's step after the model's or the book's own share, so
   its upper end may be up to a step above that share of the cap. Like that layer's deductible and
   cap, its share is no part of the unit.

@@ -11,7 +11,7 @@ import ./stopping {
   is_too_short, may_be_cramped,
 }
 import ./total { Model, Total }
-import ./unit { unit_of }
+import ./unit { unit_of, whole_unit_of }
 import ./layer
 
 // A grid this short takes well under a millisecond, so there's no gain in a shorter one.
@@ -70,7 +70,9 @@ pub fn refine_book(book: Book, goal: Goal) -> Refined fails BadInput {
 
   // The answer is that of one search or the other, so the rules of `search` hold for it.
   claim if succeeds {
-    is_found_by(book, goal, result) or is_found_from_unit(book, goal, result)
+    is_found_by(book, goal, result)
+      or is_found_from(unit_of(book), book, goal, result)
+      or is_found_from(whole_unit_of(book), book, goal, result)
   }
 
   claim if succeeds and (goal.first_step is not none or not book.is_all_tables()) {
@@ -86,7 +88,9 @@ pub fn refine_book(book: Book, goal: Goal) -> Refined fails BadInput {
   }
 
   // Nobody has to give the unit to get a goal met. That `is_too_fine` is right is only tested.
-  claim if is_met_from_unit(book, goal) { succeeds and result.outcome is :narrow_enough }
+  claim if is_met_from(unit_of(book), book, goal) or is_met_from(whole_unit_of(book), book, goal) {
+    succeeds and result.outcome is :narrow_enough
+  }
 
   book.check()
   goal.check()
@@ -112,15 +116,15 @@ spec fn is_found_by(book: Book, goal: Goal, refined: Refined) -> Bool {
   search(book, goal) returns same and identical(refined, same)
 }
 
-spec fn is_found_from_unit(book: Book, goal: Goal, refined: Refined) -> Bool {
-  unit_of(book) is some(unit) and is_found_by(book, Goal { ..goal, first_step: unit }, refined)
+spec fn is_found_from(found: F64?, book: Book, goal: Goal, refined: Refined) -> Bool {
+  found is some(unit) and is_found_by(book, Goal { ..goal, first_step: unit }, refined)
 }
 
-spec fn is_met_from_unit(book: Book, goal: Goal) -> Bool {
+spec fn is_met_from(found: F64?, book: Book, goal: Goal) -> Bool {
   book.makes_sense()
     and goal.makes_sense()
     and goal.first_step is none
-    and unit_of(book) is some(unit)
+    and found is some(unit)
     and not is_too_fine(book, goal, unit)
     and search(book, Goal { ..goal, first_step: unit }) returns refined
     and refined.outcome is :narrow_enough
@@ -130,7 +134,16 @@ spec fn is_met_from_unit(book: Book, goal: Goal) -> Bool {
 fn search_from_unit(book: Book, goal: Goal) -> Refined? {
   if goal.first_step is not none { return none }
 
-  unit = try unit_of(book)
+  shared = search_from(unit_of(book), book, goal)
+  if shared is some(refined) and refined.outcome is :narrow_enough { return shared }
+
+  // The lines' shares may leave no unit, or one that's too fine, where the whole payments have one.
+  whole = search_from(whole_unit_of(book), book, goal)
+  if whole is some(refined) and refined.outcome is :narrow_enough { whole } else { shared }
+}
+
+fn search_from(found: F64?, book: Book, goal: Goal) -> Refined? {
+  unit = try found
   if is_too_fine(book, goal, unit) { return none }
   search(book, Goal { ..goal, first_step: unit }) catch _ { none }
 }

@@ -5,6 +5,7 @@
 import ./book { Book }
 import ./grid { blur, most_points }
 import ./payment { Payment }
+import ./total { Model }
 
 // A unit is only looked for to this many decimal places.
 const most_places = 6
@@ -36,6 +37,15 @@ internal fn unit_of(book: Book) -> F64? {
   is_convincing = excesses[0].amount() / decimal <= F64(most_points)
     and excesses.all(excess => excess.is_multiple_of(decimal, within: blur / 2.0))
   if is_convincing { decimal } else { unit_by_ratios(excesses) else decimal }
+}
+
+// The unit before the lines' yearly shares, on which only their shared results are rounded. Returns
+// none if no line has such a share, since `unit_of` then says it all.
+internal fn whole_unit_of(book: Book) -> F64? {
+  claim if not book.is_all_tables() { result is none }
+
+  if book.lines.all(line => line.yearly.share == 1.0) { return none }
+  unit_of(Book { lines: book.lines.map(line => Model { ..line, yearly: line.yearly.whole() }) })
 }
 
 // Lists a table's payments from the smallest up.

@@ -1,7 +1,6 @@
 import ./event_size { EventSize }
 import ./count { Count }
 import ./layer { Layer }
-import ./total { Model }
 
 fn line(size: EventSize, per_event: Layer = Layer {}, yearly: Layer = Layer {}) -> Model {
   Model { count: Count.poisson(1.0), size, per_event, yearly }
@@ -115,4 +114,5 @@ test "a line's yearly share is taken of its payments and its limits, but the boo
   shared = line(EventSize.fixed(100.0), Layer { share: 0.6 }, yearly)
   book = Book { lines: [shared, line(EventSize.fixed(42.0))], yearly: Layer { share: 0.1 } }
   expect unit_of(book) == expected
+  expect whole_unit_of(book) == if yearly.share == 0.0 { 1.0 } else { 6.0 }
 }

@@ -64,6 +64,16 @@ test "a line whose whole payments are on the grid is only rounded once" {
   expect found.lower == 72_500.0 and found.upper == 72_600.0
 }
 
+// The shared payments have no unit, or one that's too fine for the size limit. On a step of 7, only
+// the first line's result is rounded.
+test "nobody has to give the unit of a book's whole payments either" {
+  whole = Model { count: Count.poisson(2000.0), size: EventSize.fixed(7.0) }
+  book = Book { lines: [Model { ..whole, yearly: Layer { share: each(1.0 / 3.0, 0.35) } }, whole] }
+  goal = Goal { level: 0.95, relative_width: 0.001, max_points: 4096 }
+  expect refine_book(book, Goal { ..goal, first_step: 7.0 }).outcome == :narrow_enough
+  expect refine_book(book, goal).outcome == :narrow_enough
+}
+
 test "our part of a cover is priced" {
   model = Model {
     count: Count.poisson(12.0),

@@ -1,6 +1,7 @@
 // A share of a layer, in each place that a layer can be.
 
 import losses { Book, Count, EventSize, Figure, Goal, Grid, Layer, Model, refine, refine_book }
+import random { Rng }
 import ./insurer { expect_holds, figure }
 
 fn expect_within(found: Figure, truth: F64, error: F64 = 1e-6) {
@@ -218,4 +219,50 @@ test "a cover on a tiny share has its cost, though its slice of the sum overflow
     model.total(short_grid).expected_cost(Layer { deductible: from, cap: to - from }),
     truth,
   )
+}
+
+fn any_layer(edit rng: Rng, usual_loss: F64) -> Layer {
+  Layer {
+    deductible: if rng.chance(0.5) { 0.0 } else { rng.float() * usual_loss },
+    cap: if rng.chance(0.5) { F64.infinity() } else { 2.0 * rng.float() * usual_loss },
+    share: [1.0, 0.999, 0.35, 0.001][rng.below(4)],
+  }
+}
+
+fn times(layer: Layer, factor: F64) -> Layer {
+  Layer { deductible: factor * layer.deductible, cap: factor * layer.cap }
+}
+
+// Both brackets hold the truth, so they have to overlap.
+test "a book of many smooth sizes agrees with one that's scaled by hand" (seed: u64) {
+  var rng = random.new(seed), lines = List<Model>(), by_hand = List<Model>(), length = 0.0
+  for _ in 0..rng.between(1, 3) {
+    (count, shape) = (Count.poisson(F64(rng.between(1, 300))), 0.9 + 3.0 * rng.float())
+    per_event = any_layer(edit rng, 1.0)
+    yearly = any_layer(edit rng, count.mean() * per_event.share)
+    lines.push(Model { count, size: EventSize.lomax(shape, 2.0), per_event, yearly })
+
+    both = per_event.share * yearly.share
+    size = EventSize.lomax(shape, 2.0 * both)
+    by_hand.push(Model {
+      count,
+      size,
+      per_event: times(per_event, both),
+      yearly: times(yearly, yearly.share),
+    })
+
+    length += 3.0 * count.mean() * both
+  }
+
+  found = Book { lines }.total(Grid { step: length / 200.0, points: rng.between(1, 400) })
+  truth = Book { lines: by_hand }.total(Grid { step: length / 1000.0, points: 1000 })
+  cover = Layer { deductible: rng.float() * length / 3.0 }
+  for (one, other) in [
+    (figure(found.percentile(0.9)), figure(truth.percentile(0.9))),
+    (found.average_of_worst(0.9), truth.average_of_worst(0.9)),
+    (found.expected_cost(cover), truth.expected_cost(cover)),
+    (found.chance_above(cover.deductible), truth.chance_above(cover.deductible)),
+  ] {
+    expect one.lower <= other.upper and other.lower <= one.upper
+  }
 }

@@ -42,7 +42,9 @@ internal fn Line.new(model: Model, grid: Grid) -> Line {
   claim result.results.are_on(grid)
 
   (payment, yearly) = (model.scaled_payment(), model.yearly.scaled())
-  own = own_grid(yearly, grid)
+
+  // The grid goes on past the cap for as far again, to leave room for the margins of fair rounding.
+  own = own_grid(yearly, grid, lengths: 2)
   sums = Sums.new(model.count, payment, own)
   sum = GridSum.of_payments(model.count, payment, sums, own)
 
@@ -103,7 +105,7 @@ fn Results.tighten(edit self, model: Model, grid: Grid) {
 
   claim @are_on(grid)
 
-  own = own_grid(model.yearly, grid)
+  own = own_grid(model.yearly, grid, lengths: 1)
   tails = model.payment().on_grid(own)
   @slack += slack_for(model.count.mean() * tails.up[0], grid.points)
 
@@ -129,16 +131,15 @@ fn closer_of(one: Sum, other: Sum, way: Way, grid: Grid, slack: F64) -> Sum {
   Sum.of_chances(chances, grid, way.mean_error(grid, slack))
 }
 
-// The book's grid, cut short if the line's cap is used up early. It goes on for as far again, to
-// leave room for the margins of fair rounding.
-fn own_grid(yearly: Layer, grid: Grid) -> Grid {
-  proved require grid.makes_sense()
+// The book's grid, cut short at this many times the length that uses up the line's cap.
+fn own_grid(yearly: Layer, grid: Grid, lengths: Int) -> Grid {
+  proved require grid.makes_sense(), 1 <= lengths <= 2
 
   // No line's grid outgrows the book's.
   claim result.makes_sense() and result.step == grid.step and result.points <= grid.points
 
   used_up = grid.neighbors(yearly.deductible + yearly.cap) else return grid
-  points = min(2 * used_up.up + 2, grid.points)
+  points = min(lengths * used_up.up + 2, grid.points)
   prove F64(points) * grid.step <= F64(grid.points) * grid.step
   Grid { ..grid, points }
 }

@@ -22,10 +22,8 @@ internal fn Bracket.times(self, share: F64) -> Bracket {
   if share == 1.0 { return self }
   if share == 0.0 { return Bracket.exactly(0.0) }
 
-  lower = min(@lower, F64.max_value() / 2.0)
-  Bracket { lower: (share * lower) * (1.0 - blur), upper: (share * @upper) * (1.0 + blur) }.widened(
-    5e-324
-  )
+  (lower, upper) = (share * min(@lower, F64.max_value() / 2.0), share * @upper)
+  Bracket { lower: lower * (1.0 - blur), upper: upper * (1.0 + blur) }.widened(5e-324)
 }
 
 internal fn Bracket.at_most(self, most: F64) -> Bracket {

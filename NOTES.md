@@ -40,8 +40,8 @@ None.
   and the finest if several tie. The halving from a table's unit only takes the place of that from a
   power of ten if it meets the goal or ends on a narrower bracket.
 - Every line is worked out on the book's own grid, so on a grid of my own its `points` are the size
-  limit. Where a line's sum is past that grid's end and may not have used up its cap, `rounded_down`
-  counts the least that the line could then pay, and `rounded_up` the most.
+  limit. Where a line's share of its sum is past that grid's end and may not have used up its cap,
+  `rounded_down` counts the least that the line could then pay, and `rounded_up` the most.
 - A line's yearly limits that are between grid points are rounded too: against the line's result in
   `rounded_down`, and in its favor in `rounded_up`.
 - A total's chance beyond the grid may be less than that of `rounded_up`, since it narrows with the
@@ -52,8 +52,8 @@ None.
 - A line's yearly share is taken of each of its payments and of its yearly limits before they're
   rounded, so a small share needs no longer a grid. Its `rounded_down` and `rounded_up` take the
   closer of that and of rounding the whole payments, which keeps rule 9.
-- If a book's unit misses the goal, its unit before the lines' yearly shares is tried too, and is only
-  used if it meets the goal.
+- A book's unit before its lines' yearly shares is only used if it meets a goal that the unit after
+  them misses.
 - A percentile is rounded outward to the grid's step after the model's or the book's own share, so
   its upper end may be up to a step above that share of the cap. Like that layer's deductible and
   cap, its share is no part of the unit.

@@ -44,6 +44,9 @@ Each line is a model. **The lines are independent,** and a model that's listed t
 independent lines. Each event is paid under its line's `per_event` limits, and each line's sum under
 its `yearly` ones. Those results are added up, and the book's own `yearly` limits apply last.
 
+A layer's `share` is the part of it that you carry. Give the deductible and the cap for the whole
+layer, as the contract does. Whatever comes next sees only what was paid.
+
 ```stet
 import local/losses { Book, Count, EventSize, Goal, Layer, Model }
 
@@ -57,13 +60,13 @@ fn main() {
   large_claims = Model {
     count: Count.negative_binomial(mean: 12.0, shape: 5.0),
     size: EventSize.pareto(shape: 1.5, minimum: 250_000.0),
-    per_event: Layer { cap: 5e6 },
+    per_event: Layer { cap: 5e6, share: 0.6 },
   }
 
   catastrophes = Model {
     count: Count.poisson(mean: 0.3),
     size: EventSize.pareto(shape: 0.9, minimum: 2e6),
-    yearly: Layer { deductible: 1e6, cap: 30e6 },
+    yearly: Layer { deductible: 1e6, cap: 30e6, share: 0.35 },
   }
 
   book = Book { lines: [small_claims, large_claims, catastrophes], yearly: Layer { cap: 100e6 } }
@@ -76,10 +79,10 @@ fn main() {
 }
 ```
 ```text
-narrow_enough: 49869140 to 50308594
-An average year costs 17760058 to 17760576
+narrow_enough: 26385156 to 26564844
+An average year costs 13284896 to 13285105
 ```
-That takes half a second after `stet build`, and about 50 times as long under `stet run`, which
+That takes under a second after `stet build`, and about 40 times as long under `stet run`, which
 doesn't optimize.
 
 ## What you give
@@ -87,12 +90,12 @@ doesn't optimize.
 |-|-|
 | `Count` | `poisson(mean)`, `negative_binomial(mean, shape)`, `binomial(trials, chance)` or `exactly(events)` |
 | `EventSize` | `exponential(mean)`, `gamma(shape, scale)`, `lognormal(mu, sigma)`, `weibull(shape, scale)`, `pareto(shape, minimum)`, `lomax(shape, scale)`, `uniform(low, high)`, `fixed(amount)`, `observed(amounts)` or `weighted(rows)` of `(amount, weight)` |
-| `Layer` | Pays what's above `deductible`, up to `cap`. It serves for per-event limits, yearly limits and layers of cover |
+| `Layer` | Takes what's above `deductible`, up to `cap`, and pays its `share` of that, from 0 to 1 (1). It serves for per-event limits, yearly limits and layers of cover |
 | `Book` | One or more `lines`, and optionally `yearly` limits of its own |
 | `Goal` | The `level` to narrow, and optionally `relative_width` (0.01), `absolute_width`, `max_points` (65,536), `reach` and `first_step` |
 
 A number that makes no sense fails the call with a `BadInput` that names it. In a book, that's a
-name such as "line 2's per_event.cap" or "the book's yearly.deductible", or "lines" if it has none.
+name such as "line 2's per_event.cap" or "the book's yearly.share", or "lines" if it has none.
 
 ## What you get
 `refine(model, goal)` returns a `total`, the goal's `percentile` and an `outcome`, which is
@@ -109,15 +112,19 @@ grid yourself, call `model.total(Grid { step: 500.0, points: 4096 })`. For a boo
 | `beyond_grid()` | The most that the chance can be that the sum, before yearly limits, is past the grid's end. Each answer above carries it too |
 | `before_yearly_limits` | Its `rounded_down` and `rounded_up` list the chance of each grid point |
 
+The four questions and a goal's widths are about the total after every share. `reach`,
+`beyond_grid()` and `before_yearly_limits` come before the model's or the book's own yearly limits,
+and so before that layer's share.
+
 Averages and costs include what lies beyond the grid, so they're infinite for uncapped sizes whose
 mean is. Their brackets are wider out there, so set `reach` to the top of the highest layer you
-need, plus any yearly deductible. With no yearly limits anywhere, a finite mean is tight on any
-grid.
+need, divided by any yearly share, plus any yearly deductible. With no yearly limits anywhere, a
+finite mean is tight on any grid.
 
 For a book, `reach`, `beyond_grid()` and `before_yearly_limits` are about the sum of the lines'
 results, before the book's own limits. A line that's known to have used up its cap counts as that
 cap. Each line's sum is worked out on the book's grid, so a grid of your own should go past every
-line's yearly deductible. `refine_book` sees to that as far as `max_points` allows.
+line's share of its yearly deductible. `refine_book` sees to that as far as `max_points` allows.
 
 ## Size and speed
 Rounding every event down or up moves the total by a step for each event. So the package also rounds
@@ -140,14 +147,19 @@ A yearly deductible takes points too. If a line's or the book's is nine times th
 ten times as many. Lines whose yearly limits apply in many years add their square roots rather than
 their events, so 50 such lines can take twice the points, and more lines take more.
 
+A percentile is a whole multiple of the step, and the grid carries the sum before the model's or the
+book's own share. So a width of 1% needs up to 400 / share points, which is past the default size
+limit if that share is under about 0.006. A line's share and a per-event one take no extra points.
+
 A table of sizes (`fixed`, `observed` or `weighted`) has a *unit*: the largest amount of which every
 payment, after the per-event limits, is a whole multiple. Rows of weight 0 don't count. No payment
 is rounded on that step, so a book of thousands of orders can get an exact answer. With no
 `first_step`, `refine` meets every goal that it would meet with the unit as `first_step`, provided
 that the unit has at most six decimal places. The same goes for a book whose lines are all tables.
-Its unit also divides each line's yearly deductible and finite yearly cap.
+Its unit also divides each line's yearly deductible and finite yearly cap. A line's yearly
+share is taken of all of those, and `refine_book` tries the unit both with and without those shares.
 
-A grid can have at most 16,777,216 points, which take about 1 GB, or 1.6 GB for a book. More are
+A grid can have at most 16,777,216 points, which take about 1 GB, or 1.7 GB for a book. More are
 refused at once, as `points` or `max_points`.
 
 Each chance also has a margin for rounding error, of about 1e-15 × events × the points that one
@@ -157,18 +169,19 @@ event can span, which is all of them on a heavy tail. Where that's over a few th
 On one core, 65,536 points with a heavy tail take about 0.25 s for a Poisson count, 0.5 s for a
 negative binomial and 3 s for a binomial. That grows with the square of the points. Light tails and
 per-event caps are much quicker: a million capped claims meet the default goal in under a second.
-Adding a line to a book can cost as much as one more heavy tail. The book above takes about 4 s with
-20,000 small claims and a size limit of 262,144.
+Adding a line to a book can cost as much as one more heavy tail, and so can a line's yearly share.
+The book above takes about 2 s with 20,000 small claims and a size limit of 262,144.
 
 ## What's proved, checked and tested
 Each grid point has a *cell*, which brackets the chance that the sum is above an amount between that
 point and the next. Every answer is read from the cells.
 
 **Proved,** for every call that returns:
-- **If the cells hold the truth, so does each percentile's bracket,** after the yearly limits. So
-  does each bracket from `chance_above` for an amount under the yearly cap, apart from its lower end
-  past the grid. This is for any list of equally likely years, with amounts measured in steps. One
-  that's within 15 digits of a grid point may count as on it. See src/soundness.stet.
+- **If the cells hold the truth, so does each percentile's bracket,** after the yearly limits and
+  their share. So does each bracket from `chance_above` for an amount under that share of the yearly
+  cap, apart from its lower end past the grid. This is for any list of equally likely years, with
+  amounts measured in steps. One that's within 15 digits of a grid point may count as on it. See
+  src/soundness.stet.
 - A total is worked out from the model's own count, size and per-event limits, and its yearly limits
   are the model's. A book's total has the book's yearly limits, and a lone line with none of its own
   gives the same total as that model under the book's.
@@ -180,18 +193,20 @@ point and the next. Every answer is read from the cells.
   Whatever a list leaves of 1 is its `beyond_grid`, and the total's is at most that of `rounded_up`
   plus that margin.
 - Each percentile, average, cost and chance carries its total's chance beyond the grid.
-- A chance's bracket is within 0 to 1. Without a yearly cap, its upper end is never less than the
-  chance beyond the grid.
+- A chance's bracket is within 0 to 1. Without a yearly cap or a yearly share of 0, its upper end is
+  never less than the chance beyond the grid.
 - A percentile has an upper end whenever the chance beyond the grid is less than `1 - level`.
-- A layer's cost is never above its cap, and an average of the worst is never above the yearly cap.
-  `Layer.pays` is never negative, or more than the loss or the cap.
+- A cover's cost is never above its share of its cap. Neither that cost nor an average of the worst
+  is above the yearly share of the yearly cap, and a total above that has a chance of 0.
+- `Layer.pays` gives the share of what the deductible and the cap leave. That's never negative, or
+  more than the loss or the share of the cap, and a share of 0 pays 0.
 - `refine` answers as `refine_book` does for that one line, and what follows holds for both.
 - `refine` returns the model's or book's own total on a grid of at most `max_points`, and that
   total's percentile at the goal's level. It says `narrow_enough` exactly when that percentile is.
   The grid that's chosen for a line has the book's step, and no more points.
-- `refine` gets its step by halving the first one, or from the unit that it found for a table with
-  no `first_step`. If halving the first one misses the goal, `refine` meets it whenever halving the
-  unit does, unless it skipped the unit as too fine. That second try never loses a goal, widens a
+- `refine` gets its step by halving the first one, or from a unit that it found for a table with
+  no `first_step`. If halving the first one misses the goal, `refine` meets it whenever halving such
+  a unit does, unless it skipped the unit as too fine. That second try never loses a goal, widens a
   bracket that misses it, or leads to a refusal.
 - Neither halving goes on from a bracket that's narrow enough. If one gives up, it returns the
   narrowest bracket of those that it tried to halve, and it's at the limit that it names. See
@@ -214,8 +229,9 @@ bug here, and panics.
 
 **Only tested:**
 - **That the cells do hold the truth,** and so that the chance beyond the grid is right. That takes
-  in the size curves, Panjer's recursion, repeated squaring, fair rounding and its margins, each
-  line's limits, adding the lines up, and whether the margin for rounding error covers all that.
+  in the size curves, Panjer's recursion, repeated squaring, fair rounding and its margins,
+  per-event shares, each line's limits and share, adding the lines up, and whether the margin for
+  rounding error covers all that.
 - How narrow the brackets are.
 - That averages and costs hold the truth, as does a chance's lower end past the grid.
 - That `refine` ends, that its grid gets to `reach` and past the lines' deductibles, and that a
@@ -230,4 +246,5 @@ with whole and decimal amounts, and with small books of binomial lines. They als
 curves worked out to 60 digits, simulated years and a published benchmark, and compare pairs of
 grids on absurd models and books. Coarse grids with hundreds of events are compared with exact ones,
 and the margins of fair rounding with exact drifts. Drawn tables, and books of them, are refined
-with and without their unit as `first_step`.
+with and without their unit as `first_step`. Shares are compared with small models and books solved
+by listing every outcome, and with books that are scaled by hand.

@@ -21,7 +21,7 @@ internal spec fn Book.makes_sense(self) -> Bool {
 }
 
 // Works out the total on a grid of your own. Each line's sum is on that grid too, so it should
-// reach past every yearly deductible.
+// reach past the book's deductible, and past each line's share of its own.
 pub fn Book.total(self, grid: Grid) -> Total fails BadInput {
   claim succeeds == (@makes_sense() and grid.makes_sense())
   claim if succeeds {

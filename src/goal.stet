@@ -18,8 +18,9 @@ pub data Goal {
   // The size limit, of at most 16,777,216. On a heavy tail, the time grows with its square.
   max_points: Int = 65_536,
 
-  // An amount that the grid has to reach, before the model's or the book's own yearly limits. Give
-  // the top of the highest layer that you'll price, since brackets are wider past the grid's end.
+  // An amount that the grid has to reach, before the model's or the book's own yearly limits and
+  // their share. Give the sum that gets to the top of the highest layer that you'll price, since
+  // brackets are wider past the grid's end.
   reach: F64 = 0.0,
 
   // The step to start halving from. By default it's a power of ten that suits the model, and a

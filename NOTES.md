@@ -57,8 +57,8 @@ None.
 - A percentile is rounded outward to the grid's step after the model's or the book's own share, so
   its upper end may be up to a step above that share of the cap. Like that layer's deductible and
   cap, its share is no part of the unit.
-- No share from 0 to 1 is too small to be accepted. A share of a cap that's too small for an F64
-  counts as 0.
+- No share from 0 to 1 is too small to be accepted. A share of a cap is known to about 15 digits,
+  before a cover's deductible comes off it, and counts as 0 if it's too small for an F64.
 - A bad limit in a book is named as in "line 2's per_event.cap" or "the book's yearly.share".
   The lines are checked first, in order.
 

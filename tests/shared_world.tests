@@ -131,8 +131,11 @@ const levels: List<F64> = [0.1234567, 0.7654321, 0.9876543]
 
 fn expect_truth(total: Total, totals: Outcomes, cover: Terms, width: F64 = F64.infinity()) {
   expect_around(total.expected_cost(Layer {}), average_of_worst(totals, 1.0), width)
-  cost = average_of_worst(paid_under(cover, totals), 1.0)
-  expect_around(total.expected_cost(cover.layer()), cost, width)
+
+  // The digits are those of the total, before the cover's deductible comes off.
+  cost = total.expected_cost(cover.layer())
+  blurred = Figure { ..cost, upper: cost.upper + 1e-15 * cover.layer().deductible }
+  expect_around(blurred, average_of_worst(paid_under(cover, totals), 1.0), width)
   for amount in totals.keys().first_items(20) {
     expect_around(total.chance_above(amount_of(amount)), chance_above(totals, amount), width)
     expect_around(

@@ -176,15 +176,17 @@ The book above takes about 2 s with 20,000 small claims and a size limit of 262,
 Each grid point has a *cell*, which brackets the chance that the sum is above an amount between that
 point and the next. Every answer is read from the cells.
 
+In what's proved, the *yearly* limits and share are the model's or the book's own. That per-event
+limits and shares are applied correctly is only tested, and so are those of a book's lines.
+
 **Proved,** for every call that returns:
 - **If the cells hold the truth, so does each percentile's bracket,** after the yearly limits and
-  their share. So does each bracket from `chance_above` for an amount under that share of the yearly
-  cap, apart from its lower end past the grid. This is for any list of equally likely years, with
-  amounts measured in steps. One that's within 15 digits of a grid point may count as on it. See
-  src/soundness.stet.
-- A total is worked out from the model's own count, size and per-event limits, and its yearly limits
-  are the model's. A book's total has the book's yearly limits, and a lone line with none of its own
-  gives the same total as that model under the book's.
+  share. So does `chance_above`, for an amount under the yearly share of the yearly cap, though past
+  the grid only its upper end is proved. The truth here is any list of equally likely years. An
+  amount within 15 digits of a grid point may count as on it. See src/soundness.stet.
+- A model's total is worked out from that model's count, size and limits. A book's total has the
+  book's yearly limits. If its only line has no yearly limits, that's the total which the line would
+  give as a model with the book's.
 - No cell is wider than the tails of the rounded-down and the rounded-up sum, with the margin for
   rounding error on either side. Only the bounds in src/narrowing.stet make it narrower.
 - Both ends of a percentile are whole multiples of the grid's step, and the lower never exceeds the
@@ -197,24 +199,27 @@ point and the next. Every answer is read from the cells.
   never less than the chance beyond the grid.
 - A percentile has an upper end whenever the chance beyond the grid is less than `1 - level`.
 - A cover's cost is never above its share of its cap. Neither that cost nor an average of the worst
-  is above the yearly share of the yearly cap, and a total above that has a chance of 0.
+  is above the yearly share of the yearly cap, and a total above that has a chance of 0. A
+  percentile's upper end can be above it, since that's rounded up to a whole step.
 - `Layer.pays` gives the share of what the deductible and the cap leave. That's never negative, or
   more than the loss or the share of the cap, and a share of 0 pays 0.
-- `refine` answers as `refine_book` does for that one line, and what follows holds for both.
+- `refine` answers as `refine_book` does for a book of that one line, with the model's yearly limits
+  moved to the book. Left on the line, they can give another bracket and outcome. What follows holds
+  for both calls.
 - `refine` returns the model's or book's own total on a grid of at most `max_points`, and that
   total's percentile at the goal's level. It says `narrow_enough` exactly when that percentile is.
   The grid that's chosen for a line has the book's step, and no more points.
-- `refine` gets its step by halving the first one, or from a unit that it found for a table with
-  no `first_step`. If halving the first one misses the goal, `refine` meets it whenever halving such
-  a unit does, unless it skipped the unit as too fine. That second try never loses a goal, widens a
-  bracket that misses it, or leads to a refusal.
-- Neither halving goes on from a bracket that's narrow enough. If one gives up, it returns the
-  narrowest bracket of those that it tried to halve, and it's at the limit that it names. See
-  src/stopping.stet.
-  - `size_limit` means that `max_points` of this step or half of it neither show the percentile nor
-    meet the goal, that half of it falls short of `reach`, or that there's no yearly cap and the
-    sum's percentile already takes over half of them. For a book or under a yearly cap, that may
-    be said of a finer step than the one returned, whose bracket was wider.
+- `refine` gets its step by halving a first one. For tables with no `first_step`, it also tries
+  starting from each unit that it finds, unless it judges that unit too fine. If any of those tries
+  meets the goal, so does `refine`. Trying a unit never loses a goal, widens a bracket that misses
+  it, or leads to a refusal.
+- Halving stops once the bracket is narrow enough. If it gives up, it returns the narrowest bracket
+  of those that it tried to halve, and it's at the limit that it names. See src/stopping.stet.
+  - `size_limit` means one of three things. A grid of `max_points`, on this step or half of it, is
+    too short to show the percentile and misses the goal. Or on half the step, that grid falls short
+    of `reach`. Or there's no yearly cap, and the sum's percentile already takes over half of
+    `max_points`. For a book or under a yearly cap, "this step" may be a finer one than was
+    returned, whose bracket was wider.
   - `precision_limit` means that half the step is under 1e-250, that the margin for rounding error
     hides the level on this step or half of it, or that the finest grid gave a wider bracket.
 - Counts, size curves, `Layer.pays`, `Grid.end`, `Model.total`, `Book.total` and the four questions
@@ -230,15 +235,15 @@ bug here, and panics.
 **Only tested:**
 - **That the cells do hold the truth,** and so that the chance beyond the grid is right. That takes
   in the size curves, Panjer's recursion, repeated squaring, fair rounding and its margins,
-  per-event shares, each line's limits and share, adding the lines up, and whether the margin for
-  rounding error covers all that.
+  per-event and line limits and shares, adding the lines up, and whether the margin for rounding
+  error covers all that.
 - How narrow the brackets are.
 - That averages and costs hold the truth, as does a chance's lower end past the grid.
 - That `refine` ends, that its grid gets to `reach` and past the lines' deductibles, and that a
   percentile which takes over half of `max_points` really wouldn't fit on half the step. When it
   gives up, a grid of another step or length may still meet the goal.
-- That the unit which `refine` finds is the table's or the book's, and that one which it skips as
-  too fine couldn't have met the goal.
+- That `refine` finds a table's or a book's unit, and that one which it skips as too fine couldn't
+  have met the goal.
 - That tables and `refine` accept good input, and that each refusal names the right number.
 
 The tests compare with small models solved by listing every outcome, for every kind of count and

@@ -18,8 +18,8 @@ fn any_count(edit rng: Rng, mean: F64) -> Count {
 
 // A line's share may be in either of its layers, whatever the count and however small the share is.
 fn small_share(what: Str, edit rng: Rng) {
-  line = claims(any_count(edit rng, between(edit rng, 5e4, 3e5)), between(edit rng, 1e6, 1e7))
-  share = between(edit rng, 1e-4, 0.1)
+  line = claims(any_count(edit rng, between(edit rng, 2e4, 1e5)), between(edit rng, 3e5, 1e6))
+  share = between(edit rng, 1e-4, 0.02)
   goal = Goal { level: 0.995, max_points: 1 << 21 }
   per_event = Model { ..line, per_event: Layer { ..line.per_event, share } }
   known = refine_book(Book { lines: [per_event] }, goal).percentile

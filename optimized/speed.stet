@@ -1,7 +1,7 @@
 // Goals that have to be answered in seconds, under a generous size limit.
 
-import losses { Book, Count, Goal, Layer, Model }
-import ./timing { check_met, claims }
+import losses { Book, Count, EventSize, Goal, Grid, Layer, Model }
+import ./timing { check, check_met, claims }
 
 fn small_share() {
   for (line, share, max_points, truth, rounding) in [
@@ -14,4 +14,29 @@ fn small_share() {
   }
 }
 
-fn main() { small_share() }
+// The transform stands in for the recursion here, and the line's lists still have to be those of
+// its whole payments. A model's come before its share, and so are always from the recursion.
+fn whole_payments() {
+  (grid, lots) = (Grid { step: 100.0, points: 80_000 }, EventSize.observed([200.0, 350.0, 4e6]))
+  for model in [
+    claims(Count.poisson(1800.0), 5e6),
+    claims(Count.negative_binomial(1e5, 1.0), 5e6),
+    claims(Count.binomial(1_000_000, 0.0018), 5e6),
+    Model { count: Count.negative_binomial(3000.0, 0.3), size: lots },
+  ] {
+    whole = model.total(grid).before_yearly_limits
+    book = Book { lines: [Model { ..model, yearly: Layer { share: 1.0 / 64.0 } }] }
+    shared = book.total(grid).before_yearly_limits
+    for steps in 0..grid.points / 64 by 10 {
+      down = shared.rounded_down.chances[..=steps].sum()
+        - whole.rounded_down.chances[..64 * (steps + 1)].sum()
+      up = shared.rounded_up.chances[..=steps].sum() - whole.rounded_up.chances[..=64 * steps].sum()
+      check(max(down.abs(), up.abs()) < 1e-9, "whole payments", "the lists are {down} and {up} off")
+    }
+  }
+}
+
+fn main() {
+  small_share()
+  whole_payments()
+}

@@ -51,7 +51,7 @@ fn needs_squaring(trials: Int, points: Size) -> Bool { trials < 2 * points }
 internal fn error_of_total(count: Count, above: [F64]) -> F64 {
   require above.size >= 1
 
-  terms = above.partition_point(chance => chance > above[0] * negligible_size) + 1
+  terms = span_of(above)
   sums = match count.family {
     // Each of up to 25 squarings costs as much as half a rounding for every trial and size.
     :binomial(trials, _) if needs_squaring(trials, above.size) => 4.0 * F64(trials)
@@ -59,6 +59,26 @@ internal fn error_of_total(count: Count, above: [F64]) -> F64 {
   }
 
   4.0 * F64.epsilon() * ((sums + 1.0) * (F64(terms) + 1024.0) + F64(above.size))
+}
+
+// The number of points that one event can span.
+internal fn span_of(above: [F64]) -> Int {
+  above.partition_point(chance => chance > above[0] * negligible_size) + 1
+}
+
+// Estimates how many products `chances_of_total` takes, erring on the high side. No bracket's truth
+// depends on it.
+internal fn work_of_total(count: Count, points: Size, span: F64) -> F64 {
+  one_pass = span * (F64(points) - span / 2.0)
+  match count.family {
+    :poisson(_) => one_pass
+    :binomial(trials, _) if needs_squaring(trials, points) => {
+      // The sums that are squared spread far wider than one event, unless there are only a few.
+      widest = min(F64(points), F64(trials) * span)
+      min(max(F64(trials), 1.0).log2() * widest * widest, 200.0 * one_pass)
+    }
+    :negative_binomial(_, _) | :binomial(_, _) => 2.0 * one_pass
+  }
 }
 
 // Returns the chance of each size from 0 steps up, given that the size isn't 0.

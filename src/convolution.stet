@@ -2,6 +2,7 @@
 //
 // A Fourier transform would need fewer operations, but its errors are relative to the largest
 // chance and can make small ones negative. A direct sum of positive terms keeps each one's digits.
+// transform.stet is for the one sum that can do without them.
 
 // How many terms of a convolution are worked out together. They stay in vector registers.
 internal const block = 32

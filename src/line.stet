@@ -1,7 +1,8 @@
 // Works out one line of a book, as far as its result under its own yearly limits.
 
 import ./bracket { Bracket }
-import ./compound { chances_of_total, none_negative }
+import ./compound { chances_of_total, none_negative, span_of, work_of_total }
+import ./count { Count }
 import ./drift { Drift }
 import ./fair { RoundingError }
 import ./far_end { LineEnd }
@@ -11,6 +12,7 @@ import ./layer { Layer }
 import ./percentile { Steps }
 import ./sums { Sum, Sums, left_after_each, slack_for }
 import ./total { Model }
+import ./transform { chances_by_transform, transform_error, work_of_transform }
 
 // The prover can't see that adding up the lines' slacks keeps this, so it's checked as it runs.
 type Slack = F64 where it > 0.0 and it.is_finite()
@@ -107,13 +109,26 @@ fn Results.tighten(edit self, model: Model, grid: Grid) {
 
   own = own_grid(model.yearly, grid, lengths: 1)
   tails = model.payment().on_grid(own)
-  @slack += slack_for(model.count.mean() * tails.up[0], grid.points)
+  slack = slack_for(model.count.mean() * tails.up[0], grid.points)
+  @slack += slack
 
-  (down, up) = (chances_of_total(model.count, tails.down), chances_of_total(model.count, tails.up))
+  down = whole_sum(model.count, tails.down, slack)
+  up = whole_sum(model.count, tails.up, slack)
   whole_down = result_of(down, :down, model.yearly, grid, @fair_slack, @slack)
   whole_up = result_of(up, :up, model.yearly, grid, @fair_slack, @slack)
   @down = closer_of(@down, whole_down, :down, grid, @slack)
   @up = closer_of(@up, whole_up, :up, grid, @slack)
+}
+
+// Under a small share, a whole payment spans far more points than a scaled one, and the recursion
+// could take hundreds of times as long as all the rest. Many events leave slack for a quicker way.
+fn whole_sum(count: Count, above: [F64], slack: F64) -> List<F64> {
+  work = work_of_total(count, above.size, F64(span_of(above)))
+  if slack > 100.0 * transform_error and work > work_of_transform(above.size) {
+    chances_by_transform(count, above)
+  } else {
+    chances_of_total(count, above)
+  }
 }
 
 // Both sums are on the same side of the true result, and so is the one that's returned.

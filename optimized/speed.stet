@@ -14,6 +14,14 @@ fn small_share() {
   }
 }
 
+fn used_up_cap() {
+  line = Model { count: Count.exactly(200_000), size: EventSize.lomax(0.79, 14.0) }
+  book = Book { lines: [line], yearly: Layer { cap: 1.2e6 } }
+  for max_points in [1 << 18, 1 << 20] {
+    check_met("a cap that's used up", book, Goal { level: 0.999, max_points }, 1.2e6, 1.2e6)
+  }
+}
+
 // The transform stands in for the recursion here, and the line's lists still have to be those of
 // its whole payments. A model's come before its share, and so are always from the recursion.
 fn whole_payments() {
@@ -38,5 +46,6 @@ fn whole_payments() {
 
 fn main() {
   small_share()
+  used_up_cap()
   whole_payments()
 }

@@ -1,9 +1,9 @@
 // Draws goals of the kinds that have to be answered in seconds. Each is checked against a quicker
 // way to the same true total, so their brackets have to overlap.
 
-import losses { Book, Count, Goal, Layer, Model, refine_book }
+import losses { BadInput, Book, Count, EventSize, Goal, Layer, Model, refine_book }
 import random { Rng }
-import ./timing { check_met, claims }
+import ./timing { Wrong, check, check_met, claims }
 
 // Each factor of ten is as likely as the next.
 fn between(edit rng: Rng, low: F64, high: F64) -> F64 { low * (high / low).pow(rng.float()) }
@@ -27,9 +27,43 @@ fn small_share(what: Str, edit rng: Rng) {
   check_met(what, book, goal, known.lower, known.upper else F64.infinity())
 }
 
+// A goal that a modest size limit meets is met in seconds under the largest. Returns whether this
+// was such a goal.
+fn check_limit_is_harmless(what: Str, book: Book, goal: Goal) -> Bool {
+  modest = refine_book(book, Goal { ..goal, max_points: 16_384 })
+  if modest.outcome is not :narrow_enough { return false }
+
+  (lower, upper) = (modest.percentile.lower, modest.percentile.upper else F64.infinity())
+  generous = Goal { ..goal, max_points: 16_777_216 }
+  check_met(what, book, generous, lower * (1.0 - 1e-15), upper * (1.0 + 1e-15))
+  true
+}
+
+// The percentile is set by a yearly cap or by one vast event, so the many others need few points.
+fn many_events(what: Str, edit rng: Rng) -> Bool {
+  mean = between(edit rng, 5e4, 2e6)
+  size = EventSize.lomax(between(edit rng, 0.6, 1.1), 14.0)
+  cap = if rng.chance(0.7) { mean * between(edit rng, 1.0, 30.0) } else { F64.infinity() }
+  book = Book { lines: [Model { count: any_count(edit rng, mean), size }], yearly: Layer { cap } }
+  first_step = if cap.is_finite() and rng.chance(0.3) { some(cap / 500.0) } else { none }
+  check_limit_is_harmless(what, book, Goal { level: 0.999, first_step })
+}
+
+// Most draws have to be goals that a modest size limit meets, or they'd test nothing.
+fn draw(kind: Str, try_one: fn(Str, edit Rng) -> Bool fails BadInput | Wrong) {
+  var rng = random.new(1), tested = 0
+  for at in 0..8 {
+    if try_one("{kind} {at}", edit rng) { tested += 1 }
+  }
+
+  check(tested > 4, kind, "only {tested} draws were tested")
+}
+
 fn main() {
   for seed in 0..8 {
     var rng = random.new(u64(seed))
     small_share("small share {seed}", edit rng)
   }
+
+  draw("many events", many_events)
 }

@@ -3,7 +3,7 @@
 import losses { Book, Count, EventSize, Goal, Layer, Model, Refined, refine_book }
 import tasks
 
-data Wrong { what: Text, why: Text }
+pub data Wrong { what: Text, why: Text }
 
 pub fn check(is_right: Bool, what: Str, why: Str) {
   if not is_right { fail Wrong { what, why } }

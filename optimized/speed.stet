@@ -22,6 +22,12 @@ fn used_up_cap() {
   }
 }
 
+// This needs over 250,000 points, and on over 500,000 the trials are added up by squaring.
+fn many_trials() {
+  book = Book { lines: [claims(Count.binomial(1_000_000, 0.5), 3e7)] }
+  check_met("many trials", book, Goal { level: 0.995, max_points: 1 << 20 }, 1.999e9, 2e9)
+}
+
 // The transform stands in for the recursion here, and the line's lists still have to be those of
 // its whole payments. A model's come before its share, and so are always from the recursion.
 fn whole_payments() {
@@ -47,5 +53,6 @@ fn whole_payments() {
 fn main() {
   small_share()
   used_up_cap()
+  many_trials()
   whole_payments()
 }

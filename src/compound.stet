@@ -4,7 +4,7 @@ import ./convolution { Weights, block, convolve }
 import ./count { Count }
 
 // Sizes that are this rare are treated as beyond the grid, which shortens the work on a light tail.
-const negligible_size = 1e-30
+internal const negligible_size = 1e-30
 
 // Chances this far below the largest are set to 0. Products of them would be subnormal, and slow.
 const negligible_chance = 1e-100
@@ -44,6 +44,12 @@ internal fn chances_of_total(count: Count, above: [F64]) -> List<F64> {
 // A binomial's recursion subtracts, and its rounding errors can then grow without limit. With twice
 // as many trials as points it never takes away more than half of a term, so it's safe.
 fn needs_squaring(trials: Int, points: Size) -> Bool { trials < 2 * points }
+
+// The most points on which this count needs no squaring, or none if it never does.
+internal fn most_points_unsquared(count: Count) -> Int? {
+  :binomial(trials, _) = count.family else return none
+  trials / 2
+}
 
 // Bounds how far floating-point error moves the chance that this total is above a point. An event
 // costs a sum with a term for each size, and a value of the size's curve, which is good to a

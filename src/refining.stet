@@ -1,6 +1,7 @@
 // Chooses a grid, and halves its step until a percentile's bracket is narrow enough.
 
 import ./book { Book }
+import ./compound { most_points_unsquared }
 import ./goal { Goal }
 import ./grid { Grid, smallest_step }
 import ./guess { Guess, payments_of }
@@ -12,6 +13,7 @@ import ./stopping {
 }
 import ./total { Model, Total }
 import ./unit { unit_of, whole_unit_of }
+import ./work { clustering, most_quick_work, work_of }
 import ./layer
 
 // A grid this short takes well under a millisecond, so there's no gain in a shorter one.
@@ -50,6 +52,79 @@ pub fn refine(model: Model, goal: Goal) -> Refined fails BadInput {
 }
 
 pub fn refine_book(book: Book, goal: Goal) -> Refined fails BadInput {
+  claim if succeeds { book.makes_sense() and goal.makes_sense() }
+
+  claim if succeeds { result.total.grid().points <= goal.max_points }
+  claim if succeeds { result.percentile.step == result.total.grid().step }
+  claim if succeeds {
+    (result.outcome is :narrow_enough) == is_narrow_enough(result.percentile, goal)
+  }
+
+  // A cramped grid may have been finer than the one that's returned, which `search` covers.
+  claim if succeeds and result.outcome is :size_limit and not may_be_cramped(book) {
+    is_at_size_limit(book, goal, result.total)
+  }
+
+  claim if succeeds { is_total_of(book, result.total) }
+  claim if succeeds {
+    identical(result.percentile, result.total.percentile(goal.level))
+  }
+
+  // A smaller limit only ever stands in for the goal's own by meeting the goal.
+  claim if succeeds and result.outcome is not :narrow_enough {
+    search_each_way(book, goal) returns same and identical(result, same)
+  }
+
+  claim if search_each_way(book, goal) returns full {
+    succeeds and (result.outcome is :narrow_enough or full.outcome is not :narrow_enough)
+  }
+
+  book.check()
+  goal.check()
+  for max_points in smaller_limits(book, goal) {
+    // A smaller limit may be refused, as when `first_step` can't get to the reach within it.
+    refined = search_each_way(book, Goal { ..goal, max_points }) catch _ { continue }
+    if refined.outcome is :narrow_enough { return refined }
+  }
+
+  search_each_way(book, goal)
+}
+
+// Lists the size limits to try before the goal's own, from the smallest up. Each takes far less
+// work than a slow grid that it may save, so they cost little if none of them meets the goal.
+fn smaller_limits(book: Book, goal: Goal) -> List<Int> {
+  claim every limit in result { limit <= goal.max_points }
+
+  // A first grid makes room for every payment to be rounded up, and few goals need that.
+  spread = book.lines.map(line => clustering(line.count, 1.0 - goal.level)).max() else 1.0
+  var points = (F64(first_points(book, goal)) * spread).to_int_clamped(0, goal.max_points) / 2
+  var limits = List<Int>()
+  while points >= 2 * fewest_points and work_with(book, goal, points) > most_quick_work {
+    points /= 2
+    limits.push(points)
+  }
+
+  // One more point can turn a binomial's recursion into repeated squaring.
+  edges = book.lines.filter_map(line => most_points_unsquared(line.count))
+  if edges.filter(edge => fewest_points <= edge < goal.max_points).max() is some(edge) {
+    past_edge = work_with(book, goal, edge + 1)
+    if past_edge > max(most_quick_work, 4.0 * work_with(book, goal, edge)) { limits.push(edge) }
+  }
+
+  limits.sorted()
+}
+
+// Estimates the work of a grid with this many points, before any has been tried.
+fn work_with(book: Book, goal: Goal, points: Int) -> F64 {
+  length = first_length(book, goal, Guess.new(book, goal.level))
+  work_of(book, Grid {
+    step: goal.first_step else max(length / F64(points), smallest_step),
+    points,
+  })
+}
+
+// Searches from the goal's first step or a power of ten, and then from the book's units.
+fn search_each_way(book: Book, goal: Goal) -> Refined fails BadInput {
   claim if succeeds { book.makes_sense() and goal.makes_sense() }
 
   claim if succeeds { result.total.grid().points <= goal.max_points }
@@ -357,11 +432,7 @@ fn first_total(book: Book, goal: Goal) -> Total {
     result.grid().points <= goal.max_points and is_total_of(book, result)
   }
 
-  // Every payment rounds up to at least one step, so that sum needs more points than payments. A
-  // book of several lines starts on a short grid instead, and relies on the fairly rounded sum.
-  payments = if book.is_one_model() { payments_of(book.lines[0]) } else { 0.0 }
-  points = (F64(fewest_points) + 4.0 * payments).to_int_clamped(2, goal.max_points)
-
+  points = first_points(book, goal)
   if goal.first_step is some(step) {
     to_reach = points_to_reach(goal, step) else fail BadInput {
       name: "reach",
@@ -372,15 +443,15 @@ fn first_total(book: Book, goal: Goal) -> Total {
     return lengthened(book, goal, step, max(points, to_reach))
   }
 
-  Guess { large, bad_year, deducted } = Guess.new(book, goal.level)
-  used_up = book.yearly.deductible + book.yearly.cap
-  length = max(2.0 * (deducted + min(bad_year, used_up)), goal.reach)
+  guess = Guess.new(book, goal.level)
+  Guess { large, bad_year, deducted } = guess
+  length = first_length(book, goal, guess)
   var step = if length == 0.0 { 1.0 } else { power_of_ten_from(length / F64(points - 1)) }
 
   // With very many events, the goal may be met on far fewer points than the rounded-up sum takes.
-  first_points = min(points, max((length / step).to_int_clamped(0, points) + 2, most_quick_points))
+  fewer_points = min(points, max((length / step).to_int_clamped(0, points) + 2, most_quick_points))
   coarsest = min(deducted + bad_year, largest_amount / 10.0 / F64(goal.max_points))
-  var least_points = first_points
+  var least_points = fewer_points
   loop {
     total = lengthened(book, goal, step, least_points)
     if goal.is_met_by(total.percentile(goal.level)) { return total }
@@ -395,9 +466,21 @@ fn first_total(book: Book, goal: Goal) -> Total {
     if total.grid().points < goal.max_points {
       least_points = 2 * total.grid().points
     } else {
-      (step, least_points) = (10.0 * step, first_points)
+      (step, least_points) = (10.0 * step, fewer_points)
     }
   }
+}
+
+// Every payment rounds up to at least one step, so that sum needs more points than payments. A book
+// of several lines starts on a short grid instead, and relies on the fairly rounded sum.
+fn first_points(book: Book, goal: Goal) -> Int {
+  payments = if book.is_one_model() { payments_of(book.lines[0]) } else { 0.0 }
+  (F64(fewest_points) + 4.0 * payments).to_int_clamped(2, goal.max_points)
+}
+
+fn first_length(book: Book, goal: Goal, guess: Guess) -> F64 {
+  used_up = book.yearly.deductible + book.yearly.cap
+  max(2.0 * (guess.deducted + min(guess.bad_year, used_up)), goal.reach)
 }
 
 // Works out the total, doubling the points until it holds the percentile or meets a limit.

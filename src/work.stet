@@ -1,0 +1,50 @@
+// Estimates how long a total would take, to choose which grids to try first. No bracket's truth
+// depends on it. It counts products and not seconds, so that an input always gets the same answer.
+
+import ./book { Book }
+import ./compound { negligible_size, work_of_total }
+import ./count { Count }
+import ./grid { Grid }
+import ./payment { Payment }
+
+// This many take most of a second in an optimized build.
+internal const most_quick_work = 2e10
+
+// Laying a line on a grid takes as long as this many for each point.
+const work_per_point = 5000.0
+
+internal fn work_of(book: Book, grid: Grid) -> F64 {
+  var work = 0.0, width_so_far = 0.0
+  for line in book.lines {
+    (span, yearly) = (span_on(grid, line.payment()), line.yearly.scaled())
+    own = (2.0 * grid.position(yearly.deductible + yearly.cap)).to_int_clamped(1, grid.points)
+    work += work_per_point * F64(grid.points)
+      + 3.0 * work_of_total(line.count, own, min(span, F64(own)))
+
+    // Adding a line to the others pairs up the chances that aren't negligible, in three sums or so.
+    width = min(most_events(line.count, negligible_size) * span, F64(own))
+    work += 3.0 * width * width_so_far
+    width_so_far = min(width_so_far + width, F64(grid.points) / 2.0)
+  }
+
+  work
+}
+
+// About how many points a payment can span.
+fn span_on(grid: Grid, payment: Payment) -> F64 {
+  rare = negligible_size * payment.chance_above(0.0)
+  var span = F64(grid.points)
+  while span > 1.0 and payment.chance_above(0.75 * span * grid.step) <= rare { span *= 0.75 }
+  span
+}
+
+// About the most events in all but this share of years.
+fn most_events(count: Count, share: F64) -> F64 {
+  most = (count.mean() - share.ln()) * clustering(count, share)
+  if count.family is :binomial(trials, _) { min(most, F64(trials)) } else { most }
+}
+
+// About how many times as many events clustering puts in this share of years.
+internal fn clustering(count: Count, share: F64) -> F64 {
+  if count.family is :negative_binomial(_, shape) { 1.0 - share.ln() / shape } else { 1.0 }
+}

@@ -3,6 +3,21 @@
 import losses { Book, Count, EventSize, Goal, Grid, Layer, Model }
 import ./timing { check, check_met, claims }
 
+fn shared_tables() {
+  size = EventSize.weighted([(7.0, 50.0), (49.0, 30.0), (700.0, 5.0), (7000.0, 1.0)])
+  book = Book {
+    lines: [
+      Model { count: Count.poisson(1000.0), size, yearly: Layer { share: 0.65 } },
+      Model { count: Count.poisson(500.0), size, yearly: Layer { share: 0.575 } },
+    ],
+  }
+
+  for max_points in [1 << 20, 1 << 21, 1 << 24] {
+    goal = Goal { level: 0.995, relative_width: 0.0, absolute_width: 20.0, max_points }
+    check_met("shared tables", book, goal, 186_437.825, 186_437.825)
+  }
+}
+
 fn small_share() {
   for (line, share, max_points, truth, rounding) in [
     (claims(Count.negative_binomial(1e6, 20.0), 1e7), 0.001, 1 << 21, 6.618e6, 500.0),
@@ -51,6 +66,7 @@ fn whole_payments() {
 }
 
 fn main() {
+  shared_tables()
   small_share()
   used_up_cap()
   many_trials()

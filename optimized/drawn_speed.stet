@@ -49,6 +49,23 @@ fn many_events(what: Str, edit rng: Rng) -> Bool {
   check_limit_is_harmless(what, book, Goal { level: 0.999, first_step })
 }
 
+// The goal may need the unit, half of it or a quarter, before or after the lines' shares.
+fn tables(what: Str, edit rng: Rng) -> Bool {
+  unit = [0.07, 3.0, 7.0, 999.0][rng.below(4)]
+  size =
+    EventSize.weighted([(unit, 50.0), (7.0 * unit, 30.0), (unit * F64(rng.between(20, 200)), 2.0)])
+  is_exact = rng.chance(0.4)
+  lines = List.filled_by(rng.between(1, 3), _ => Model {
+    count: any_count(edit rng, between(edit rng, 30.0, 200.0)),
+    size,
+    yearly: Layer { share: if is_exact { 1.0 } else { F64(rng.between(300, 999)) / 1000.0 } },
+  })
+
+  book = Book { lines, yearly: Layer { deductible: F64(rng.below(8)) / 4.0 * unit } }
+  absolute_width = if is_exact { 0.0 } else { between(edit rng, 1.0, 4.0) * unit }
+  check_limit_is_harmless(what, book, Goal { level: 0.995, relative_width: 0.0, absolute_width })
+}
+
 // Most draws have to be goals that a modest size limit meets, or they'd test nothing.
 fn draw(kind: Str, try_one: fn(Str, edit Rng) -> Bool fails BadInput | Wrong) {
   var rng = random.new(1), tested = 0
@@ -65,5 +82,6 @@ fn main() {
     small_share("small share {seed}", edit rng)
   }
 
+  draw("tables", tables)
   draw("many events", many_events)
 }

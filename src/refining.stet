@@ -13,7 +13,7 @@ import ./stopping {
 }
 import ./total { Model, Total }
 import ./unit { unit_of, whole_unit_of }
-import ./work { clustering, most_quick_work, work_of }
+import ./work { clustering, is_slow_to_halve, most_quick_work, work_of }
 import ./layer
 
 // A grid this short takes well under a millisecond, so there's no gain in a shorter one.
@@ -263,14 +263,14 @@ fn search(book: Book, goal: Goal) -> Refined fails BadInput {
         and not is_no_wider(finest.percentile(goal.level), result.percentile))
   }
 
-  // The step only changes by halving, or to a unit that meets the goal, and never once the bracket
-  // is narrow enough.
+  // The step only changes by halving, or to a unit or a halving of one that meets the goal, and
+  // never once the bracket is narrow enough.
   claim if succeeds {
     first = goal.first_step else first_total(book, goal).grid().step
     step = result.total.grid().step
     match result.outcome {
       :narrow_enough => step == halved(first, halve.calls.size)
-        or (goal.first_step is none and unit_of(book) == step)
+        or (goal.first_step is none and is_halved_unit(book, step))
       :size_limit if not may_be_cramped(book) => step == halved(first, halve.calls.size - 1)
       :size_limit | :precision_limit => any times in 0..halve.calls.size {
         step == halved(first, times)
@@ -344,29 +344,77 @@ fn search(book: Book, goal: Goal) -> Refined fails BadInput {
   }
 }
 
-// Under a large size limit, halving on past the unit could take hours before the unit had its turn.
-// So once the grids are slow, one on the unit is tried, if it's no longer than the next would be.
+// Under a large size limit, halving on past a unit could take hours before the unit had its turn.
+// So once the grids are slow, those from each unit are tried, if they're no longer than the next.
 fn shortcut_by_unit(book: Book, goal: Goal, total: Total) -> Refined? {
   claim if succeeds and result is some(refined) {
     goal.first_step is none
-      and unit_of(book) == refined.total.grid().step
-      and refined.total.grid().points <= goal.max_points
-      and is_total_of(book, refined.total)
-      and identical(refined.percentile, refined.total.percentile(goal.level))
-      and refined.outcome is :narrow_enough
-      and is_narrow_enough(refined.percentile, goal)
+      and is_met(book, goal, refined)
+      and is_halved_unit(book, refined.total.grid().step)
   }
 
-  if goal.first_step is not none or total.grid().points <= most_quick_points { return none }
+  if goal.first_step is not none { return none }
+  if total.grid().points <= most_quick_points and not is_slow_to_halve(book, total.grid()) {
+    return none
+  }
 
-  unit = try unit_of(book)
-  if unit < total.grid().step / 2.0 { return none }
+  shortcut_from(unit_of(book), book, goal, total)
+    else shortcut_from(whole_unit_of(book), book, goal, total)
+}
 
-  as_far = Goal { ..goal, first_step: unit, reach: total.grid().last_amount() }
-  on_unit = first_total(book, as_far) catch _ { return none }
-  percentile = on_unit.percentile(goal.level)
-  if not goal.is_met_by(percentile) { return none }
-  Refined { total: on_unit, percentile, outcome: :narrow_enough }
+fn shortcut_from(found: F64?, book: Book, goal: Goal, total: Total) -> Refined? {
+  claim if succeeds and result is some(refined) {
+    is_met(book, goal, refined) and is_halved_from(found, refined.total.grid().step)
+  }
+
+  var step = try found, tried: Total? = none
+  while step >= total.grid().step / 2.0 {
+    if tried is not some(coarser) or may_meet_on(step, coarser, goal) {
+      as_far = Goal { ..goal, first_step: step, reach: total.grid().last_amount() }
+      on_step = first_total(book, as_far) catch _ { return none }
+      if met_by(on_step, goal) is some(refined) { return refined }
+      tried = on_step
+    }
+
+    step /= 2.0
+  }
+
+  none
+}
+
+// Goes by a total on a coarser halving of a unit. If the sum's percentile is exact on that it stays
+// so, and only the yearly limits may still be rounded. If not, it's at least a step wide.
+fn may_meet_on(step: F64, coarser: Total, goal: Goal) -> Bool {
+  (grid, sum) = (Grid { step, points: goal.max_points }, coarser.steps_needed(goal.level))
+  lower = (grid.neighbors(coarser.grid().amount(sum.lower)) else return false).down
+  at_best = Steps.new(lower, if sum.upper == sum.lower { lower } else { lower + 1 })
+  goal.is_met_by(Percentile.new(at_best.paid_under(coarser.yearly, grid), step, 1.0))
+}
+
+fn met_by(total: Total, goal: Goal) -> Refined? {
+  percentile = total.percentile(goal.level)
+  if goal.is_met_by(percentile) {
+    Refined { total, percentile, outcome: :narrow_enough }
+  } else {
+    none
+  }
+}
+
+spec fn is_met(book: Book, goal: Goal, refined: Refined) -> Bool {
+  refined.total.grid().points <= goal.max_points
+    and is_total_of(book, refined.total)
+    and refined.total.percentile(goal.level) returns same
+    and identical(refined.percentile, same)
+    and refined.outcome is :narrow_enough
+    and is_narrow_enough(refined.percentile, goal)
+}
+
+spec fn is_halved_unit(book: Book, step: F64) -> Bool {
+  is_halved_from(unit_of(book), step) or is_halved_from(whole_unit_of(book), step)
+}
+
+spec fn is_halved_from(found: F64?, step: F64) -> Bool {
+  found is some(first) and any times: Int { step == halved(first, times) }
 }
 
 spec fn is_total_of(book: Book, total: Total) -> Bool {

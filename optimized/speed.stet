@@ -3,6 +3,23 @@
 import losses { Book, Count, EventSize, Goal, Grid, Layer, Model }
 import ./timing { check, check_met, claims }
 
+fn high_deductible() {
+  for (mean, level, max_points, truth) in [
+    (0.01, 0.5, 1 << 20, 40_120.0),
+    (0.01, 0.5, 1 << 24, 40_120.0),
+    (0.002, 0.9, 1 << 20, 85_660.0),
+  ] {
+    catastrophes = Model {
+      count: Count.poisson(mean),
+      size: EventSize.pareto(2.0, 10e6),
+      yearly: Layer { deductible: 25e6, cap: 100e6 },
+    }
+
+    book = Book { lines: [claims(Count.poisson(12.0), 1e6), catastrophes] }
+    check_met("a high deductible", book, Goal { level, max_points }, truth - 5.0, truth + 5.0)
+  }
+}
+
 fn shared_tables() {
   size = EventSize.weighted([(7.0, 50.0), (49.0, 30.0), (700.0, 5.0), (7000.0, 1.0)])
   book = Book {
@@ -66,6 +83,7 @@ fn whole_payments() {
 }
 
 fn main() {
+  high_deductible()
   shared_tables()
   small_share()
   used_up_cap()

@@ -49,6 +49,22 @@ fn many_events(what: Str, edit rng: Rng) -> Bool {
   check_limit_is_harmless(what, book, Goal { level: 0.999, first_step })
 }
 
+// The rare lines' sizes may start near the percentile or far past it, and a reach may be given.
+fn high_deductibles(what: Str, edit rng: Rng) -> Bool {
+  level = [0.5, 0.9][rng.below(2)]
+  var lines: List<Model> = [claims(any_count(edit rng, between(edit rng, 5.0, 50.0)), 1e6)]
+  for _ in 0..rng.between(1, 2) {
+    lines.push(Model {
+      count: Count.poisson((1.0 - level) * between(edit rng, 0.003, 0.02)),
+      size: EventSize.pareto(between(edit rng, 1.0, 2.0), between(edit rng, 2e5, 2e7)),
+      yearly: Layer { deductible: between(edit rng, 2e7, 2e8), cap: 1e8 },
+    })
+  }
+
+  reach = if rng.chance(0.3) { 3e5 } else { 0.0 }
+  check_limit_is_harmless(what, Book { lines }, Goal { level, reach })
+}
+
 // The goal may need the unit, half of it or a quarter, before or after the lines' shares.
 fn tables(what: Str, edit rng: Rng) -> Bool {
   unit = [0.07, 3.0, 7.0, 999.0][rng.below(4)]
@@ -82,6 +98,7 @@ fn main() {
     small_share("small share {seed}", edit rng)
   }
 
+  draw("high deductibles", high_deductibles)
   draw("tables", tables)
   draw("many events", many_events)
 }

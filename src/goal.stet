@@ -60,6 +60,10 @@ internal fn Goal.check(self) {
 
 internal fn Goal.is_met_by(self, percentile: Percentile) -> Bool {
   upper = percentile.upper else return false
-  width = upper - percentile.lower
-  width <= @absolute_width or width <= @relative_width * percentile.lower
+  @allows(percentile.lower, upper)
+}
+
+internal fn Goal.allows(self, lower: F64, upper: F64) -> Bool {
+  width = upper - lower
+  width <= @absolute_width or width <= @relative_width * lower
 }

@@ -13,7 +13,7 @@ import ./stopping {
 }
 import ./total { Model, Total }
 import ./unit { unit_of, whole_unit_of }
-import ./work { clustering, is_slow_to_halve, most_quick_work, work_of }
+import ./work { clustering, is_slow_to_double, is_slow_to_halve, most_quick_work, work_of }
 import ./layer
 
 // A grid this short takes well under a millisecond, so there's no gain in a shorter one.
@@ -270,6 +270,7 @@ fn search(book: Book, goal: Goal) -> Refined fails BadInput {
     step = result.total.grid().step
     match result.outcome {
       :narrow_enough => step == halved(first, halve.calls.size)
+        or (shortcut_by_halving called and is_halved_from(halved(first, halve.calls.size), step))
         or (goal.first_step is none and is_halved_unit(book, step))
       :size_limit if not may_be_cramped(book) => step == halved(first, halve.calls.size - 1)
       :size_limit | :precision_limit => any times in 0..halve.calls.size {
@@ -322,6 +323,11 @@ fn search(book: Book, goal: Goal) -> Refined fails BadInput {
     }
 
     if shortcut_by_unit(book, goal, total) is some(refined) { return refined }
+    if is_held_back(book, goal, total) {
+      if shortcut_by_halving(book, goal, total) is some(refined) { return refined }
+      total = lengthened(book, goal, total.grid().step, 2 * total.grid().points)
+      continue
+    }
 
     // Halving only widens a bracket on a cramped grid, or by way of the allowance for rounding
     // error, which grows with the points. The next halving may still narrow it.
@@ -389,6 +395,32 @@ fn may_meet_on(step: F64, coarser: Total, goal: Goal) -> Bool {
   lower = (grid.neighbors(coarser.grid().amount(sum.lower)) else return false).down
   at_best = Steps.new(lower, if sum.upper == sum.lower { lower } else { lower + 1 })
   goal.is_met_by(Percentile.new(at_best.paid_under(coarser.yearly, grid), step, 1.0))
+}
+
+// A longer grid would settle the years that a line's deductible leaves unknown, but a finer step
+// may meet the goal in spite of them. So this halves on grids that are far quicker than the longer
+// one.
+fn shortcut_by_halving(book: Book, goal: Goal, total: Total) -> Refined? {
+  claim if succeeds and result is some(refined) {
+    is_met(book, goal, refined) and is_halved_from(total.grid().step, refined.total.grid().step)
+  }
+
+  needed = max(total.grid().amount(total.steps_needed(goal.level).lower), goal.reach)
+  var grid = Grid { step: total.grid().step / 2.0, points: total.grid().points / 2 }
+
+  // This is the most of a bracket's width that's down to the step, and that halving could take off.
+  var removable = total.percentile(goal.level).width() / 2.0
+  while grid.step >= smallest_step and grid.last_amount() >= needed {
+    finer = book.total(grid)
+    if met_by(finer, goal) is some(refined) { return refined }
+
+    percentile = finer.percentile(goal.level)
+    if not goal.allows(percentile.lower + removable, try percentile.upper) { return none }
+    grid.step /= 2.0
+    removable /= 2.0
+  }
+
+  none
 }
 
 fn met_by(total: Total, goal: Goal) -> Refined? {
@@ -531,7 +563,9 @@ fn first_length(book: Book, goal: Goal, guess: Guess) -> F64 {
   max(2.0 * (guess.deducted + min(guess.bad_year, used_up)), goal.reach)
 }
 
-// Works out the total, doubling the points until it holds the percentile or meets a limit.
+// Works out the total, doubling the points until it holds the percentile or meets a limit. It goes
+// on past the lines' deductibles for as long as that's quick, and leaves the rest of that to
+// `search`.
 fn lengthened(book: Book, goal: Goal, step: F64, least_points: Int) -> Total {
   claim if succeeds {
     result.grid().step == step and result.grid().points <= goal.max_points
@@ -543,7 +577,7 @@ fn lengthened(book: Book, goal: Goal, step: F64, least_points: Int) -> Total {
   loop {
     total = book.total(Grid { step, points })
     is_long_enough = if holds_percentile(total, goal) {
-      not cuts_a_line_short(total, goal)
+      not cuts_a_line_short(total, goal) or is_slow_to_double(book, total.grid())
     } else {
       total.is_too_close_to_one(goal.level)
     }
@@ -551,6 +585,14 @@ fn lengthened(book: Book, goal: Goal, step: F64, least_points: Int) -> Total {
     if is_long_enough or points == goal.max_points { return total }
     points = min(2 * points, goal.max_points)
   }
+}
+
+// Whether `lengthened` only stopped because the next grid would be slow.
+fn is_held_back(book: Book, goal: Goal, total: Total) -> Bool {
+  total.grid().points < goal.max_points
+    and is_slow_to_double(book, total.grid())
+    and holds_percentile(total, goal)
+    and cuts_a_line_short(total, goal)
 }
 
 // Whether the goal has a use for more of some line's sum than the grid shows.

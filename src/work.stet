@@ -17,6 +17,10 @@ internal fn is_slow_to_halve(book: Book, grid: Grid) -> Bool {
   work_of(book, Grid { step: grid.step / 2.0, points: 2 * grid.points }) > most_quick_work
 }
 
+internal fn is_slow_to_double(book: Book, grid: Grid) -> Bool {
+  work_of(book, Grid { ..grid, points: 2 * grid.points }) > most_quick_work
+}
+
 internal fn work_of(book: Book, grid: Grid) -> F64 {
   var work = 0.0, width_so_far = 0.0
   for line in book.lines {

@@ -1,7 +1,7 @@
 // Goals that have to be answered in seconds, under a generous size limit.
 
 import losses { Book, Count, EventSize, Goal, Grid, Layer, Model }
-import ./timing { check, check_met, claims }
+import ./timing { check, check_holds, check_met, claims, refined_in_seconds }
 
 fn high_deductible() {
   for (mean, level, max_points, truth) in [
@@ -60,6 +60,24 @@ fn many_trials() {
   check_met("many trials", book, Goal { level: 0.995, max_points: 1 << 20 }, 1.999e9, 2e9)
 }
 
+fn ties() {
+  event = Model { count: Count.binomial(1, 0.005), size: EventSize.fixed(1e6) }
+  for book in [Book { lines: [event] }, Book { lines: [event, claims(Count.poisson(12.0), 1e4)] }] {
+    for max_points in [1 << 16, 1 << 20, 1 << 24] {
+      refined = refined_in_seconds("a tie", book, Goal { level: 0.995, max_points })
+      check(refined.outcome == :precision_limit, "a tie", "it ended at the {refined.outcome}")
+      check_holds("a tie", refined, 1e6, 1e6)
+    }
+  }
+}
+
+fn needed_points() {
+  book = Book { lines: [claims(Count.poisson(60_000.0), 1e6)] }
+  outcome = refined_in_seconds("too few points", book, Goal { level: 0.995 }).outcome
+  check(outcome == :size_limit, "too few points", "it ended at the {outcome}")
+  check_met("enough points", book, Goal { level: 0.995, max_points: 1 << 20 }, 244e6, 244.2e6)
+}
+
 // The transform stands in for the recursion here, and the line's lists still have to be those of
 // its whole payments. A model's come before its share, and so are always from the recursion.
 fn whole_payments() {
@@ -88,5 +106,7 @@ fn main() {
   small_share()
   used_up_cap()
   many_trials()
+  ties()
+  needed_points()
   whole_payments()
 }

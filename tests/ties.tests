@@ -1,0 +1,44 @@
+// A level that ties with one of the total's jumps.
+
+import losses { Book, Count, EventSize, Goal, Layer, Model, Outcome, refine, refine_book }
+import ./insurer { expect_holds, figure, small_claims }
+
+fn one_in_200() -> Model {
+  Model { count: Count.binomial(1, 0.005), size: EventSize.fixed(1e6) }
+}
+
+fn record() -> Model {
+  Model {
+    count: Count.exactly(1),
+    size: EventSize.observed(List.filled_by(10, i => F64(i + 1) * 100.0)),
+  }
+}
+
+fn expect_refined(model: Model, goal: Goal, outcome: Outcome, lower: F64, upper: F64) {
+  refined = refine(model, goal)
+  expect refined.outcome == outcome
+  expect refined.percentile.lower == lower and refined.percentile.upper == upper
+}
+
+test "a 1-in-200 event is the precision limit at 0.995, and exact on either side" {
+  expect_refined(one_in_200(), Goal { level: 0.995 }, :precision_limit, 0.0, 1e6)
+  expect_refined(one_in_200(), Goal { level: 0.994 }, :narrow_enough, 0.0, 0.0)
+  expect_refined(one_in_200(), Goal { level: 0.996 }, :narrow_enough, 1e6, 1e6)
+}
+
+// optimized/speed.stet has the larger size limits.
+test "so it is in a book" {
+  claims = Model { ..small_claims(12.0), per_event: Layer { deductible: 250.0, cap: 10_000.0 } }
+  refined =
+    refine_book(Book { lines: [one_in_200(), claims] }, Goal { level: 0.995, max_points: 4096 })
+  expect refined.outcome == :precision_limit
+  expect_holds(figure(refined.percentile), 1e6)
+}
+
+test "a tie in a record is the precision limit, unless its jump fits the goal" {
+  expect_refined(record(), Goal { level: 0.9 }, :precision_limit, 900.0, 1000.0)
+
+  refined = refine(record(), Goal { level: 0.9, absolute_width: 150.0 })
+  expect refined.outcome == :narrow_enough
+  for end in [900.0, 1000.0] { expect_holds(figure(refined.percentile), end) }
+}

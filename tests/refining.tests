@@ -1,5 +1,5 @@
 import losses { BadInput, Count, EventSize, Goal, Grid, Layer, Model, refine }
-import ./small_world { World, percentile }
+import ./small_world { World, chance_above, percentile }
 
 // The tail is 0.8 exp(-x / 50), so the 99th percentile is 50 ln 80.
 fn geometric() -> Model {
@@ -34,7 +34,13 @@ test "a refined percentile is right, and as narrow as it's said to be" (world: W
   refined = refine(world.model(), Goal { level, relative_width: 0.1, max_points })
   (lower, upper) = (refined.percentile.lower, refined.percentile.upper else F64.infinity())
   expect lower <= F64(percentile(world.totals(), level)) <= upper
-  expect refined.outcome == if upper - lower <= 0.1 * lower { :narrow_enough } else { :size_limit }
+  expect (refined.outcome == :narrow_enough) == (upper - lower <= 0.1 * lower)
+
+  // tests/ties.tests says which limit a tie is at.
+  if chance_above(world.totals(), percentile(world.totals(), level)) != 1.0 - level {
+    expect refined.outcome != :precision_limit
+  }
+
   expect refined.total.grid().points <= max_points
   expect refined.percentile == refined.total.percentile(level)
   if max_points > 5 { expect upper.is_finite() }

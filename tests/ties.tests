@@ -2,6 +2,7 @@
 
 import losses { Book, Count, EventSize, Goal, Layer, Model, Outcome, refine, refine_book }
 import ./insurer { expect_holds, figure, small_claims }
+import ./small_world { SmallBook, chance_above }
 
 fn one_in_200() -> Model {
   Model { count: Count.binomial(1, 0.005), size: EventSize.fixed(1e6) }
@@ -41,4 +42,35 @@ test "a tie in a record is the precision limit, unless its jump fits the goal" {
   refined = refine(record(), Goal { level: 0.9, absolute_width: 150.0 })
   expect refined.outcome == :narrow_enough
   for end in [900.0, 1000.0] { expect_holds(figure(refined.percentile), end) }
+}
+
+// The level is made to tie with a jump, or to be just clear of it. No bracket can be narrower than
+// that jump, and rounding to the grid adds under 8 steps for each line at either end.
+test "more points are advised only where they could meet the goal" (small: SmallBook, pick: u8) {
+  totals = small.totals()
+  amounts = List.filled_by(totals.size, amount => amount).filter(amount => totals[amount] > 0.0)
+  if amounts.size < 2 { return }
+
+  at = Int(pick) % (amounts.size - 1)
+  (from, to, is_tie) = (amounts[at], amounts[at + 1], each(true, false))
+  level = 1.0 - chance_above(totals, from) + if is_tie { 0.0 } else { totals[to] / 2.0 }
+  if totals[from] < 1e-6 or totals[to] < 1e-6 { return }
+
+  jump = if is_tie { F64(to - from) } else { 0.0 }
+  absolute_width = F64(to - from) * each(0.0, 0.5, 1.01)
+  goal = Goal {
+    level,
+    relative_width: 0.0,
+    absolute_width,
+    max_points: each(40, 1000),
+    first_step: 37.0,
+  }
+
+  refined = refine_book(small.book(), goal)
+  expect_holds(figure(refined.percentile), F64(to))
+  if is_tie { expect_holds(figure(refined.percentile), F64(from)) }
+
+  blurred = 16.0 * F64(small.lines.size) * refined.percentile.step
+  if jump <= absolute_width { expect refined.outcome != :precision_limit }
+  if jump > absolute_width + blurred { expect refined.outcome == :precision_limit }
 }

@@ -280,3 +280,15 @@ fn GridSum.average_past_edge(self, from: F64, width: F64, share: F64) -> Bracket
 
 // Whether floating-point error alone is enough to hide where this share of the outcomes begins.
 internal fn GridSum.is_lost_in_rounding(self, share: F64) -> Bool { share <= 2.0 * @least_slack }
+
+// Returns the steps between which the chance of a larger sum can't be told from `share`, for no
+// other reason than floating-point error. A cell already has that error's slack on either side.
+internal fn GridSum.stretch_tied_with(self, share: F64) -> (Size, Size)? {
+  first = try @cells.find_where(cell => @is_tied_with(cell, share))
+  last = try @cells.find_last_where(cell => @is_tied_with(cell, share))
+  (first, last + 1)
+}
+
+fn GridSum.is_tied_with(self, cell: Bracket, share: F64) -> Bool {
+  share - 2.0 * @least_slack <= cell.lower <= share <= cell.upper <= share + 2.0 * @least_slack
+}

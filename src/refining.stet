@@ -8,8 +8,8 @@ import ./guess { Guess, payments_of }
 import ./input { BadInput, largest_amount }
 import ./percentile { Percentile, Steps }
 import ./stopping {
-  halved, is_at_precision_limit, is_at_size_limit, is_hidden, is_narrow_enough, is_no_wider,
-  is_too_short, may_be_cramped,
+  halved, is_at_precision_limit, is_at_size_limit, is_at_tie, is_hidden, is_narrow_enough,
+  is_no_wider, is_too_short, may_be_cramped,
 }
 import ./total { Model, Total }
 import ./unit { unit_of, whole_unit_of }
@@ -29,8 +29,8 @@ pub type Outcome =
   // A finer grid would need more than `max_points`.
   | size_limit
 
-  // An F64 can't go further: the level is too close to 1, the step is too close to 0, or finer
-  // grids only widened the bracket.
+  // An F64 can't go further: the level ties with a jump or is too close to 1, the step is too close
+  // to 0, or finer grids only widened the bracket.
   | precision_limit
 
 // The goal's percentile, and the total that it's from. Short of the goal, that's on the grid which
@@ -259,6 +259,7 @@ fn search(book: Book, goal: Goal) -> Refined fails BadInput {
 
   claim if succeeds and result.outcome is :precision_limit {
     is_at_precision_limit(book, goal, result.total)
+      or is_tied returned true
       or (last halve(_, _, finest) returned _
         and not is_no_wider(finest.percentile(goal.level), result.percentile))
   }
@@ -299,6 +300,9 @@ fn search(book: Book, goal: Goal) -> Refined fails BadInput {
   var total = first_total(book, goal)
   var narrowest = total
   spec first_step = total.grid().step
+
+  // The least margin for rounding error at which the level has tied. Any wider one hides as much.
+  var tied_slack = F64.infinity()
   loop {
     // Both totals are on a halving of the first step, and `total` is on the latest.
     invariant total.grid().step == halved(first_step, halve.calls.size)
@@ -323,7 +327,13 @@ fn search(book: Book, goal: Goal) -> Refined fails BadInput {
     }
 
     if shortcut_by_unit(book, goal, total) is some(refined) { return refined }
-    if is_held_back(book, goal, total) {
+
+    // Past a tie, halving only trims the bracket's ends, which isn't worth a slow grid.
+    slack = total.before_yearly_limits.least_slack
+    is_futile = slack >= tied_slack and is_slow_to_halve(book, total.grid())
+    if is_tied(total, goal) { tied_slack = min(tied_slack, slack) }
+
+    if not is_futile and is_held_back(book, goal, total) {
       if shortcut_by_halving(book, goal, total) is some(refined) { return refined }
       total = lengthened(book, goal, total.grid().step, 2 * total.grid().points)
       continue
@@ -336,16 +346,21 @@ fn search(book: Book, goal: Goal) -> Refined fails BadInput {
     prove if has_widened { is_no_wider(best, percentile) } else { is_no_wider(percentile, best) }
     prove has_widened == not is_no_wider(percentile, best)
 
-    match halve(book, goal, total) {
+    halving: Halving = if is_futile { :stopped(:precision_limit) } else { halve(book, goal, total) }
+    match halving {
       :finer(finer) => {
         if not has_widened { narrowest = total }
         total = finer
       }
-      :stopped(limit) if has_widened => {
-        outcome: Outcome = if is_cramped(book, goal, total) { limit } else { :precision_limit }
-        return Refined { total: narrowest, percentile: best, outcome }
+      :stopped(limit) => {
+        is_rounding = slack >= tied_slack or (has_widened and not is_cramped(book, goal, total))
+        outcome: Outcome = if is_rounding { :precision_limit } else { limit }
+        if has_widened {
+          return Refined { total: narrowest, percentile: best, outcome }
+        }
+
+        return Refined { total, percentile, outcome }
       }
-      :stopped(outcome) => return Refined { total, percentile, outcome }
     }
   }
 }
@@ -495,6 +510,16 @@ fn halve(book: Book, goal: Goal, total: Total) -> Halving {
   finer = lengthened(book, goal, step, max(4 * most_needed + 1, to_reach))
   is_of_use = holds_percentile(finer, goal) or goal.is_met_by(finer.percentile(goal.level))
   if is_of_use { :finer(finer) } else { :stopped(limit_met(finer, goal)) }
+}
+
+// Whether rounding error alone hides the level across a stretch that's too wide for the goal. More
+// points only add to that error, so their brackets would span the stretch too.
+fn is_tied(total: Total, goal: Goal) -> Bool {
+  claim if result { is_at_tie(total, goal) }
+
+  (from, to) = total.before_yearly_limits.stretch_tied_with(1.0 - goal.level) else return false
+  (grid, yearly) = (total.grid(), total.yearly)
+  not goal.allows(yearly.part_of(grid.amount(from)), yearly.part_of(grid.amount(to)))
 }
 
 // Whether it's a grid's end, and not rounding error, that has made its bracket wider than a coarser

@@ -80,3 +80,24 @@ internal spec fn is_at_precision_limit(book: Book, goal: Goal, total: Total) -> 
 internal spec fn is_hidden(total: Total, goal: Goal) -> Bool {
   is_too_short(total, goal) and 1.0 - goal.level <= 2.0 * total.before_yearly_limits.least_slack
 }
+
+// Two cells are both within twice the margin for rounding error of the level, and what's paid at
+// their outer ends is further apart than the goal allows.
+internal spec fn is_at_tie(total: Total, goal: Goal) -> Bool {
+  cells = total.before_yearly_limits.cells
+  any first in 0..cells.size {
+    any last in 0..cells.size {
+      lower = total.yearly.part_of(F64(first) * total.grid().step)
+      width = total.yearly.part_of(F64(last + 1) * total.grid().step) - lower
+      ties(total, first, goal)
+        and ties(total, last, goal)
+        and not (width <= goal.absolute_width or width <= goal.relative_width * lower)
+    }
+  }
+}
+
+spec fn ties(total: Total, at: Int, goal: Goal) -> Bool {
+  (share, margin) = (1.0 - goal.level, total.before_yearly_limits.least_slack)
+  total.before_yearly_limits.cells.get(at) is some(cell)
+    and share - 2.0 * margin <= cell.lower <= share <= cell.upper <= share + 2.0 * margin
+}

@@ -62,7 +62,7 @@ test "more points are advised only where they could meet the goal" (small: Small
     level,
     relative_width: 0.0,
     absolute_width,
-    max_points: each(40, 1000),
+    max_points: each(40, 400),
     first_step: 37.0,
   }
 

@@ -35,6 +35,15 @@ fn shared_tables() {
   }
 }
 
+// The percentile is 775 units, and its share less the deductible is on an eighth of the unit.
+fn lucky_share() {
+  size = EventSize.weighted([(9.99, 50.0), (69.93, 30.0), (999.0, 1.0)])
+  line = Model { count: Count.poisson(99.03), size, yearly: Layer { share: 0.575 } }
+  book = Book { lines: [line], yearly: Layer { deductible: 2.4975 } }
+  goal = Goal { level: 0.99, relative_width: 0.0, max_points: 1 << 24 }
+  check_met("a lucky share", book, goal, 4449.2962, 4449.2963)
+}
+
 fn small_share() {
   for (line, share, max_points, truth, rounding) in [
     (claims(Count.negative_binomial(1e6, 20.0), 1e7), 0.001, 1 << 21, 6.618e6, 500.0),
@@ -103,6 +112,7 @@ fn whole_payments() {
 fn main() {
   high_deductible()
   shared_tables()
+  lucky_share()
   small_share()
   used_up_cap()
   many_trials()

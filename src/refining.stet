@@ -375,9 +375,12 @@ fn shortcut_by_unit(book: Book, goal: Goal, total: Total) -> Refined? {
   }
 
   if goal.first_step is not none { return none }
-  if total.grid().points <= most_quick_points and not is_slow_to_halve(book, total.grid()) {
-    return none
-  }
+
+  // Within one halving of the size limit, the units are about to have their turn anyway.
+  grid = total.grid()
+  is_due = grid.points > most_quick_points
+    or (2 * grid.points < goal.max_points and is_slow_to_halve(book, grid))
+  if not is_due { return none }
 
   shortcut_from(unit_of(book), book, goal, total)
     else shortcut_from(whole_unit_of(book), book, goal, total)
@@ -390,7 +393,9 @@ fn shortcut_from(found: F64?, book: Book, goal: Goal, total: Total) -> Refined? 
 
   var step = try found, tried: Total? = none
   while step >= total.grid().step / 2.0 {
-    if tried is not some(coarser) or may_meet_on(step, coarser, goal) {
+    // A shared result may land on a grid point by luck, which is worth a try where it's cheap.
+    is_cheap = step >= 16.0 * total.grid().step
+    if is_cheap or tried is not some(coarser) or may_meet_on(step, coarser, goal) {
       as_far = Goal { ..goal, first_step: step, reach: total.grid().last_amount() }
       on_step = first_total(book, as_far) catch _ { return none }
       if met_by(on_step, goal) is some(refined) { return refined }
@@ -404,11 +409,13 @@ fn shortcut_from(found: F64?, book: Book, goal: Goal, total: Total) -> Refined? 
 }
 
 // Goes by a total on a coarser halving of a unit. If the sum's percentile is exact on that it stays
-// so, and only the yearly limits may still be rounded. If not, it's at least a step wide.
+// so, and only the yearly limits may still be rounded. If not, it stays about as many steps wide,
+// and half as many are allowed for.
 fn may_meet_on(step: F64, coarser: Total, goal: Goal) -> Bool {
   (grid, sum) = (Grid { step, points: goal.max_points }, coarser.steps_needed(goal.level))
   lower = (grid.neighbors(coarser.grid().amount(sum.lower)) else return false).down
-  at_best = Steps.new(lower, if sum.upper == sum.lower { lower } else { lower + 1 })
+  width = (sum.upper else (sum.lower + 1)) - sum.lower
+  at_best = Steps.new(lower, lower + width.ceil_div(2))
   goal.is_met_by(Percentile.new(at_best.paid_under(coarser.yearly, grid), step, 1.0))
 }
 

@@ -38,9 +38,9 @@ internal fn work_of(book: Book, grid: Grid) -> F64 {
   work
 }
 
-// About how many points a payment can span.
+// About how many points a payment can span. One that rounds down to 0 isn't counted as an event.
 fn span_on(grid: Grid, payment: Payment) -> F64 {
-  rare = negligible_size * payment.chance_above(0.0)
+  rare = negligible_size * payment.chance_above(grid.step)
   var span = F64(grid.points)
   while span > 1.0 and payment.chance_above(0.75 * span * grid.step) <= rare { span *= 0.75 }
   span

@@ -274,6 +274,9 @@ fn search(book: Book, goal: Goal) -> Refined fails BadInput {
         or (shortcut_by_halving called and is_halved_from(halved(first, halve.calls.size), step))
         or (goal.first_step is none and is_halved_unit(book, step))
       :size_limit if not may_be_cramped(book) => step == halved(first, halve.calls.size - 1)
+      :precision_limit if is_tied returned true => any times in 0..=halve.calls.size {
+        step == halved(first, times)
+      }
       :size_limit | :precision_limit => any times in 0..halve.calls.size {
         step == halved(first, times)
       }
@@ -302,7 +305,7 @@ fn search(book: Book, goal: Goal) -> Refined fails BadInput {
   spec first_step = total.grid().step
 
   // The least margin for rounding error at which the level has tied. Any wider one hides as much.
-  var tied_slack = F64.infinity()
+  var tied_slack: F64? = none
   loop {
     // Both totals are on a halving of the first step, and `total` is on the latest.
     invariant total.grid().step == halved(first_step, halve.calls.size)
@@ -321,6 +324,8 @@ fn search(book: Book, goal: Goal) -> Refined fails BadInput {
       is_no_wider(narrowest.percentile(goal.level), tried.percentile(goal.level))
     }
 
+    invariant tied_slack is none or is_tied returned true
+
     percentile = total.percentile(goal.level)
     if goal.is_met_by(percentile) {
       return Refined { total, percentile, outcome: :narrow_enough }
@@ -330,8 +335,10 @@ fn search(book: Book, goal: Goal) -> Refined fails BadInput {
 
     // Past a tie, halving only trims the bracket's ends, which isn't worth a slow grid.
     slack = total.before_yearly_limits.least_slack
-    is_futile = slack >= tied_slack and is_slow_to_halve(book, total.grid())
-    if is_tied(total, goal) { tied_slack = min(tied_slack, slack) }
+    was_tied = tied_slack is some(least) and slack >= least
+    is_futile = was_tied and is_slow_to_halve(book, total.grid())
+    has_just_tied = not was_tied and is_tied(total, goal)
+    if has_just_tied { tied_slack = slack }
 
     if not is_futile and is_held_back(book, goal, total) {
       if shortcut_by_halving(book, goal, total) is some(refined) { return refined }
@@ -353,7 +360,8 @@ fn search(book: Book, goal: Goal) -> Refined fails BadInput {
         total = finer
       }
       :stopped(limit) => {
-        is_rounding = slack >= tied_slack or (has_widened and not is_cramped(book, goal, total))
+        is_rounding =
+          was_tied or has_just_tied or (has_widened and not is_cramped(book, goal, total))
         outcome: Outcome = if is_rounding { :precision_limit } else { limit }
         if has_widened {
           return Refined { total: narrowest, percentile: best, outcome }
@@ -392,7 +400,11 @@ fn shortcut_from(found: F64?, book: Book, goal: Goal, total: Total) -> Refined? 
   }
 
   var step = try found, tried: Total? = none
+  spec first = step
+  spec var halvings = Halvings { count: 0 }
   while step >= total.grid().step / 2.0 {
+    invariant halvings.count >= 0 and identical(step, halved(first, halvings.count))
+
     // A shared result may land on a grid point by luck, which is worth a try where it's cheap.
     is_cheap = step >= 16.0 * total.grid().step
     if is_cheap or tried is not some(coarser) or may_meet_on(step, coarser, goal) {
@@ -403,6 +415,7 @@ fn shortcut_from(found: F64?, book: Book, goal: Goal, total: Total) -> Refined? 
     }
 
     step /= 2.0
+    spec halvings = Halvings { count: halvings.count + 1 }
   }
 
   none
@@ -423,6 +436,8 @@ fn may_meet_on(step: F64, coarser: Total, goal: Goal) -> Bool {
 // may meet the goal in spite of them. So this halves on grids that are far quicker than the longer
 // one.
 fn shortcut_by_halving(book: Book, goal: Goal, total: Total) -> Refined? {
+  proved require total.grid().points <= goal.max_points
+
   claim if succeeds and result is some(refined) {
     is_met(book, goal, refined) and is_halved_from(total.grid().step, refined.total.grid().step)
   }
@@ -432,7 +447,10 @@ fn shortcut_by_halving(book: Book, goal: Goal, total: Total) -> Refined? {
 
   // This is the most of a bracket's width that's down to the step, and that halving could take off.
   var removable = total.percentile(goal.level).width() / 2.0
+  spec var halvings = Halvings { count: 1 }
   while grid.step >= smallest_step and grid.last_amount() >= needed {
+    invariant halvings.count >= 0 and grid.step == halved(total.grid().step, halvings.count)
+
     finer = book.total(grid)
     if met_by(finer, goal) is some(refined) { return refined }
 
@@ -440,6 +458,7 @@ fn shortcut_by_halving(book: Book, goal: Goal, total: Total) -> Refined? {
     if not goal.allows(percentile.lower + removable, try percentile.upper) { return none }
     grid.step /= 2.0
     removable /= 2.0
+    spec halvings = Halvings { count: halvings.count + 1 }
   }
 
   none
@@ -468,8 +487,11 @@ spec fn is_halved_unit(book: Book, step: F64) -> Bool {
 }
 
 spec fn is_halved_from(found: F64?, step: F64) -> Bool {
-  found is some(first) and any times: Int { step == halved(first, times) }
+  found is some(first) and any halvings: Halvings { step == halved(first, halvings.count) }
 }
+
+// An Int would only count to 2^63.
+spec data Halvings { count: Int }
 
 spec fn is_total_of(book: Book, total: Total) -> Bool {
   book.total(total.grid()) returns same and identical(total, same)

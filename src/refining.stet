@@ -114,13 +114,11 @@ fn smaller_limits(book: Book, goal: Goal) -> List<Int> {
   limits.sorted()
 }
 
-// Estimates the work of a grid with this many points, before any has been tried.
+// Estimates the work of a grid with this many points, before any has been tried. It leaves out the
+// goal's first step, so that giving a book's unit gets it no limit that it wouldn't have had.
 fn work_with(book: Book, goal: Goal, points: Int) -> F64 {
   length = first_length(book, goal, Guess.new(book, goal.level))
-  work_of(book, Grid {
-    step: goal.first_step else max(length / F64(points), smallest_step),
-    points,
-  })
+  work_of(book, Grid { step: max(length / F64(points), smallest_step), points })
 }
 
 // Searches from the goal's first step or a power of ten, and then from the book's units.
@@ -405,11 +403,12 @@ fn shortcut_from(found: F64?, book: Book, goal: Goal, total: Total) -> Refined? 
   while step >= total.grid().step / 2.0 {
     invariant halvings.count >= 0 and identical(step, halved(first, halvings.count))
 
-    // A shared result may land on a grid point by luck, which is worth a try where it's cheap.
-    is_cheap = step >= 16.0 * total.grid().step
+    as_far = try points_to_reach(Goal { ..goal, reach: total.grid().last_amount() }, step)
+
+    // A halving may put shared payments on the grid by luck, which is worth a try where it's cheap.
+    is_cheap = 16.0 * work_of(book, Grid { step, points: as_far }) <= work_of(book, total.grid())
     if is_cheap or tried is not some(coarser) or may_meet_on(step, coarser, goal) {
-      as_far = Goal { ..goal, first_step: step, reach: total.grid().last_amount() }
-      on_step = first_total(book, as_far) catch _ { return none }
+      on_step = lengthened(book, goal, step, as_far) catch _ { return none }
       if met_by(on_step, goal) is some(refined) { return refined }
       tried = on_step
     }

@@ -1,0 +1,156 @@
+// Quicker grids to try before a slow one, so that a generous size limit costs little. They're only
+// used if they meet the goal, so none of this can lose one.
+
+part of refining
+
+// Lists the size limits to try before the goal's own, from the smallest up. Each takes far less
+// work than a slow grid that it may save, so they cost little if none of them meets the goal.
+fn smaller_limits(book: Book, goal: Goal) -> List<Int> {
+  claim every limit in result { limit <= goal.max_points }
+
+  // A first grid makes room for every payment to be rounded up, and few goals need that.
+  spread = book.lines.map(line => clustering(line.count, 1.0 - goal.level)).max() else 1.0
+  var points = (F64(first_points(book, goal)) * spread).to_int_clamped(0, goal.max_points) / 2
+  var limits = List<Int>()
+  while points >= 2 * fewest_points and work_with(book, goal, points) > most_quick_work {
+    points /= 2
+    limits.push(points)
+  }
+
+  // One more point can turn a binomial's recursion into repeated squaring.
+  edges = book.lines.filter_map(line => most_points_unsquared(line.count))
+  if edges.filter(edge => fewest_points <= edge < goal.max_points).max() is some(edge) {
+    past_edge = work_with(book, goal, edge + 1)
+    if past_edge > max(most_quick_work, 4.0 * work_with(book, goal, edge)) { limits.push(edge) }
+  }
+
+  limits.sorted()
+}
+
+// Estimates the work of a grid with this many points, before any has been tried. It leaves out the
+// goal's first step, so that giving a book's unit gets it no limit that it wouldn't have had.
+fn work_with(book: Book, goal: Goal, points: Int) -> F64 {
+  length = first_length(book, goal, Guess.new(book, goal.level))
+  work_of(book, Grid { step: max(length / F64(points), smallest_step), points })
+}
+
+// Under a large size limit, halving on past a unit could take hours before the unit had its turn.
+// So once the grids are slow, those from each unit are tried, if they're no longer than the next.
+fn shortcut_by_unit(book: Book, goal: Goal, total: Total) -> Refined? {
+  claim if succeeds and result is some(refined) {
+    goal.first_step is none
+      and is_met(book, goal, refined)
+      and is_halved_unit(book, refined.total.grid().step)
+  }
+
+  if goal.first_step is not none { return none }
+
+  // Within one halving of the size limit, the units are about to have their turn anyway.
+  grid = total.grid()
+  is_due = grid.points > most_quick_points
+    or (2 * grid.points < goal.max_points and is_slow_to_halve(book, grid))
+  if not is_due { return none }
+
+  shortcut_from(unit_of(book), book, goal, total)
+    else shortcut_from(whole_unit_of(book), book, goal, total)
+}
+
+fn shortcut_from(found: F64?, book: Book, goal: Goal, total: Total) -> Refined? {
+  claim if succeeds and result is some(refined) {
+    is_met(book, goal, refined) and is_halved_from(found, refined.total.grid().step)
+  }
+
+  var step = try found, tried: Total? = none
+  spec first = step
+  spec var halvings = Halvings { count: 0 }
+  while step >= total.grid().step / 2.0 {
+    invariant halvings.count >= 0 and identical(step, halved(first, halvings.count))
+
+    as_far = try points_to_reach(Goal { ..goal, reach: total.grid().last_amount() }, step)
+
+    // A halving may put shared payments on the grid by luck, which is worth a try where it's cheap.
+    is_cheap = 16.0 * work_of(book, Grid { step, points: as_far }) <= work_of(book, total.grid())
+    if is_cheap or tried is not some(coarser) or may_meet_on(step, coarser, goal) {
+      on_step = lengthened(book, goal, step, as_far) catch _ { return none }
+      if met_by(on_step, goal) is some(refined) { return refined }
+      tried = on_step
+    }
+
+    step /= 2.0
+    spec halvings = Halvings { count: halvings.count + 1 }
+  }
+
+  none
+}
+
+// Goes by a total on a coarser halving of a unit. If the sum's percentile is exact on that it stays
+// so, and only the yearly limits may still be rounded. If not, it stays about as many steps wide,
+// and half as many are allowed for.
+fn may_meet_on(step: F64, coarser: Total, goal: Goal) -> Bool {
+  (grid, sum) = (Grid { step, points: goal.max_points }, coarser.steps_needed(goal.level))
+  lower = (grid.neighbors(coarser.grid().amount(sum.lower)) else return false).down
+  width = (sum.upper else (sum.lower + 1)) - sum.lower
+  at_best = Steps.new(lower, lower + width.ceil_div(2))
+  goal.is_met_by(Percentile.new(at_best.paid_under(coarser.yearly, grid), step, 1.0))
+}
+
+// A longer grid would settle the years that a line's deductible leaves unknown, but a finer step
+// may meet the goal in spite of them. So this halves on grids that are far quicker than the longer
+// one.
+fn shortcut_by_halving(book: Book, goal: Goal, total: Total) -> Refined? {
+  proved require total.grid().points <= goal.max_points
+
+  claim if succeeds and result is some(refined) {
+    is_met(book, goal, refined) and is_halved_from(total.grid().step, refined.total.grid().step)
+  }
+
+  needed = max(total.grid().amount(total.steps_needed(goal.level).lower), goal.reach)
+  var grid = Grid { step: total.grid().step / 2.0, points: total.grid().points / 2 }
+
+  // This is the most of a bracket's width that's down to the step, and that halving could take off.
+  var removable = total.percentile(goal.level).width() / 2.0
+  spec var halvings = Halvings { count: 1 }
+  while grid.step >= smallest_step and grid.last_amount() >= needed {
+    invariant halvings.count >= 0 and grid.step == halved(total.grid().step, halvings.count)
+
+    finer = book.total(grid)
+    if met_by(finer, goal) is some(refined) { return refined }
+
+    percentile = finer.percentile(goal.level)
+    if not goal.allows(percentile.lower + removable, try percentile.upper) { return none }
+    grid.step /= 2.0
+    removable /= 2.0
+    spec halvings = Halvings { count: halvings.count + 1 }
+  }
+
+  none
+}
+
+fn met_by(total: Total, goal: Goal) -> Refined? {
+  percentile = total.percentile(goal.level)
+  if goal.is_met_by(percentile) {
+    Refined { total, percentile, outcome: :narrow_enough }
+  } else {
+    none
+  }
+}
+
+spec fn is_met(book: Book, goal: Goal, refined: Refined) -> Bool {
+  refined.total.grid().points <= goal.max_points
+    and is_total_of(book, refined.total)
+    and refined.total.percentile(goal.level) returns same
+    and identical(refined.percentile, same)
+    and refined.outcome is :narrow_enough
+    and is_narrow_enough(refined.percentile, goal)
+}
+
+spec fn is_halved_unit(book: Book, step: F64) -> Bool {
+  is_halved_from(unit_of(book), step) or is_halved_from(whole_unit_of(book), step)
+}
+
+spec fn is_halved_from(found: F64?, step: F64) -> Bool {
+  found is some(first) and any halvings: Halvings { step == halved(first, halvings.count) }
+}
+
+// An Int would only count to 2^63.
+spec data Halvings { count: Int }

@@ -72,13 +72,23 @@ pub fn refine_book(book: Book, goal: Goal) -> Refined fails BadInput {
     identical(result.percentile, result.total.percentile(goal.level))
   }
 
-  // A smaller limit only ever stands in for the goal's own by meeting the goal.
-  claim if succeeds and result.outcome is not :narrow_enough {
-    search_each_way(book, goal) returns same and identical(result, same)
+  // The answer is that of `search_each_way`, so its rules hold. A smaller limit only ever stands in
+  // for the goal's own by meeting the goal.
+  claim if succeeds {
+    is_found_each_way(book, goal, result)
+      or (result.outcome is :narrow_enough and any max_points in smaller_limits(book, goal) {
+        is_found_each_way(book, Goal { ..goal, max_points }, result)
+      })
   }
 
+  // So it never costs an answer or a goal.
   claim if search_each_way(book, goal) returns full {
     succeeds and (result.outcome is :narrow_enough or full.outcome is not :narrow_enough)
+  }
+
+  // Nobody has to give the unit to get a goal met.
+  claim if is_met_from(unit_of(book), book, goal) or is_met_from(whole_unit_of(book), book, goal) {
+    succeeds and result.outcome is :narrow_enough
   }
 
   book.check()
@@ -154,6 +164,10 @@ fn search_each_way(book: Book, goal: Goal) -> Refined fails BadInput {
   other = search_from_unit(book, goal) else return usual
   is_narrower = other.percentile.width() < width
   if other.outcome is :narrow_enough or is_narrower { other } else { usual }
+}
+
+spec fn is_found_each_way(book: Book, goal: Goal, refined: Refined) -> Bool {
+  search_each_way(book, goal) returns same and identical(refined, same)
 }
 
 spec fn is_found_by(book: Book, goal: Goal, refined: Refined) -> Bool {

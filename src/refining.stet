@@ -93,10 +93,14 @@ pub fn refine_book(book: Book, goal: Goal) -> Refined fails BadInput {
 
   book.check()
   goal.check()
+  var wanted = 0.0
   for max_points in smaller_limits(book, goal) {
+    if F64(max_points) < wanted { continue }
+
     // A smaller limit may be refused, as when `first_step` can't get to the reach within it.
     refined = search_each_way(book, Goal { ..goal, max_points }) catch _ { continue }
     if refined.outcome is :narrow_enough { return refined }
+    wanted = points_wanted(book, goal, refined.percentile, max_points)
   }
 
   search_each_way(book, goal)

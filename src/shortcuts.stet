@@ -17,6 +17,9 @@ fn smaller_limits(book: Book, goal: Goal) -> List<Int> {
     limits.push(points)
   }
 
+  // This one takes next to no time, and may show that the others aren't worth theirs.
+  if not limits.is_empty() { limits.push(points / 4) }
+
   // One more point can turn a binomial's recursion into repeated squaring.
   edges = book.lines.filter_map(line => most_points_unsquared(line.count))
   if edges.filter(edge => fewest_points <= edge < goal.max_points).max() is some(edge) {
@@ -25,6 +28,18 @@ fn smaller_limits(book: Book, goal: Goal) -> List<Int> {
   }
 
   limits.sorted()
+}
+
+// About the fewest points that could meet the goal, given the bracket that this limit missed it by.
+// Twice the points at best halve a smooth model's width, and one halving may have only just failed
+// to fit. A unit, a cap or a line's limits may close a bracket at any point, so those tell nothing.
+fn points_wanted(book: Book, goal: Goal, missed: Percentile, limit: Int) -> F64 {
+  upper = missed.upper else return 0.0
+  if not book.is_one_model() or book.lines[0].size.is_table() or book.yearly.cap.is_finite() {
+    return 0.0
+  }
+
+  F64(limit) / 2.0 * missed.width() / max(goal.absolute_width, goal.relative_width * upper)
 }
 
 // Estimates the work of a grid with this many points, before any has been tried. It leaves out the

@@ -87,6 +87,39 @@ fn needed_points() {
   check_met("enough points", book, Goal { level: 0.995, max_points: 1 << 20 }, 244e6, 244.2e6)
 }
 
+// No short grid can tell that the rare line pays in one year of 800, and not in one of 20.
+fn needed_deductible() {
+  rare = Model {
+    count: Count.poisson(0.05),
+    size: EventSize.fixed(1e6),
+    yearly: Layer { deductible: 1.2e6 },
+  }
+
+  book = Book { lines: [claims(Count.poisson(12.0), 1e6), rare] }
+  check_met(
+    "a needed deductible",
+    book,
+    Goal { level: 0.5, max_points: 1 << 20 },
+    40_050.0,
+    40_150.0,
+  )
+}
+
+// The goal is met at once, but getting past the deductible is quick, however many points it takes.
+fn quick_reach() {
+  rare = Model {
+    count: Count.binomial(1, 0.01),
+    size: EventSize.fixed(3_001_000.0),
+    yearly: Layer { deductible: 3e6 },
+  }
+
+  book = Book { lines: [rare, Model { count: Count.exactly(1), size: EventSize.fixed(10.0) }] }
+  goal = Goal { level: 0.5, reach: 2000.0, first_step: 10.0, max_points: 1 << 20 }
+  total = refined_in_seconds("a quick reach", book, goal).total
+  cost = total.expected_cost(Layer { deductible: 510.0, cap: 1490.0 })
+  check(4.99 < cost.lower <= 5.0 <= cost.upper < 5.01, "a quick reach", "its cover costs {cost}")
+}
+
 // The transform stands in for the recursion here, and the line's lists still have to be those of
 // its whole payments. A model's come before its share, and so are always from the recursion.
 fn whole_payments() {
@@ -118,5 +151,7 @@ fn main() {
   many_trials()
   ties()
   needed_points()
+  needed_deductible()
+  quick_reach()
   whole_payments()
 }

@@ -27,6 +27,11 @@ test "a 1-in-200 event is the precision limit at 0.995, and exact on either side
   expect_refined(one_in_200(), Goal { level: 0.996 }, :narrow_enough, 1e6, 1e6)
 }
 
+test "a level that's only near the tie is met" {
+  expect_refined(one_in_200(), Goal { level: 0.995 - 1e-10 }, :narrow_enough, 0.0, 0.0)
+  expect_refined(one_in_200(), Goal { level: 0.995 + 1e-10 }, :narrow_enough, 1e6, 1e6)
+}
+
 // optimized/speed.stet has the larger size limits.
 test "so it is in a book" {
   claims = Model { ..small_claims(12.0), per_event: Layer { deductible: 250.0, cap: 10_000.0 } }

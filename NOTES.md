@@ -1,7 +1,9 @@
 # Notes
 
 ## Open questions about the spec
-None.
+- Does `reach` have to get past the lines' deductibles, however long that takes? It can take minutes
+  where a modest size limit meets the goal at once, and rule 12 rules that out. So the grid always
+  gets to `reach`, but only goes on past a deductible for it while that's quick.
 
 ## Rules that must always hold
 1. The true figure lies inside the bracket that I'm given, however coarse or short the grid is,
@@ -10,7 +12,7 @@ None.
 3. A percentile is a whole multiple of the grid step.
 4. No probability goes missing. What lies beyond the grid is reported with every answer, and the
    brackets allow for it. It's never understated, whichever line it comes from.
-5. I'm told that a bracket is narrow enough only when it is, and no grid, for a line or for the
+5. I'm told that a bracket is narrow enough exactly when it is, and no grid, for a line or for the
    book, outgrows my size limit.
 6. Input that makes no sense is refused by name, and never turned into a number. So is a number of
    points over the most allowed.
@@ -19,6 +21,8 @@ None.
 9. No bracket is wider than rounding every payment down and up would make it on that grid.
 10. A share of 1 changes no answer.
 11. No layer pays, or costs, more than its share of its cap.
+12. Away from the precision limit, a goal that a modest size limit meets in about a second is met in
+    seconds under any larger one. A goal that really needs the points still gets them.
 
 ## Other rules
 - A binomial count with fewer trials than twice the grid's points is added up by repeated squaring.
@@ -33,8 +37,9 @@ None.
   meets the goal.
 - `Layer.pays` and `Grid.end` refuse the same layers and grids that a model does. A loss that's
   negative or NaN is refused too, but an infinite one is paid, as a bracket's end can be one.
-- A level that ties with one of the total's jumps can't be settled in floating point, so its
-  percentile's bracket spans the jump.
+- After a tie is found, halving goes on only while its grids are quick.
+- A grid is *slow* if an estimate of its work comes to most of a second, and no clock is read. A
+  quicker grid that meets the goal in its place may go less than twice as far as the percentile.
 - A halved grid that no longer holds the percentile is dropped, unless a yearly cap makes its
   bracket narrow enough. Short of the goal, `refine` returns the grid with the narrowest bracket,
   and the finest if several tie. The halving from a table's unit only takes the place of that from a
@@ -47,13 +52,15 @@ None.
 - A total's chance beyond the grid may be less than that of `rounded_up`, since it narrows with the
   brackets and the lists don't.
 - With a goal, the grid is lengthened past a line's deductible if `reach` calls for it, if the
-  deductible is already on the grid, or if that could meet the goal. If the size limit can't get to
-  it, the years in which that line's sum is past the grid count as anything up to its cap.
+  deductible is already on the grid, or if that could meet the goal. Once that's slow, it's only
+  done while the goal is missed, and finer steps on short grids are tried first. If the grid doesn't
+  get to it, the years in which that line's sum is past the grid count as anything up to its cap.
 - A line's yearly share is taken of each of its payments and of its yearly limits before they're
   rounded, so a small share needs no longer a grid. Its `rounded_down` and `rounded_up` take the
-  closer of that and of rounding the whole payments, which keeps rule 9.
+  closer of that and of rounding the whole payments, which keeps rule 9. On a slow grid with many
+  events, those lists' tails are good to 1e-9, which is well inside the margin for rounding error.
 - A book's unit before its lines' yearly shares is only used if it meets a goal that the unit after
-  them misses.
+  them misses, or meets it before the grids on that one would be slow.
 - A percentile is rounded outward to the grid's step after the model's or the book's own share, so
   its upper end may be up to a step above that share of the cap. Like that layer's deductible and
   cap, its share is no part of the unit.

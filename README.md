@@ -103,6 +103,14 @@ name such as "line 2's per_event.cap" or "the book's yearly.share", or "lines" i
 grid yourself, call `model.total(Grid { step: 500.0, points: 4096 })`. For a book, they're
 `refine_book(book, goal)` and `book.total(grid)`.
 
+A level can *tie* with one of the total's jumps, as 0.995 does with a 1-in-200 event. Floating point
+can't settle that, so the bracket spans the jump, and is `narrow_enough` only if the goal allows
+that width. The rule is this: if a grid shows the chance of a larger total to be within twice the
+margin for rounding error of `1 - level`, across a stretch that's wider than the goal allows, a goal
+that's missed ends at `precision_limit`. More points wouldn't help, but a level on either side will.
+The grid's own rounding hides a bracket's width at each end of the jump. So a jump that's only that
+much wider than the goal allows still ends at `size_limit`, until more points show it.
+
 | On a `Total` | |
 |-|-|
 | `percentile(level)` | Both ends are whole multiples of the step. `upper` is none if the grid is too short to show one |
@@ -125,6 +133,9 @@ For a book, `reach`, `beyond_grid()` and `before_yearly_limits` are about the su
 results, before the book's own limits. A line that's known to have used up its cap counts as that
 cap. Each line's sum is worked out on the book's grid, so a grid of your own should go past every
 line's share of its yearly deductible. `refine_book` sees to that as far as `max_points` allows.
+But once that would take over about a second, it settles for a grid that meets the goal and gets to
+`reach`. A line's sums past that grid then count as anything up to its cap, which widens the other
+figures. To narrow those, give a longer grid of your own.
 
 ## Size and speed
 Rounding every event down or up moves the total by a step for each event. So the package also rounds
@@ -143,6 +154,11 @@ events of a bad year, in all of the lines.
 | 1,000,000 | 1,048,576 |
 | More | 2,097,152, since the step is then far larger than an event |
 
+`max_points` is only a limit, so you can set a generous one for all of your books. Away from the
+precision limit, a goal that a modest one meets in about a second is met in seconds under any larger
+one. Before a slow grid, `refine` tries quicker ones, and keeps the first that meets the goal. A
+goal that needs the points, or that no grid meets, still takes as long as those points do.
+
 A yearly deductible takes points too. If a line's or the book's is nine times the percentile, allow
 ten times as many. Lines whose yearly limits apply in many years add their square roots rather than
 their events, so 50 such lines can take twice the points, and more lines take more.
@@ -159,8 +175,8 @@ that the unit has at most six decimal places. The same goes for a book whose lin
 Its unit also divides each line's yearly deductible and finite yearly cap. A line's yearly
 share is taken of all of those, and `refine_book` tries the unit both with and without those shares.
 
-A grid can have at most 16,777,216 points, which take about 1 GB, or 1.7 GB for a book. More are
-refused at once, as `points` or `max_points`.
+A grid can have at most 16,777,216 points, which take about 1 GB, or 1.7 GB for a book, and 2.7 GB
+if a line has a yearly share. More are refused at once, as `points` or `max_points`.
 
 Each chance also has a margin for rounding error, of about 1e-15 × events × the points that one
 event can span, which is all of them on a heavy tail. Where that's over a few thousandths of
@@ -169,7 +185,8 @@ event can span, which is all of them on a heavy tail. Where that's over a few th
 On one core, 65,536 points with a heavy tail take about 0.25 s for a Poisson count, 0.5 s for a
 negative binomial and 3 s for a binomial. That grows with the square of the points. Light tails and
 per-event caps are much quicker: a million capped claims meet the default goal in under a second.
-Adding a line to a book can cost as much as one more heavy tail, and so can a line's yearly share.
+Adding a line to a book can cost as much as one more heavy tail. So can the yearly share of a line
+of few events, while with many it adds about a second for each million points.
 The book above takes about 2 s with 20,000 small claims and a size limit of 262,144.
 
 ## What's proved, checked and tested
@@ -209,19 +226,22 @@ limits and shares are applied correctly is only tested, and so are those of a bo
 - `refine` returns the model's or book's own total on a grid of at most `max_points`, and that
   total's percentile at the goal's level. It says `narrow_enough` exactly when that percentile is.
   The grid that's chosen for a line has the book's step, and no more points.
+- `refine` may answer as it would under a smaller size limit, but only if that meets the goal.
 - `refine` gets its step by halving a first one. For tables with no `first_step`, it also tries
   starting from each unit that it finds, unless it judges that unit too fine. If any of those tries
   meets the goal, so does `refine`. Trying a unit never loses a goal, widens a bracket that misses
   it, or leads to a refusal.
 - Halving stops once the bracket is narrow enough. If it gives up, it returns the narrowest bracket
-  of those that it tried to halve, and it's at the limit that it names. See src/stopping.stet.
+  of those that it tried to halve, and it's at the limit that it names. See src/stopping.stet. That
+  leaves out the quicker grids that it tries on the side, which are only kept if they meet the goal.
   - `size_limit` means one of three things. A grid of `max_points`, on this step or half of it, is
     too short to show the percentile and misses the goal. Or on half the step, that grid falls short
     of `reach`. Or there's no yearly cap, and the sum's percentile already takes over half of
     `max_points`. For a book or under a yearly cap, "this step" may be a finer one than was
     returned, whose bracket was wider.
   - `precision_limit` means that half the step is under 1e-250, that the margin for rounding error
-    hides the level on this step or half of it, or that the finest grid gave a wider bracket.
+    hides the level on this step or half of it, that the finest grid gave a wider bracket, or that
+    some grid showed a tie by the rule above.
 - Counts, size curves, `Layer.pays`, `Grid.end`, `Model.total`, `Book.total` and the four questions
   on a `Total` refuse their input exactly when it's out of range. A table of sizes never accepts a
   negative, infinite or NaN number, and `refine` never accepts a layer or a goal that's out of
@@ -234,10 +254,11 @@ bug here, and panics.
 
 **Only tested:**
 - **That the cells do hold the truth,** and so that the chance beyond the grid is right. That takes
-  in the size curves, Panjer's recursion, repeated squaring, fair rounding and its margins,
-  per-event and line limits and shares, adding the lines up, and whether the margin for rounding
-  error covers all that.
-- How narrow the brackets are.
+  in the size curves, Panjer's recursion, repeated squaring, the Fourier transform of a shared
+  line's whole payments, fair rounding and its margins, per-event and line limits and shares, adding
+  the lines up, and whether the margin for rounding error covers all that.
+- How narrow the brackets are, and how long a goal takes.
+- That a tie is found wherever the rule says, and that more points couldn't have met that goal.
 - That averages and costs hold the truth, as does a chance's lower end past the grid.
 - That `refine` ends, that its grid gets to `reach` and past the lines' deductibles, and that a
   percentile which takes over half of `max_points` really wouldn't fit on half the step. When it
@@ -252,4 +273,6 @@ curves worked out to 60 digits, simulated years and a published benchmark, and c
 grids on absurd models and books. Coarse grids with hundreds of events are compared with exact ones,
 and the margins of fair rounding with exact drifts. Drawn tables, and books of them, are refined
 with and without their unit as `first_step`. Shares are compared with small models and books solved
-by listing every outcome, and with books that are scaled by hand.
+by listing every outcome, and with books that are scaled by hand. Ties are drawn from those small
+books' jumps. The programs in optimized/ give fixed and drawn goals 10 s each, under generous size
+limits.

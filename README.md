@@ -107,9 +107,9 @@ A level can *tie* with one of the total's jumps, as 0.995 does with a 1-in-200 e
 can't settle that, so the bracket spans the jump, and is `narrow_enough` only if the goal allows
 that width. The rule is this: if a grid shows the chance of a larger total to be within twice the
 margin for rounding error of `1 - level`, across a stretch that's wider than the goal allows, a goal
-that's missed ends at `precision_limit`. More points wouldn't help, but a level on either side will.
-The grid's own rounding hides a bracket's width at each end of the jump. So a jump that's only that
-much wider than the goal allows still ends at `size_limit`, until more points show it.
+that's missed ends at `precision_limit`. More points wouldn't help, so move the level a little. The
+rule's limit is that rounding to the grid hides some of the jump at each end. A jump that's only a
+little wider than the goal allows still ends at `size_limit`, until more points show enough of it.
 
 | On a `Total` | |
 |-|-|

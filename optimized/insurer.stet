@@ -1,6 +1,6 @@
 // An insurer's whole book, on grids that are too large for a build that isn't optimized.
 
-import losses { Book, Count, EventSize, Figure, Goal, Grid, Layer, Model, refine_book }
+import losses { Book, Count, EventSize, Figure, Goal, Grid, Layer, Model, Outcome, refine_book }
 
 data Wrong { what: Text, found: Figure }
 
@@ -66,15 +66,18 @@ fn size_limits() {
   }
 }
 
-fn our_part() {
+// These are the lines of the book in README.md.
+fn our_lines() -> List<Model> {
   [small_claims, large_claims, catastrophes] = book().lines else panic("the book has three lines")
-  lines: List<Model> = [
+  [
     Model { ..small_claims, count: Count.poisson(2000.0) },
     Model { ..large_claims, per_event: Layer { ..large_claims.per_event, share: 0.6 } },
     Model { ..catastrophes, yearly: Layer { ..catastrophes.yearly, share: 0.35 } },
   ]
+}
 
-  refined = refine_book(Book { lines }, Goal { level: 0.995 })
+fn our_part() {
+  refined = refine_book(Book { lines: our_lines() }, Goal { level: 0.995 })
   (found, total) = (refined.percentile, refined.total)
   upper = found.upper else F64.infinity()
   percentile = Figure { lower: found.lower, upper, beyond_grid: found.beyond_grid }
@@ -88,8 +91,28 @@ fn our_part() {
   }
 }
 
+// The grid carries the sum before the book's share, so a small share takes more points.
+fn small_part() {
+  book = Book { lines: our_lines(), yearly: Layer { cap: 100e6, share: 0.01 } }
+  for (goal, outcome, width) in [
+    (Goal { level: 0.995 }, Outcome.size_limit, F64.infinity()),
+    (Goal { level: 0.995, max_points: 131_072 }, Outcome.narrow_enough, 0.01),
+  ] {
+    refined = refine_book(book, goal)
+    found = refined.percentile
+    upper = found.upper else F64.infinity()
+    percentile = Figure { lower: found.lower, upper, beyond_grid: found.beyond_grid }
+    if refined.outcome != outcome {
+      fail Wrong { what: "a small part's goal", found: percentile }
+    }
+
+    check("a small part", percentile, 264_750.0, 0.0, width)
+  }
+}
+
 fn main() {
   our_part()
+  small_part()
   size_limits()
   halving()
   pricing()

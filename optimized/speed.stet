@@ -3,21 +3,53 @@
 import losses { Book, Count, EventSize, Goal, Grid, Layer, Model }
 import ./timing { check, check_holds, check_met, claims, refined_in_seconds }
 
+fn claims_and_catastrophes(mean_catastrophes: F64) -> Book {
+  catastrophes = Model {
+    count: Count.poisson(mean_catastrophes),
+    size: EventSize.pareto(2.0, 10e6),
+    yearly: Layer { deductible: 25e6, cap: 100e6 },
+  }
+
+  Book { lines: [claims(Count.poisson(12.0), 1e6), catastrophes] }
+}
+
 fn high_deductible() {
   for (mean, level, max_points, truth) in [
     (0.01, 0.5, 1 << 20, 40_120.0),
     (0.01, 0.5, 1 << 24, 40_120.0),
     (0.002, 0.9, 1 << 20, 85_660.0),
   ] {
-    catastrophes = Model {
-      count: Count.poisson(mean),
-      size: EventSize.pareto(2.0, 10e6),
-      yearly: Layer { deductible: 25e6, cap: 100e6 },
-    }
-
-    book = Book { lines: [claims(Count.poisson(12.0), 1e6), catastrophes] }
+    book = claims_and_catastrophes(mean)
     check_met("a high deductible", book, Goal { level, max_points }, truth - 5.0, truth + 5.0)
   }
+}
+
+// Getting past the deductible would be slow, so the grid only gets to the reach.
+fn slow_reach() {
+  what = "a slow reach"
+  goal = Goal { level: 0.5, reach: 200_000.0, max_points: 1 << 20 }
+  refined = refined_in_seconds(what, claims_and_catastrophes(0.01), goal)
+  check(refined.outcome == :narrow_enough, what, "it ended at the {refined.outcome}")
+  check_holds(what, refined, 40_120.0, 40_120.0)
+
+  end = refined.total.grid().end()
+  check(200_000.0 <= end <= 1e6, what, "its grid ends at {end}")
+
+  cost = refined.total.expected_cost(Layer { deductible: 100_000.0, cap: 100_000.0 })
+  check(cost.lower <= 2150.0 and 2160.0 <= cost.upper, what, "its cover costs {cost}")
+}
+
+// The default size limit is too small for the goal, and this larger one isn't.
+fn check_needs_points(what: Str, book: Book, goal: Goal, max_points: Int, truth: F64) {
+  by_default = refined_in_seconds(what, book, goal)
+  check(by_default.outcome == :size_limit, what, "it ended at the {by_default.outcome}")
+  check_holds(what, by_default, truth, truth)
+  check_met(what, book, Goal { ..goal, max_points }, truth, truth)
+}
+
+fn far_reach() {
+  book = Book { lines: [claims(Count.poisson(2000.0), 1e6)] }
+  check_needs_points("a far reach", book, Goal { level: 0.995, reach: 100e6 }, 262_144, 9.16e6)
 }
 
 fn shared_tables() {
@@ -42,6 +74,31 @@ fn lucky_share() {
   book = Book { lines: [line], yearly: Layer { deductible: 2.4975 } }
   goal = Goal { level: 0.99, relative_width: 0.0, max_points: 1 << 24 }
   check_met("a lucky share", book, goal, 4449.2962, 4449.2963)
+}
+
+// The unit has seven decimal places after the shares, which is too many for it to be found.
+fn unit_of_seven_places() {
+  deducted = Model {
+    count: Count.poisson(30.0),
+    size: EventSize.fixed(19.98),
+    yearly: Layer { deductible: 49.95, share: 0.07 },
+  }
+
+  shared_twice = Model {
+    count: Count.poisson(300.0),
+    size: EventSize.fixed(59.94),
+    per_event: Layer { deductible: 4.995, share: 0.07 },
+    yearly: Layer { share: 0.35 },
+  }
+
+  (book, truth) = (Book { lines: [deducted, shared_twice] }, 506.92257)
+  goal = Goal { level: 0.995, relative_width: 0.0 }
+  refined = refined_in_seconds("an unknown unit", book, goal)
+  check(refined.outcome == :size_limit, "an unknown unit", "it ended at the {refined.outcome}")
+  check_holds("an unknown unit", refined, truth, truth)
+
+  given = Goal { ..goal, first_step: 0.0174825 }
+  check_met("a given unit", book, given, truth * (1.0 - 1e-15), truth * (1.0 + 1e-15))
 }
 
 fn small_share() {
@@ -146,6 +203,7 @@ fn main() {
   high_deductible()
   shared_tables()
   lucky_share()
+  unit_of_seven_places()
   small_share()
   used_up_cap()
   many_trials()
@@ -153,5 +211,7 @@ fn main() {
   needed_points()
   needed_deductible()
   quick_reach()
+  slow_reach()
+  far_reach()
   whole_payments()
 }

@@ -41,6 +41,21 @@ test "a line's deductible may be past the end of the grid" {
   expect_holds(total.expected_cost(Layer {}), each(218.16555, 218.16565))
 }
 
+// The drift has to allow for the years that the deductibles cut off. If it didn't, the bracket
+// would be 91 to 240, which still happens to hold the truth.
+test "deductibles that apply in about half the years widen the bracket" {
+  line = Model {
+    count: Count.poisson(200.0),
+    size: EventSize.fixed(1.5),
+    yearly: Layer { deductible: 300.0 },
+  }
+
+  total = Book { lines: List.filled(10, line) }.total(Grid { step: 1.0, points: 512 })
+  found = figure(total.percentile(0.95))
+  expect found.lower == 72.0 and found.upper == 258.0
+  expect_holds(found, 156.0)
+}
+
 // test/insurer.sh prices it on a finer grid, which takes an optimized build.
 test "cover on an insurer's book is priced, though one line's sizes have no finite mean" {
   total = insurers_book().total(Grid { step: 10_000.0, points: 16_000 })

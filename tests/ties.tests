@@ -49,6 +49,29 @@ test "a tie in a record is the precision limit, unless its jump fits the goal" {
   for end in [900.0, 1000.0] { expect_holds(figure(refined.percentile), end) }
 }
 
+test "a tie's jump is measured after the yearly limits and share" {
+  model = Model {
+    ..one_in_200(),
+    yearly: Layer { deductible: 1000.0, cap: 500_000.0, share: 0.35 },
+  }
+
+  goal = Goal { level: 0.995 }
+  expect_refined(model, goal, :precision_limit, 0.0, 175_000.0)
+  expect_refined(model, Goal { ..goal, absolute_width: 175_000.0 }, :narrow_enough, 0.0, 175_000.0)
+}
+
+// The jump is 100.4 wide.
+test "a jump that's only just too wide is the size limit, until more points show enough of it" {
+  model = Model { count: Count.exactly(1), size: EventSize.observed([100.3, 200.7]) }
+  goal = Goal { level: 0.5, relative_width: 0.0, absolute_width: 100.3 }
+  expect_refined(model, Goal { ..goal, max_points: 1024 }, :size_limit, 100.25, 200.75)
+
+  refined = refine(model, goal)
+  found = figure(refined.percentile)
+  expect refined.outcome == :precision_limit
+  expect found.lower.is_near(100.3, 1e-13) and found.upper.is_near(200.7, 2e-13)
+}
+
 // The level is made to tie with a jump, or to be just clear of it. No bracket can be narrower than
 // that jump, and rounding to the grid adds under 8 steps for each line at either end.
 test "more points are advised only where they could meet the goal" (small: SmallBook, pick: u8) {

@@ -4,25 +4,20 @@ part shortcuts
 
 import ./book { Book }
 import ./compound { most_points_unsquared }
+import ./first_grid { first_length, first_points, first_total }
 import ./goal { Goal }
 import ./grid { Grid, smallest_step }
-import ./guess { Guess, payments_of }
-import ./input { BadInput, largest_amount }
+import ./guess { Guess }
+import ./input { BadInput }
+import ./lengthening { fewest_points, holds_percentile, is_held_back, lengthened, points_to_reach }
 import ./percentile { Percentile, Steps }
 import ./stopping {
-  halved, is_at_precision_limit, is_at_size_limit, is_at_tie, is_hidden, is_narrow_enough,
-  is_no_wider, is_too_short, may_be_cramped,
+  halved, is_at_precision_limit, is_at_size_limit, is_at_tie, is_lengthened, is_narrow_enough,
+  is_no_wider, is_too_short, is_total_of, may_be_cramped,
 }
 import ./total { Model, Total }
 import ./unit { unit_of, whole_unit_of }
-import ./work { clustering, is_slow_to_double, is_slow_to_halve, most_quick_work, work_of }
-import ./layer
-
-// A grid this short takes well under a millisecond, so there's no gain in a shorter one.
-const fewest_points = 1024
-
-// A grid that's longer than this can take seconds, and each halving takes four times as long again.
-const most_quick_points = 65_536
+import ./work { clustering, is_slow_to_halve, most_quick_points, most_quick_work, work_of }
 
 // Why the halving stopped. The brackets hold in every case.
 pub type Outcome =
@@ -361,15 +356,6 @@ fn search(book: Book, goal: Goal) -> Refined fails BadInput {
   }
 }
 
-spec fn is_total_of(book: Book, total: Total) -> Bool {
-  book.total(total.grid()) returns same and identical(total, same)
-}
-
-// There's no use in more points, or no room for them.
-spec fn is_lengthened(total: Total, goal: Goal) -> Bool {
-  not is_too_short(total, goal) or is_hidden(total, goal) or total.grid().points == goal.max_points
-}
-
 type Halving = finer(Total) | stopped(Outcome)
 
 fn halve(book: Book, goal: Goal, total: Total) -> Halving {
@@ -427,139 +413,7 @@ fn is_cramped(book: Book, goal: Goal, total: Total) -> Bool {
     or (not book.is_one_model() and total.before_yearly_limits.least_slack < share / 1000.0)
 }
 
-fn first_total(book: Book, goal: Goal) -> Total {
-  claim if succeeds and goal.first_step is some(step) { result.grid().step == step }
-  claim if succeeds { is_lengthened(result, goal) }
-  claim if succeeds {
-    result.grid().points <= goal.max_points and is_total_of(book, result)
-  }
-
-  points = first_points(book, goal)
-  if goal.first_step is some(step) {
-    to_reach = points_to_reach(goal, step) else fail BadInput {
-      name: "reach",
-      value: goal.reach,
-      must_be: "within max_points of first_step",
-    }
-
-    return lengthened(book, goal, step, max(points, to_reach))
-  }
-
-  guess = Guess.new(book, goal.level)
-  Guess { large, bad_year, deducted } = guess
-  length = first_length(book, goal, guess)
-  var step = if length == 0.0 { 1.0 } else { power_of_ten_from(length / F64(points - 1)) }
-
-  // With very many events, the goal may be met on far fewer points than the rounded-up sum takes.
-  fewer_points = min(points, max((length / step).to_int_clamped(0, points) + 2, most_quick_points))
-  coarsest = min(deducted + bad_year, largest_amount / 10.0 / F64(goal.max_points))
-  var least_points = fewer_points
-  loop {
-    total = lengthened(book, goal, step, least_points)
-    if goal.is_met_by(total.percentile(goal.level)) { return total }
-
-    // The first step decides which steps the halving can get to, and so which goals it meets. A
-    // model's goes by the rounded-up sum, so that narrower brackets only ever add to those goals.
-    // Once nearly every payment rounds up to a single step, a larger step saves that sum no points.
-    is_short = not holds_percentile(total, goal) and not total.is_too_close_to_one(goal.level)
-    suits = if book.is_one_model() { total.suits_rounding_up(goal.level) } else { not is_short }
-    if (suits or step >= large) and (step >= coarsest or not is_short) { return total }
-
-    if total.grid().points < goal.max_points {
-      least_points = 2 * total.grid().points
-    } else {
-      (step, least_points) = (10.0 * step, fewer_points)
-    }
-  }
-}
-
-// Every payment rounds up to at least one step, so that sum needs more points than payments. A book
-// of several lines starts on a short grid instead, and relies on the fairly rounded sum.
-fn first_points(book: Book, goal: Goal) -> Int {
-  payments = if book.is_one_model() { payments_of(book.lines[0]) } else { 0.0 }
-  (F64(fewest_points) + 4.0 * payments).to_int_clamped(2, goal.max_points)
-}
-
-fn first_length(book: Book, goal: Goal, guess: Guess) -> F64 {
-  used_up = book.yearly.deductible + book.yearly.cap
-  max(2.0 * (guess.deducted + min(guess.bad_year, used_up)), goal.reach)
-}
-
-// Works out the total, doubling the points until it holds the percentile or meets a limit. It goes
-// on past the lines' deductibles for as long as that's quick, and leaves the rest of that to
-// `search`.
-fn lengthened(book: Book, goal: Goal, step: F64, least_points: Int) -> Total {
-  claim if succeeds {
-    result.grid().step == step and result.grid().points <= goal.max_points
-  }
-
-  claim if succeeds { is_total_of(book, result) and is_lengthened(result, goal) }
-
-  var points = min(max(least_points, fewest_points), goal.max_points)
-  loop {
-    total = book.total(Grid { step, points })
-    is_long_enough = if holds_percentile(total, goal) {
-      not cuts_a_line_short(total, goal) or is_slow_to_double(book, total.grid())
-    } else {
-      total.is_too_close_to_one(goal.level)
-    }
-
-    if is_long_enough or points == goal.max_points { return total }
-    points = min(2 * points, goal.max_points)
-  }
-}
-
-// Whether `lengthened` only stopped because the next grid would be slow.
-fn is_held_back(book: Book, goal: Goal, total: Total) -> Bool {
-  total.grid().points < goal.max_points
-    and is_slow_to_double(book, total.grid())
-    and holds_percentile(total, goal)
-    and cuts_a_line_short(total, goal)
-}
-
-// Whether the goal has a use for more of some line's sum than the grid shows.
-fn cuts_a_line_short(total: Total, goal: Goal) -> Bool {
-  sum = total.before_yearly_limits
-  if goal.reach > 0.0 and sum.far_end.chance_cut_off(-F64.infinity(), goal.reach) > 0.0 {
-    return true
-  }
-
-  // Doubling the points takes a deductible that's on the grid well clear of the percentile.
-  needed = total.grid().amount(total.steps_needed(goal.level).upper else return false)
-  if sum.far_end.chance_cut_off(0.0, 2.0 * needed) > 0.0 { return true }
-
-  // One that's past the grid may be out of any grid's reach, so it's only followed if knowing those
-  // years could meet the goal. At best, that takes their chance off both ends of the bracket.
-  (share, unknown) = (1.0 - goal.level, sum.far_end.chance_cut_off(-F64.infinity(), needed))
-  if unknown == 0.0 or goal.is_met_by(total.percentile(goal.level)) { return false }
-  if unknown >= share { return true }
-
-  lower = sum.steps_leaving(share - unknown).lower
-  upper = sum.steps_leaving(min(share + unknown, 1.0)).upper
-  if upper is some(steps) and steps <= lower { return true }
-
-  at_best = Steps.new(lower, upper).paid_under(total.yearly, total.grid())
-  goal.is_met_by(Percentile.new(at_best, total.grid().step, 1.0))
-}
-
-fn holds_percentile(total: Total, goal: Goal) -> Bool {
-  claim result == not is_too_short(total, goal)
-
-  total.steps_needed(goal.level).upper is not none
-}
-
 // Says why a total that has been lengthened still doesn't hold the percentile.
 fn limit_met(total: Total, goal: Goal) -> Outcome {
   if total.is_too_close_to_one(goal.level) { :precision_limit } else { :size_limit }
-}
-
-// Returns none if that would be more than the size limit.
-fn points_to_reach(goal: Goal, step: F64) -> Int? {
-  steps = (try Grid { step, points: goal.max_points }.neighbors(goal.reach)).up
-  if steps < goal.max_points { steps + 1 } else { none }
-}
-
-// Returns the first power of ten that's at least this, among those that a step can be.
-fn power_of_ten_from(amount: F64) -> F64 {
-  F64.from_decimal(1, amount.log10().ceil().to_int_clamped(-250, 250))
 }

@@ -35,6 +35,15 @@ internal spec fn is_too_short(total: Total, goal: Goal) -> Bool {
     and not (used_up <= total.grid().last_amount() and total.grid().neighbors(used_up) is not none)
 }
 
+internal spec fn is_total_of(book: Book, total: Total) -> Bool {
+  book.total(total.grid()) returns same and identical(total, same)
+}
+
+// There's no use in more points, or no room for them.
+internal spec fn is_lengthened(total: Total, goal: Goal) -> Bool {
+  not is_too_short(total, goal) or is_hidden(total, goal) or total.grid().points == goal.max_points
+}
+
 // Either this step or half of it needs more points than the size limit allows.
 internal spec fn is_at_size_limit(book: Book, goal: Goal, total: Total) -> Bool {
   if total.grid().points == goal.max_points and is_too_short(total, goal) { return true }

@@ -10,6 +10,9 @@ import ./payment { Payment }
 // This many take most of a second in an optimized build.
 internal const most_quick_work = 2e10
 
+// A grid that's longer than this can take seconds, and each halving takes four times as long again.
+internal const most_quick_points = 65_536
+
 // Laying a line on a grid takes as long as this many for each point.
 const work_per_point = 5000.0
 

@@ -11,6 +11,7 @@ import ./src/grid_sum
 import ./src/input
 import ./src/layer
 import ./src/percentile
+import ./src/refined
 import ./src/refining
 import ./src/total
 
@@ -24,8 +25,8 @@ pub type Grid = grid.Grid
 pub type Goal = goals.Goal
 
 // What you get.
-pub type Refined = refining.Refined
-pub type Outcome = refining.Outcome
+pub type Refined = refined.Refined
+pub type Outcome = refined.Outcome
 pub type Total = total.Total
 pub type Percentile = percentile.Percentile
 pub type Figure = total.Figure

@@ -11,28 +11,14 @@ import ./guess { Guess }
 import ./input { BadInput }
 import ./lengthening { fewest_points, holds_percentile, is_held_back, lengthened, points_to_reach }
 import ./percentile { Percentile, Steps }
+import ./refined { Outcome, Refined, met_by }
 import ./stopping {
-  halved, is_at_precision_limit, is_at_size_limit, is_at_tie, is_lengthened, is_narrow_enough,
-  is_no_wider, is_too_short, is_total_of, may_be_cramped,
+  halved, is_at_precision_limit, is_at_size_limit, is_at_tie, is_lengthened, is_met,
+  is_narrow_enough, is_no_wider, is_sound_answer, is_too_short, is_total_of, may_be_cramped,
 }
 import ./total { Model, Total }
 import ./unit { unit_of, whole_unit_of }
 import ./work { clustering, is_slow_to_halve, most_quick_points, most_quick_work, work_of }
-
-// Why the halving stopped. The brackets hold in every case.
-pub type Outcome =
-  | narrow_enough
-
-  // A finer grid would need more than `max_points`.
-  | size_limit
-
-  // An F64 can't go further: the level ties with a jump or is too close to 1, the step is too close
-  // to 0, or finer grids only widened the bracket.
-  | precision_limit
-
-// The goal's percentile, and the total that it's from. Short of the goal, that's on the grid which
-// bracketed it most narrowly.
-pub data Refined { total: Total, percentile: Percentile, outcome: Outcome }
 
 pub fn refine(model: Model, goal: Goal) -> Refined fails BadInput {
   claim if succeeds { model.per_event.makes_sense() and model.yearly.makes_sense() }
@@ -50,22 +36,7 @@ pub fn refine(model: Model, goal: Goal) -> Refined fails BadInput {
 
 pub fn refine_book(book: Book, goal: Goal) -> Refined fails BadInput {
   claim if succeeds { book.makes_sense() and goal.makes_sense() }
-
-  claim if succeeds { result.total.grid().points <= goal.max_points }
-  claim if succeeds { result.percentile.step == result.total.grid().step }
-  claim if succeeds {
-    (result.outcome is :narrow_enough) == is_narrow_enough(result.percentile, goal)
-  }
-
-  // A cramped grid may have been finer than the one that's returned, which `search` covers.
-  claim if succeeds and result.outcome is :size_limit and not may_be_cramped(book) {
-    is_at_size_limit(book, goal, result.total)
-  }
-
-  claim if succeeds { is_total_of(book, result.total) }
-  claim if succeeds {
-    identical(result.percentile, result.total.percentile(goal.level))
-  }
+  claim if succeeds { is_sound_answer(book, goal, result) }
 
   // The answer is that of `search_each_way`, so its rules hold. A smaller limit only ever stands in
   // for the goal's own by meeting the goal.
@@ -104,22 +75,7 @@ pub fn refine_book(book: Book, goal: Goal) -> Refined fails BadInput {
 // Searches from the goal's first step or a power of ten, and then from the book's units.
 fn search_each_way(book: Book, goal: Goal) -> Refined fails BadInput {
   claim if succeeds { book.makes_sense() and goal.makes_sense() }
-
-  claim if succeeds { result.total.grid().points <= goal.max_points }
-  claim if succeeds { result.percentile.step == result.total.grid().step }
-  claim if succeeds {
-    (result.outcome is :narrow_enough) == is_narrow_enough(result.percentile, goal)
-  }
-
-  // A cramped grid may have been finer than the one that's returned, which `search` covers.
-  claim if succeeds and result.outcome is :size_limit and not may_be_cramped(book) {
-    is_at_size_limit(book, goal, result.total)
-  }
-
-  claim if succeeds { is_total_of(book, result.total) }
-  claim if succeeds {
-    identical(result.percentile, result.total.percentile(goal.level))
-  }
+  claim if succeeds { is_sound_answer(book, goal, result) }
 
   // The answer is that of one search or the other, so the rules of `search` hold for it.
   claim if succeeds {
@@ -223,12 +179,7 @@ fn is_too_fine(book: Book, goal: Goal, unit: F64) -> Bool {
 // Halves the goal's first step, or else a power of ten, until the goal or a limit is met.
 fn search(book: Book, goal: Goal) -> Refined fails BadInput {
   claim if succeeds { book.makes_sense() and goal.makes_sense() }
-
-  claim if succeeds { result.total.grid().points <= goal.max_points }
-  claim if succeeds { result.percentile.step == result.total.grid().step }
-  claim if succeeds {
-    (result.outcome is :narrow_enough) == is_narrow_enough(result.percentile, goal)
-  }
+  claim if succeeds { is_sound_answer(book, goal, result) }
 
   // It only gives up at the limit that it names.
   claim if succeeds and result.outcome is :size_limit {
@@ -272,12 +223,6 @@ fn search(book: Book, goal: Goal) -> Refined fails BadInput {
     every halve(_, _, tried) returned _ {
       is_no_wider(result.percentile, tried.percentile(goal.level))
     }
-  }
-
-  // The total is this book's, and the percentile is that total's at the goal's level.
-  claim if succeeds { is_total_of(book, result.total) }
-  claim if succeeds {
-    identical(result.percentile, result.total.percentile(goal.level))
   }
 
   book.check()

@@ -141,24 +141,6 @@ fn shortcut_by_halving(book: Book, goal: Goal, total: Total) -> Refined? {
   none
 }
 
-fn met_by(total: Total, goal: Goal) -> Refined? {
-  percentile = total.percentile(goal.level)
-  if goal.is_met_by(percentile) {
-    Refined { total, percentile, outcome: :narrow_enough }
-  } else {
-    none
-  }
-}
-
-spec fn is_met(book: Book, goal: Goal, refined: Refined) -> Bool {
-  refined.total.grid().points <= goal.max_points
-    and is_total_of(book, refined.total)
-    and refined.total.percentile(goal.level) returns same
-    and identical(refined.percentile, same)
-    and refined.outcome is :narrow_enough
-    and is_narrow_enough(refined.percentile, goal)
-}
-
 spec fn is_halved_unit(book: Book, step: F64) -> Bool {
   is_halved_from(unit_of(book), step) or is_halved_from(whole_unit_of(book), step)
 }

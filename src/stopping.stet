@@ -5,7 +5,26 @@ import ./goal { Goal }
 import ./grid { Grid }
 import ./layer { Layer }
 import ./percentile { Percentile }
+import ./refined { Refined }
 import ./total { Total }
+
+// What holds of every answer, whichever search found it.
+internal spec fn is_sound_answer(book: Book, goal: Goal, refined: Refined) -> Bool {
+  Refined { total, percentile, outcome } = refined
+  total.grid().points <= goal.max_points
+    // The total is this book's, and the percentile is that total's at the goal's level.
+    and is_total_of(book, total)
+    and total.percentile(goal.level) returns same
+    and identical(percentile, same)
+    and percentile.step == total.grid().step
+    and (outcome is :narrow_enough) == is_narrow_enough(percentile, goal)
+    // A cramped grid may have been finer than the one that's returned, which `search` covers.
+    and (outcome is not :size_limit or may_be_cramped(book) or is_at_size_limit(book, goal, total))
+}
+
+internal spec fn is_met(book: Book, goal: Goal, refined: Refined) -> Bool {
+  is_sound_answer(book, goal, refined) and refined.outcome is :narrow_enough
+}
 
 internal spec fn halved(step: F64, times: Int) -> F64 {
   if times <= 0 { step } else { halved(step, times - 1) / 2.0 }

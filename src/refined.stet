@@ -19,6 +19,11 @@ pub type Outcome =
 // bracketed it most narrowly.
 pub data Refined { total: Total, percentile: Percentile, outcome: Outcome }
 
+internal fn Refined.new(take total: Total, goal: Goal, outcome: Outcome) -> Refined {
+  percentile = total.percentile(goal.level)
+  Refined { total, percentile, outcome }
+}
+
 // Returns the answer that this total gives, or none if its bracket is too wide for the goal.
 internal fn met_by(total: Total, goal: Goal) -> Refined? {
   percentile = total.percentile(goal.level)

@@ -13,9 +13,11 @@ import ./lengthening { fewest_points, holds_percentile, is_held_back, lengthened
 import ./percentile { Percentile, Steps }
 import ./refined { Outcome, Refined, met_by }
 import ./stopping {
-  halved, is_at_precision_limit, is_at_size_limit, is_at_tie, is_lengthened, is_met,
-  is_narrow_enough, is_no_wider, is_sound_answer, is_too_short, is_total_of, may_be_cramped,
+  halved, has_halved_step, is_at_named_limit, is_at_precision_limit, is_at_size_limit,
+  is_lengthened, is_met, is_narrow_enough, is_narrowest_tried, is_no_wider, is_sound_answer,
+  is_too_short, is_total_of, Halvings, is_halved_from, is_halved_unit,
 }
+import ./tie { Tie, is_tied }
 import ./total { Model, Total }
 import ./unit { unit_of, whole_unit_of }
 import ./work { clustering, is_slow_to_halve, most_quick_points, most_quick_work, work_of }
@@ -176,63 +178,32 @@ fn is_too_fine(book: Book, goal: Goal, unit: F64) -> Bool {
   not goal.is_met_by(Percentile.new(at_best, unit, 1.0))
 }
 
-// Halves the goal's first step, or else a power of ten, until the goal or a limit is met.
+// Halves the goal's first step, or else a power of ten. It stops when a grid meets the goal, when a
+// tie makes the next grid not worth its time, or when `halve` meets a limit.
 fn search(book: Book, goal: Goal) -> Refined fails BadInput {
   claim if succeeds { book.makes_sense() and goal.makes_sense() }
   claim if succeeds { is_sound_answer(book, goal, result) }
 
-  // It only gives up at the limit that it names.
-  claim if succeeds and result.outcome is :size_limit {
-    is_at_size_limit(book, goal, result.total)
-      or (may_be_cramped(book)
-        and last halve(_, _, finest) returned _
-        and is_at_size_limit(book, goal, finest)
-        and not is_no_wider(finest.percentile(goal.level), result.percentile))
-  }
-
-  claim if succeeds and result.outcome is :precision_limit {
-    is_at_precision_limit(book, goal, result.total)
-      or is_tied returned true
-      or (last halve(_, _, finest) returned _
-        and not is_no_wider(finest.percentile(goal.level), result.percentile))
+  // It only gives up at the limit that it names, and none of the halving has made that answer
+  // worse.
+  claim if succeeds { is_at_named_limit(book, goal, result) }
+  claim if succeeds and result.outcome is not :narrow_enough {
+    is_narrowest_tried(result.percentile, goal)
   }
 
   // The step only changes by halving, or to a unit or a halving of one that meets the goal, and
   // never once the bracket is narrow enough.
   claim if succeeds {
-    first = goal.first_step else first_total(book, goal).grid().step
-    step = result.total.grid().step
-    match result.outcome {
-      :narrow_enough => step == halved(first, halve.calls.size)
-        or (shortcut_by_halving called and is_halved_from(halved(first, halve.calls.size), step))
-        or (goal.first_step is none and is_halved_unit(book, step))
-      :size_limit if not may_be_cramped(book) => step == halved(first, halve.calls.size - 1)
-      :precision_limit if is_tied returned true => any times in 0..=halve.calls.size {
-        step == halved(first, times)
-      }
-      :size_limit | :precision_limit => any times in 0..halve.calls.size {
-        step == halved(first, times)
-      }
-    }
+    has_halved_step(book, goal, result, goal.first_step else first_total(book, goal).grid().step)
   }
 
   claim before halve(_, _, coarser) { not is_narrow_enough(coarser.percentile(goal.level), goal) }
 
-  // When it gives up, none of the halving has made the answer worse.
-  claim if succeeds and result.outcome is not :narrow_enough {
-    every halve(_, _, tried) returned _ {
-      is_no_wider(result.percentile, tried.percentile(goal.level))
-    }
-  }
-
   book.check()
   goal.check()
-  var total = first_total(book, goal)
+  var total = first_total(book, goal), tie = Tie {}
   var narrowest = total
   spec first_step = total.grid().step
-
-  // The least margin for rounding error at which the level has tied. Any wider one hides as much.
-  var tied_slack: F64? = none
   loop {
     // Both totals are on a halving of the first step, and `total` is on the latest.
     invariant total.grid().step == halved(first_step, halve.calls.size)
@@ -240,65 +211,64 @@ fn search(book: Book, goal: Goal) -> Refined fails BadInput {
       narrowest.grid().step == halved(first_step, times)
     }
 
-    // This is what lets `halve` blame a limit when the total doesn't hold the percentile.
-    invariant is_total_of(book, total) and is_lengthened(total, goal)
+    invariant is_total_of(book, total) and total.grid().points <= goal.max_points
+    invariant is_total_of(book, narrowest) and narrowest.grid().points <= goal.max_points
 
-    // No total that was put aside met the goal, or the search would have ended there.
+    // This is what lets `halve` blame a limit when the total doesn't hold the percentile.
+    invariant is_lengthened(total, goal)
+
+    // `narrowest` is the best of the totals that came before this one, and none of them met the
+    // goal.
+    invariant is_narrowest_tried(narrowest.percentile(goal.level), goal)
     invariant identical(narrowest, total) or not goal.is_met_by(narrowest.percentile(goal.level))
 
-    // `narrowest` is the best of the totals that came before this one.
-    invariant every halve(_, _, tried) returned _ {
-      is_no_wider(narrowest.percentile(goal.level), tried.percentile(goal.level))
-    }
-
     // A tie is only blamed if one was found.
-    invariant tied_slack is none or is_tied returned true
+    invariant tie.least_slack is none or is_tied returned true
 
-    percentile = total.percentile(goal.level)
-    if goal.is_met_by(percentile) {
-      return Refined { total, percentile, outcome: :narrow_enough }
-    }
-
+    if met_by(total, goal) is some(refined) { return refined }
     if shortcut_by_unit(book, goal, total) is some(refined) { return refined }
 
     // Past a tie, halving only trims the bracket's ends, which isn't worth a slow grid.
-    slack = total.before_yearly_limits.least_slack
-    was_tied = tied_slack is some(least) and slack >= least
-    is_futile = was_tied and is_slow_to_halve(book, total.grid())
-    has_just_tied = not was_tied and is_tied(total, goal)
-    if has_just_tied { tied_slack = slack }
+    if tie.covers(total) and is_slow_to_halve(book, total.grid()) {
+      return Refined.new(narrower_of(narrowest, total, goal), goal, :precision_limit)
+    }
 
-    if not is_futile and is_held_back(book, goal, total) {
+    tie.look_in(total, goal)
+    if is_held_back(book, goal, total) {
       if shortcut_by_halving(book, goal, total) is some(refined) { return refined }
       total = lengthened(book, goal, total.grid().step, 2 * total.grid().points)
       continue
     }
 
-    // Halving only widens a bracket on a cramped grid, or by way of the allowance for rounding
-    // error, which grows with the points. The next halving may still narrow it.
-    best = narrowest.percentile(goal.level)
-    has_widened = percentile.width() > best.width()
-    prove if has_widened { is_no_wider(best, percentile) } else { is_no_wider(percentile, best) }
-    prove has_widened == not is_no_wider(percentile, best)
-
-    halving: Halving = if is_futile { :stopped(:precision_limit) } else { halve(book, goal, total) }
-    match halving {
-      :finer(finer) => {
-        if not has_widened { narrowest = total }
-        total = finer
-      }
+    match halve(book, goal, total) {
+      :finer(finer) => (narrowest, total) = (narrower_of(narrowest, total, goal), finer)
       :stopped(limit) => {
-        is_rounding =
-          was_tied or has_just_tied or (has_widened and not is_cramped(book, goal, total))
-        outcome: Outcome = if is_rounding { :precision_limit } else { limit }
-        if has_widened {
-          return Refined { total: narrowest, percentile: best, outcome }
-        }
-
-        return Refined { total, percentile, outcome }
+        is_imprecise = tie.covers(total) or is_widened_by_slack(book, goal, total, narrowest)
+        outcome: Outcome = if is_imprecise { :precision_limit } else { limit }
+        return Refined.new(narrower_of(narrowest, total, goal), goal, outcome)
       }
     }
   }
+}
+
+// Returns the finer total, unless its bracket is wider.
+fn narrower_of(take coarser: Total, take finer: Total, goal: Goal) -> Total {
+  if is_wider(finer, coarser, goal) { coarser } else { finer }
+}
+
+fn is_wider(one: Total, other: Total, goal: Goal) -> Bool {
+  claim if succeeds {
+    (first, second) = (one.percentile(goal.level), other.percentile(goal.level))
+    result == not is_no_wider(first, second) and (not result or is_no_wider(second, first))
+  }
+
+  one.percentile(goal.level).width() > other.percentile(goal.level).width()
+}
+
+// Halving only widens a bracket on a cramped grid, or by way of the slack, which grows with the
+// points.
+fn is_widened_by_slack(book: Book, goal: Goal, finer: Total, coarser: Total) -> Bool {
+  is_wider(finer, coarser, goal) and not is_cramped(book, goal, finer)
 }
 
 type Halving = finer(Total) | stopped(Outcome)
@@ -338,16 +308,6 @@ fn halve(book: Book, goal: Goal, total: Total) -> Halving {
   finer = lengthened(book, goal, step, max(4 * most_needed + 1, to_reach))
   is_of_use = holds_percentile(finer, goal) or goal.is_met_by(finer.percentile(goal.level))
   if is_of_use { :finer(finer) } else { :stopped(limit_met(finer, goal)) }
-}
-
-// Whether rounding error alone hides the level across a stretch that's too wide for the goal. More
-// points only add to that error, so their brackets would span the stretch too.
-fn is_tied(total: Total, goal: Goal) -> Bool {
-  claim if result { is_at_tie(total, goal) }
-
-  (from, to) = total.before_yearly_limits.stretch_tied_with(1.0 - goal.level) else return false
-  (grid, yearly) = (total.grid(), total.yearly)
-  not goal.allows(yearly.part_of(grid.amount(from)), yearly.part_of(grid.amount(to)))
 }
 
 // Whether it's a grid's end, and not rounding error, that has made its bracket wider than a coarser

@@ -140,14 +140,3 @@ fn shortcut_by_halving(book: Book, goal: Goal, total: Total) -> Refined? {
 
   none
 }
-
-spec fn is_halved_unit(book: Book, step: F64) -> Bool {
-  is_halved_from(unit_of(book), step) or is_halved_from(whole_unit_of(book), step)
-}
-
-spec fn is_halved_from(found: F64?, step: F64) -> Bool {
-  found is some(first) and any halvings: Halvings { step == halved(first, halvings.count) }
-}
-
-// An Int would only count to 2^63.
-spec data Halvings { count: Int }

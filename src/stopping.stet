@@ -6,7 +6,10 @@ import ./grid { Grid }
 import ./layer { Layer }
 import ./percentile { Percentile }
 import ./refined { Refined }
+import ./refining
+import ./tie { is_tied }
 import ./total { Total }
+import ./unit { unit_of, whole_unit_of }
 
 // What holds of every answer, whichever search found it.
 internal spec fn is_sound_answer(book: Book, goal: Goal, refined: Refined) -> Bool {
@@ -25,6 +28,58 @@ internal spec fn is_sound_answer(book: Book, goal: Goal, refined: Refined) -> Bo
 internal spec fn is_met(book: Book, goal: Goal, refined: Refined) -> Bool {
   is_sound_answer(book, goal, refined) and refined.outcome is :narrow_enough
 }
+
+// A search that gives up may return a coarser total than the finest, which is the one at the limit.
+internal spec fn is_at_named_limit(book: Book, goal: Goal, refined: Refined) -> Bool {
+  match refined.outcome {
+    :narrow_enough => true
+    :size_limit => is_at_size_limit(book, goal, refined.total)
+      or (may_be_cramped(book)
+        and last refining.halve(_, _, finest) returned _
+        and is_at_size_limit(book, goal, finest)
+        and has_wider_bracket(finest, refined.percentile, goal))
+    :precision_limit => is_at_precision_limit(book, goal, refined.total)
+      or is_tied returned true
+      or (last refining.halve(_, _, finest) returned _
+        and has_wider_bracket(finest, refined.percentile, goal))
+  }
+}
+
+spec fn has_wider_bracket(total: Total, other: Percentile, goal: Goal) -> Bool {
+  total.percentile(goal.level) returns percentile and not is_no_wider(percentile, other)
+}
+
+internal spec fn is_narrowest_tried(percentile: Percentile, goal: Goal) -> Bool {
+  every refining.halve(_, _, tried) returned _ {
+    tried.percentile(goal.level) returns other and is_no_wider(percentile, other)
+  }
+}
+
+// Whether the answer's step is one that a search from this first step may end on.
+internal spec fn has_halved_step(book: Book, goal: Goal, refined: Refined, first: F64) -> Bool {
+  (step, tries) = (refined.total.grid().step, refining.halve.calls.size)
+  match refined.outcome {
+    :narrow_enough => step == halved(first, tries)
+      or (refining.shortcut_by_halving called and is_halved_from(halved(first, tries), step))
+      or (goal.first_step is none and is_halved_unit(book, step))
+    :size_limit if not may_be_cramped(book) => step == halved(first, tries - 1)
+    :precision_limit if is_tied returned true => any times in 0..=tries {
+      step == halved(first, times)
+    }
+    :size_limit | :precision_limit => any times in 0..tries { step == halved(first, times) }
+  }
+}
+
+internal spec fn is_halved_unit(book: Book, step: F64) -> Bool {
+  is_halved_from(unit_of(book), step) or is_halved_from(whole_unit_of(book), step)
+}
+
+internal spec fn is_halved_from(found: F64?, step: F64) -> Bool {
+  found is some(first) and any halvings: Halvings { step == halved(first, halvings.count) }
+}
+
+// An Int would only count to 2^63.
+internal spec data Halvings { count: Int }
 
 internal spec fn halved(step: F64, times: Int) -> F64 {
   if times <= 0 { step } else { halved(step, times - 1) / 2.0 }

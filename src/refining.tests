@@ -1,6 +1,8 @@
 import ./count { Count }
 import ./event_size { EventSize }
 import ./layer { Layer }
+import ./shortcuts { shortcut_by_unit }
+import ./work { most_quick_points }
 
 test "a record of claims in cents is seen to be too fine, without a grid in cents" {
   model = Model {

@@ -1,11 +1,23 @@
 // Quicker grids to try before a slow one, so that a generous size limit costs little. They're only
 // used if they meet the goal, so none of this can lose one.
 
-part of refining
+import ./book { Book }
+import ./compound { most_points_unsquared }
+import ./first_grid { first_length, first_points }
+import ./goal { Goal }
+import ./grid { Grid, smallest_step }
+import ./guess { Guess }
+import ./lengthening { fewest_points, lengthened, points_to_reach }
+import ./percentile { Percentile, Steps }
+import ./refined { Refined, met_by }
+import ./stopping { Halvings, halved, is_halved_from, is_halved_unit, is_met }
+import ./total { Total }
+import ./unit { unit_of, whole_unit_of }
+import ./work { clustering, is_slow_to_halve, most_quick_points, most_quick_work, work_of }
 
 // Lists the size limits to try before the goal's own, from the smallest up. Each takes far less
 // work than a slow grid that it may save, so they cost little if none of them meets the goal.
-fn smaller_limits(book: Book, goal: Goal) -> List<Int> {
+internal fn smaller_limits(book: Book, goal: Goal) -> List<Int> {
   claim every limit in result { limit <= goal.max_points }
 
   // A first grid makes room for every payment to be rounded up, and few goals need that.
@@ -33,7 +45,7 @@ fn smaller_limits(book: Book, goal: Goal) -> List<Int> {
 // About the fewest points that could meet the goal, given the bracket that this limit missed it by.
 // Twice the points at best halve a smooth model's width, and one halving may have only just failed
 // to fit. A unit, a cap or a line's limits may close a bracket at any point, so those tell nothing.
-fn points_wanted(book: Book, goal: Goal, missed: Percentile, limit: Int) -> F64 {
+internal fn points_wanted(book: Book, goal: Goal, missed: Percentile, limit: Int) -> F64 {
   upper = missed.upper else return 0.0
   if not book.is_one_model() or book.lines[0].size.is_table() or book.yearly.cap.is_finite() {
     return 0.0
@@ -51,7 +63,7 @@ fn work_with(book: Book, goal: Goal, points: Int) -> F64 {
 
 // Under a large size limit, halving on past a unit could take hours before the unit had its turn.
 // So once the grids are slow, those from each unit are tried, if they're no longer than the next.
-fn shortcut_by_unit(book: Book, goal: Goal, total: Total) -> Refined? {
+internal fn shortcut_by_unit(book: Book, goal: Goal, total: Total) -> Refined? {
   claim if succeeds and result is some(refined) {
     goal.first_step is none
       and is_met(book, goal, refined)
@@ -112,7 +124,7 @@ fn may_meet_on(step: F64, coarser: Total, goal: Goal) -> Bool {
 // A longer grid would settle the years that a line's deductible leaves unknown, but a finer step
 // may meet the goal in spite of them. So this halves on grids that are far quicker than the longer
 // one.
-fn shortcut_by_halving(book: Book, goal: Goal, total: Total) -> Refined? {
+internal fn shortcut_by_halving(book: Book, goal: Goal, total: Total) -> Refined? {
   proved require total.grid().points <= goal.max_points
 
   claim if succeeds and result is some(refined) {

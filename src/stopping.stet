@@ -3,10 +3,11 @@
 import ./book { Book }
 import ./goal { Goal }
 import ./grid { Grid }
+import ./halving
 import ./layer { Layer }
 import ./percentile { Percentile }
 import ./refined { Refined }
-import ./refining
+import ./shortcuts { shortcut_by_halving }
 import ./tie { is_tied }
 import ./total { Total }
 import ./unit { unit_of, whole_unit_of }
@@ -35,12 +36,12 @@ internal spec fn is_at_named_limit(book: Book, goal: Goal, refined: Refined) -> 
     :narrow_enough => true
     :size_limit => is_at_size_limit(book, goal, refined.total)
       or (may_be_cramped(book)
-        and last refining.halve(_, _, finest) returned _
+        and last halving.halve(_, _, finest) returned _
         and is_at_size_limit(book, goal, finest)
         and has_wider_bracket(finest, refined.percentile, goal))
     :precision_limit => is_at_precision_limit(book, goal, refined.total)
       or is_tied returned true
-      or (last refining.halve(_, _, finest) returned _
+      or (last halving.halve(_, _, finest) returned _
         and has_wider_bracket(finest, refined.percentile, goal))
   }
 }
@@ -50,17 +51,17 @@ spec fn has_wider_bracket(total: Total, other: Percentile, goal: Goal) -> Bool {
 }
 
 internal spec fn is_narrowest_tried(percentile: Percentile, goal: Goal) -> Bool {
-  every refining.halve(_, _, tried) returned _ {
+  every halving.halve(_, _, tried) returned _ {
     tried.percentile(goal.level) returns other and is_no_wider(percentile, other)
   }
 }
 
 // Whether the answer's step is one that a search from this first step may end on.
 internal spec fn has_halved_step(book: Book, goal: Goal, refined: Refined, first: F64) -> Bool {
-  (step, tries) = (refined.total.grid().step, refining.halve.calls.size)
+  (step, tries) = (refined.total.grid().step, halving.halve.calls.size)
   match refined.outcome {
     :narrow_enough => step == halved(first, tries)
-      or (refining.shortcut_by_halving called and is_halved_from(halved(first, tries), step))
+      or (shortcut_by_halving called and is_halved_from(halved(first, tries), step))
       or (goal.first_step is none and is_halved_unit(book, step))
     :size_limit if not may_be_cramped(book) => step == halved(first, tries - 1)
     :precision_limit if is_tied returned true => any times in 0..=tries {

@@ -7,7 +7,7 @@ import ./grid { smallest_step }
 import ./input { BadInput }
 import ./lengthening { holds_percentile, is_held_back, lengthened, points_to_reach }
 import ./refined { Outcome, Refined, met_by }
-import ./shortcuts { shortcut_by_halving, shortcut_by_unit }
+import ./shortcuts { shortcut_by_halving }
 import ./stopping {
   halved, has_halved_step, is_at_named_limit, is_at_precision_limit, is_at_size_limit,
   is_lengthened, is_narrow_enough, is_narrowest_tried, is_no_wider, is_sound_answer, is_too_short,
@@ -15,6 +15,7 @@ import ./stopping {
 }
 import ./tie { Tie, is_tied }
 import ./total { Total }
+import ./trying_units { shortcut_by_unit }
 import ./work { is_slow_to_halve }
 
 // Halves the goal's first step, or else a power of ten. It stops when a grid meets the goal, when a

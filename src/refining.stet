@@ -2,16 +2,13 @@
 
 import ./book { Book }
 import ./goal { Goal }
-import ./grid { Grid }
 import ./halving { search }
 import ./input { BadInput }
-import ./lengthening { fewest_points }
-import ./percentile { Percentile, Steps }
 import ./refined { Refined }
 import ./shortcuts { points_wanted, smaller_limits }
-import ./stopping { is_no_wider, is_sound_answer }
+import ./stopping { holds_of_a_unit, is_no_wider, is_sound_answer }
 import ./total { Model }
-import ./unit { unit_of, whole_unit_of }
+import ./trying_units { is_too_fine, search_from_unit }
 
 pub fn refine(model: Model, goal: Goal) -> Refined fails BadInput {
   claim if succeeds { model.per_event.makes_sense() and model.yearly.makes_sense() }
@@ -46,9 +43,7 @@ pub fn refine_book(book: Book, goal: Goal) -> Refined fails BadInput {
   }
 
   // Nobody has to give the unit to get a goal met.
-  claim if is_met_from(unit_of(book), book, goal) or is_met_from(whole_unit_of(book), book, goal) {
-    succeeds and result.outcome is :narrow_enough
-  }
+  claim if is_met_from_a_unit(book, goal) { succeeds and result.outcome is :narrow_enough }
 
   book.check()
   goal.check()
@@ -73,8 +68,7 @@ fn search_each_way(book: Book, goal: Goal) -> Refined fails BadInput {
   // The answer is that of one search or the other, so the rules of `search` hold for it.
   claim if succeeds {
     is_found_by(book, goal, result)
-      or is_found_from(unit_of(book), book, goal, result)
-      or is_found_from(whole_unit_of(book), book, goal, result)
+      or holds_of_a_unit(book, unit => is_found_by(book, Goal { ..goal, first_step: unit }, result))
   }
 
   claim if succeeds and (goal.first_step is not none or not book.is_all_tables()) {
@@ -90,9 +84,7 @@ fn search_each_way(book: Book, goal: Goal) -> Refined fails BadInput {
   }
 
   // Nobody has to give the unit to get a goal met. That `is_too_fine` is right is only tested.
-  claim if is_met_from(unit_of(book), book, goal) or is_met_from(whole_unit_of(book), book, goal) {
-    succeeds and result.outcome is :narrow_enough
-  }
+  claim if is_met_from_a_unit(book, goal) { succeeds and result.outcome is :narrow_enough }
 
   book.check()
   goal.check()
@@ -122,49 +114,15 @@ spec fn is_found_by(book: Book, goal: Goal, refined: Refined) -> Bool {
   search(book, goal) returns same and identical(refined, same)
 }
 
-spec fn is_found_from(found: F64?, book: Book, goal: Goal, refined: Refined) -> Bool {
-  found is some(unit) and is_found_by(book, Goal { ..goal, first_step: unit }, refined)
-}
-
-spec fn is_met_from(found: F64?, book: Book, goal: Goal) -> Bool {
+spec fn is_met_from_a_unit(book: Book, goal: Goal) -> Bool {
   book.makes_sense()
     and goal.makes_sense()
     and goal.first_step is none
-    and found is some(unit)
-    and not is_too_fine(book, goal, unit)
+    and holds_of_a_unit(book, unit => is_met_from(unit, book, goal))
+}
+
+spec fn is_met_from(unit: F64, book: Book, goal: Goal) -> Bool {
+  not is_too_fine(book, goal, unit)
     and search(book, Goal { ..goal, first_step: unit }) returns refined
     and refined.outcome is :narrow_enough
-}
-
-// Returns none if there's no unit worth starting from, or if a grid on it would be refused.
-fn search_from_unit(book: Book, goal: Goal) -> Refined? {
-  if goal.first_step is not none { return none }
-
-  shared = search_from(unit_of(book), book, goal)
-  if shared is some(refined) and refined.outcome is :narrow_enough { return shared }
-
-  // The lines' shares may leave no unit, or one that's too fine, where the whole payments have one.
-  whole = search_from(whole_unit_of(book), book, goal)
-  if whole is some(refined) and refined.outcome is :narrow_enough { whole } else { shared }
-}
-
-fn search_from(found: F64?, book: Book, goal: Goal) -> Refined? {
-  unit = try found
-  if is_too_fine(book, goal, unit) { return none }
-  search(book, Goal { ..goal, first_step: unit }) catch _ { none }
-}
-
-// Whether a quick, coarse grid shows that the longest one on the unit is too short to meet the
-// goal. For a record of claims in cents, finding that out on the unit would take many times as long
-// as all the rest.
-fn is_too_fine(book: Book, goal: Goal, unit: F64) -> Bool {
-  points = min(fewest_points, goal.max_points)
-  step = F64((goal.max_points - 1).ceil_div(points - 1)) * unit
-  coarse = book.total(Grid { step, points }) catch _ { return false }
-  if coarse.steps_needed(goal.level).lower < points { return false }
-
-  // The percentile is past the grid's end, but a yearly cap may be close enough to that.
-  longest = Grid { step: unit, points: goal.max_points }
-  at_best = Steps.new(goal.max_points, none).paid_under(book.yearly, longest)
-  not goal.is_met_by(Percentile.new(at_best, unit, 1.0))
 }

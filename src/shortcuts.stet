@@ -1,5 +1,5 @@
 // Quicker grids to try before a slow one, so that a generous size limit costs little. They're only
-// used if they meet the goal, so none of this can lose one.
+// used if they meet the goal, so none of this can lose one. src/trying_units.stet has one more.
 
 import ./book { Book }
 import ./compound { most_points_unsquared }
@@ -7,13 +7,12 @@ import ./first_grid { first_length, first_points }
 import ./goal { Goal }
 import ./grid { Grid, smallest_step }
 import ./guess { Guess }
-import ./lengthening { fewest_points, lengthened, points_to_reach }
-import ./percentile { Percentile, Steps }
+import ./lengthening { fewest_points }
+import ./percentile { Percentile }
 import ./refined { Refined, met_by }
-import ./stopping { Halvings, halved, is_halved_from, is_halved_unit, is_met }
+import ./stopping { Halvings, halved, is_halved_from, is_met }
 import ./total { Total }
-import ./unit { unit_of, whole_unit_of }
-import ./work { clustering, is_slow_to_halve, most_quick_points, most_quick_work, work_of }
+import ./work { clustering, most_quick_work, work_of }
 
 // Lists the size limits to try before the goal's own, from the smallest up. Each takes far less
 // work than a slow grid that it may save, so they cost little if none of them meets the goal.
@@ -59,66 +58,6 @@ internal fn points_wanted(book: Book, goal: Goal, missed: Percentile, limit: Int
 fn work_with(book: Book, goal: Goal, points: Int) -> F64 {
   length = first_length(book, goal, Guess.new(book, goal.level))
   work_of(book, Grid { step: max(length / F64(points), smallest_step), points })
-}
-
-// Under a large size limit, halving on past a unit could take hours before the unit had its turn.
-// So once the grids are slow, those from each unit are tried, if they're no longer than the next.
-internal fn shortcut_by_unit(book: Book, goal: Goal, total: Total) -> Refined? {
-  claim if succeeds and result is some(refined) {
-    goal.first_step is none
-      and is_met(book, goal, refined)
-      and is_halved_unit(book, refined.total.grid().step)
-  }
-
-  if goal.first_step is not none { return none }
-
-  // Within one halving of the size limit, the units are about to have their turn anyway.
-  grid = total.grid()
-  is_due = grid.points > most_quick_points
-    or (2 * grid.points < goal.max_points and is_slow_to_halve(book, grid))
-  if not is_due { return none }
-
-  shortcut_from(unit_of(book), book, goal, total)
-    else shortcut_from(whole_unit_of(book), book, goal, total)
-}
-
-fn shortcut_from(found: F64?, book: Book, goal: Goal, total: Total) -> Refined? {
-  claim if succeeds and result is some(refined) {
-    is_met(book, goal, refined) and is_halved_from(found, refined.total.grid().step)
-  }
-
-  var step = try found, tried: Total? = none
-  spec first = step
-  spec var halvings = Halvings { count: 0 }
-  while step >= total.grid().step / 2.0 {
-    invariant halvings.count >= 0 and identical(step, halved(first, halvings.count))
-
-    as_far = try points_to_reach(Goal { ..goal, reach: total.grid().last_amount() }, step)
-
-    // A halving may put shared payments on the grid by luck, which is worth a try where it's cheap.
-    is_cheap = 16.0 * work_of(book, Grid { step, points: as_far }) <= work_of(book, total.grid())
-    if is_cheap or tried is not some(coarser) or may_meet_on(step, coarser, goal) {
-      on_step = lengthened(book, goal, step, as_far) catch _ { return none }
-      if met_by(on_step, goal) is some(refined) { return refined }
-      tried = on_step
-    }
-
-    step /= 2.0
-    spec halvings = Halvings { count: halvings.count + 1 }
-  }
-
-  none
-}
-
-// Goes by a total on a coarser halving of a unit. If the sum's percentile is exact on that it stays
-// so, and only the yearly limits may still be rounded. If not, it stays about as many steps wide,
-// and half as many are allowed for.
-fn may_meet_on(step: F64, coarser: Total, goal: Goal) -> Bool {
-  (grid, sum) = (Grid { step, points: goal.max_points }, coarser.steps_needed(goal.level))
-  lower = (grid.neighbors(coarser.grid().amount(sum.lower)) else return false).down
-  width = (sum.upper else (sum.lower + 1)) - sum.lower
-  at_best = Steps.new(lower, lower + width.ceil_div(2))
-  goal.is_met_by(Percentile.new(at_best.paid_under(coarser.yearly, grid), step, 1.0))
 }
 
 // A longer grid would settle the years that a line's deductible leaves unknown, but a finer step

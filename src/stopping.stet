@@ -71,12 +71,18 @@ internal spec fn has_halved_step(book: Book, goal: Goal, refined: Refined, first
   }
 }
 
-internal spec fn is_halved_unit(book: Book, step: F64) -> Bool {
-  is_halved_from(unit_of(book), step) or is_halved_from(whole_unit_of(book), step)
+// Whether this holds of the book's unit after its lines' yearly shares, or of that before them.
+internal spec fn holds_of_a_unit(book: Book, holds: fn(F64) -> Bool) -> Bool {
+  (unit_of(book) is some(shared) and holds(shared))
+    or (whole_unit_of(book) is some(whole) and holds(whole))
 }
 
-internal spec fn is_halved_from(found: F64?, step: F64) -> Bool {
-  found is some(first) and any halvings: Halvings { step == halved(first, halvings.count) }
+internal spec fn is_halved_unit(book: Book, step: F64) -> Bool {
+  holds_of_a_unit(book, unit => is_halved_from(unit, step))
+}
+
+internal spec fn is_halved_from(first: F64, step: F64) -> Bool {
+  any halvings: Halvings { step == halved(first, halvings.count) }
 }
 
 // An Int would only count to 2^63.

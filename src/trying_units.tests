@@ -1,8 +1,7 @@
 import ./count { Count }
 import ./event_size { EventSize }
 import ./layer { Layer }
-import ./shortcuts { shortcut_by_unit }
-import ./work { most_quick_points }
+import ./total { Model }
 
 test "a record of claims in cents is seen to be too fine, without a grid in cents" {
   model = Model {

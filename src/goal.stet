@@ -1,10 +1,11 @@
 // What a caller asks of a percentile's bracket.
 
-import ./grid { check_not_too_many, smallest_step }
+import ./grid { Grid, check_not_too_many, smallest_step }
 import ./input {
   BadInput, check_amount, check_level, check_not_negative, is_not_negative, largest_amount,
 }
-import ./percentile { Percentile }
+import ./layer { Layer }
+import ./percentile { Percentile, Steps }
 
 pub data Goal {
   // The percentile to narrow, as in 0.995.
@@ -61,6 +62,14 @@ internal fn Goal.check(self) {
 internal fn Goal.is_met_by(self, percentile: Percentile) -> Bool {
   upper = percentile.upper else return false
   @allows(percentile.lower, upper)
+}
+
+// Whether the goal would be met if the sum's percentile were known to be within these steps. That
+// says whether a grid could help at best, before it has been worked out.
+internal fn Goal.would_be_met_by(self, sum: Steps, yearly: Layer, grid: Grid) -> Bool {
+  paid = sum.paid_under(yearly, grid)
+  upper = paid.upper else return false
+  @allows(grid.amount(paid.lower), grid.amount(upper))
 }
 
 internal fn Goal.allows(self, lower: F64, upper: F64) -> Bool {

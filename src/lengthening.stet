@@ -3,7 +3,7 @@
 import ./book { Book }
 import ./goal { Goal }
 import ./grid { Grid }
-import ./percentile { Percentile, Steps }
+import ./percentile { Steps }
 import ./stopping { is_lengthened, is_too_short, is_total_of }
 import ./total { Total }
 import ./work { is_slow_to_double }
@@ -64,8 +64,7 @@ fn cuts_a_line_short(total: Total, goal: Goal) -> Bool {
   upper = sum.steps_leaving(min(share + unknown, 1.0)).upper
   if upper is some(steps) and steps <= lower { return true }
 
-  at_best = Steps.new(lower, upper).paid_under(total.yearly, total.grid())
-  goal.is_met_by(Percentile.new(at_best, total.grid().step, 1.0))
+  goal.would_be_met_by(Steps.new(lower, upper), total.yearly, total.grid())
 }
 
 internal fn holds_percentile(total: Total, goal: Goal) -> Bool {

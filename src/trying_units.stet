@@ -7,7 +7,7 @@ import ./grid { Grid }
 import ./halving { search }
 import ./input { BadInput }
 import ./lengthening { fewest_points, lengthened, points_to_reach }
-import ./percentile { Percentile, Steps }
+import ./percentile { Steps }
 import ./refined { Refined, met_by }
 import ./stopping { Halvings, halved, is_halved_from, is_halved_unit, is_met }
 import ./total { Total }
@@ -45,8 +45,7 @@ internal fn is_too_fine(book: Book, goal: Goal, unit: F64) -> Bool {
 
   // The percentile is past the grid's end, but a yearly cap may be close enough to that.
   longest = Grid { step: unit, points: goal.max_points }
-  at_best = Steps.new(goal.max_points, none).paid_under(book.yearly, longest)
-  not goal.is_met_by(Percentile.new(at_best, unit, 1.0))
+  not goal.would_be_met_by(Steps.new(goal.max_points, none), book.yearly, longest)
 }
 
 // Under a large size limit, halving on past a unit could take hours before the unit had its turn.
@@ -103,6 +102,5 @@ fn may_meet_on(step: F64, coarser: Total, goal: Goal) -> Bool {
   (grid, sum) = (Grid { step, points: goal.max_points }, coarser.steps_needed(goal.level))
   lower = (grid.neighbors(coarser.grid().amount(sum.lower)) else return false).down
   width = (sum.upper else (sum.lower + 1)) - sum.lower
-  at_best = Steps.new(lower, lower + width.ceil_div(2))
-  goal.is_met_by(Percentile.new(at_best.paid_under(coarser.yearly, grid), step, 1.0))
+  goal.would_be_met_by(Steps.new(lower, lower + width.ceil_div(2)), coarser.yearly, grid)
 }

@@ -15,6 +15,11 @@ const rescale_above = 1e30
 // The logarithm of a chance that's too small for an F64.
 const ln_underflow = -750.0
 
+// Squaring only keeps the chances within some tens of standard deviations of a sum's mean, and the
+// variance of a sum that fits the grid is at most its points times one event's span. So it costs a
+// bounded number of the recursion's passes. This is a rough figure: timings run from 100 to 400.
+const passes_to_square = 200.0
+
 // The prover can't see that an exponential is one of these, so that's checked as it runs.
 type NotNegative = F64 where it >= 0.0
 
@@ -72,8 +77,7 @@ internal fn span_of(above: [F64]) -> Int {
   above.partition_point(chance => chance > above[0] * negligible_size) + 1
 }
 
-// Estimates how many products `chances_of_total` takes, erring on the high side. No bracket's truth
-// depends on it.
+// Estimates how many products `chances_of_total` takes. No bracket's truth depends on it.
 internal fn work_of_total(count: Count, points: Size, span: F64) -> F64 {
   one_pass = span * (F64(points) - span / 2.0)
   match count.family {
@@ -81,7 +85,7 @@ internal fn work_of_total(count: Count, points: Size, span: F64) -> F64 {
     :binomial(trials, _) if needs_squaring(trials, points) => {
       // The sums that are squared spread far wider than one event, unless there are only a few.
       widest = min(F64(points), F64(trials) * span)
-      min(max(F64(trials), 1.0).log2() * widest * widest, 200.0 * one_pass)
+      min(max(F64(trials), 1.0).log2() * widest * widest, passes_to_square * one_pass)
     }
     :negative_binomial(_, _) | :binomial(_, _) => 2.0 * one_pass
   }

@@ -18,6 +18,10 @@ import ./total { Total }
 import ./trying_units { shortcut_by_unit }
 import ./work { is_slow_to_halve }
 
+// Slack only widens a bracket noticeably once it's a few thousandths of `1 - level`. So if that's
+// over this many times the slack, something else is to blame for a wider bracket.
+const harmless_slack_ratio = 1000.0
+
 // Halves the goal's first step, or else a power of ten. It stops when a grid meets the goal, when a
 // tie makes the next grid not worth its time, or when `halve` meets a limit.
 internal fn search(book: Book, goal: Goal) -> Refined fails BadInput {
@@ -155,7 +159,8 @@ fn halve(book: Book, goal: Goal, total: Total) -> Halving {
 fn is_cramped(book: Book, goal: Goal, total: Total) -> Bool {
   share = 1.0 - goal.level
   (book.yearly.cap.is_finite() and total.beyond_grid() >= share)
-    or (not book.is_one_model() and total.before_yearly_limits.least_slack < share / 1000.0)
+    or (not book.is_one_model()
+      and total.before_yearly_limits.least_slack < share / harmless_slack_ratio)
 }
 
 // Says why a total that has been lengthened still doesn't hold the percentile.

@@ -14,6 +14,10 @@ import ./total { Total }
 import ./unit { unit_of, whole_unit_of }
 import ./work { is_slow_to_halve, most_quick_points, work_of }
 
+// A grid is cheap if it takes at most this fraction of the work of the one that has just missed the
+// goal. Each halving about doubles the work or more, so a unit's cheap grids add an eighth at most.
+const cheap_fraction = 1.0 / 16.0
+
 // Returns the first answer that meets the goal, or else any that the first unit gave.
 fn try_each_unit(book: Book, goal: Goal, try_one: fn(F64) -> Refined? fails BadInput) -> Refined? {
   if goal.first_step is not none { return none }
@@ -81,7 +85,8 @@ fn shortcut_from(unit: F64, book: Book, goal: Goal, total: Total) -> Refined? {
     as_far = try points_to_reach(Goal { ..goal, reach: total.grid().last_amount() }, step)
 
     // A halving may put shared payments on the grid by luck, which is worth a try where it's cheap.
-    is_cheap = 16.0 * work_of(book, Grid { step, points: as_far }) <= work_of(book, total.grid())
+    is_cheap =
+      work_of(book, Grid { step, points: as_far }) <= cheap_fraction * work_of(book, total.grid())
     if is_cheap or tried is not some(coarser) or may_meet_on(step, coarser, goal) {
       on_step = lengthened(book, goal, step, as_far) catch _ { return none }
       if met_by(on_step, goal) is some(refined) { return refined }

@@ -7,10 +7,14 @@ import ./count { Count }
 import ./grid { Grid }
 import ./payment { Payment }
 
-// This many take most of a second in an optimized build.
+// "Quick" has two measures. Work says whether one grid is worth waiting for, which points can't: on
+// a heavy tail 100,000 of them take longer than a million do on a light one. This many products
+// take most of a second in an optimized build.
 internal const most_quick_work = 2e10
 
-// A grid that's longer than this can take seconds, and each halving takes four times as long again.
+// But work alone would let a light tail run to millions of points before anything shorter was
+// tried, and the grids on the way add up. So past the default size limit, the units get a turn
+// whatever the work is, and a first grid only starts out longer if the amounts need it to.
 internal const most_quick_points = 65_536
 
 // Laying a line on a grid takes as long as this many for each point.

@@ -8,6 +8,7 @@ import ./input { BadInput }
 import ./layer { Layer }
 import ./line { Line }
 import ./narrowing { Narrowing }
+import ./results { Results }
 import ./total { Model, Total }
 
 // The lines are independent, even if one model is listed twice. Each line's sum is paid under its
@@ -88,15 +89,16 @@ fn sum_of_lines(models: [Model], grid: Grid) -> GridSum {
 
   // Stopping each result at the edge is one more limit on it.
   at_edge = drifts.map(drift => Drift { ..drift, chance_limited: 1.0 })
+  Results { outward, fair } = take sum
   narrowing = Narrowing.new(
-    sum.low,
-    sum.high,
-    sum.fair_slack,
-    margins_of(drifts, grid.points, sum.fair_slack),
-    margins_of(at_edge, grid.points, sum.fair_slack),
+    fair.lower,
+    fair.upper,
+    fair.slack,
+    margins_of(drifts, grid.points, fair.slack),
+    margins_of(at_edge, grid.points, fair.slack),
     grid,
     chance_of_any: 1.0 - chance_of_none,
   )
 
-  GridSum.between(sum.down, sum.up, sum.slack, narrowing, :results(ends), grid)
+  GridSum.between(outward.lower, outward.upper, outward.slack, narrowing, :results(ends), grid)
 }

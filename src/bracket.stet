@@ -15,6 +15,11 @@ internal fn Bracket.plus(self, other: Bracket) -> Bracket {
   Bracket { lower: @lower + other.lower, upper: @upper + other.upper }
 }
 
+// Turns the chance that something happens into the chance that it doesn't.
+internal fn Bracket.opposite(self) -> Bracket {
+  Bracket { lower: 1.0 - @upper, upper: 1.0 - @lower }
+}
+
 // Brackets a share of a number that can't be negative. The product may round or underflow. An
 // infinite lower end is taken to have overflowed, so callers see to numbers that are truly
 // infinite.

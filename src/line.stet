@@ -23,10 +23,42 @@ internal data Line {
   chance_of_paying: F64,
 }
 
+// A line's sum and its yearly limits, both scaled by its share, so that they're on the book's
+// scale.
+type ScaledLine {
+  sums: Sums,
+  sum: GridSum,
+  yearly: Layer,
+
+  // The book's grid. The sum's own may be shorter.
+  grid: Grid,
+}
+  claim @grid.makes_sense()
+
 internal fn Line.new(model: Model, grid: Grid) -> Line {
   proved require grid.makes_sense()
 
   claim result.results.outward.are_on(grid)
+
+  scaled = ScaledLine.new(model, grid)
+  (fair, drift) = if scaled.hides_drift() {
+    (scaled.cell_bounds(), Drift { count: model.count, error: RoundingError {} })
+  } else {
+    (scaled.fair_bounds(), scaled.drift())
+  }
+
+  Line {
+    results: Results { outward: scaled.outward_bounds(model), fair },
+    drift,
+    end: scaled.end(),
+    chance_of_paying: scaled.chance_of_paying(),
+  }
+}
+
+fn ScaledLine.new(model: Model, grid: Grid) -> ScaledLine {
+  proved require grid.makes_sense()
+
+  claim identical(result.grid, grid)
 
   (payment, yearly) = (model.scaled_payment(), model.yearly.scaled())
 
@@ -34,47 +66,74 @@ internal fn Line.new(model: Model, grid: Grid) -> Line {
   own = own_grid(yearly, grid, lengths: 2)
   sums = Sums.new(model.count, payment, own)
   sum = GridSum.of_payments(model.count, payment, sums, own)
+  ScaledLine { sums, sum, yearly, grid }
+}
 
-  // Adding the line to the others costs one more sum of up to `points` terms.
-  adding = slack_for(0.0, grid.points)
-  (slack, fair_slack) = (sums.slack + adding, sums.fair_slack + adding)
-  drift = Drift {
-    ..sums.drift,
-    chance_limited: chance_limited(sum, yearly),
-    is_rounded_again: is_between_points(yearly.deductible, grid)
-      or is_between_points(yearly.cap, grid),
+// Adding the line to the others costs one more sum of up to `points` terms.
+fn ScaledLine.slack(self) -> F64 { @sums.slack + slack_for(0.0, @grid.points) }
+
+fn ScaledLine.fair_slack(self) -> F64 { @sums.fair_slack + slack_for(0.0, @grid.points) }
+
+fn ScaledLine.payer(self) -> Payer { Payer { yearly: @yearly, grid: @grid, noise: @fair_slack() } }
+
+fn ScaledLine.outward_bounds(self, model: Model) -> Bounds {
+  claim result.are_on(@grid)
+
+  bounds = @payer().bounds(@sums.down.chances, @sums.up.chances, :outward, @slack())
+  if not (0.0 < model.yearly.share < 1.0) { return bounds }
+  bounds.within(whole_bounds(model, @grid, @fair_slack()), @grid)
+}
+
+fn ScaledLine.fair_bounds(self) -> Bounds {
+  @payer().bounds(@sums.fair.chances, @sums.fair.chances, :fair, @fair_slack())
+}
+
+// The cells already allow for the drift before the limits, so these can stand in for the fair
+// bounds, and leave no drift for the book to allow for.
+fn ScaledLine.cell_bounds(self) -> Bounds {
+  (lower, upper) = (chances_of(@sum, cell => cell.lower), chances_of(@sum, cell => cell.upper))
+  @payer().bounds(lower, upper, :outward, @fair_slack())
+}
+
+// A limit may apply to the true sum or to the fairly rounded one. The cells bracket the chances of
+// both, so that's at most twice their upper end.
+fn ScaledLine.drift(self) -> Drift {
+  Drift {
+    ..@sums.drift,
+    chance_limited: min(2.0 * @chance_limited().upper, 1.0),
+    is_rounded_again: is_between_points(@yearly.deductible, @grid)
+      or is_between_points(@yearly.cap, @grid),
   }
+}
 
-  // A drift is allowed for in every year, even though the limits may hide it in most. The line's
-  // cells already allow for it before the limits, so then they stand in for its fair sum.
-  is_hidden = hides_drift(sum, yearly, drift.spread())
-  payer = Payer { yearly, grid, noise: fair_slack }
-  fair = if is_hidden {
-    (lower, upper) = (chances_of(sum, cell => cell.lower), chances_of(sum, cell => cell.upper))
-    payer.bounds(lower, upper, :outward, fair_slack)
-  } else {
-    payer.bounds(sums.fair.chances, sums.fair.chances, :fair, fair_slack)
-  }
+// The book would allow for a drift in every year, which is a waste if the limits are sure to fix
+// the result in most years, or leave less room than its spread. A spread of under a step does
+// little harm, and keeping it saves the book one of its four sums.
+fn ScaledLine.hides_drift(self) -> Bool {
+  spread = @sums.drift.spread()
+  spread >= 1.0 and (@chance_limited().lower >= 0.5 or @grid.position(@yearly.cap) < spread)
+}
 
-  scaled = payer.bounds(sums.down.chances, sums.up.chances, :outward, slack)
-  outward = if 0.0 < model.yearly.share < 1.0 {
-    scaled.within(whole_bounds(model, grid, fair_slack), grid)
-  } else {
-    scaled
-  }
+// Brackets the chance that the sum is within the deductible, or past the cap.
+fn ScaledLine.chance_limited(self) -> Bracket {
+  top = @yearly.deductible + @yearly.cap
+  over = if top.is_finite() { @sum.chance_above(top) } else { Bracket.exactly(0.0) }
+  if @yearly.deductible == 0.0 { return over }
+  over.plus(@sum.chance_above(@yearly.deductible).opposite())
+}
 
+fn ScaledLine.chance_of_paying(self) -> F64 {
+  if @yearly.cap == 0.0 { 0.0 } else { @sum.chance_above(@yearly.deductible).upper }
+}
+
+fn ScaledLine.end(self) -> LineEnd {
   // A longer grid wouldn't take the slack away.
-  passing = max(sum.beyond_grid() - 2.0 * sum.least_slack, 0.0)
-  unknown = if is_used_up_on(own, yearly) { 0.0 } else { passing }
-  Line {
-    results: Results { outward, fair },
-    drift: if is_hidden { Drift { count: model.count, error: RoundingError {} } } else { drift },
-    end: LineEnd { sum: sum.far_end, yearly, mean: sum.expected_cost(yearly), unknown },
-    chance_of_paying: if yearly.cap == 0.0 {
-      0.0
-    } else {
-      sum.chance_above(yearly.deductible).upper
-    },
+  passing = max(@sum.beyond_grid() - 2.0 * @sum.least_slack, 0.0)
+  LineEnd {
+    sum: @sum.far_end,
+    yearly: @yearly,
+    mean: @sum.expected_cost(@yearly),
+    unknown: if is_used_up_on(@sum.grid, @yearly) { 0.0 } else { passing },
   }
 }
 
@@ -113,33 +172,6 @@ fn own_grid(yearly: Layer, grid: Grid, lengths: Int) -> Grid {
   points = min(lengths * used_up.up + 2, grid.points)
   prove F64(points) * grid.step <= F64(grid.points) * grid.step
   Grid { ..grid, points }
-}
-
-// The cells bracket the fairly rounded sum's chances as well as the true one's.
-fn chance_limited(sum: GridSum, yearly: Layer) -> F64 {
-  top = yearly.deductible + yearly.cap
-  over = if top.is_finite() { sum.chance_above(top).upper } else { 0.0 }
-  under = if yearly.deductible > 0.0 {
-    1.0 - sum.chance_above(yearly.deductible).lower
-  } else {
-    0.0
-  }
-
-  min(2.0 * (over + under), 1.0)
-}
-
-// Whether the limits leave less room than the drift's spread, or fix the result in most years. A
-// spread of under a step does little harm, and keeping it saves the book one of its four sums.
-fn hides_drift(sum: GridSum, yearly: Layer, spread: F64) -> Bool {
-  top = yearly.deductible + yearly.cap
-  over = if top.is_finite() { sum.chance_above(top).lower } else { 0.0 }
-  under = if yearly.deductible > 0.0 {
-    1.0 - sum.chance_above(yearly.deductible).upper
-  } else {
-    0.0
-  }
-
-  spread >= 1.0 and (over + under >= 0.5 or sum.grid.position(yearly.cap) < spread)
 }
 
 // Reads one end of every cell as the tail of a distribution, and returns its chances.

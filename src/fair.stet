@@ -39,7 +39,7 @@ internal fn round_fairly(payment: Payment, grid: Grid, tails: RoundedTails) -> F
   }
 
   // The tails are those of a payment that the blur may have moved, so that's part of the error.
-  deductible = payment.share_of(payment.limits.deductible) / grid.step
+  deductible = payment.scaled_limits().deductible / grid.step
   blurred = 2.0 * blur * (deductible * tails.up[0] + fair.above.sum())
   largest = 1.0 + 2.0 * blur * (deductible + F64(grid.points))
 

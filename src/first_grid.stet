@@ -63,8 +63,7 @@ internal fn first_points(book: Book, goal: Goal) -> Int {
 }
 
 internal fn first_length(book: Book, goal: Goal, guess: Guess) -> F64 {
-  used_up = book.yearly.deductible + book.yearly.cap
-  max(2.0 * (guess.deducted + min(guess.bad_year, used_up)), goal.reach)
+  max(2.0 * (guess.deducted + min(guess.bad_year, book.yearly.top())), goal.reach)
 }
 
 // Returns the first power of ten that's at least this, among those that a step can be.

@@ -228,7 +228,7 @@ internal fn GridSum.expected_cost(self, layer: Layer) -> Bracket {
   claim result.upper <= layer.cap
 
   direct = @average_paid(layer, 1.0)
-  (whole, top) = (@far_end.mean(), layer.deductible + layer.cap)
+  (whole, top) = (@far_end.mean(), layer.top())
   if not whole.upper.is_finite() or largest_amount < top < F64.infinity() { return direct }
 
   var rest = @average_paid(Layer { cap: layer.deductible }, 1.0)
@@ -249,7 +249,7 @@ internal fn GridSum.average_paid(self, layer: Layer, share: F64) -> Bracket {
   claim result.upper <= layer.cap
 
   edge = @grid.amount(@cells.size)
-  near = @average_on_grid(layer.deductible, min(layer.deductible + layer.cap, edge), share)
+  near = @average_on_grid(layer.deductible, min(layer.top(), edge), share)
   far_part = Layer { deductible: max(edge - layer.deductible, 0.0) }
   far = @average_past_edge(max(layer.deductible, edge), far_part.part_of(layer.cap), share)
   near.plus(far).at_most(layer.cap)

@@ -1,5 +1,6 @@
 // Deductibles, caps and shares.
 
+import ./grid { Grid }
 import ./input { BadInput, check_amount }
 
 // A slice of a loss. It pays what's above the deductible, up to the cap, so "50 in excess of 10" is
@@ -30,6 +31,11 @@ internal fn Layer.part_of(self, loss: F64) -> F64 {
   @share_of(min(max(loss - @deductible, 0.0), @cap))
 }
 
+// The loss that uses the layer up.
+internal fn Layer.top(self) -> F64 { @deductible + @cap }
+
+internal fn Layer.is_used_up_on(self, grid: Grid) -> Bool { @top() <= grid.last_amount() }
+
 // The most that the layer pays.
 internal fn Layer.most(self) -> F64 { @share_of(@cap) }
 
@@ -41,15 +47,19 @@ internal fn Layer.scaled(self) -> Layer {
   Layer { deductible: @share_of(@deductible), cap: @most() }
 }
 
+internal fn Layer.share_of(self, amount: F64) -> F64 { take_share(@share, amount) }
+
+internal fn Layer.whole_of(self, paid: F64) -> F64 { undo_share(@share, paid) }
+
 // A share of 0 is nothing, even of an infinite amount.
-internal fn Layer.share_of(self, amount: F64) -> F64 {
-  if @share == 0.0 { 0.0 } else { @share * amount }
+internal fn take_share(share: F64, amount: F64) -> F64 {
+  if share == 0.0 { 0.0 } else { share * amount }
 }
 
-// The amount of which this is the layer's share. A share of 0 never gets to any.
-internal fn Layer.whole_of(self, paid: F64) -> F64 {
-  if @share == 1.0 { return paid }  // Dividing at every grid point is slow.
-  if @share == 0.0 { F64.infinity() } else { paid / @share }
+// Returns the amount of which `paid` is this share. A share of 0 never gets to any.
+internal fn undo_share(share: F64, paid: F64) -> F64 {
+  if share == 1.0 { return paid }  // Dividing at every grid point is slow.
+  if share == 0.0 { F64.infinity() } else { paid / share }
 }
 
 // Returns the one layer that pays what `next` would pay on this layer's payment.

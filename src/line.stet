@@ -9,7 +9,7 @@ import ./far_end { LineEnd }
 import ./grid { Grid }
 import ./grid_sum { GridSum }
 import ./layer { Layer }
-import ./results { Bounds, Payer, Results, is_used_up_on }
+import ./results { Bounds, Payer, Results }
 import ./sums { Sums, slack_for }
 import ./total { Model }
 import ./transform { chances_by_transform, transform_error, work_of_transform }
@@ -116,7 +116,7 @@ fn ScaledLine.hides_drift(self) -> Bool {
 
 // Brackets the chance that the sum is within the deductible, or past the cap.
 fn ScaledLine.chance_limited(self) -> Bracket {
-  top = @yearly.deductible + @yearly.cap
+  top = @yearly.top()
   over = if top.is_finite() { @sum.chance_above(top) } else { Bracket.exactly(0.0) }
   if @yearly.deductible == 0.0 { return over }
   over.plus(@sum.chance_above(@yearly.deductible).opposite())
@@ -133,7 +133,7 @@ fn ScaledLine.end(self) -> LineEnd {
     sum: @sum.far_end,
     yearly: @yearly,
     mean: @sum.expected_cost(@yearly),
-    unknown: if is_used_up_on(@sum.grid, @yearly) { 0.0 } else { passing },
+    unknown: if @yearly.is_used_up_on(@sum.grid) { 0.0 } else { passing },
   }
 }
 
@@ -168,7 +168,7 @@ fn own_grid(yearly: Layer, grid: Grid, lengths: Int) -> Grid {
   // No line's grid outgrows the book's.
   claim result.makes_sense() and result.step == grid.step and result.points <= grid.points
 
-  used_up = grid.neighbors(yearly.deductible + yearly.cap) else return grid
+  used_up = grid.neighbors(yearly.top()) else return grid
   points = min(lengths * used_up.up + 2, grid.points)
   prove F64(points) * grid.step <= F64(grid.points) * grid.step
   Grid { ..grid, points }

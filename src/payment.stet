@@ -4,10 +4,10 @@ import ./bracket { Bracket }
 import ./event_size { EventSize }
 import ./grid { Grid, blur }
 import ./input { largest_start }
-import ./layer { Layer }
+import ./layer { Layer, take_share, undo_share }
 
-// Only the share of `yearly` applies. It's kept apart, since the product of two may underflow.
-internal data Payment { size: EventSize, limits: Layer, yearly: Layer = Layer {} }
+// A line's yearly share is kept apart from that of `limits`, since their product may underflow.
+internal data Payment { size: EventSize, limits: Layer, yearly_share: F64 = 1.0 }
 
 // For each grid point, the chance that a payment is above it once it's rounded down, or up.
 internal data RoundedTails { down: List<F64>, up: List<F64> }
@@ -94,7 +94,7 @@ internal fn Payment.area(self, from: F64, to: F64) -> Bracket {
 
 fn Payment.shared_area(self, start: F64, end: F64) -> Bracket {
   whole = @size.area(@limits.deductible + start, @limits.deductible + end)
-  whole.times(@limits.share).times(@yearly.share)
+  whole.times(@limits.share).times(@yearly_share)
 }
 
 inline fn Payment.chance_past(self, amount: F64, cap_nudge: F64, size_nudge: F64) -> F64 {
@@ -109,17 +109,24 @@ inline fn Payment.chance_past(self, amount: F64, cap_nudge: F64, size_nudge: F64
 }
 
 fn Payment.is_unlimited(self) -> Bool {
-  @limits.cap == F64.infinity() and @limits.share > 0.0 and @yearly.share > 0.0
+  @limits.cap == F64.infinity() and @limits.share > 0.0 and @yearly_share > 0.0
 }
 
 // Whether a payment's mean is infinite.
 internal fn Payment.is_endless(self) -> Bool { @size.is_endless() and @is_unlimited() }
 
-// Turns an amount of the whole layer into one that's paid, and back.
-internal fn Payment.share_of(self, whole: F64) -> F64 { @yearly.share_of(@limits.share_of(whole)) }
+// The deductible and the cap, scaled by both shares as the payment is.
+internal fn Payment.scaled_limits(self) -> Layer {
+  Layer { deductible: @share_of(@limits.deductible), cap: @share_of(@limits.cap) }
+}
 
-fn Payment.whole_of(self, paid: F64) -> F64 { @limits.whole_of(@yearly.whole_of(paid)) }
+// Turns an amount of the whole layer into one that's paid, and back.
+internal fn Payment.share_of(self, whole: F64) -> F64 {
+  take_share(@yearly_share, @limits.share_of(whole))
+}
+
+fn Payment.whole_of(self, paid: F64) -> F64 { @limits.whole_of(undo_share(@yearly_share, paid)) }
 
 fn Payment.ln_whole_of(self, paid: F64) -> F64 {
-  paid.ln() - @limits.share.ln() - @yearly.share.ln()
+  paid.ln() - @limits.share.ln() - @yearly_share.ln()
 }

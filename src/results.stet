@@ -67,7 +67,7 @@ fn Payer.result_of(self, chances: [F64], way: Way, slack: F64) -> Sum {
   // far from the others would slow the adding up.
   rest = 1.0 - chances.sum()
   if rest > @noise / 8.0 {
-    if is_used_up_on(Grid { ..@grid, points: chances.size }, @yearly) or not way.is_upper {
+    if @yearly.is_used_up_on(Grid { ..@grid, points: chances.size }) or not way.is_upper {
       @pay(edit paid, chances.size, rest, way)
     } else if Steps.new(chances.size, none).paid_under(@yearly, @grid).upper is some(most) {
       add(edit paid, most, rest)
@@ -133,10 +133,6 @@ fn add(edit chances: [F64], steps: Size, chance: F64) {
   claim if none_negative(old chances) { none_negative(chances) }
 
   if steps < chances.size and chance > 0.0 { chances[steps] += chance }
-}
-
-internal fn is_used_up_on(grid: Grid, yearly: Layer) -> Bool {
-  yearly.deductible + yearly.cap <= grid.last_amount()
 }
 
 // Nearly all of a book's time can go here, so a pair of sums that repeats is only added once.

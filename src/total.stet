@@ -59,7 +59,9 @@ internal fn Model.check(self) {
 internal fn Model.payment(self) -> Payment { Payment { size: @size, limits: @per_event } }
 
 // A line's result is the sum of these under `@yearly.scaled()`, which is on the scale of the book.
-internal fn Model.scaled_payment(self) -> Payment { Payment { ..@payment(), yearly: @yearly } }
+internal fn Model.scaled_payment(self) -> Payment {
+  Payment { ..@payment(), yearly_share: @yearly.share }
+}
 
 pub fn Total.grid(self) -> Grid { @before_yearly_limits.grid }
 
@@ -165,8 +167,7 @@ internal fn Total.steps_needed(self, level: F64) -> Steps {
   claim every k in 0..result.lower { @before_yearly_limits.cells[k].lower > 1.0 - level }
 
   steps = @before_yearly_limits.steps_leaving(1.0 - level)
-  used_up = @yearly.deductible + @yearly.cap
-  if used_up <= @grid().last_amount() { steps.capped(used_up, @grid()) } else { steps }
+  if @yearly.is_used_up_on(@grid()) { steps.capped(@yearly.top(), @grid()) } else { steps }
 }
 
 internal fn Total.is_too_close_to_one(self, level: F64) -> Bool {
@@ -177,7 +178,7 @@ internal fn Total.is_too_close_to_one(self, level: F64) -> Bool {
 internal fn Total.suits_rounding_up(self, level: F64) -> Bool {
   sum = @before_yearly_limits
   sum.rounded_up.beyond_grid + sum.slack < 1.0 - level
-    or @yearly.deductible + @yearly.cap <= @grid().last_amount()
+    or @yearly.is_used_up_on(@grid())
     or 1.0 - level <= 2.0 * sum.slack
 }
 

@@ -50,18 +50,17 @@ internal fn whole_unit_of(book: Book) -> F64? {
 
 // Lists a table's payments from the smallest up.
 fn excesses_of(payment: Payment) -> List<Excess>? {
-  deductible = payment.share_of(payment.limits.deductible)
-  cap = payment.share_of(payment.limits.cap)
+  limits = payment.scaled_limits()
   var excesses = List<Excess>()
   for size in try payment.size.amounts() {
     loss = payment.share_of(size)
-    if cap == 0.0 or loss <= deductible * (1.0 + blur) { continue }
-    if loss > (deductible + cap) * (1.0 + blur) {
-      excesses.push(Excess { loss: cap, deductible: 0.0 })
+    if limits.cap == 0.0 or loss <= limits.deductible * (1.0 + blur) { continue }
+    if loss > limits.top() * (1.0 + blur) {
+      excesses.push(Excess { loss: limits.cap, deductible: 0.0 })
       break
     }
 
-    excesses.push(Excess { loss, deductible })
+    excesses.push(Excess { loss, deductible: limits.deductible })
   }
 
   excesses

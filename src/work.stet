@@ -32,7 +32,7 @@ internal fn work_of(book: Book, grid: Grid) -> F64 {
   var work = 0.0, width_so_far = 0.0
   for line in book.lines {
     (span, yearly) = (span_on(grid, line.payment()), line.yearly.scaled())
-    own = (2.0 * grid.position(yearly.deductible + yearly.cap)).to_int_clamped(1, grid.points)
+    own = (2.0 * grid.position(yearly.top())).to_int_clamped(1, grid.points)
     work += work_per_point * F64(grid.points)
       + 3.0 * work_of_total(line.count, own, min(span, F64(own)))
 

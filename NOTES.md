@@ -48,7 +48,7 @@
 - A line's yearly share is taken of each of its payments and of its yearly limits before they're
   rounded. Its `rounded_down` and `rounded_up` take the closer of that and of rounding the whole
   payments, which keeps rule 9. On a slow grid with many events, those lists' tails are good to
-  1e-9, which is well inside the margin for rounding error.
+  1e-9, which is well inside the slack.
 
 ### Meeting a goal
 - A grid is *slow* if an estimate of its work comes to most of a second, and *quick* otherwise. No

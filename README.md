@@ -106,7 +106,7 @@ grid yourself, call `model.total(Grid { step: 500.0, points: 4096 })`. For a boo
 A level can *tie* with one of the total's jumps, as 0.995 does with a 1-in-200 event. Floating point
 can't settle that, so the bracket spans the jump, and is `narrow_enough` only if the goal allows
 that width. The rule is this: if a grid shows the chance of a larger total to be within twice the
-margin for rounding error of `1 - level`, across a stretch that's wider than the goal allows, a goal
+slack of `1 - level`, across a stretch that's wider than the goal allows, a goal
 that's missed ends at `precision_limit`. More points wouldn't help, so move the level a little. The
 rule's limit is that rounding to the grid hides some of the jump at each end. A jump that's only a
 little wider than the goal allows still ends at `size_limit`, until more points show enough of it.
@@ -178,7 +178,7 @@ share is taken of all of those, and `refine_book` tries the unit both with and w
 A grid can have at most 16,777,216 points, which take about 1 GB, or 1.7 GB for a book, and 2.7 GB
 if a line has a yearly share. More are refused at once, as `points` or `max_points`.
 
-Each chance also has a margin for rounding error, of about 1e-15 × events × the points that one
+Each chance also has a *slack* for floating-point error, of about 1e-15 × events × the points that one
 event can span, which is all of them on a heavy tail. Where that's over a few thousandths of
 `1 - level`, more points can widen the bracket, and the average of the worst outcomes is wide too.
 
@@ -204,13 +204,12 @@ limits and shares are applied correctly is only tested, and so are those of a bo
 - A model's total is worked out from that model's count, size and limits. A book's total has the
   book's yearly limits. If its only line has no yearly limits, that's the total which the line would
   give as a model with the book's.
-- No cell is wider than the tails of the rounded-down and the rounded-up sum, with the margin for
-  rounding error on either side. Only the bounds in src/narrowing.stet make it narrower.
+- No cell is wider than the tails of the rounded-down and the rounded-up sum, with the slack on either side. Only the bounds in src/narrowing.stet make it narrower.
 - Both ends of a percentile are whole multiples of the grid's step, and the lower never exceeds the
   upper. The second relies on the checks below.
 - No chance in `rounded_down` or `rounded_up` is negative, which relies on those checks too.
   Whatever a list leaves of 1 is its `beyond_grid`, and the total's is at most that of `rounded_up`
-  plus that margin.
+  plus the slack.
 - Each percentile, average, cost and chance carries its total's chance beyond the grid.
 - A chance's bracket is within 0 to 1. Without a yearly cap or a yearly share of 0, its upper end is
   never less than the chance beyond the grid.
@@ -239,7 +238,7 @@ limits and shares are applied correctly is only tested, and so are those of a bo
     of `reach`. Or there's no yearly cap, and the sum's percentile already takes over half of
     `max_points`. For a book or under a yearly cap, "this step" may be a finer one than was
     returned, whose bracket was wider.
-  - `precision_limit` means that half the step is under 1e-250, that the margin for rounding error
+  - `precision_limit` means that half the step is under 1e-250, that the slack
     hides the level on this step or half of it, that the finest grid gave a wider bracket, or that
     some grid showed a tie by the rule above.
 - Counts, size curves, `Layer.pays`, `Grid.end`, `Model.total`, `Book.total` and the four questions
@@ -249,14 +248,14 @@ limits and shares are applied correctly is only tested, and so are those of a bo
 
 **Checked on every call:** the lower bracket doesn't exceed the upper and neither is NaN, for each
 cell and for each average, cost and chance that's returned. Nor is the recursion's scale or the mean
-count negative, and a book's margin for rounding error is finite and above 0. A breach would be a
+count negative, and a book's slack is finite and above 0. A breach would be a
 bug here, and panics.
 
 **Only tested:**
 - **That the cells do hold the truth,** and so that the chance beyond the grid is right. That takes
   in the size curves, Panjer's recursion, repeated squaring, the Fourier transform of a shared
   line's whole payments, fair rounding and its margins, per-event and line limits and shares, adding
-  the lines up, and whether the margin for rounding error covers all that.
+  the lines up, and whether the slack covers all that.
 - How narrow the brackets are, and how long a goal takes.
 - That a tie is found wherever the rule says, and that more points couldn't have met that goal.
 - That averages and costs hold the truth, as does a chance's lower end past the grid.

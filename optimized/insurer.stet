@@ -4,7 +4,7 @@ import losses { Book, Count, EventSize, Figure, Goal, Grid, Layer, Model, Outcom
 
 data Wrong { what: Text, found: Figure }
 
-// The truth is known to within `rounding` either way, and `width` is a share of the lower end.
+// The truth is known to within `rounding` either way, and `width` is a fraction of the lower end.
 fn check(what: Str, found: Figure, truth: F64, rounding: F64, width: F64) {
   holds_truth = found.lower <= truth + rounding and truth - rounding <= found.upper
   is_narrow = found.upper - found.lower <= width * found.lower

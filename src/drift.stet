@@ -7,14 +7,16 @@
 import ./count { Count }
 import ./fair { RoundingError }
 
-// Every rate gives a true bound. They're tried from the largest down, each this share of the last.
+// Every rate gives a true bound. They're tried from the largest down, each this fraction of the
+// last.
 const largest_rate = 64.0
 const rate_ratio = 0.875
 
-// Each margin's chance is this share of the one before. Closer ones narrow a bracket very little.
+// Each margin's chance is this fraction of the one before. Closer ones narrow a bracket very
+// little.
 const chance_ratio = 0.25
 
-// The share by which a margin is widened, for floating-point error in working it out.
+// The fraction by which a margin is widened, for floating-point error in working it out.
 const margin_error = 1e-6
 
 // The rounding errors of a year's events, added up, or what a line's yearly limits leave of that.
@@ -31,15 +33,15 @@ internal data Drift {
 
 // The drift is more than `steps` with at most this chance, and `excess` is the most that it passes
 // them by on average. Each way has that bound to itself.
-internal data Margin { steps: Size, chance: F64, excess: F64 }
+internal data DriftMargin { steps: Size, chance: F64, excess: F64 }
 
 // Returns margins of fewer than `points` steps for the sum of independent drifts, from the
 // narrowest up. They stop once their chance is small beside `slack`.
-internal fn margins_of(drifts: [Drift], points: Int, slack: F64) -> List<Margin> {
+internal fn margins_of(drifts: [Drift], points: Int, slack: F64) -> List<DriftMargin> {
   require points >= 1, slack > 0.0
 
   if drifts.all(drift => drift.error == RoundingError {} and not drift.is_rounded_again) {
-    return [Margin { steps: 0, chance: 0.0, excess: 0.0 }]
+    return [DriftMargin { steps: 0, chance: 0.0, excess: 0.0 }]
   }
 
   var growths = List<(F64, F64)>(), rate = largest_rate
@@ -49,7 +51,7 @@ internal fn margins_of(drifts: [Drift], points: Int, slack: F64) -> List<Margin>
     rate *= rate_ratio
   }
 
-  var margins = List<Margin>(), chance = 1.0
+  var margins = List<DriftMargin>(), chance = 1.0
   while chance >= slack / 4.0 {
     chance *= chance_ratio
     rarity = -chance.ln()
@@ -57,7 +59,7 @@ internal fn margins_of(drifts: [Drift], points: Int, slack: F64) -> List<Margin>
     width = (growth + rarity) / best * (1.0 + margin_error)
     steps = width.ceil().to_int(0, points - 1) else break
     if margins.last()?.steps == steps { _ = margins.pop() }
-    margins.push(Margin { steps, chance, excess: chance / best })
+    margins.push(DriftMargin { steps, chance, excess: chance / best })
   }
 
   margins

@@ -8,7 +8,7 @@ import ./input {
   BadInput, check_finite, check_not_negative, check_positive, is_not_negative, is_positive,
 }
 
-// The share of its terms by which an area may be off. The functions behind it are far better.
+// The fraction of its terms by which an area may be off. The functions behind it are far better.
 const area_error = 1e-9
 
 pub type EventSize { curve: Curve }
@@ -44,7 +44,7 @@ pub fn EventSize.observed(amounts: [F64]) -> EventSize fails BadInput {
   EventSize.weighted(amounts.map(amount => (amount, 1.0)))
 }
 
-// A table of `(amount, weight)` rows in any order. A row's chance is its share of all the weights.
+// A table of `(amount, weight)` rows in any order. A row's chance is its part of all the weights.
 pub fn EventSize.weighted(rows: [(F64, F64)]) -> EventSize fails BadInput {
   claim if succeeds {
     every row in rows { is_not_negative(row.0) and is_not_negative(row.1) }
@@ -242,8 +242,8 @@ fn EventSize.area_by_parts(
   area = mean * (more - less) + (@rectangle(to) - @rectangle(from))
   error = area_error * mean * more + area_error * max(@rectangle(from), @rectangle(to))
 
-  // Shares of the mean that are this small may have underflowed. None of the events that they stand
-  // for is above `to`, which is the better bound when the mean is vast.
+  // Fractions of the mean that are this small may have underflowed. None of the events that they
+  // stand for is above `to`, which is the better bound when the mean is vast.
   underflow = (mean * 1e-300).min_ignoring_nan(to * @chance_above(from))
   Bracket.exactly(max(area, 0.0)).widened(error + underflow)
 }

@@ -151,7 +151,7 @@ test "an area keeps its digits far out in a tail, and far below the mean" {
   expect 0.5 < near.lower and near.upper < min(near.lower * 1.000001, 0.53)
 }
 
-// So little of the mean is from these amounts that its share underflows.
+// So little of the mean is from these amounts that their fraction of it underflows.
 test "an area holds the truth though the mean is over 1e308 times as large" {
   (size, to) = each(
     (EventSize.gamma(0.00135, 1.7e308), 1e-17),

@@ -11,12 +11,13 @@ pub data Goal {
   // The percentile to narrow, as in 0.995.
   level: F64,
 
-  // The bracket is narrow enough when its width is within this share of its lower end, or within
+  // The bracket is narrow enough when its width is within this fraction of its lower end, or within
   // this amount.
   relative_width: F64 = 0.01,
   absolute_width: F64 = 0.0,
 
-  // The size limit, of at most 16,777,216. On a heavy tail, the time grows with its square.
+  // The size limit, of at most 16,777,216. A generous one costs little, unless the goal needs those
+  // points or no grid meets it.
   max_points: Int = 65_536,
 
   // An amount that the grid has to reach, before the model's or the book's own yearly limits and

@@ -2,7 +2,7 @@
 
 import ./input { BadInput, check_amount, check_finite }
 
-// Amounts that differ by no more than this share count as equal. Otherwise 0.3 would miss a grid
+// Amounts that differ by no more than this fraction count as equal. Otherwise 0.3 would miss a grid
 // whose step is 0.1, since 3.0 * 0.1 is a little over 0.3.
 internal const blur = 4.0 * F64.epsilon()
 

@@ -122,10 +122,10 @@ internal fn GridSum.between(
   var cells = cells_between(left_down, left_up, slack)
 
   // The spill is what the cells leave unexplained of the mean. Their slack is taken back out.
-  margin = 2.0 * slack * grid.amount(grid.points)
+  error = 2.0 * slack * grid.amount(grid.points)
   spill = Bracket {
-    lower: max(down.mean * (1.0 - slack) - grid.step * cells.sum(cell => cell.lower) - margin, 0.0),
-    upper: up.mean * (1.0 + slack) - grid.step * cells.sum(cell => cell.upper) + margin,
+    lower: max(down.mean * (1.0 - slack) - grid.step * cells.sum(cell => cell.lower) - error, 0.0),
+    upper: up.mean * (1.0 + slack) - grid.step * cells.sum(cell => cell.upper) + error,
   }.within(narrowing.spill.lower, narrowing.spill.upper)
 
   for k, edit cell in cells {
@@ -204,20 +204,21 @@ internal fn GridSum.chance_above(self, amount: F64) -> Bracket {
   Bracket { lower: max(@far_end.least_chance_above(amount) - @slack, 0.0), upper: @beyond_grid() }
 }
 
-// Brackets the smallest amount that the sum is above with a chance of at most `share`.
-internal fn GridSum.steps_leaving(self, share: F64) -> Steps {
-  require 0.0 < share <= 1.0
+// Brackets the smallest amount that the sum is above with a chance of at most `tail_chance`.
+internal fn GridSum.steps_leaving(self, tail_chance: F64) -> Steps {
+  require 0.0 < tail_chance <= 1.0
 
   claim result.lower <= @cells.size
-  claim every k in 0..result.lower { @cells[k].lower > share }
-  claim if result.upper is some(k) { k < @cells.size and @cells[k].upper < share }
+  claim every k in 0..result.lower { @cells[k].lower > tail_chance }
+  claim if result.upper is some(k) { k < @cells.size and @cells[k].upper < tail_chance }
 
   // The upper bound is only missing when enough chance may be beyond the grid to hide it.
-  claim if result.upper is none { @beyond_grid() >= share }
+  claim if result.upper is none { @beyond_grid() >= tail_chance }
 
-  // The second test is strict, because a tiny level rounds `share` to 1, which every cell meets.
-  lower = @cells.find_where(cell => cell.lower <= share) else @cells.size
-  Steps.new(lower, @cells.find_where(cell => cell.upper < share))
+  // The second test is strict, because a tiny level rounds `tail_chance` to 1, which every cell
+  // meets.
+  lower = @cells.find_where(cell => cell.lower <= tail_chance) else @cells.size
+  Steps.new(lower, @cells.find_where(cell => cell.upper < tail_chance))
 }
 
 // Brackets what a whole layer pays in an average year. That's also the mean, less what lies below
@@ -240,55 +241,61 @@ internal fn GridSum.expected_cost(self, layer: Layer) -> Bracket {
   direct.within(mean.lower - rest.upper, mean.upper - rest.lower)
 }
 
-// Brackets a whole layer's average payment over the worst `share` of years, so a share of 1 gives
-// its expected cost. That's the area under min(chance above x / share, 1) across the layer, which
-// counts just the right part of an outcome that straddles the cut.
-internal fn GridSum.average_paid(self, layer: Layer, share: F64) -> Bracket {
-  require 0.0 < share <= 1.0, layer.deductible >= 0.0, layer.cap >= 0.0, layer.share == 1.0
+// Brackets a whole layer's average payment over the worst years, whose chance is `tail_chance`.
+// With 1, that's its expected cost. It's the area under min(chance above x / tail_chance, 1) across
+// the layer, which counts just the right part of an outcome that straddles the cut.
+internal fn GridSum.average_paid(self, layer: Layer, tail_chance: F64) -> Bracket {
+  require 0.0 < tail_chance <= 1.0, layer.deductible >= 0.0, layer.cap >= 0.0, layer.share == 1.0
 
   claim result.upper <= layer.cap
 
   edge = @grid.amount(@cells.size)
-  near = @average_on_grid(layer.deductible, min(layer.top(), edge), share)
+  near = @average_on_grid(layer.deductible, min(layer.top(), edge), tail_chance)
   far_part = Layer { deductible: max(edge - layer.deductible, 0.0) }
-  far = @average_past_edge(max(layer.deductible, edge), far_part.part_of(layer.cap), share)
+  far = @average_past_edge(max(layer.deductible, edge), far_part.part_of(layer.cap), tail_chance)
   near.plus(far).at_most(layer.cap)
 }
 
-fn GridSum.average_on_grid(self, from: F64, to: F64, share: F64) -> Bracket {
+fn GridSum.average_on_grid(self, from: F64, to: F64, tail_chance: F64) -> Bracket {
   first = (from / @grid.step).to_int(0, @cells.size - 1) else return Bracket.exactly(0.0)
 
   var lower = 0.0, upper = 0.0
   for k in first..@cells.size {
     if @grid.amount(k) >= to { break }
     width = max(min(to, @grid.amount(k + 1)) - max(from, @grid.amount(k)), 0.0)
-    lower += width * min(@cells[k].lower / share, 1.0)
-    upper += width * min(@cells[k].upper / share, 1.0)
+    lower += width * min(@cells[k].lower / tail_chance, 1.0)
+    upper += width * min(@cells[k].upper / tail_chance, 1.0)
   }
 
   // Rounding may have moved the layer's ends a little.
-  error = blur * to * min(@cells[first].upper / share, 1.0)
+  error = blur * to * min(@cells[first].upper / tail_chance, 1.0)
   Bracket { lower, upper }.widened(error)
 }
 
-fn GridSum.average_past_edge(self, from: F64, width: F64, share: F64) -> Bracket {
+fn GridSum.average_past_edge(self, from: F64, width: F64, tail_chance: F64) -> Bracket {
   if width == 0.0 { return Bracket.exactly(0.0) }
 
   cost = @far_end.cost(from, width)
-  Bracket { lower: cost.lower / max(share, @beyond_grid()), upper: min(cost.upper / share, width) }
+  Bracket {
+    lower: cost.lower / max(tail_chance, @beyond_grid()),
+    upper: min(cost.upper / tail_chance, width),
+  }
 }
 
-// Whether floating-point error alone is enough to hide where this share of the outcomes begins.
-internal fn GridSum.is_lost_in_rounding(self, share: F64) -> Bool { share <= 2.0 * @least_slack }
+// Whether floating-point error alone is enough to hide where a tail with this chance begins.
+internal fn GridSum.is_lost_in_rounding(self, tail_chance: F64) -> Bool {
+  tail_chance <= 2.0 * @least_slack
+}
 
-// Returns the steps between which the chance of a larger sum can't be told from `share`, for no
-// other reason than floating-point error. A cell already has that error's slack on either side.
-internal fn GridSum.stretch_tied_with(self, share: F64) -> (Size, Size)? {
-  first = try @cells.find_where(cell => @is_tied_with(cell, share))
-  last = try @cells.find_last_where(cell => @is_tied_with(cell, share))
+// Returns the steps between which the chance of a larger sum can't be told from `tail_chance`, for
+// no other reason than floating-point error. A cell already has that error's slack on either side.
+internal fn GridSum.stretch_tied_with(self, tail_chance: F64) -> (Size, Size)? {
+  first = try @cells.find_where(cell => @is_tied_with(cell, tail_chance))
+  last = try @cells.find_last_where(cell => @is_tied_with(cell, tail_chance))
   (first, last + 1)
 }
 
-fn GridSum.is_tied_with(self, cell: Bracket, share: F64) -> Bool {
-  share - 2.0 * @least_slack <= cell.lower <= share <= cell.upper <= share + 2.0 * @least_slack
+fn GridSum.is_tied_with(self, cell: Bracket, tail_chance: F64) -> Bool {
+  tail_chance - 2.0 * @least_slack <= cell.lower <= tail_chance
+    and tail_chance <= cell.upper <= tail_chance + 2.0 * @least_slack
 }

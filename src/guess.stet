@@ -37,11 +37,11 @@ internal fn Guess.new(book: Book, level: F64) -> Guess {
 // The average number of events in a year that pay anything.
 internal fn payments_of(line: Model) -> F64 { line.count.mean() * line.payment().chance_above(0.0) }
 
-// Returns about the smallest amount that only this share of the payments above 0 exceed.
-fn large_payment(payment: Payment, share: F64) -> F64 {
+// Returns about the smallest amount that only this fraction of the payments above 0 exceed.
+fn large_payment(payment: Payment, fraction: F64) -> F64 {
   if payment.chance_above(0.0) == 0.0 { return 0.0 }
 
-  rare = share * payment.chance_above(0.0)
+  rare = fraction * payment.chance_above(0.0)
   var amount = 1.0
   while amount < largest_amount and payment.chance_above(amount) > rare { amount *= 2.0 }
   while amount > smallest_step and payment.chance_above(amount / 2.0) <= rare { amount /= 2.0 }

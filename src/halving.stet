@@ -154,13 +154,13 @@ fn halve(book: Book, goal: Goal, total: Total) -> Halving {
   if is_of_use { :finer(finer) } else { :stopped(limit_met(finer, goal)) }
 }
 
-// Whether it's a grid's end, and not rounding error, that has made its bracket wider than a coarser
+// Whether it's a grid's end, and not the slack, that has made its bracket wider than a coarser
 // one's. The end may cut off a line, or leave no room past a cap for the margins of fair rounding.
 fn is_cramped(book: Book, goal: Goal, total: Total) -> Bool {
-  share = 1.0 - goal.level
-  (book.yearly.cap.is_finite() and total.beyond_grid() >= share)
+  tail_chance = 1.0 - goal.level
+  (book.yearly.cap.is_finite() and total.beyond_grid() >= tail_chance)
     or (not book.is_one_model()
-      and total.before_yearly_limits.least_slack < share / harmless_slack_ratio)
+      and total.before_yearly_limits.least_slack < tail_chance / harmless_slack_ratio)
 }
 
 // Says why a total that has been lengthened still doesn't hold the percentile.

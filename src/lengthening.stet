@@ -56,12 +56,12 @@ fn cuts_a_line_short(total: Total, goal: Goal) -> Bool {
 
   // One that's past the grid may be out of any grid's reach, so it's only followed if knowing those
   // years could meet the goal. At best, that takes their chance off both ends of the bracket.
-  (share, unknown) = (1.0 - goal.level, sum.far_end.chance_cut_off(-F64.infinity(), needed))
+  (tail_chance, unknown) = (1.0 - goal.level, sum.far_end.chance_cut_off(-F64.infinity(), needed))
   if unknown == 0.0 or goal.is_met_by(total.percentile(goal.level)) { return false }
-  if unknown >= share { return true }
+  if unknown >= tail_chance { return true }
 
-  lower = sum.steps_leaving(share - unknown).lower
-  upper = sum.steps_leaving(min(share + unknown, 1.0)).upper
+  lower = sum.steps_leaving(tail_chance - unknown).lower
+  upper = sum.steps_leaving(min(tail_chance + unknown, 1.0)).upper
   if upper is some(steps) and steps <= lower { return true }
 
   goal.would_be_met_by(Steps.new(lower, upper), total.yearly, total.grid())

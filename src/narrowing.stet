@@ -7,7 +7,7 @@
 import math
 import ./bracket { Bracket }
 import ./convolution { block }
-import ./drift { Margin }
+import ./drift { DriftMargin }
 import ./grid { Grid }
 import ./sums { Sum, left_after_each }
 
@@ -25,8 +25,8 @@ internal fn Narrowing.new(
   low: Sum,
   high: Sum,
   slack: F64,
-  margins: [Margin],
-  edge_margins: [Margin],
+  margins: [DriftMargin],
+  edge_margins: [DriftMargin],
   grid: Grid,
   chance_of_any: F64 = 1.0,
 ) -> Narrowing {
@@ -61,7 +61,7 @@ fn padded_tail(sum: Sum, widest: Size) -> List<F64> {
 }
 
 // Moving the edge by a margin changes the spill by the chances that the edge moves across.
-fn spill_of(sum: Sum, left: [F64], slack: F64, margins: [Margin], grid: Grid) -> Bracket {
+fn spill_of(sum: Sum, left: [F64], slack: F64, margins: [DriftMargin], grid: Grid) -> Bracket {
   (last, error) = (grid.points - 1, 2.0 * slack * grid.amount(grid.points))
   on_grid = grid.step * math.sum(left)
   var spill = Bracket { lower: 0.0, upper: F64.infinity() }
@@ -82,7 +82,7 @@ fn spill_of(sum: Sum, left: [F64], slack: F64, margins: [Margin], grid: Grid) ->
 simd fn best_bounds(
   low: [F64],
   high: [F64],
-  margins: [Margin],
+  margins: [DriftMargin],
   start: Size,
 ) -> ([F64; block], [F64; block]) {
   var least = [0.0; block], most = [1.0; block]

@@ -10,14 +10,14 @@ import ./layer { Layer }
 import ./percentile { Steps }
 import ./total { Total }
 
-spec fn share_of(years: [F64], count: Int) -> F64 { F64(count) / F64(years.size) }
+spec fn fraction_of(years: [F64], count: Int) -> F64 { F64(count) / F64(years.size) }
 
 spec fn holds_truth(sum: GridSum, years: [F64]) -> Bool {
   1 <= years.size <= 1 << 48
     and (every year in years { year.is_finite() and year >= 0.0 })
     and every k in 0..sum.cells.size {
-      sum.cells[k].lower <= share_of(years, years.count(year => year >= F64(k + 1)))
-        and share_of(years, years.count(year => year > F64(k))) <= sum.cells[k].upper
+      sum.cells[k].lower <= fraction_of(years, years.count(year => year >= F64(k + 1)))
+        and fraction_of(years, years.count(year => year > F64(k))) <= sum.cells[k].upper
     }
 }
 
@@ -164,14 +164,14 @@ pub proof fn percentile_holds_truth(total: Total, level: F64, years: [F64]) {
   spec found = total.percentile(level)
 
   claim found.lower_steps == 0
-    or share_of(
+    or fraction_of(
       years,
       years.count(
         year => paid(total.yearly, total.grid(), year, nudge_up) >= F64(found.lower_steps)
       ),
     ) > 1.0 - level
   claim if found.upper_steps is some(upper) {
-    share_of(
+    fraction_of(
       years,
       years.count(year => paid(total.yearly, total.grid(), year, nudge_down) > F64(upper)),
     ) <= 1.0 - level
@@ -183,14 +183,14 @@ pub proof fn percentile_holds_truth(total: Total, level: F64, years: [F64]) {
   prove found.lower_steps == after.lower and found.upper_steps == after.upper
   if steps.lower > 0 {
     reach = years.count(year => year >= F64(steps.lower))
-    prove total.before_yearly_limits.cells[steps.lower - 1].lower <= share_of(years, reach)
+    prove total.before_yearly_limits.cells[steps.lower - 1].lower <= fraction_of(years, reach)
     prove every year in years {
       if year >= F64(steps.lower) { paid(layer, grid, year, nudge_up) >= F64(after.lower) }
     } by {
       limits_keep_lower(steps, layer, grid, year)
     }
 
-    shares_are_ordered(
+    fractions_are_ordered(
       years,
       reach,
       years.count(year => paid(layer, grid, year, nudge_up) >= F64(after.lower)),
@@ -206,7 +206,7 @@ pub proof fn percentile_holds_truth(total: Total, level: F64, years: [F64]) {
         if year <= F64(before) { limits_keep_upper(steps, layer, grid, year) }
       }
 
-      shares_are_ordered(years, pass, years.count(year => year > F64(before)))
+      fractions_are_ordered(years, pass, years.count(year => year > F64(before)))
     } else {
       prove every year in years { paid(layer, grid, year, nudge_down) <= F64(upper) } by {
         limits_keep_upper(steps, layer, grid, year)
@@ -226,7 +226,7 @@ pub proof fn chance_holds_truth(total: Total, amount: F64, years: [F64]) {
 
   spec whole = if total.yearly.share == 1.0 { amount } else { amount / total.yearly.share }
   spec mark = total.grid().position(total.yearly.deductible + whole)
-  spec truth = share_of(years, years.count(year => year > mark))
+  spec truth = fraction_of(years, years.count(year => year > mark))
 
   claim if total.chance_above(amount) returns found {
     truth <= found.upper and (found.lower <= truth or mark >= F64(total.grid().points))
@@ -241,16 +241,16 @@ pub proof fn chance_holds_truth(total: Total, amount: F64, years: [F64]) {
   pass = years.count(year => year > mark)
   if mark.to_int(0, cells.size - 1) is some(k) {
     prove F64(k) <= mark < F64(k + 1)
-    shares_are_ordered(years, years.count(year => year >= F64(k + 1)), pass)
-    shares_are_ordered(years, pass, years.count(year => year > F64(k)))
+    fractions_are_ordered(years, years.count(year => year >= F64(k + 1)), pass)
+    fractions_are_ordered(years, pass, years.count(year => year > F64(k)))
   } else {
     prove mark >= F64(cells.size)
-    shares_are_ordered(years, pass, years.count(year => year > F64(cells.size - 1)))
+    fractions_are_ordered(years, pass, years.count(year => year > F64(cells.size - 1)))
   }
 }
 
-proof fn shares_are_ordered(years: [F64], fewer: Int, more: Int) {
+proof fn fractions_are_ordered(years: [F64], fewer: Int, more: Int) {
   require 0 <= fewer <= more <= years.size, 1 <= years.size <= 1 << 48
 
-  claim share_of(years, fewer) <= share_of(years, more)
+  claim fraction_of(years, fewer) <= fraction_of(years, more)
 }

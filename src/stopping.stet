@@ -156,7 +156,7 @@ internal spec fn is_past_half_the_limit(total: Total, goal: Goal) -> Bool {
   0 <= goal.max_points / 2 < cells.size and cells[goal.max_points / 2].lower > 1.0 - goal.level
 }
 
-// Half of this step is too small, or rounding error hides the level on this step or half of it.
+// Half of this step is too small, or the slack hides the level on this step or half of it.
 internal spec fn is_at_precision_limit(book: Book, goal: Goal, total: Total) -> Bool {
   step = total.grid().step / 2.0
   step < 1e-250 or is_hidden(total, goal) or any points: Int {
@@ -171,7 +171,7 @@ internal spec fn is_hidden(total: Total, goal: Goal) -> Bool {
   is_too_short(total, goal) and 1.0 - goal.level <= 2.0 * total.before_yearly_limits.least_slack
 }
 
-// Two cells are both within twice the margin for rounding error of the level, and what's paid at
+// Two cells are both within twice the slack of the level, and what's paid at
 // their outer ends is further apart than the goal allows.
 internal spec fn is_at_tie(total: Total, goal: Goal) -> Bool {
   cells = total.before_yearly_limits.cells
@@ -187,7 +187,8 @@ internal spec fn is_at_tie(total: Total, goal: Goal) -> Bool {
 }
 
 spec fn ties(total: Total, at: Int, goal: Goal) -> Bool {
-  (share, margin) = (1.0 - goal.level, total.before_yearly_limits.least_slack)
+  (tail_chance, slack) = (1.0 - goal.level, total.before_yearly_limits.least_slack)
   total.before_yearly_limits.cells.get(at) is some(cell)
-    and share - 2.0 * margin <= cell.lower <= share <= cell.upper <= share + 2.0 * margin
+    and tail_chance - 2.0 * slack <= cell.lower <= tail_chance
+    and tail_chance <= cell.upper <= tail_chance + 2.0 * slack
 }

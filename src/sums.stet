@@ -17,7 +17,8 @@ internal type Sum {
 }
   claim none_negative(@chances)
 
-// A slack is how far floating-point error may have moved a chance.
+// A slack is how far floating-point error may have moved a chance. Rounding to the grid is another
+// matter, which a `DriftMargin` allows for.
 internal data Sums { down: Sum, up: Sum, slack: F64, fair: Sum, fair_slack: F64, drift: Drift }
 
 internal fn Sums.new(count: Count, payment: Payment, grid: Grid) -> Sums {

@@ -19,8 +19,8 @@ internal fn Tie.look_in(edit self, total: Total, goal: Goal) {
   }
 }
 
-// Whether rounding error alone hides the level across a stretch that's too wide for the goal. More
-// points only add to that error, so their brackets would span the stretch too.
+// Whether the slack alone hides the level across a stretch that's too wide for the goal. More
+// points only add to the slack, so their brackets would span the stretch too.
 internal fn is_tied(total: Total, goal: Goal) -> Bool {
   claim if result { is_at_tie(total, goal) }
 

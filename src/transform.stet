@@ -12,8 +12,8 @@ import ./count { Count }
 internal const transform_error = 1e-9
 
 // Sums past the transform's length wrap around to its start. The circle's radius is under 1, which
-// leaves only this share of them. A smaller share would magnify the rounding errors instead.
-const wrapped_share = 1e-10
+// leaves only this fraction of them. A smaller fraction would magnify the rounding errors instead.
+const wrapped_fraction = 1e-10
 
 data Complex { re: F64, im: F64 }
 
@@ -24,14 +24,14 @@ Complex is vector
 internal fn chances_by_transform(count: Count, above: [F64]) -> List<F64> {
   var length = 2
   while length < 2 * above.size { length *= 2 }
-  ln_radius = wrapped_share.ln() / F64(length)
+  ln_radius = wrapped_fraction.ln() / F64(length)
   damping = List.filled_by(above.size, k => (F64(k) * ln_radius).exp())
   var chances = List.filled(above.size, 0.0)
 
   // This is Chernoff's bound on the chance that the sum is on the grid at all.
   (radius, inset) = (ln_radius.exp(), -ln_radius.expm1())
   at_radius = ln_mean_growth(count, Complex { re: -inset * math.dot(above, damping), im: 0.0 })
-  if at_radius.re.exp() < wrapped_share * damping[above.size - 1] { return chances }
+  if at_radius.re.exp() < wrapped_fraction * damping[above.size - 1] { return chances }
 
   var values = List.filled(length, Complex { re: 0.0, im: 0.0 })
   for k, chance in above { values[k].re = chance * damping[k] }

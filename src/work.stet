@@ -53,13 +53,13 @@ fn span_on(grid: Grid, payment: Payment) -> F64 {
   span
 }
 
-// About the most events in all but this share of years.
-fn most_events(count: Count, share: F64) -> F64 {
-  most = (count.mean() - share.ln()) * clustering(count, share)
+// About the most events in a year, leaving out a tail with this chance.
+fn most_events(count: Count, tail_chance: F64) -> F64 {
+  most = (count.mean() - tail_chance.ln()) * clustering(count, tail_chance)
   if count.family is :binomial(trials, _) { min(most, F64(trials)) } else { most }
 }
 
-// About how many times as many events clustering puts in this share of years.
-internal fn clustering(count: Count, share: F64) -> F64 {
-  if count.family is :negative_binomial(_, shape) { 1.0 - share.ln() / shape } else { 1.0 }
+// About how many times as many events clustering puts in the worst years, which have this chance.
+internal fn clustering(count: Count, tail_chance: F64) -> F64 {
+  if count.family is :negative_binomial(_, shape) { 1.0 - tail_chance.ln() / shape } else { 1.0 }
 }

@@ -1,11 +1,11 @@
-// Checks that rounding error stays well within its allowance on a long grid, for every count.
+// Checks that floating-point error stays well within the slack on a long grid, for every count.
 
 import losses { Count, EventSize, Grid, Model }
 
 data TooMuchError { error: F64 }
 
-// Next to nothing is past this grid, so any chance that's lost or gained is rounding error, and
-// `beyond_grid` is the allowance for it.
+// Next to nothing is past this grid, so any chance that's lost or gained is floating-point error,
+// and `beyond_grid` is the slack.
 fn rounding_error(count: Count) {
   model = Model { count, size: EventSize.exponential(10.0) }
   total = model.total(Grid { step: 1.0, points: 1 << 17 })

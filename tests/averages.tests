@@ -1,7 +1,7 @@
 import losses { BadInput, Count, EventSize, Figure, Grid, Layer, Model }
 import ./small_world { Limits, World, average_of_worst, expected_cost, layer }
 
-const shares: List<F64> = [0.9375, 0.5, 0.25, 0.0625, 1.0 / 1024.0]
+const tail_chances: List<F64> = [0.9375, 0.5, 0.25, 0.0625, 1.0 / 1024.0]
 
 fn expect_around(found: Figure, truth: F64, width: F64) {
   expect found.lower <= truth <= found.upper
@@ -12,11 +12,11 @@ test "true averages are inside their brackets, on any grid" (world: World, cover
   total = world.model().total(Grid { ..world.grid(), points: each(1, 3, 10, world.points) })
   totals = world.totals()
   expect_around(total.expected_cost(layer(cover)), expected_cost(totals, cover), 160.0)
-  for share in shares {
+  for tail_chance in tail_chances {
     expect_around(
-      total.average_of_worst(1.0 - share),
-      average_of_worst(totals, share),
-      160.0 / share,
+      total.average_of_worst(1.0 - tail_chance),
+      average_of_worst(totals, tail_chance),
+      160.0 / tail_chance,
     )
   }
 }
@@ -25,8 +25,12 @@ test "averages are exact on a grid that holds every sum" (world: World, cover: L
   total = world.model().total(Grid { step: 1.0, points: 121 })
   totals = world.totals()
   expect_around(total.expected_cost(layer(cover)), expected_cost(totals, cover), 1e-8)
-  for share in shares {
-    expect_around(total.average_of_worst(1.0 - share), average_of_worst(totals, share), 1e-5)
+  for tail_chance in tail_chances {
+    expect_around(
+      total.average_of_worst(1.0 - tail_chance),
+      average_of_worst(totals, tail_chance),
+      1e-5,
+    )
   }
 }
 

@@ -76,11 +76,11 @@ test "a small book's true figures are inside their brackets" (small: SmallBook, 
     expect_holds(total.chance_above(F64(amount)), chance_above(totals, amount))
   }
 
-  for share in [0.9375, 0.5, 0.25, 0.0625, 1.0 / 1024.0] {
-    found = total.percentile(1.0 - share)
+  for tail_chance in [0.9375, 0.5, 0.25, 0.0625, 1.0 / 1024.0] {
+    found = total.percentile(1.0 - tail_chance)
     expect found.lower == F64(found.lower_steps) * grid.step
-    expect_holds(figure(found), F64(percentile(totals, 1.0 - share)))
-    expect_holds(total.average_of_worst(1.0 - share), average_of_worst(totals, share))
+    expect_holds(figure(found), F64(percentile(totals, 1.0 - tail_chance)))
+    expect_holds(total.average_of_worst(1.0 - tail_chance), average_of_worst(totals, tail_chance))
   }
 }
 

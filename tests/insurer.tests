@@ -42,10 +42,10 @@ pub fn figure(percentile: Percentile) -> Figure {
   Figure { lower: percentile.lower, upper, beyond_grid: percentile.beyond_grid }
 }
 
-// The width is a share of the bracket's lower end.
+// The width is a fraction of the bracket's lower end.
 pub fn expect_holds(found: Figure, truth: F64, width: F64? = none) {
   expect found.lower <= truth <= found.upper
-  if width is some(share) { expect found.upper - found.lower <= share * found.lower }
+  if width is some(fraction) { expect found.upper - found.lower <= fraction * found.lower }
 }
 
 // The figure is in millions, rounded to this many places. All that rounds to it has to be held.

@@ -1,4 +1,4 @@
-// Floating-point error has to stay within its allowance, which grows with the events.
+// Floating-point error has to stay within the slack, which grows with the events.
 
 import losses { Count, EventSize, Figure, Grid, Layer, Model }
 

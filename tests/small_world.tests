@@ -119,15 +119,15 @@ pub fn percentile(chances: [F64], level: F64) -> Int {
   panic("the chances add up to 1")
 }
 
-// Takes outcomes from the worst down, until they make up this share of all years.
-pub fn average_of_worst(chances: [F64], share: F64) -> F64 {
-  var left = share, sum = 0.0
+// Takes outcomes from the worst down, until they make up this fraction of all years.
+pub fn average_of_worst(chances: [F64], tail_chance: F64) -> F64 {
+  var left = tail_chance, sum = 0.0
   for amount, chance in reverse chances {
     sum += F64(amount) * min(chance, left)
     left -= min(chance, left)
   }
 
-  sum / share
+  sum / tail_chance
 }
 
 pub fn expected_cost(chances: [F64], cover: Limits?) -> F64 {

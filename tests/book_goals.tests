@@ -2,9 +2,9 @@
 
 import losses { Book, Count, EventSize, Goal, Grid, Layer, Model, Outcome, refine, refine_book }
 import random
-import ./insurer {
-  expect_holds, expect_millions, far_deductible, figure, insurers_book, small_claims,
-}
+import /support/books { far_deductible, insurers_book, small_claims }
+import /support/expectations { expect_holds, expect_millions }
+import /support/figures { figure }
 import ./small_world { SmallBook, World, layer, percentile }
 
 fn expect_exactly(book: Book, goal: Goal, truth: F64) {
@@ -65,7 +65,7 @@ test "the goal is met if the size limit can get to the deductible, and says so i
   (max_points, outcome) = each((65_536, Outcome.narrow_enough), (5000, Outcome.size_limit))
   refined = refine_book(book, Goal { level: 0.9, max_points, first_step: each(none, some(3.0)) })
   expect refined.outcome == outcome and refined.total.grid().points <= max_points
-  expect_holds(figure(refined.percentile), 150.0, width: 0.25)
+  expect_holds(figure(refined.percentile), 150.0, relative_width: 0.25)
 }
 
 test "a deductible that's out of reach doesn't matter, if the line's cap is small enough" {
@@ -111,7 +111,11 @@ test "the reach is of the lines' results, so it's past their deductibles" {
 
   book = Book { lines: [rare, Model { count: Count.exactly(1), size: EventSize.fixed(10.0) }] }
   total = refine_book(book, Goal { level: 0.5, reach: 2000.0, first_step: 10.0 }).total
-  expect_holds(total.expected_cost(Layer { deductible: 510.0, cap: 1490.0 }), 0.05, width: 0.001)
+  expect_holds(
+    total.expected_cost(Layer { deductible: 510.0, cap: 1490.0 }),
+    0.05,
+    relative_width: 0.001,
+  )
 }
 
 // The amounts are whole lots, and the limits are whole numbers that may not be.

@@ -1,7 +1,9 @@
 // A book's total on a grid of one's own.
 
-import losses { Book, Count, EventSize, Figure, Grid, Layer, Model }
-import ./insurer { expect_holds, expect_millions, far_deductible, figure, insurers_book }
+import losses { Book, Count, EventSize, Grid, Layer, Model }
+import /support/books { far_deductible, insurers_book }
+import /support/expectations { expect_holds, expect_millions }
+import /support/figures { figure }
 import ./small_world {
   Limits, SmallBook, World, average_of_worst, chance_above, expected_cost, layer, percentile,
 }
@@ -59,7 +61,7 @@ test "deductibles that apply in about half the years widen the bracket" {
 // test/insurer.sh prices it on a finer grid, which takes an optimized build.
 test "cover on an insurer's book is priced, though one line's sizes have no finite mean" {
   total = insurers_book().total(Grid { step: 10_000.0, points: 16_000 })
-  expect_millions(total.average_of_worst(0.995), 125.43, width: 0.05)
+  expect_millions(total.average_of_worst(0.995), 125.43, relative_width: 0.05)
   expect_millions(total.expected_cost(Layer { deductible: 100e6, cap: 20e6 }), 0.717, places: 3)
   expect total.beyond_grid() < 0.001
 
@@ -146,7 +148,7 @@ test "heavy tails are priced closely far past the grid, and an infinite mean is 
   line = Model { count: Count.exactly(1), size: EventSize.pareto(2.0, 10.0) }
   grid = Grid { step: 1.0, points: 5000 }
   total = Book { lines: [line, line] }.total(grid)
-  expect_holds(total.expected_cost(Layer { deductible: 1e4 }), 0.02004, width: 0.02)
+  expect_holds(total.expected_cost(Layer { deductible: 1e4 }), 0.02004, relative_width: 0.02)
   expect total.chance_above(1e4).lower.is_near(2e-6, 1e-9)
 
   endless = Model { ..line, size: EventSize.pareto(0.9, 1.0) }

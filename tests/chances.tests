@@ -1,4 +1,5 @@
 import losses { BadInput, Count, EventSize, Grid, Layer, Model }
+import /support/books { geometric }
 import ./small_world { World, chance_above }
 
 test "the true chance of a larger total is inside its bracket" (world: World) {
@@ -36,8 +37,7 @@ test "no probability goes missing past the end of the grid" (world: World) {
 // With a geometric count of mean m and exponential sizes of mean s, the chance of a total above x
 // is m / (1 + m) × exp(-x / (s (1 + m))).
 test "a geometric count of exponential sizes has its known tail" {
-  model = Model { count: Count.negative_binomial(4.0, 1.0), size: EventSize.exponential(10.0) }
-  total = model.total(Grid { step: 0.25, points: 1000 })
+  total = geometric().total(Grid { step: 0.25, points: 1000 })
   for amount in [0.0, 7.3, 50.0, 249.0, 400.0] {
     found = total.chance_above(amount)
     expect found.lower <= 0.8 * (-amount / 50.0).exp() <= found.upper

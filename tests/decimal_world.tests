@@ -3,7 +3,8 @@
 // apart from counts rarer than 1e-22. Its chances are good to about 15 digits, and a bracket's
 // slack is hundreds of times that.
 
-import losses { Count, EventSize, Figure, Goal, Grid, Layer, Model, refine }
+import losses { Count, EventSize, Goal, Grid, Layer, Model, refine }
+import /support/expectations { expect_holds }
 import ./small_world {
   Amount, Limits, Points, Step, average_of_worst, chance_above, expected_cost, paid, percentile,
 }
@@ -124,9 +125,7 @@ fn DecimalWorld.totals(self) -> List<F64> {
 
 // A bracket that ends at a cap or at certainty has no slack there, so the truth's own rounding has
 // to be allowed for.
-fn expect_around(found: Figure, truth: F64) {
-  expect found.lower <= truth * (1.0 + 1e-14) and truth * (1.0 - 1e-14) <= found.upper
-}
+const truth_error = 1e-14
 
 const levels: List<F64> = [0.001, 0.25, 1.0 / 3.0, 0.5, 0.9, 0.995, 0.999999]
 
@@ -134,7 +133,11 @@ test "true chances are inside their brackets" (world: DecimalWorld) {
   total = world.model().total(world.grid())
   totals = world.totals()
   for units in 0..200 {
-    expect_around(total.chance_above(world.amount(units)), chance_above(totals, units))
+    expect_holds(
+      total.chance_above(world.amount(units)),
+      chance_above(totals, units),
+      relative_error: truth_error,
+    )
   }
 
   expect total.beyond_grid()
@@ -154,9 +157,17 @@ test "true percentiles are inside their brackets" (world: DecimalWorld) {
 test "true averages are inside their brackets" (world: DecimalWorld, cover: Limits?) {
   total = world.model().total(Grid { ..world.grid(), points: each(2, 10, world.points) })
   (totals, unit) = (world.totals(), world.amount(1))
-  expect_around(total.expected_cost(world.layer(cover)), expected_cost(totals, cover) * unit)
+  expect_holds(
+    total.expected_cost(world.layer(cover)),
+    expected_cost(totals, cover) * unit,
+    relative_error: truth_error,
+  )
   for level in levels {
-    expect_around(total.average_of_worst(level), average_of_worst(totals, 1.0 - level) * unit)
+    expect_holds(
+      total.average_of_worst(level),
+      average_of_worst(totals, 1.0 - level) * unit,
+      relative_error: truth_error,
+    )
   }
 }
 

@@ -5,6 +5,7 @@ import losses {
   Book, Count, EventSize, Figure, Goal, Grid, Layer, Model, Total, refine, refine_book,
 }
 import random { Rng }
+import /support/figures { figure }
 
 const extremes: List<F64> = [5e-324, 1e-300, 1e-240, 1e-17, 1e-9, 1e9, 1e17, 1e240, 1e300, 1.7e308]
 const levels: List<F64> = [1e-300, 0.1, 0.5, 0.99, 1.0 - 1e-9, 1.0 - 1e-16]
@@ -77,9 +78,7 @@ fn expect_overlap(one: Figure, other: Figure) {
 fn figures(total: Total, layer: Layer) -> List<Figure> {
   var found: List<Figure> = [total.expected_cost(layer), total.chance_above(layer.deductible)]
   for level in levels {
-    percentile = total.percentile(level)
-    upper = percentile.upper else F64.infinity()
-    found.push(Figure { lower: percentile.lower, upper, beyond_grid: percentile.beyond_grid })
+    found.push(figure(total.percentile(level)))
     found.push(total.average_of_worst(level))
   }
 
@@ -92,7 +91,7 @@ fn expect_agreement(model: Model, one: Grid, other: Grid, layer: Layer) {
 
 fn expect_totals_agree(one: Total, other: Total, layer: Layer) {
   others = figures(other, layer)
-  for i, figure in figures(one, layer) { expect_overlap(figure, others[i]) }
+  for i, found in figures(one, layer) { expect_overlap(found, others[i]) }
 }
 
 fn any_book(edit rng: Rng) -> Book {

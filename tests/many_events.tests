@@ -1,8 +1,10 @@
 // A bracket's width in steps grows as the square root of the events, and it still holds the truth.
 
-import losses { Book, Count, EventSize, Figure, Goal, Grid, Layer, Model, Total, refine }
+import losses { Book, Count, EventSize, Goal, Grid, Layer, Model, Total, refine }
 import random { Rng }
-import ./insurer { expect_holds, expect_millions, figure, small_claims }
+import /support/books { small_claims }
+import /support/expectations { expect_holds, expect_millions }
+import /support/figures { figure }
 import ./small_world {
   Amount, Limits, average_of_worst, chance_above, expected_cost, percentile, sum_of,
 }
@@ -15,7 +17,7 @@ test "3,000 small claims meet the default goal" {
 
 test "20,000 small claims are within 3%, and their mean is tight" {
   refined = refine(small_claims(20_000.0), Goal { level: 0.995 })
-  expect_millions(figure(refined.percentile), 82.93, width: 0.03)
+  expect_millions(figure(refined.percentile), 82.93, relative_width: 0.03)
 
   mean = refined.total.expected_cost(Layer {})
   expect mean.lower.is_near(79_296_928.0, 100.0) and mean.upper.is_near(79_296_928.0, 100.0)
@@ -27,7 +29,7 @@ test "100,000 small claims meet the goal under a larger size limit" {
   expect_millions(figure(refined.percentile), 404.46)
 
   // This is from the first three cumulants.
-  expect_millions(refined.total.average_of_worst(0.995), 405.46, width: 0.011)
+  expect_millions(refined.total.average_of_worst(0.995), 405.46, relative_width: 0.011)
 }
 
 test "so does a negative binomial count of 20,000" {
@@ -87,7 +89,7 @@ test "a known tail is inside its brackets, however many events there are" {
   expect_holds(figure(total.percentile(0.99)), truth)
   expect_holds(total.average_of_worst(0.99), truth + scale)
   if points >= 3500 {
-    expect_holds(total.average_of_worst(0.99), truth + scale, width: 0.25)
+    expect_holds(total.average_of_worst(0.99), truth + scale, relative_width: 0.25)
   }
 }
 
@@ -96,7 +98,7 @@ test "a goal finds the percentile of a vast count that's widely spread" {
   events = each(1e6, 3e6, 1e12)
   model = Model { count: Count.negative_binomial(events, 1.0), size: EventSize.exponential(1.0) }
   refined = refine(model, Goal { level: 0.9999, max_points: 20_000 })
-  expect_holds(figure(refined.percentile), (1.0 + events) * 1e4.ln(), width: 0.15)
+  expect_holds(figure(refined.percentile), (1.0 + events) * 1e4.ln(), relative_width: 0.15)
 }
 
 fn any_count(edit rng: Rng) -> Count {
@@ -107,10 +109,6 @@ fn any_count(edit rng: Rng) -> Count {
     2 => Count.binomial(2 * events, 0.5)
     else => Count.exactly(events)
   }
-}
-
-fn expect_near(found: Figure, truth: F64, error: F64) {
-  expect found.lower - error <= truth <= found.upper + error
 }
 
 // Returns a line of whole sizes, and the chance of each sum. Nothing is rounded on a step of 1, so
@@ -131,16 +129,16 @@ fn any_grid(edit rng: Rng, chances: [F64]) -> Grid {
 fn expect_truth(total: Total, chances: [F64], cap: Amount?) {
   end = total.grid().end().to_int() else panic("the grid is on whole numbers")
   expect total.beyond_grid() >= chance_above(chances, end) - 1e-13
-  expect_near(total.expected_cost(Layer {}), expected_cost(chances, none), 1e-9)
+  expect_holds(total.expected_cost(Layer {}), expected_cost(chances, none), error: 1e-9)
   for level in [0.001, 0.3, 0.9, 0.995, 0.999999] {
     amount = percentile(chances, level)
-    expect_near(figure(total.percentile(level)), F64(amount), 0.0)
-    expect_near(total.chance_above(F64(amount)), chance_above(chances, amount), 1e-13)
-    expect_near(total.average_of_worst(level), average_of_worst(chances, 1.0 - level), 1e-9)
+    expect_holds(figure(total.percentile(level)), F64(amount))
+    expect_holds(total.chance_above(F64(amount)), chance_above(chances, amount), error: 1e-13)
+    expect_holds(total.average_of_worst(level), average_of_worst(chances, 1.0 - level), error: 1e-9)
 
     layer = Layer { deductible: F64(amount), cap: cap.map(most => F64(most)) else F64.infinity() }
     truth = expected_cost(chances[amount..], Limits { deductible: 0, cap })
-    expect_near(total.expected_cost(layer), truth, 1e-11)
+    expect_holds(total.expected_cost(layer), truth, error: 1e-11)
   }
 }
 

@@ -1,4 +1,5 @@
-import losses { BadInput, Count, EventSize, Grid, Layer, Model }
+import losses { BadInput, Grid, Layer, Model }
+import /support/books { geometric }
 import ./small_world { World, percentile }
 
 // Several of these tie exactly with a small world's chances.
@@ -29,11 +30,6 @@ test "a higher level never has a lower percentile" (world: World) {
   total = world.model().total(world.grid())
   expect levels.map(level => total.percentile(level).lower).is_sorted()
   expect levels.map(level => total.percentile(level).upper else F64.infinity()).is_sorted()
-}
-
-// The tail is 0.8 exp(-x / 50), so the 99th percentile is 50 ln 80, or about 219.1.
-fn geometric() -> Model {
-  Model { count: Count.negative_binomial(4.0, 1.0), size: EventSize.exponential(10.0) }
 }
 
 // Rounded sizes are geometric too, so each end has a closed form, which these are taken from.

@@ -1,12 +1,8 @@
 import losses { BadInput, Count, EventSize, Goal, Grid, Layer, Model, refine }
+import /support/books { geometric }
 import ./small_world { World, chance_above, percentile }
 
-// The tail is 0.8 exp(-x / 50), so the 99th percentile is 50 ln 80.
-fn geometric() -> Model {
-  Model { count: Count.negative_binomial(4.0, 1.0), size: EventSize.exponential(10.0) }
-}
-
-// On this model the bracket is about 19 steps wide.
+// On the geometric model the bracket is about 19 steps wide.
 test "halving stops at the first step that's narrow enough" {
   (goal, step) = each(
     (Goal { level: 0.99, first_step: 64.0, relative_width: 0.05 }, 0.5),

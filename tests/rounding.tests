@@ -1,17 +1,16 @@
 // Floating-point error has to stay within the slack, which grows with the events.
 
-import losses { Count, EventSize, Figure, Grid, Layer, Model }
+import losses { Count, EventSize, Grid, Layer, Model }
+import /support/expectations { expect_holds }
 
 // The most that a size's curve is taken to be off by.
 const curve_error = 1000.0 * F64.epsilon()
 
+// A bracket that allows for that error is still under 1e-7 wide.
+const widest = 1e-7.nextafter(0.0)
+
 fn one_or(other: F64, chance_of_one: F64) -> EventSize {
   EventSize.weighted([(1.0, chance_of_one), (other, 1.0 - chance_of_one)])
-}
-
-fn expect_around(found: Figure, truth: F64) {
-  expect found.lower <= truth <= found.upper
-  expect found.upper - found.lower < 1e-7
 }
 
 // The total is only this large if every event is 2, which multiplies the error by the events.
@@ -22,7 +21,7 @@ test "a bracket holds the truth though every event's chances are a thousand roun
   total =
     Model { count: Count.exactly(events), size }.total(Grid { step: 1.0, points: 2 * events + 1 })
   truth = (F64(events) * (-chance_of_one).log1p()).exp()
-  expect_around(total.chance_above(F64(2 * events - 1)), truth)
+  expect_holds(total.chance_above(F64(2 * events - 1)), truth, width: widest)
 }
 
 // The true chance is from erfc, to 60 digits in Python.
@@ -55,5 +54,5 @@ test "the same holds through Panjer's recursion" {
 
   model = Model { count, size: one_or(1e9, 255.0 / 256.0 + each(-curve_error, curve_error)) }
   total = model.total(Grid { step: 1.0, points: 600 })
-  expect_around(total.chance_above(599.0), -ln_chance_of_none_past.expm1())
+  expect_holds(total.chance_above(599.0), -ln_chance_of_none_past.expm1(), width: widest)
 }

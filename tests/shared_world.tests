@@ -5,7 +5,8 @@
 import losses {
   Book, Count, EventSize, Figure, Goal, Grid, Layer, Model, Total, refine, refine_book,
 }
-import ./insurer { figure }
+import /support/expectations { expect_holds }
+import /support/figures { figure }
 import ./small_world { Amount, Limits, Points, Quarters, Step, layer }
 
 const parts = 20 * 20 * 20 * 20
@@ -121,39 +122,39 @@ fn average_of_worst(outcomes: Outcomes, worst: F64) -> F64 {
 }
 
 // A share of a cap may round in its 16th digit, and a bracket that ends there has no slack.
-fn expect_around(found: Figure, truth: F64, width: F64 = F64.infinity()) {
-  expect found.lower <= truth * (1.0 + 1e-15) and truth * (1.0 - 1e-15) <= found.upper
-  expect found.upper - found.lower <= width
-}
+const truth_error = 1e-15
 
 // No world's chances tie with these levels.
 const levels: List<F64> = [0.1234567, 0.7654321, 0.9876543]
 
 fn expect_truth(total: Total, totals: Outcomes, cover: Terms, width: F64 = F64.infinity()) {
-  expect_around(total.expected_cost(Layer {}), average_of_worst(totals, 1.0), width)
-
   // The digits are those of the total, before the cover's deductible comes off.
   cost = total.expected_cost(cover.layer())
   blurred = Figure { ..cost, upper: cost.upper + 1e-15 * cover.layer().deductible }
-  expect_around(blurred, average_of_worst(paid_under(cover, totals), 1.0), width)
+  var pairs: List<(Figure, F64)> = [
+    (total.expected_cost(Layer {}), average_of_worst(totals, 1.0)),
+    (blurred, average_of_worst(paid_under(cover, totals), 1.0)),
+  ]
+
   for amount in totals.keys().first_items(20) {
-    expect_around(total.chance_above(amount_of(amount)), chance_above(totals, amount), width)
-    expect_around(
-      total.chance_above(amount_of(amount - 1)),
-      chance_above(totals, amount - 1),
-      width,
-    )
+    pairs.push((total.chance_above(amount_of(amount)), chance_above(totals, amount)))
+    pairs.push((total.chance_above(amount_of(amount - 1)), chance_above(totals, amount - 1)))
   }
 
   for worst in [0.9375, 0.25, 1.0 / 64.0] {
-    expect_around(total.average_of_worst(1.0 - worst), average_of_worst(totals, worst), width)
+    pairs.push((total.average_of_worst(1.0 - worst), average_of_worst(totals, worst)))
+  }
+
+  for (found, truth) in pairs {
+    expect_holds(found, truth, relative_error: truth_error, width: width)
   }
 
   // A share may leave a percentile between two grid points.
   for level in levels {
     (found, truth) = (total.percentile(level), percentile(totals, level))
     is_on_grid = (truth / found.step).is_near((truth / found.step).round(), 1e-9)
-    expect_around(figure(found), truth, if is_on_grid { width } else { width + found.step })
+    widest = if is_on_grid { width } else { width + found.step }
+    expect_holds(figure(found), truth, relative_error: truth_error, width: widest)
   }
 }
 
@@ -183,7 +184,7 @@ test "a goal's width is about the total after every share" (line: SharedLine, po
   goal = Goal { level: levels[1], absolute_width: 0.25, max_points: 8 * points }
   refined = refine(line.model(), goal)
   found = figure(refined.percentile)
-  expect_around(found, percentile(line.results(), goal.level))
+  expect_holds(found, percentile(line.results(), goal.level), relative_error: truth_error)
 
   is_narrow = found.upper - found.lower <= max(0.25, 0.01 * found.lower)
   expect refined.outcome == if is_narrow { :narrow_enough } else { :size_limit }
@@ -242,5 +243,5 @@ test "no chance is wider than rounding every payment down and up makes it" (
 
 test "a refined book holds its true percentile" (shared: SharedBook, points: Points) {
   found = refine_book(shared.book(), Goal { level: levels[2], max_points: points + 1 }).percentile
-  expect_around(figure(found), percentile(shared.totals(), levels[2]))
+  expect_holds(figure(found), percentile(shared.totals(), levels[2]), relative_error: truth_error)
 }

@@ -1,12 +1,9 @@
 // A share of a layer, in each place that a layer can be.
 
-import losses { Book, Count, EventSize, Figure, Goal, Grid, Layer, Model, refine, refine_book }
+import losses { Book, Count, EventSize, Goal, Grid, Layer, Model, refine, refine_book }
 import random { Rng }
-import ./insurer { expect_holds, figure }
-
-fn expect_within(found: Figure, truth: F64, error: F64 = 1e-6) {
-  expect truth - error <= found.lower <= truth <= found.upper <= truth + error
-}
+import /support/expectations { expect_holds }
+import /support/figures { figure }
 
 // The total is 0, 30 or 80, with chances of 1, 2 and 1 in 4.
 test "yearly limits apply to the sum of the shared payments" {
@@ -18,9 +15,9 @@ test "yearly limits apply to the sum of the shared payments" {
   }
 
   total = model.total(Grid { step: 10.0, points: 32 })
-  expect_within(figure(total.percentile(0.9)), 80.0, 0.0)
-  expect_within(total.expected_cost(Layer {}), 35.0)
-  expect_within(total.chance_above(50.0), 0.25)
+  expect_holds(figure(total.percentile(0.9)), 80.0, within: 0.0)
+  expect_holds(total.expected_cost(Layer {}), 35.0, within: 1e-6)
+  expect_holds(total.chance_above(50.0), 0.25, within: 1e-6)
 }
 
 // The total is 10, 35, 50, 75 or 80, with chances of 3, 6, 4, 2 and 1 in 16.
@@ -34,10 +31,14 @@ test "a line, the book and a cover each have a share" {
   whole = Model { count: Count.exactly(1), size: EventSize.weighted([(40.0, 3.0), (120.0, 1.0)]) }
   book = Book { lines: [shared, whole], yearly: Layer { deductible: 20.0, cap: 160.0, share: 0.5 } }
   total = book.total(Grid { step: 5.0, points: 64 })
-  expect_within(total.expected_cost(Layer {}), 41.875)
-  expect_within(total.average_of_worst(0.9), 78.125)
-  expect_within(total.chance_above(50.0), 0.1875)
-  expect_within(total.expected_cost(Layer { deductible: 40.0, cap: 20.0, share: 0.25 }), 1.5625)
+  expect_holds(total.expected_cost(Layer {}), 41.875, within: 1e-6)
+  expect_holds(total.average_of_worst(0.9), 78.125, within: 1e-6)
+  expect_holds(total.chance_above(50.0), 0.1875, within: 1e-6)
+  expect_holds(
+    total.expected_cost(Layer { deductible: 40.0, cap: 20.0, share: 0.25 }),
+    1.5625,
+    within: 1e-6,
+  )
 }
 
 // The first line's whole sum is a thousand times the book's. The percentile is 2,074 events.
@@ -99,7 +100,7 @@ test "a percentile is only rounded once its share has been taken" {
 
   model = Model { count: Count.exactly(1), size: EventSize.fixed(1000.0), yearly }
   found = model.total(Grid { step: 10.0, points: 101 }).percentile(0.5)
-  expect_within(figure(found), truth, 0.0)
+  expect_holds(figure(found), truth, within: 0.0)
 }
 
 test "the reach is of the sum before the yearly share" {
@@ -122,15 +123,19 @@ const short_grid = Grid { step: 100.0, points: 1000 }
 test "any share of an infinite cost is infinite, but for a share of 0" {
   total = endless().total(short_grid)
   expect total.expected_cost(Layer { share: 0.35 }).lower == F64.infinity()
-  expect_within(total.expected_cost(Layer { share: 0.0 }), 0.0, 0.0)
+  expect_holds(total.expected_cost(Layer { share: 0.0 }), 0.0, within: 0.0)
 }
 
 test "a share of 0 pays nothing on sizes that have no finite mean" {
   nothing = Layer { share: 0.0 }
   model = each(Model { ..endless(), per_event: nothing }, Model { ..endless(), yearly: nothing })
-  expect_within(model.total(short_grid).expected_cost(Layer {}), 0.0)
+  expect_holds(model.total(short_grid).expected_cost(Layer {}), 0.0, within: 1e-6)
 
-  expect_within(Book { lines: [model, model] }.total(short_grid).expected_cost(Layer {}), 0.0)
+  expect_holds(
+    Book { lines: [model, model] }.total(short_grid).expected_cost(Layer {}),
+    0.0,
+    within: 1e-6,
+  )
 
   refined = refine(model, Goal { level: 0.995 })
   expect refined.outcome == :narrow_enough and refined.percentile.upper == 0.0
@@ -161,7 +166,7 @@ test "a share of many smooth sizes has its known tail, as narrowly as if scaled 
   truth = scale * (of_any / 0.01).ln()
   expect_holds(figure(total.percentile(0.99)), truth)
   expect_holds(total.average_of_worst(0.99), truth + scale)
-  expect_holds(total.expected_cost(Layer {}), 35_000.0, width: 1e-6)
+  expect_holds(total.expected_cost(Layer {}), 35_000.0, relative_width: 1e-6)
 
   by_hand = Model { count: model.count, size: EventSize.exponential(0.35) }.total(total.grid())
   expect total.percentile(0.99).lower == by_hand.percentile(0.99).lower

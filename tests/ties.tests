@@ -1,7 +1,9 @@
 // A level that ties with one of the total's jumps.
 
 import losses { Book, Count, EventSize, Goal, Layer, Model, Outcome, refine, refine_book }
-import ./insurer { expect_holds, figure, small_claims }
+import /support/books { claims }
+import /support/expectations { expect_holds }
+import /support/figures { figure }
 import ./small_world { SmallBook, chance_above }
 
 fn one_in_200() -> Model {
@@ -34,9 +36,8 @@ test "a level that's only near the tie is met" {
 
 // optimized/speed.stet has the larger size limits.
 test "so it is in a book" {
-  claims = Model { ..small_claims(12.0), per_event: Layer { deductible: 250.0, cap: 10_000.0 } }
-  refined =
-    refine_book(Book { lines: [one_in_200(), claims] }, Goal { level: 0.995, max_points: 4096 })
+  book = Book { lines: [one_in_200(), claims(Count.poisson(12.0), 10_000.0)] }
+  refined = refine_book(book, Goal { level: 0.995, max_points: 4096 })
   expect refined.outcome == :precision_limit
   expect_holds(figure(refined.percentile), 1e6)
 }

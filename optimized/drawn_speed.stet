@@ -3,7 +3,9 @@
 
 import losses { BadInput, Book, Count, EventSize, Goal, Layer, Model, refine_book }
 import random { Rng }
-import ./timing { Wrong, check, check_met, claims }
+import /support/books { claims }
+import /support/checks { Wrong, check }
+import /support/timing { check_met }
 
 // Each factor of ten is as likely as the next.
 fn between(edit rng: Rng, low: F64, high: F64) -> F64 { low * (high / low).pow(rng.float()) }

@@ -1,7 +1,10 @@
 // Goals that have to be answered in seconds, under a generous size limit.
 
 import losses { Book, Count, EventSize, Goal, Grid, Layer, Model }
-import ./timing { check, check_holds, check_met, claims, refined_in_seconds }
+import /support/books { claims, small_claims }
+import /support/checks { check, check_holds, check_outcome }
+import /support/figures { figure }
+import /support/timing { check_met, refined_in_seconds }
 
 fn claims_and_catastrophes(mean_catastrophes: F64) -> Book {
   catastrophes = Model {
@@ -10,7 +13,7 @@ fn claims_and_catastrophes(mean_catastrophes: F64) -> Book {
     yearly: Layer { deductible: 25e6, cap: 100e6 },
   }
 
-  Book { lines: [claims(Count.poisson(12.0), 1e6), catastrophes] }
+  Book { lines: [small_claims(12.0), catastrophes] }
 }
 
 fn high_deductible() {
@@ -29,8 +32,8 @@ fn slow_reach() {
   what = "a slow reach"
   goal = Goal { level: 0.5, reach: 200_000.0, max_points: 1 << 20 }
   refined = refined_in_seconds(what, claims_and_catastrophes(0.01), goal)
-  check(refined.outcome == :narrow_enough, what, "it ended at the {refined.outcome}")
-  check_holds(what, refined, 40_120.0, 40_120.0)
+  check_outcome(what, refined, :narrow_enough)
+  check_holds(what, figure(refined.percentile), 40_120.0, 40_120.0)
 
   end = refined.total.grid().end()
   check(200_000.0 <= end <= 1e6, what, "its grid ends at {end}")
@@ -39,17 +42,13 @@ fn slow_reach() {
   check(cost.lower <= 2150.0 and 2160.0 <= cost.upper, what, "its cover costs {cost}")
 }
 
-// The default size limit is too small for the goal, and this larger one isn't.
-fn check_needs_points(what: Str, book: Book, goal: Goal, max_points: Int, truth: F64) {
-  by_default = refined_in_seconds(what, book, goal)
-  check(by_default.outcome == :size_limit, what, "it ended at the {by_default.outcome}")
-  check_holds(what, by_default, truth, truth)
-  check_met(what, book, Goal { ..goal, max_points }, truth, truth)
-}
-
+// The default size limit is too small to get that far on a step that meets the goal.
 fn far_reach() {
-  book = Book { lines: [claims(Count.poisson(2000.0), 1e6)] }
-  check_needs_points("a far reach", book, Goal { level: 0.995, reach: 100e6 }, 262_144, 9.16e6)
+  (book, goal) = (Book { lines: [small_claims(2000.0)] }, Goal { level: 0.995, reach: 100e6 })
+  by_default = refined_in_seconds("a far reach", book, goal)
+  check_outcome("a far reach", by_default, :size_limit)
+  check_holds("a far reach", figure(by_default.percentile), 9.16e6, 9.16e6)
+  check_met("a far reach with room", book, Goal { ..goal, max_points: 262_144 }, 9.16e6, 9.16e6)
 }
 
 fn shared_tables() {
@@ -94,8 +93,8 @@ fn unit_of_seven_places() {
   (book, truth) = (Book { lines: [deducted, shared_twice] }, 506.92257)
   goal = Goal { level: 0.995, relative_width: 0.0 }
   refined = refined_in_seconds("an unknown unit", book, goal)
-  check(refined.outcome == :size_limit, "an unknown unit", "it ended at the {refined.outcome}")
-  check_holds("an unknown unit", refined, truth, truth)
+  check_outcome("an unknown unit", refined, :size_limit)
+  check_holds("an unknown unit", figure(refined.percentile), truth, truth)
 
   given = Goal { ..goal, first_step: 0.0174825 }
   check_met("a given unit", book, given, truth * (1.0 - 1e-15), truth * (1.0 + 1e-15))
@@ -131,16 +130,16 @@ fn ties() {
   for book in [Book { lines: [event] }, Book { lines: [event, claims(Count.poisson(12.0), 1e4)] }] {
     for max_points in [1 << 16, 1 << 20, 1 << 24] {
       refined = refined_in_seconds("a tie", book, Goal { level: 0.995, max_points })
-      check(refined.outcome == :precision_limit, "a tie", "it ended at the {refined.outcome}")
-      check_holds("a tie", refined, 1e6, 1e6)
+      check_outcome("a tie", refined, :precision_limit)
+      check_holds("a tie", figure(refined.percentile), 1e6, 1e6)
     }
   }
 }
 
 fn needed_points() {
-  book = Book { lines: [claims(Count.poisson(60_000.0), 1e6)] }
-  outcome = refined_in_seconds("too few points", book, Goal { level: 0.995 }).outcome
-  check(outcome == :size_limit, "too few points", "it ended at the {outcome}")
+  book = Book { lines: [small_claims(60_000.0)] }
+  by_default = refined_in_seconds("too few points", book, Goal { level: 0.995 })
+  check_outcome("too few points", by_default, :size_limit)
   check_met("enough points", book, Goal { level: 0.995, max_points: 1 << 20 }, 244e6, 244.2e6)
 }
 
@@ -152,7 +151,7 @@ fn needed_deductible() {
     yearly: Layer { deductible: 1.2e6 },
   }
 
-  book = Book { lines: [claims(Count.poisson(12.0), 1e6), rare] }
+  book = Book { lines: [small_claims(12.0), rare] }
   check_met(
     "a needed deductible",
     book,

@@ -1,8 +1,7 @@
 // Checks that floating-point error stays well within the slack on a long grid, for every count.
 
 import losses { Count, EventSize, Grid, Model }
-
-data TooMuchError { error: F64 }
+import /support/checks { check }
 
 // Next to nothing is past this grid, so any chance that's lost or gained is floating-point error,
 // and `beyond_grid` is the slack.
@@ -11,7 +10,7 @@ fn rounding_error(count: Count) {
   total = model.total(Grid { step: 1.0, points: 1 << 17 })
   for rounded in [total.before_yearly_limits.rounded_down, total.before_yearly_limits.rounded_up] {
     error = (rounded.chances.sum() - 1.0).abs()
-    if not (error < total.beyond_grid() / 100.0) { fail TooMuchError { error } }
+    check(error < total.beyond_grid() / 100.0, "a list of chances", "its sum is {error} off")
   }
 }
 

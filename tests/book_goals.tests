@@ -24,7 +24,7 @@ test "a book of tables gets its exact answer without being told its unit" {
   expect_exactly(Book { lines: [fixed, capped] }, Goal { level: 0.95 }, 3391.57)
 }
 
-// test/insurer.sh meets the default goal, which takes an optimized build.
+// optimized/insurer.stet meets the default goal, which takes an optimized build.
 test "an insurer's book is far below the sum of its lines' percentiles" {
   refined = refine_book(insurers_book(), Goal { level: 0.995, relative_width: 0.04 })
   expect refined.outcome == :narrow_enough

@@ -58,7 +58,7 @@ test "deductibles that apply in about half the years widen the bracket" {
   expect_holds(found, 156.0)
 }
 
-// test/insurer.sh prices it on a finer grid, which takes an optimized build.
+// optimized/insurer.stet prices it on a finer grid, which takes an optimized build.
 test "cover on an insurer's book is priced, though one line's sizes have no finite mean" {
   total = insurers_book().total(Grid { step: 10_000.0, points: 16_000 })
   expect_millions(total.average_of_worst(0.995), 125.43, relative_width: 0.05)

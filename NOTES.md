@@ -35,16 +35,24 @@
   meets the goal.
 - `Layer.pays` and `Grid.end` refuse the same layers and grids that a model does. A loss that's
   negative or NaN is refused too, but an infinite one is paid, as a bracket's end can be one.
-- A book's lines are checked in order, and before its own limits.
+- A book's lines are checked in order, and before its own limits. A book with none is refused as
+  `lines`, and too many points are refused at once, as `points` or `max_points`.
 
 ### A total on a grid
 - A binomial count with fewer trials than twice the grid's points is added up by repeated squaring.
   Panjer's recursion can be numerically unstable there, and the answer is the same in exact terms.
+- Payments are also rounded *fairly*: some down and some up, with chances that keep the mean. Those
+  errors mostly cancel, and each bracket allows for Chernoff's bound on the rest. So at 0.995 a
+  bracket is about 4.5 × √events steps wide, or a step for each event if that's less.
+- With no yearly limits anywhere, a finite mean is tight on any grid.
+- A percentile is rounded outward to the step after the model's or the book's own share, so its
+  upper end may be up to a step above that share of the cap.
 - A total's chance beyond the grid may be less than that of `rounded_up`, since it narrows with the
   brackets and the lists don't.
-- Where a line's share of its sum is past the grid's end and may not have used up its cap,
-  `rounded_down` counts the least that the line could then pay, and `rounded_up` the most. Yearly
-  limits of a line that are between grid points are rounded the same ways.
+- Where a line's share of its sum is past the grid's end, it counts as its cap if it's known to have
+  used that up. Otherwise `rounded_down` counts the least that the line could then pay, and
+  `rounded_up` the most. Yearly limits of a line that are between grid points are rounded the same
+  ways.
 - A line's yearly share is taken of each of its payments and of its yearly limits before they're
   rounded. Its `rounded_down` and `rounded_up` take the closer of that and of rounding the whole
   payments, which keeps rule 9. On a slow grid with many events, those lists' tails are good to
@@ -59,12 +67,18 @@
 - A halved grid that no longer holds the percentile is dropped, unless a yearly cap makes its
   bracket narrow enough. Short of the goal, `refine` returns the grid with the narrowest bracket,
   and the finest if several are as narrow.
+- `refine` may answer as it would under a smaller size limit, but only if that meets the goal.
+- Besides a tie, `precision_limit` means that half the step is under 1e-250, that the slack hides
+  the level, or that the slack made the finest grid's bracket wider than a coarser one's.
 - After a tie is found, halving goes on only while its grids are quick.
 - The grid always gets to `reach`. While it's quick, it also goes on past a line's deductible if
   `reach` calls for that, if the deductible is already on the grid, or if that could meet the goal.
   Once it's slow, it only goes on while the goal is missed, and finer steps on short grids are tried
   first.
-- The halving from a unit only takes the place of that from a power of ten if it meets the goal or
-  ends on a narrower bracket. A book's unit before its lines' yearly shares is only used if it meets
-  a goal that the unit after them misses, or meets it before the grids on that one would be slow.
-  The model's or the book's own yearly limits and share are no part of either unit.
+- A unit is that of the payments after the per-event limits, and rows of weight 0 don't count. A
+  book has one if its lines are all tables, and it also divides each line's yearly deductible and
+  finite yearly cap. The model's or the book's own yearly limits and share are no part of it.
+- With no `first_step`, a book's unit is tried both after its lines' yearly shares and before them.
+  The halving from the first only takes the place of that from a power of ten if it meets the goal
+  or ends on a narrower bracket. The second is only used if it meets a goal that the first misses,
+  or meets it before the first one's grids would be slow.

@@ -214,7 +214,7 @@ own yearly limits and share, and reads your answers from them.
 - `refine` and `refine_book` return your model's or book's own total, on a grid within the size
   limit, and its percentile at your level. They say `narrow_enough` exactly when that's so.
 - Halving stops once the goal is met. It only gives up for a reason that fits the outcome it names,
-  and then returns the narrowest bracket that it tried to halve. src/stopping.stet lists the reasons.
+  and then returns the narrowest bracket that it tried to halve. src/stopping.stet has the reasons.
 - Trying a table's unit never loses a goal, or widens the bracket of one that's missed. If halving
   from the unit meets the goal, so does `refine`, provided that it finds the unit and doesn't skip
   it as too fine for the size limit.

@@ -1,5 +1,6 @@
 // Quicker grids to try before a slow one, so that a generous size limit costs little. They're only
-// used if they meet the goal, so none of this can lose one. src/trying_units.stet has one more.
+// used if they meet the goal, so none can lose it. src/trying_units.stet has those on a book's
+// unit.
 
 import ./book { Book }
 import ./compound { most_points_unsquared }

@@ -171,8 +171,8 @@ internal spec fn is_hidden(total: Total, goal: Goal) -> Bool {
   is_too_short(total, goal) and 1.0 - goal.level <= 2.0 * total.before_yearly_limits.least_slack
 }
 
-// Two cells are both within twice the slack of the level, and what's paid at
-// their outer ends is further apart than the goal allows.
+// Two cells are both within twice the slack of the level, and what's paid at their outer ends is
+// further apart than the goal allows.
 internal spec fn is_at_tie(total: Total, goal: Goal) -> Bool {
   cells = total.before_yearly_limits.cells
   any first in 0..cells.size {

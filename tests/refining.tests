@@ -119,8 +119,8 @@ test "a level too close to 1 is the precision limit" {
   expect refined.outcome == :precision_limit and refined.percentile.upper is none
 }
 
-// The bracket is 5% wide at a step of 6250. Finer grids are longer and have more slack,
-// so at 390.625 it's 26% wide. A year this bad is one event of 10^(20/3), and 30 more.
+// The bracket is 5% wide at a step of 6250. Finer grids are longer and have more slack, so at
+// 390.625 it's 26% wide. A year this bad is one event of 10^(20/3), and 30 more.
 test "halving that only widens the bracket is the precision limit, and isn't returned" {
   model = Model { count: Count.poisson(10.0), size: EventSize.pareto(1.5, 1.0) }
   refined = refine(model, Goal { level: 1.0 - 1e-9, max_points: 16_384 })
